@@ -1,0 +1,3 @@
+# Denim Fade Designer
+
+Paints creases and worn patches for a laser to fade onto jeans.

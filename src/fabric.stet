@@ -1,0 +1,51 @@
+// What a denim can take, and how it looks after the laser and the wash.
+import ./color { Color }
+
+// How hard the laser marks one cell, where 0 is off.
+pub type Level = u8
+
+// A piece of the cloth that was marked evenly and then washed.
+pub data Swatch { exposure: Level, color: Color }
+
+pub data Fabric {
+  name: Text,
+  // The most exposure that doesn't weaken the cloth.
+  exposure_limit: Level,
+  // These may be in any order.
+  swatches: List<Swatch>,
+} where has_distinct_exposures(swatches), "has two swatches with the same exposure"
+
+fn has_distinct_exposures(swatches: [Swatch]) -> Bool {
+  every i in 0..swatches.size {
+    every j in 0..i { swatches[i].exposure != swatches[j].exposure }
+  }
+}
+
+// Predicts the washed shade from the nearest swatch on each side. It's none, for unknown, if there
+// isn't one on each side.
+pub fn Fabric.shade(self, exposure: Level) -> Color? {
+  // **Unknown shades.** A shade is unknown exactly when it's beyond the tested swatches.
+  claim (result is none)
+    == (@swatches.all(swatch => swatch.exposure < exposure)
+      or @swatches.all(swatch => swatch.exposure > exposure))
+
+  // A tested exposure shows as it was measured, and no prediction is outside what was measured.
+  claim every swatch in @swatches {
+    if swatch.exposure == exposure { result == some(swatch.color) }
+  }
+
+  claim if result is some(color) {
+    any a in @swatches {
+      any b in @swatches {
+        a.exposure <= exposure <= b.exposure and color.is_between(a.color, b.color)
+      }
+    }
+  }
+
+  below =
+    try @swatches.filter(swatch => swatch.exposure <= exposure).max_by(swatch => swatch.exposure)
+  above =
+    try @swatches.filter(swatch => swatch.exposure >= exposure).min_by(swatch => swatch.exposure)
+  if below.exposure == above.exposure { return below.color }
+  below.color.toward(above.color, exposure - below.exposure, above.exposure - below.exposure)
+}
