@@ -1,6 +1,10 @@
 // What a new design starts with. The numbers are plausible, but none was measured.
+part sample_jeans
+
+import ./bed { Mm, Point }
 import ./color { Color }
 import ./fabric { Fabric, Swatch }
+import ./garment { Garment, Grade, Label, Landmarks, Piece, Rivet, Trim }
 
 pub fn indigo() -> Fabric {
   Fabric {
