@@ -1,0 +1,138 @@
+// The creases and patches that a designer paints, and where they land in each size.
+import ./bed { Point }
+import ./fabric { Level }
+import ./garment { Garment, Landmark, Panel }
+
+pub type Kind = crease | patch
+
+// This is enough to cross the bed in a size that's stretched least.
+pub type Offset = Int where -2 * bed.max_mm <= it <= 2 * bed.max_mm
+pub type Extent = Int where 1 <= it <= bed.max_mm
+pub type Degrees = Int where 0 <= it < 360
+pub type Percent = Int where 0 <= it <= 100
+
+// Distances are in millimeters, before a size's grade stretches them.
+pub data Shape {
+  kind: Kind,
+  panel: Panel,
+  landmark: Landmark,
+  // From the landmark to the shape's center.
+  across: Offset = 0,
+  down: Offset = 0,
+  length: Extent,
+  width: Extent,
+  // Clockwise from level.
+  angle: Degrees = 0,
+  // How far the two ends hang below the center, before the shape is turned.
+  bend: Offset = 0,
+  // How much of the way in from the edge the shape fades: along a crease, or all round a patch.
+  falloff: Percent = 100,
+  // The exposure at the center.
+  strength: Level,
+}
+
+// Returns where the shape's center is in this size, which may be off the bed.
+pub fn Shape.center(self, jeans: Garment) -> (Int, Int) {
+  // **Landmarks.** In every size, the center is the stretched offset from that size's landmark, to
+  // within a millimeter.
+  claim (
+    100 * (result.0 - jeans.landmark(@panel, @landmark).x) - @across * jeans.grade.across
+  ).abs() < 100
+  claim (100 * (result.1 - jeans.landmark(@panel, @landmark).y) - @down * jeans.grade.down).abs()
+    < 100
+
+  anchor = jeans.landmark(@panel, @landmark)
+  (anchor.x + @across * jeans.grade.across / 100, anchor.y + @down * jeans.grade.down / 100)
+}
+
+// Ties the shape to a landmark, so that its center is at `point` in this size, to within a
+// millimeter.
+pub fn Shape.tie(edit self, jeans: Garment, panel: Panel, landmark: Landmark, point: Point) {
+  anchor = jeans.landmark(panel, landmark)
+  @panel = panel
+  @landmark = landmark
+  @across = unstretched(point.x - anchor.x, jeans.grade.across)
+  @down = unstretched(point.y - anchor.y, jeans.grade.down)
+}
+
+// This rounds away from 0, since `center` rounds toward it.
+fn unstretched(distance: Int, stretch: garment.Stretch) -> Offset {
+  distance.sign() * (distance.abs() * 100).ceil_div(stretch)
+}
+
+// Returns the shape's mirror image on the other leg.
+pub fn Shape.mirrored(self) -> Shape {
+  Shape { ..self, panel: garment.twin(@panel), across: -@across, angle: (360 - @angle) % 360 }
+}
+
+// A shape as it lands on the bed in one size.
+pub type Stamp {
+  pub readonly shape: Shape,
+  x: F64,
+  y: F64,
+  // These undo the size's stretch, and the shape's angle.
+  shrink_x: F64,
+  shrink_y: F64,
+  cos: F64,
+  sin: F64,
+  // The stamp gives no exposure this far from its center, or farther.
+  reach_x: F64,
+  reach_y: F64,
+}
+
+pub fn Shape.stamp(self, jeans: Garment) -> Stamp {
+  (x, y) = @center(jeans)
+  (stretch_x, stretch_y) = (F64(jeans.grade.across) / 100.0, F64(jeans.grade.down) / 100.0)
+  (cos, sin) = (F64(@angle).to_radians().cos(), F64(@angle).to_radians().sin())
+  (along, aside) = (F64(@length) / 2.0, F64(@width) / 2.0 + F64(@bend).abs())
+  Stamp {
+    shape: self,
+    x: F64(x),
+    y: F64(y),
+    shrink_x: 1.0 / stretch_x,
+    shrink_y: 1.0 / stretch_y,
+    cos,
+    sin,
+    reach_x: (along * cos.abs() + aside * sin.abs()) * stretch_x + 1.0,
+    reach_y: (along * sin.abs() + aside * cos.abs()) * stretch_y + 1.0,
+  }
+}
+
+pub fn Stamp.reaches_row(self, y: F64) -> Bool { (y - @y).abs() < @reach_y }
+
+// Returns the exposure that the stamp gives to a place on a panel. It gives none to other panels.
+pub fn Stamp.exposure(self, panel: Panel, x: F64, y: F64) -> Level {
+  claim result <= @shape.strength
+  claim if not @reaches_row(y) { result == 0 }
+
+  if panel != @shape.panel or not @reaches_row(y) or (x - @x).abs() >= @reach_x { return 0 }
+  Level((F64(@shape.strength) * @coverage(x, y) + 0.5).to_int_clamped(0, @shape.strength))
+}
+
+// Returns the part of its strength that the stamp has at a place, from 0 to 1.
+fn Stamp.coverage(self, x: F64, y: F64) -> F64 {
+  (right, down) = ((x - @x) * @shrink_x, (y - @y) * @shrink_y)
+
+  // In the shape's own frame, both of these run from -1 to 1.
+  along = (right * @cos + down * @sin) / (F64(@shape.length) / 2.0)
+  aside =
+    (down * @cos - right * @sin - F64(@shape.bend) * along * along) / (F64(@shape.width) / 2.0)
+  if along.abs() >= 1.0 or aside.abs() >= 1.0 { return 0.0 }
+
+  match @shape.kind {
+    :crease => {
+      // Toward its ends, a crease gets both narrower and fainter.
+      girth = fade_in(1.0 - along.abs(), @shape.falloff).sqrt()
+      if aside.abs() >= girth { 0.0 } else { girth * (1.0 - (aside / girth) * (aside / girth)) }
+    }
+    :patch => fade_in(1.0 - (along * along + aside * aside).sqrt(), @shape.falloff)
+  }
+}
+
+// Rises smoothly from 0 at the edge, where `depth` is 0, to 1 at `falloff` percent of the way in.
+fn fade_in(depth: F64, falloff: Percent) -> F64 {
+  if depth <= 0.0 { return 0.0 }
+  if depth * 100.0 >= F64(falloff) { return 1.0 }
+  t = depth * 100.0 / F64(falloff)
+  t * t * (3.0 - 2.0 * t)
+}
