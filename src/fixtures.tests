@@ -1,0 +1,52 @@
+// Small jeans that tests can reason about by hand.
+import ./bed { Mm, Point }
+import ./fabric { Level }
+import ./garment { Garment, Label, Landmarks, Piece, Rivet }
+import ./shape { Shape }
+
+// A piece of 40 by 60 mm, whose knee is in its middle.
+fn rectangle(left: Mm) -> Piece {
+  x = left + 20
+  Piece {
+    outline: [(0, 0), (40, 0), (40, 60), (0, 60)].map(((out, y)) => Point { x: left + out, y }),
+    landmarks: Landmarks {
+      waist: Point { x, y: 0 },
+      pocket: Point { x, y: 10 },
+      crotch: Point { x, y: 15 },
+      thigh: Point { x, y: 20 },
+      knee: Point { x, y: 30 },
+      hem: Point { x, y: 55 },
+    },
+  }
+}
+
+// The two fronts touch, and there's a gap before each back. The front right has a rivet, and the
+// back right has a label.
+pub fn doll_jeans() -> Garment {
+  Garment {
+    name: "doll",
+    trims: [
+      :rivet(Rivet { center: Point { x: 10, y: 10 }, radius: 3 }),
+      :label(Label { corner: Point { x: 151, y: 1 }, opposite: Point { x: 169, y: 9 } }),
+    ],
+    front_right: rectangle(0),
+    front_left: rectangle(40),
+    back_left: rectangle(90),
+    back_right: rectangle(140),
+  }
+}
+
+// Covers a whole panel of the doll's jeans evenly.
+pub fn flood(panel: garment.Panel, strength: Level) -> Shape {
+  Shape { kind: :patch, panel, landmark: :knee, length: 500, width: 500, falloff: 0, strength }
+}
+
+type Near = Int where -30 <= it <= 30
+type Small = Int where 1 <= it <= 120
+
+// A generated Shape would nearly always miss the doll's jeans, and one of these seldom does.
+pub data Sketch { base: Shape, across: Near, down: Near, bend: Near, length: Small, width: Small }
+
+pub fn Sketch.shape(self) -> Shape {
+  Shape { ..@base, across: @across, down: @down, bend: @bend, length: @length, width: @width }
+}

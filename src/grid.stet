@@ -1,0 +1,97 @@
+// Adds up the exposure that a design's shapes give to each cell of the bed, in one size.
+import ./bed { Area, Mm }
+import ./garment { Garment }
+import ./shape { Shape }
+
+// The side of a square cell, in millimeters.
+pub type CellSize = Int where 1 <= it <= bed.max_mm
+
+pub type Cell =
+  | bare               // There's no cloth at the cell's center.
+  | trim               // Some part of the cell is over a rivet or a label.
+  | cloth(total: Int)  // The total may be over the fabric's limit.
+
+// The first cell is at the bed's top left corner.
+pub type Grid {
+  pub readonly cell_mm: CellSize,
+  pub readonly width: Mm,
+  pub readonly rows: List<List<Cell>>,
+}
+  claim @rows.size <= bed.max_mm
+  claim every row in @rows { row.size == @width }
+
+pub fn expose(jeans: Garment, shapes: [Shape], cell_mm: CellSize) -> Grid {
+  claim result.cell_mm == cell_mm
+  claim result.width == jeans.far_corner().x.ceil_div(cell_mm)
+  claim result.rows.size == jeans.far_corner().y.ceil_div(cell_mm)
+
+  // **Adding up.** Each cell is as the plain definition says, though `expose_row` skips work.
+  claim every row in 0..result.rows.size {
+    every column in 0..result.width {
+      is_cell_at(result.rows[row][column], jeans, shapes, cell_mm, column, row)
+    }
+  }
+
+  corner = jeans.far_corner()
+  width = corner.x.ceil_div(cell_mm)
+  rows = List.filled_by(corner.y.ceil_div(cell_mm), row => {
+    expose_row(jeans, shapes, cell_mm, width, row)
+  })
+
+  Grid { cell_mm, width, rows }
+}
+
+// This runs after every edit, so it first sets aside what's nowhere near the row.
+fn expose_row(
+  jeans: Garment,
+  shapes: [Shape],
+  cell_mm: CellSize,
+  width: Mm,
+  row: Mm,
+) -> List<Cell> {
+  claim result.size == width
+  claim every column in 0..width {
+    is_cell_at(result[column], jeans, shapes, cell_mm, column, row)
+  }
+
+  y = middle(row, cell_mm)
+  section = jeans.section(y)
+  near_stamps = shapes.map(shape => shape.stamp(jeans)).filter(stamp => stamp.reaches_row(y))
+  whole_row = Area { ..cell_area(0, row, cell_mm), right: 2 * bed.max_mm }
+  near_trims = jeans.trims.filter(trim => trim.touches(whole_row))
+  List.filled_by(width, column => {
+    x = middle(column, cell_mm)
+    if near_trims.any(trim => trim.touches(cell_area(column, row, cell_mm))) { return :trim }
+    panel = section.panel_at(x) else return :bare
+    :cloth(near_stamps.sum(stamp => Int(stamp.exposure(panel, x, y))))
+  })
+}
+
+fn middle(index: Mm, cell_mm: CellSize) -> F64 { (F64(index) + 0.5) * F64(cell_mm) }
+
+fn cell_area(column: Mm, row: Mm, cell_mm: CellSize) -> Area {
+  (left, top) = (column * cell_mm, row * cell_mm)
+  Area { left, top, right: left + cell_mm, bottom: top + cell_mm }
+}
+
+pub spec fn is_cell_at(
+  cell: Cell,
+  jeans: Garment,
+  shapes: [Shape],
+  cell_mm: CellSize,
+  column: Mm,
+  row: Mm,
+) -> Bool {
+  (x, y) = (middle(column, cell_mm), middle(row, cell_mm))
+  if jeans.trims.any(trim => trim.touches(cell_area(column, row, cell_mm))) { return cell is :trim }
+  panel = jeans.section(y).panel_at(x) else return cell is :bare
+  cell is :cloth(total)
+    and total == shapes.sum(shape => Int(shape.stamp(jeans).exposure(panel, x, y)))
+}
+
+// **Any order.** Reordering the shapes changes no cell.
+pub proof fn order_is_ignored(jeans: Garment, a: [Shape], b: [Shape], cell_mm: CellSize) {
+  require is_permutation(a, b)
+
+  claim expose(jeans, a, cell_mm) == expose(jeans, b, cell_mm)
+}

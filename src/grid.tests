@@ -1,0 +1,39 @@
+import random
+import ./fixtures { Sketch, doll_jeans, flood }
+
+type Coarse = Int where 3 <= it <= 25
+
+fn drawn(grid: Grid, row: Int) -> Text {
+  grid.rows[row]
+    .map(cell => match cell {
+      :bare => "."
+      :trim => "o"
+      :cloth(total) => "{total}"
+    })
+    .join("")
+}
+
+test "overlapping shapes add up, on their own panels and around the trims" {
+  shapes = [flood(:front_right, 1), flood(:front_right, 2), flood(:back_right, 7)]
+  grid = expose(doll_jeans(), shapes, 10)
+  expect grid.rows.size == 6
+  expect drawn(grid, 0) == "oo330000.0000.7oo7"
+  expect drawn(grid, 1) == "oo330000.0000.7777"
+  expect drawn(grid, 5) == "33330000.0000.7777"
+}
+
+test "a total goes past 255 and doesn't wrap" {
+  grid = expose(doll_jeans(), List.filled(300, flood(:front_left, 255)), 20)
+  expect grid.rows[1][2] == :cloth(76_500)
+}
+
+test "a cell that's larger than the jeans still makes a grid" {
+  expect expose(doll_jeans(), [], 3000).rows == [[:trim]]
+}
+
+test "shuffling the shapes changes no cell" (sketches: List<Sketch>, cell_mm: Coarse, seed: u32) {
+  var shapes = sketches.map(sketch => sketch.shape()), rng = random.new(seed)
+  before = expose(doll_jeans(), shapes, cell_mm)
+  rng.shuffle(edit shapes)
+  expect expose(doll_jeans(), shapes, cell_mm) == before
+}
