@@ -7,9 +7,9 @@ import ./shape { Shape }
 pub type CellSize = Int where 1 <= it <= bed.max_mm
 
 pub type Cell =
-  | bare               // There's no cloth at the cell's center.
-  | trim               // Some part of the cell is over a rivet or a label.
-  | cloth(total: Int)  // The total may be over the fabric's limit.
+  | bare                // There's no cloth at the cell's center.
+  | trim                // Some part of the cell is over a rivet or a label.
+  | cloth(total: Size)  // The total may be over the fabric's limit.
 
 // The first cell is at the bed's top left corner.
 pub type Grid {
