@@ -49,3 +49,11 @@ pub fn Fabric.shade(self, exposure: Level) -> Color? {
   if below.exposure == above.exposure { return below.color }
   below.color.toward(above.color, exposure - below.exposure, above.exposure - below.exposure)
 }
+
+// Returns the shade of every level, to look up for one cell after another.
+pub fn Fabric.shades(self) -> List<Color?> {
+  claim result.size == 256
+  claim every level: Level { result[level] == @shade(level) }
+
+  List.filled_by(256, level => @shade(Level(level)))
+}

@@ -1,5 +1,5 @@
 // Adds up the exposure that a design's shapes give to each cell of the bed, in one size.
-import ./bed { Area, Mm }
+import ./bed { Area, Mm, Point }
 import ./garment { Garment }
 import ./shape { Shape }
 
@@ -19,6 +19,10 @@ pub type Grid {
 }
   claim @rows.size <= bed.max_mm
   claim every row in @rows { row.size == @width }
+
+pub fn Grid.middle_of(self, column: Int, row: Int) -> Point {
+  bed.nearest_point(column * @cell_mm + @cell_mm / 2, row * @cell_mm + @cell_mm / 2)
+}
 
 pub fn expose(jeans: Garment, shapes: [Shape], cell_mm: CellSize) -> Grid {
   claim result.cell_mm == cell_mm

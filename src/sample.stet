@@ -5,6 +5,7 @@ import ./bed { Mm, Point }
 import ./color { Color }
 import ./fabric { Fabric, Swatch }
 import ./garment { Garment, Grade, Label, Landmarks, Piece, Rivet, Trim }
+import ./laser { Laser }
 
 pub fn indigo() -> Fabric {
   Fabric {
@@ -17,5 +18,14 @@ pub fn indigo() -> Fabric {
       Swatch { exposure: 120, color: Color { red: 0x96, green: 0xb0, blue: 0xcb } },
       Swatch { exposure: 170, color: Color { red: 0xd3, green: 0xdd, blue: 0xe3 } },
     ],
+  }
+}
+
+pub fn machine() -> Laser {
+  Laser {
+    cell_mm: 2,
+    sweep_mm_per_second: 12_000,
+    row_change_microseconds: 2000,
+    dwell_microseconds: 3,
   }
 }
