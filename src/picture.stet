@@ -1,0 +1,160 @@
+// Draws a grid on the terminal, with its warnings.
+import extra/tui { Frame, Style }
+import ./bed { Area, Point }
+import ./bitmap
+import ./color { Color }
+import ./fabric { Fabric, Level }
+import ./grid { Grid }
+import ./ink { Glyph }
+import ./survey
+import ./viewport { Viewport }
+
+// The exposure is drawn in characters, so it can be read without color.
+pub type Look = washed | exposure
+
+const bed_color = Color { red: 14, green: 14, blue: 16 }
+const trim_color = Color { red: 205, green: 127, blue: 70 }
+const thread_color = Color { red: 214, green: 164, blue: 84 }
+const exposure_ramp = [":", "-", "=", "*", "%", "#", "@"]
+
+// A pixel usually covers many cells. Their colors are averaged, but one cell is enough for a
+// warning.
+data Pixel {
+  color: Color = bed_color,
+  is_weak: Bool = false,
+  is_unknown: Bool = false,
+  has_trim: Bool = false,
+  // This is none if the pixel has no cloth.
+  peak: Level? = none,
+}
+
+pub type Picture {
+  viewport: Viewport,
+  columns: Size,
+  rows: Size,
+  limit: Level,
+  pixels: List<Pixel>,
+}
+
+pub fn of(exposed: Grid, fabric: Fabric, viewport: Viewport, columns: Size, rows: Size) -> Picture {
+  shades = fabric.shades()
+  pixels = List.filled_by(columns * 2 * rows, index => {
+    summarize(
+      exposed,
+      viewport.area_of(index % columns, index / columns),
+      shades,
+      fabric.exposure_limit,
+    )
+  })
+
+  Picture { viewport, columns, rows, limit: fabric.exposure_limit, pixels }
+}
+
+fn summarize(exposed: Grid, area: Area, shades: [Color?], limit: Level) -> Pixel {
+  var pixel = Pixel {}, red = 0, green = 0, blue = 0, count = 0
+  (top, bottom) = cells_between(area.top, area.bottom, exposed.cell_mm, exposed.rows.size)
+  (left, right) = cells_between(area.left, area.right, exposed.cell_mm, exposed.width)
+  for row in exposed.rows[top..bottom] {
+    for cell in row[left..right] {
+      var color = bed_color
+      match cell {
+        :bare => {}
+        :trim => (color, pixel.has_trim) = (trim_color, true)
+        :cloth(_) => {
+          level = bitmap.intensity(cell, limit)
+          pixel.peak = max(pixel.peak else 0, level)
+          if survey.is_weak(cell, limit) { pixel.is_weak = true }
+          if shades[level] is some(shade) { color = shade } else { pixel.is_unknown = true }
+        }
+      }
+
+      (red, green, blue, count) =
+        (red + color.red, green + color.green, blue + color.blue, count + 1)
+    }
+  }
+
+  if count > 0 {
+    pixel.color = Color { red: u8(red / count), green: u8(green / count), blue: u8(blue / count) }
+  }
+
+  pixel
+}
+
+// Returns the range of the grid's columns or rows that overlap a stretch of the bed.
+fn cells_between(from_mm: Int, to_mm: Int, cell_mm: Int, count: Size) -> (Int, Int) {
+  (from_mm.floor_div(cell_mm).clamp(0, count), to_mm.ceil_div(cell_mm).clamp(0, count))
+}
+
+// Tints the pixels along these lines. A thread is thin, so it shows less in a larger pixel.
+pub fn Picture.add_stitching(edit self, lines: [List<Point>]) {
+  var stitched = Set<Int>()
+  for line in lines {
+    for index in 1..line.size {
+      (a, b) = (line[index - 1], line[index])
+      steps = max(max((b.x - a.x).abs(), (b.y - a.y).abs()), 1)
+      for step in 0..=steps {
+        (column, row) =
+          @viewport.pixel_of(a.x + (b.x - a.x) * step / steps, a.y + (b.y - a.y) * step / steps)
+        if 0 <= column < @columns and 0 <= row < 2 * @rows { stitched.add(row * @columns + column) }
+      }
+    }
+  }
+
+  tint = u8(200 / (@viewport.pixel_mm + 3))
+  for index in stitched {
+    @pixels[index].color = @pixels[index].color.toward(thread_color, tint, 100)
+  }
+}
+
+pub fn Picture.draw(self, edit frame: Frame, look: Look) {
+  for row in 0..@rows {
+    for column in 0..@columns {
+      (upper, lower) = @pixels_at(column, row)
+      glyph = warning(upper, lower) else match look {
+        :washed => Glyph {
+          text: "▀",
+          style: Style { color: ink.rgb(upper.color), background: ink.rgb(lower.color) },
+        }
+        :exposure => Glyph { text: exposure_text(upper, lower, @limit), style: Style {} }
+      }
+
+      frame.put(column, row, glyph.text, glyph.style)
+    }
+  }
+}
+
+// Puts a marker at a place on the bed. It never hides a warning, but shows that one in reverse.
+pub fn Picture.mark(self, edit frame: Frame, look: Look, place: (Int, Int), marker: Glyph) {
+  (column, pixel_row) = @viewport.pixel_of(place.0, place.1)
+  row = pixel_row.floor_div(2)
+  if not (0 <= column < @columns and 0 <= row < @rows) { return }
+
+  (upper, lower) = @pixels_at(column, row)
+  if warning(upper, lower) is some(glyph) {
+    return frame.put(column, row, glyph.text, Style { ..glyph.style, reverse: true })
+  }
+
+  background = match look {
+    :washed => ink.rgb(upper.color.toward(lower.color, 1, 2))
+    :exposure => tui.Color.usual
+  }
+
+  frame.put(column, row, marker.text, Style { ..marker.style, background })
+}
+
+fn Picture.pixels_at(self, column: Size, row: Size) -> (Pixel, Pixel) {
+  (@pixels[2 * row * @columns + column], @pixels[(2 * row + 1) * @columns + column])
+}
+
+fn warning(upper: Pixel, lower: Pixel) -> Glyph? {
+  if upper.is_weak or lower.is_weak { return ink.weak }
+  if upper.is_unknown or lower.is_unknown { return ink.unknown }
+  none
+}
+
+fn exposure_text(upper: Pixel, lower: Pixel, limit: Level) -> Str {
+  if upper.has_trim or lower.has_trim { return "o" }
+  if upper.peak is none and lower.peak is none { return " " }
+  peak = max(upper.peak else 0, lower.peak else 0)
+  if peak == 0 { "." } else { exposure_ramp[(Int(peak) - 1) * exposure_ramp.size / limit] }
+}
