@@ -1,7 +1,10 @@
 // Small jeans that tests can reason about by hand.
 import ./bed { Mm, Point }
+import ./design { Design }
 import ./fabric { Level }
 import ./garment { Garment, Label, Landmarks, Piece, Rivet }
+import ./laser { Laser }
+import ./sample
 import ./shape { Shape }
 
 // A piece of 40 by 60 mm, whose knee is in its middle.
@@ -34,6 +37,16 @@ pub fn doll_jeans() -> Garment {
     back_left: rectangle(90),
     back_right: rectangle(140),
   }
+}
+
+// The doll's jeans are the size that's shown first. In the other size, the knees are 10 mm lower.
+// The fabric has swatches up to 170, and a limit of 200.
+pub fn doll_design(shapes: [Shape]) -> Design {
+  var short = Garment { ..doll_jeans(), name: "short" }
+  short.front_left.landmarks.knee.y += 10
+  short.back_left.landmarks.knee.y += 10
+  laser = Laser { ..sample.machine(), cell_mm: 5 }
+  Design { fabric: sample.indigo(), laser, shapes: copy shapes, sizes: [short, doll_jeans()] }
 }
 
 // Covers a whole panel of the doll's jeans evenly.

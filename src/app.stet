@@ -1,0 +1,100 @@
+// The state of the interface, and what the designer can do to it.
+import ./bed { Point }
+import ./design { Design }
+import ./garment { Garment }
+import ./grid { Cell, Grid }
+import ./picture { Look }
+import ./survey { Survey }
+import ./viewport { Zoom }
+
+pub type App {
+  pub readonly design: Design,
+  // The position in `design.sizes` of the size that's shown, and that size's grid.
+  pub readonly size: Size,
+  pub readonly grid: Frozen<Grid>,
+  // There's one for each size. After an edit only the shown size's is made at once, so that keys
+  // stay quick however many sizes there are.
+  pub readonly surveys: List<Survey?>,
+  pub readonly cursor: Point,
+  pub readonly zoom: Zoom = :whole,
+  pub readonly look: Look = :washed,
+}
+
+pub fn App.new(take design: Design) -> App {
+  size = design.sizes.size / 2
+  grid = Frozen.of(design.expose(design.sizes[size]))
+  var surveys: List<Survey?> = List.filled(design.sizes.size, none)
+  surveys[size] = design.survey(grid.value)
+  cursor = design.sizes[size].landmark(:front_left, :knee)
+  App { design, size, grid, surveys, cursor }
+}
+
+pub fn App.jeans(self) -> read Garment { @design.sizes[@size] }
+
+pub fn App.survey(self) -> Survey {
+  @surveys[@size] else panic("the shown size is always surveyed")
+}
+
+pub fn App.cell_at_cursor(self) -> Cell {
+  row = @grid.rows.get(@cursor.y / @grid.cell_mm) else return :bare
+  row.get(@cursor.x / @grid.cell_mm) else :bare
+}
+
+// Returns the far corner of the largest size, so that every size is drawn at one scale.
+pub fn App.far_corner(self) -> Point {
+  var far = Point { x: 0, y: 0 }
+  for jeans in @design.sizes {
+    corner = jeans.far_corner()
+    far = Point { x: max(far.x, corner.x), y: max(far.y, corner.y) }
+  }
+
+  far
+}
+
+pub fn App.has_unsurveyed_size(self) -> Bool { @surveys.has(none) }
+
+pub fn App.survey_next_size(edit self) {
+  size = @surveys.find(none) else return
+  @surveys[size] = @design.survey(@design.expose(@design.sizes[size]))
+}
+
+// Moves the cursor by this many steps, which are finer when it's zoomed in.
+pub fn App.move(edit self, right: Int, down: Int) {
+  @cursor = @nearest_in_view(@cursor.x + right * @zoom.step_mm, @cursor.y + down * @zoom.step_mm)
+}
+
+fn App.nearest_in_view(self, x: Int, y: Int) -> Point {
+  far = @far_corner()
+  bed.nearest_point(min(x, far.x), min(y, far.y))
+}
+
+// Shows the next size, or with -1 the one before.
+pub fn App.step_size(edit self, direction: Int) {
+  @show_size((@size + direction).floor_mod(@design.sizes.size))
+}
+
+fn App.show_size(edit self, size: Size) {
+  @size = size
+  @refresh()
+}
+
+fn App.refresh(edit self) {
+  @grid = Frozen.of(@design.expose(@jeans()))
+  @surveys[@size] = @design.survey(@grid.value)
+}
+
+pub fn App.step_zoom(edit self, direction: Int) {
+  if Zoom.all.get(Int(@zoom) + direction) is some(zoom) { @zoom = zoom }
+}
+
+pub fn App.switch_look(edit self) {
+  @look = if @look is :washed { :exposure } else { :washed }
+}
+
+// Goes to the cell with the most exposure, in whichever size has it.
+pub fn App.go_to_peak(edit self) {
+  while @has_unsurveyed_size() { @survey_next_size() }
+  worst = @surveys.find_max_by(found => found?.peak else 0) else panic("a design has a size")
+  if @surveys[worst]?.peak != @surveys[@size]?.peak { @show_size(worst) }
+  if @survey().peak > 0 { @cursor = @survey().peak_at }
+}

@@ -1,0 +1,19 @@
+// Everything that goes into one wash: the cloth, the machine, the shapes and the sizes.
+import ./fabric { Fabric }
+import ./garment { Garment }
+import ./grid { Grid }
+import ./laser { Laser }
+import ./shape { Shape }
+import ./survey { Survey }
+
+pub data Design { fabric: Fabric, laser: Laser, shapes: List<Shape>, sizes: Sizes }
+
+// Some disks ignore case, and there one size's exported file would replace the other's.
+pub type Sizes = List<Garment>
+  where not it.is_empty(), "must have at least one size",
+    Set.of(it.map(jeans => jeans.name.lower_ascii())).size == it.size,
+    "has two sizes with the same name"
+
+pub fn Design.expose(self, jeans: Garment) -> Grid { grid.expose(jeans, @shapes, @laser.cell_mm) }
+
+pub fn Design.survey(self, exposed: Grid) -> Survey { survey.of(exposed, @fabric, @laser) }

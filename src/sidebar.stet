@@ -1,0 +1,70 @@
+// The facts beside the preview: the fabric, the size that's shown, and what's under the cursor.
+import extra/term_ui as ui
+import extra/tui { Run, Style }
+import ./app { App }
+import ./bitmap
+import ./fabric { Fabric, Level }
+import ./ink { Glyph }
+import ./laser
+import ./survey { Survey }
+
+const width = 26
+const heading = Style { bold: true }
+
+pub fn show(state: App) {
+  ui.column(width: :fixed(width), gap: 1, () => {
+    ui.column(() => shade_scale(state.design.fabric))
+    ui.column(() => size_facts(state.survey(), state.design.fabric))
+    ui.column(() => cursor_facts(state))
+  })
+}
+
+// Shows the washed shade of every exposure, from none to the most that the laser has.
+fn shade_scale(fabric: Fabric) {
+  ui.label(fabric.name, style: heading)
+  ui.canvas(height: :fixed(1), (edit frame) => {
+    for column in 0..width {
+      glyph = scale_glyph(fabric, Level(column * 255 / (width - 1)))
+      frame.put(column, 0, glyph.text, glyph.style)
+    }
+  })
+}
+
+fn scale_glyph(fabric: Fabric, exposure: Level) -> Glyph {
+  if exposure > fabric.exposure_limit { return ink.weak }
+  shade = fabric.shade(exposure) else return ink.unknown
+  Glyph { text: "█", style: Style { color: ink.rgb(shade) } }
+}
+
+fn size_facts(found: Survey, fabric: Fabric) {
+  ui.label("Marking time {laser.time_text(found.marking_time)}")
+  ui.label("Peak {found.peak}, limit {fabric.exposure_limit}")
+  legend(ink.weak, "Over limit: {found.weak_cells.with_commas()}")
+  legend(ink.unknown, "Unknown shade: {found.unknown_cells.with_commas()}")
+}
+
+fn legend(glyph: Glyph, meaning: Str) {
+  ui.styled_text(
+    [Run { text: glyph.text, style: glyph.style }, Run { text: " {meaning}" }],
+    wraps: false,
+  )
+}
+
+fn cursor_facts(state: App) {
+  fabric = state.design.fabric
+  ui.label("At {state.cursor} mm", style: heading)
+  cell = state.cell_at_cursor()
+  match cell {
+    :bare => ui.label("Off the cloth")
+    :trim => ui.label("Rivet or label: no laser")
+    :cloth(total) => {
+      level = bitmap.intensity(cell, fabric.exposure_limit)
+      ui.label(if level < total { "Exposure {total}, held at {level}" } else { "Exposure {total}" })
+      if fabric.shade(level) is some(shade) {
+        legend(Glyph { text: "█", style: Style { color: ink.rgb(shade) } }, "Shade {shade}")
+      } else {
+        legend(ink.unknown, "Shade unknown")
+      }
+    }
+  }
+}
