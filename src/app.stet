@@ -1,9 +1,13 @@
 // The state of the interface, and what the designer can do to it.
+part app_editing
+
 import ./bed { Point }
 import ./design { Design }
-import ./garment { Garment }
+import ./garment { Garment, Landmark }
 import ./grid { Cell, Grid }
 import ./picture { Look }
+import ./setting { Setting }
+import ./shape { Kind, Shape }
 import ./survey { Survey }
 import ./viewport { Zoom }
 
@@ -16,8 +20,12 @@ pub type App {
   // stay quick however many sizes there are.
   pub readonly surveys: List<Survey?>,
   pub readonly cursor: Point,
+  // The position in `design.shapes` of the shape that the keys change.
+  pub readonly held: Size? = none,
   pub readonly zoom: Zoom = :whole,
   pub readonly look: Look = :washed,
+  // This shows until the next key.
+  pub readonly notice: Text = "",
 }
 
 pub fn App.new(take design: Design) -> App {
@@ -28,6 +36,8 @@ pub fn App.new(take design: Design) -> App {
   cursor = design.sizes[size].landmark(:front_left, :knee)
   App { design, size, grid, surveys, cursor }
 }
+
+pub fn App.tell(edit self, notice: Str) { @notice = notice }
 
 pub fn App.jeans(self) -> read Garment { @design.sizes[@size] }
 
@@ -58,9 +68,11 @@ pub fn App.survey_next_size(edit self) {
   @surveys[size] = @design.survey(@design.expose(@design.sizes[size]))
 }
 
-// Moves the cursor by this many steps, which are finer when it's zoomed in.
+// Moves the cursor or the held shape by this many steps, which are finer when it's zoomed in.
 pub fn App.move(edit self, right: Int, down: Int) {
-  @cursor = @nearest_in_view(@cursor.x + right * @zoom.step_mm, @cursor.y + down * @zoom.step_mm)
+  (right_mm, down_mm) = (right * @zoom.step_mm, down * @zoom.step_mm)
+  if @held_shape() is some(held) { return @move_shape(held, right_mm, down_mm) }
+  @cursor = @nearest_in_view(@cursor.x + right_mm, @cursor.y + down_mm)
 }
 
 fn App.nearest_in_view(self, x: Int, y: Int) -> Point {
@@ -76,6 +88,7 @@ pub fn App.step_size(edit self, direction: Int) {
 fn App.show_size(edit self, size: Size) {
   @size = size
   @refresh()
+  @hold(@held)
 }
 
 fn App.refresh(edit self) {
@@ -93,6 +106,7 @@ pub fn App.switch_look(edit self) {
 
 // Goes to the cell with the most exposure, in whichever size has it.
 pub fn App.go_to_peak(edit self) {
+  @let_go()
   while @has_unsurveyed_size() { @survey_next_size() }
   worst = @surveys.find_max_by(found => found?.peak else 0) else panic("a design has a size")
   if @surveys[worst]?.peak != @surveys[@size]?.peak { @show_size(worst) }

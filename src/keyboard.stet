@@ -2,11 +2,47 @@
 import extra/term_ui as ui
 import extra/tui { Key }
 import ./app { App }
+import ./setting { Setting }
 
 const arrows: [(Key, Int, Int); 4] = [(:left, -1, 0), (:right, 1, 0), (:up, 0, -1), (:down, 0, 1)]
 const steps_with_shift = 5
 
 pub fn handle(edit state: App) {
+  ui.intercept_keys(_ => {
+    state.tell("")
+    false
+  })
+
+  if state.held is none { free_keys(edit state) } else { holding_keys(edit state) }
+  if ui.is_pressed(:char('c'), help: "crease") { state.add_shape(:crease) }
+  if ui.is_pressed(:char('p'), help: "patch") { state.add_shape(:patch) }
+  if ui.is_pressed(:tab) { state.step_held(1) }
+  if ui.is_pressed(:tab, mods: :shift) { state.step_held(-1) }
+  looking_keys(edit state)
+  if ui.is_pressed(:char('q'), help: "quit") { ui.quit() }
+}
+
+fn free_keys(edit state: App) {
+  if ui.is_pressed(:enter, help: "pick up") { state.pick_up() }
+}
+
+fn holding_keys(edit state: App) {
+  if ui.is_pressed(:enter, help: "put down") or ui.is_pressed(:escape) { state.let_go() }
+  for setting in Setting.all {
+    if ui.is_pressed(:char(setting.key)) { state.adjust(setting, 1) }
+    if ui.is_pressed(:char(setting.down_key)) { state.adjust(setting, -1) }
+  }
+
+  if ui.is_pressed(:char('t')) { state.step_landmark(1) }
+  if ui.is_pressed(:char('T')) { state.step_landmark(-1) }
+  if ui.is_pressed(:char('d')) { state.duplicate() }
+  if ui.is_pressed(:char('m')) { state.mirror() }
+  if ui.is_pressed(:char('x')) or ui.is_pressed(:delete) { state.remove_held() }
+  if ui.is_pressed(:char('o')) { state.reorder(1) }
+  if ui.is_pressed(:char('O')) { state.reorder(-1) }
+}
+
+fn looking_keys(edit state: App) {
   for (key, right, down) in arrows {
     if ui.is_pressed(key) { state.move(right, down) }
     if ui.is_pressed(key, mods: :shift) {
@@ -20,5 +56,4 @@ pub fn handle(edit state: App) {
   if ui.is_pressed(:char('Z')) { state.step_zoom(-1) }
   if ui.is_pressed(:char('v')) { state.switch_look() }
   if ui.is_pressed(:char('!')) { state.go_to_peak() }
-  if ui.is_pressed(:char('q'), help: "quit") { ui.quit() }
 }

@@ -6,7 +6,9 @@ import ./garment { Garment, Landmark, Panel }
 pub type Kind = crease | patch
 
 // This is enough to cross the bed in a size that's stretched least.
-pub type Offset = Int where -2 * bed.max_mm <= it <= 2 * bed.max_mm
+pub const max_offset = 2 * bed.max_mm
+
+pub type Offset = Int where -max_offset <= it <= max_offset
 pub type Extent = Int where 1 <= it <= bed.max_mm
 pub type Degrees = Int where 0 <= it < 360
 pub type Percent = Int where 0 <= it <= 100
@@ -96,6 +98,16 @@ pub fn Shape.stamp(self, jeans: Garment) -> Stamp {
     reach_x: (along * cos.abs() + aside * sin.abs()) * stretch_x + 1.0,
     reach_y: (along * sin.abs() + aside * cos.abs()) * stretch_y + 1.0,
   }
+}
+
+// Returns where the shape's two ends are on the bed, to the nearest millimeter.
+pub fn Stamp.tips(self) -> List<(Int, Int)> {
+  [-0.5, 0.5].map(part => {
+    (along, aside) = (part * F64(@shape.length), F64(@shape.bend))
+    x = @x + (along * @cos - aside * @sin) / @shrink_x
+    y = @y + (along * @sin + aside * @cos) / @shrink_y
+    (x.round().to_int_clamped(), y.round().to_int_clamped())
+  })
 }
 
 pub fn Stamp.reaches_row(self, y: F64) -> Bool { (y - @y).abs() < @reach_y }

@@ -42,6 +42,12 @@ test "a shape turns clockwise, and a bend lowers its ends" {
   expect exposure_near(bent, each(-25, 25), 20) == 71 and exposure_near(bent, 25, 0) == 0
 }
 
+test "the tips are at the ends of a turned and bent shape" {
+  shape = Shape { ..crease, angle: 90, bend: 10 }
+  (x, y) = shape.center(sample.sizes()[2])
+  expect shape.stamp(sample.sizes()[2]).tips() == [(x - 10, y - 50), (x - 10, y + 50)]
+}
+
 test "a shape marks only its own panel" {
   stamp = patch.stamp(sample.sizes()[2])
   expect stamp.exposure(:front_right, stamp.x, stamp.y) == 0

@@ -1,4 +1,4 @@
-// The facts beside the preview: the fabric, the size that's shown, and what's under the cursor.
+// The facts beside the preview: the fabric, the shown size, the cursor and the held shape.
 import extra/term_ui as ui
 import extra/tui { Run, Style }
 import ./app { App }
@@ -6,16 +6,23 @@ import ./bitmap
 import ./fabric { Fabric, Level }
 import ./ink { Glyph }
 import ./laser
+import ./setting { Setting }
+import ./shape { Shape }
 import ./survey { Survey }
 
 const width = 26
+const hint = Style { dim: true }
 const heading = Style { bold: true }
 
 pub fn show(state: App) {
   ui.column(width: :fixed(width), gap: 1, () => {
-    ui.column(() => shade_scale(state.design.fabric))
-    ui.column(() => size_facts(state.survey(), state.design.fabric))
+    ui.column(() => {
+      shade_scale(state.design.fabric)
+      size_facts(state.survey(), state.design.fabric)
+    })
+
     ui.column(() => cursor_facts(state))
+    if state.held is some(index) { ui.column(() => shape_facts(state.design.shapes, index)) }
   })
 }
 
@@ -67,4 +74,26 @@ fn cursor_facts(state: App) {
       }
     }
   }
+}
+
+fn shape_facts(shapes: [Shape], index: Size) {
+  held = shapes[index]
+  ui.label("{index + 1}/{shapes.size} {held.kind.name}, {held.panel.title}", style: heading)
+  keyed_fact("t T", "tied to", held.landmark.name)
+  for setting in Setting.all {
+    keyed_fact(
+      "{setting.key} {setting.down_key}",
+      setting.name,
+      "{setting.value(held)}{setting.unit}",
+    )
+  }
+
+  ui.label("d copy  m mirror  x remove", style: hint)
+}
+
+fn keyed_fact(keys: Str, name: Str, value: Str) {
+  ui.styled_text(
+    [Run { text: keys, style: hint }, Run { text: "  {name.pad_end(9)} {value}" }],
+    wraps: false,
+  )
 }

@@ -2,15 +2,18 @@
 import extra/term_ui as ui
 import extra/tui { Frame, Run, Style }
 import ./app { App }
-import ./garment { Panel }
+import ./garment { Landmark, Panel }
 import ./ink { Glyph }
 import ./keyboard
-import ./picture
+import ./picture { Picture }
 import ./sidebar
 import ./viewport
 
 const survey_interval = 30ms
 const cursor_mark = Glyph { text: "+", style: Style { color: :rgb(255, 235, 60), bold: true } }
+const landmark_mark = Glyph { text: "·", style: Style { color: :rgb(120, 255, 170), bold: true } }
+const anchor_mark = Glyph { ..landmark_mark, text: "◆" }
+const tip_mark = Glyph { ..cursor_mark, text: "•" }
 
 // This runs again after every key or timer, so it changes the state only inside a handler.
 pub fn show(edit state: App) {
@@ -21,7 +24,12 @@ pub fn show(edit state: App) {
   })
 
   keyboard.handle(edit state)
-  ui.key_help()
+  if state.notice.is_empty() {
+    ui.key_help()
+  } else {
+    ui.label(state.notice, style: Style { bold: true })
+  }
+
   if state.has_unsurveyed_size() and ui.every("survey", survey_interval) {
     state.survey_next_size()
   }
@@ -52,5 +60,23 @@ fn draw_preview(edit frame: Frame, state: App) {
   var preview = picture.of(state.grid.value, state.design.fabric, shown, frame.columns, frame.rows)
   preview.add_stitching(Panel.all.flat_map(panel => state.jeans().piece(panel).stitching))
   preview.draw(edit frame, state.look)
+  mark_landmarks(edit frame, preview, state)
+  if state.held_shape() is some(held) {
+    for tip in held.stamp(state.jeans()).tips() {
+      preview.mark(edit frame, state.look, tip, tip_mark)
+    }
+  }
+
   preview.mark(edit frame, state.look, (state.cursor.x, state.cursor.y), cursor_mark)
+}
+
+// Only the panel that's being worked on shows its landmarks, to keep the preview clear.
+fn mark_landmarks(edit frame: Frame, preview: Picture, state: App) {
+  held = state.held_shape()
+  panel = held?.panel else state.jeans().panel_at(state.cursor) else return
+  for landmark in Landmark.all {
+    point = state.jeans().landmark(panel, landmark)
+    marker = if held?.landmark == landmark { anchor_mark } else { landmark_mark }
+    preview.mark(edit frame, state.look, (point.x, point.y), marker)
+  }
 }

@@ -3,6 +3,7 @@ import ./design
 import ./laser
 import ./fixtures { doll_design, flood }
 import ./sample
+import ./setting { Setting }
 import ./shape { Shape }
 
 const left = "\x1b[D"
@@ -80,6 +81,95 @@ test "the shown size's tab is in view, however many there are" {
   crowded.sizes = List.filled_by(60, n => garment.Garment { ..crowded.sizes[0], name: "size{n}" })
   var tester = Tester { state: App.new(crowded), session: ui.Session.new((80, 24)) }
   expect tester.press("").lines()[0].contains("size30 ")
+}
+
+fn Tester.shapes(self) -> List<Shape> { @state.design.shapes }
+
+fn Tester.held(self) -> Shape { @state.held_shape() else panic("no shape is held") }
+
+test "a new shape is at the cursor, tied to the nearest landmark, and shows at once" {
+  var tester = Tester.new([])
+  screen = tester.press(up + left + each("c", "p"))
+  expect tester.held().landmark is :thigh and tester.held().center(tester.state.jeans()) == (50, 20)
+  expect screen.contains("1/1") and screen.contains("front left") and screen.contains("◆")
+  expect tester.state.survey().peak > 0
+}
+
+test "a shape can't be added off the cloth, and the notice lasts until the next key" {
+  var tester = Tester.new([])
+  expect tester.press(right.repeat(2) + "c").contains("Move the cursor onto the cloth first.")
+  expect tester.shapes().is_empty() and tester.press(left).contains("quit")
+}
+
+test "each setting goes up with its key, and down with the capital" {
+  var tester = Tester.new([])
+  _ = tester.press("csslwwwRbF")
+  expect Setting.all.map(setting => setting.value(tester.held())) == [90, 170, 20, 357, 2, 90]
+  _ = tester.press("S".repeat(20) + "W".repeat(12))
+  expect tester.held().strength == 0 and tester.held().width == 1
+}
+
+test "a held shape moves with the arrows, and changes panel when it's carried to another" {
+  var tester = Tester.new([])
+  _ = tester.press("c" + right.repeat(2))
+  expect tester.held().panel is :front_left and tester.held().across == 20
+  _ = tester.press(right.repeat(2))
+  expect tester.held().panel is :back_left and tester.held().across == -10
+  _ = tester.press(up.repeat(9))
+  expect tester.held().center(tester.state.jeans()) == (100, 0)
+  _ = tester.press("\r" + right)
+  expect tester.shapes()[0].across == -10
+}
+
+test "tying a shape to another landmark leaves it in place here, and moves it in other sizes" {
+  var tester = Tester.new([])
+  expect tester.press("cn").contains("At 60,40 mm")
+  expect tester.press("nt").contains("At 60,30 mm") and tester.held().landmark is :hem
+  expect tester.press("n").contains("At 60,30 mm")
+}
+
+test "Enter picks up a shape that marks the cursor, before one whose center is nearer" {
+  speck = Shape { ..flood(:front_left, 9), down: 6, length: 2, width: 2 }
+  wide = Shape { ..flood(:front_left, 9), down: 20 }
+  var tester = Tester.new([speck, wide])
+  _ = tester.press("\r")
+  expect tester.held() == wide
+  _ = tester.press("\t")
+  expect tester.held() == speck
+}
+
+test "shapes can be mirrored, copied, reordered and removed" {
+  var tester = Tester.new([])
+  _ = tester.press("cmds")
+  expect tester.shapes().map(shape => (shape.panel, shape.strength))
+    == [(:front_left, 80), (:front_right, 80), (:front_right, 85)]
+
+  before = tester.state.grid.value
+  _ = tester.press("OOO")
+  expect tester.shapes().map(shape => shape.strength) == [85, 80, 80]
+  expect tester.state.grid.value == before
+
+  _ = tester.press("x")
+  expect tester.shapes().map(shape => shape.strength) == [80, 80] and tester.state.held is none
+}
+
+type Choices = List<u8> where it.size <= 30
+
+test "after any keys, the preview and the surveys are those of the design" (choices: Choices) {
+  var tester = Tester.new([flood(:back_left, 150)], (40, 8))
+  _ = tester.press("c")
+  for choice in choices {
+    events = tester.session.active_events()
+    tester.session.send_event(events[choice % events.size])
+    _ = tester.press("")
+    tester.session.advance(survey_interval / 2)
+
+    current = tester.state.design
+    expect tester.state.grid.value == current.expose(tester.state.jeans())
+    for size, found in tester.state.surveys {
+      expect found is none or found == current.survey(current.expose(current.sizes[size]))
+    }
+  }
 }
 
 type Characters = Int where 0 <= it <= 50

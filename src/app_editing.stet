@@ -1,0 +1,117 @@
+// Adding, choosing and changing shapes. While a shape is held, the cursor is at its center.
+part of app
+
+pub fn App.held_shape(self) -> Shape? { @design.shapes[try @held] }
+
+// Adds a shape at the cursor, tied to the nearest landmark, and holds it.
+pub fn App.add_shape(edit self, kind: Kind) {
+  panel = @jeans().panel_at(@cursor) else return @tell("Move the cursor onto the cloth first.")
+  landmark = @jeans().nearest_landmark(panel, @cursor)
+  var added = match kind {
+    :crease => Shape { kind, panel, landmark, length: 160, width: 14, strength: 80 }
+    :patch => Shape { kind, panel, landmark, length: 200, width: 140, angle: 90, strength: 60 }
+  }
+
+  added.tie(@jeans(), panel, landmark, @cursor)
+  @append(added)
+}
+
+pub fn App.duplicate(edit self) {
+  if @held_shape() is some(held) { @append(held) }
+}
+
+pub fn App.mirror(edit self) {
+  if @held_shape() is some(held) { @append(held.mirrored()) }
+}
+
+fn App.append(edit self, added: Shape) {
+  @set_shapes(@design.shapes + [added], held: @design.shapes.size)
+}
+
+pub fn App.remove_held(edit self) {
+  index = @held else return
+  @set_shapes(@design.shapes[..index] + @design.shapes[index + 1..], held: none)
+}
+
+// Swaps the held shape with the next one in the list, or with -1 the one before.
+pub fn App.reorder(edit self, direction: Int) {
+  index = @held else return
+  other = index + direction
+  if not 0 <= other < @design.shapes.size { return }
+  var shapes = copy @design.shapes
+  shapes.swap(index, other)
+  @set_shapes(shapes, held: other)
+}
+
+pub fn App.adjust(edit self, setting: Setting, direction: Int) {
+  if @held_shape() is some(held) { @replace_held(setting.stepped(held, direction)) }
+}
+
+// Ties the held shape to the next landmark, and leaves it where it is in the size that's shown.
+pub fn App.step_landmark(edit self, direction: Int) {
+  var held = @held_shape() else return
+  landmark = Landmark.all[(Int(held.landmark) + direction).floor_mod(Landmark.all.size)]
+  held.tie(@jeans(), held.panel, landmark, @cursor)
+  @replace_held(held)
+}
+
+// A shape that's carried onto another panel is tied to the nearest landmark there.
+fn App.move_shape(edit self, held: Shape, right_mm: Int, down_mm: Int) {
+  jeans = @jeans()
+  var moved = held
+  moved.across = setting.nearest_offset(moved.across + right_mm)
+  moved.down = setting.nearest_offset(moved.down + down_mm)
+  (x, y) = moved.center(jeans)
+  point = @nearest_in_view(x, y)
+  if jeans.panel_at(point) is some(panel) and panel != moved.panel {
+    moved.tie(jeans, panel, jeans.nearest_landmark(panel, point), point)
+  } else if (point.x, point.y) != (x, y) {
+    moved.tie(jeans, moved.panel, moved.landmark, point)
+  }
+
+  @replace_held(moved)
+}
+
+fn App.replace_held(edit self, changed: Shape) {
+  var shapes = copy @design.shapes
+  shapes[@held else panic("a shape is held")] = changed
+  @set_shapes(shapes, @held)
+}
+
+// Every change to the shapes comes through here, so no preview or survey is left out of date.
+fn App.set_shapes(edit self, take shapes: List<Shape>, held: Size?) {
+  @design.shapes = shapes
+  @surveys.fill(none)
+  @refresh()
+  @hold(held)
+}
+
+pub fn App.let_go(edit self) { @hold(none) }
+
+// Holds the next shape in the list, or with -1 the one before.
+pub fn App.step_held(edit self, direction: Int) {
+  if @design.shapes.is_empty() { return }
+  from = @held else if direction > 0 { @design.shapes.size - 1 } else { 0 }
+  @hold((from + direction).floor_mod(@design.shapes.size))
+}
+
+// Of the shapes that mark the cloth at the cursor, holds the one whose center is nearest. If none
+// does, it holds the nearest of all.
+pub fn App.pick_up(edit self) {
+  (jeans, cursor) = (@jeans(), @cursor)
+  panel = jeans.panel_at(cursor)
+  @hold(@design.shapes.find_min_by(candidate => {
+    marks = panel is some(under)
+      and candidate.stamp(jeans).exposure(under, F64(cursor.x), F64(cursor.y)) > 0
+    (x, y) = candidate.center(jeans)
+    (not marks, bed.nearest_point(x, y).squared_distance(cursor))
+  }))
+}
+
+fn App.hold(edit self, index: Size?) {
+  @held = index
+  if @held_shape() is some(held) {
+    (x, y) = held.center(@jeans())
+    @cursor = @nearest_in_view(x, y)
+  }
+}
