@@ -5,6 +5,7 @@ import ./bed { Point }
 import ./design { Design }
 import ./garment { Garment, Landmark }
 import ./grid { Cell, Grid }
+import ./history { Change, History, Version }
 import ./picture { Look }
 import ./setting { Setting }
 import ./shape { Kind, Shape }
@@ -26,6 +27,7 @@ pub type App {
   pub readonly look: Look = :washed,
   // This shows until the next key.
   pub readonly notice: Text = "",
+  history: History = History.new(),
 }
 
 pub fn App.new(take design: Design) -> App {
@@ -88,7 +90,7 @@ pub fn App.step_size(edit self, direction: Int) {
 fn App.show_size(edit self, size: Size) {
   @size = size
   @refresh()
-  @hold(@held)
+  @follow_held()
 }
 
 fn App.refresh(edit self) {

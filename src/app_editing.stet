@@ -25,12 +25,12 @@ pub fn App.mirror(edit self) {
 }
 
 fn App.append(edit self, added: Shape) {
-  @set_shapes(@design.shapes + [added], held: @design.shapes.size)
+  @change_shapes(@design.shapes + [added], held: @design.shapes.size)
 }
 
 pub fn App.remove_held(edit self) {
   index = @held else return
-  @set_shapes(@design.shapes[..index] + @design.shapes[index + 1..], held: none)
+  @change_shapes(@design.shapes[..index] + @design.shapes[index + 1..], held: none)
 }
 
 // Swaps the held shape with the next one in the list, or with -1 the one before.
@@ -40,11 +40,13 @@ pub fn App.reorder(edit self, direction: Int) {
   if not 0 <= other < @design.shapes.size { return }
   var shapes = copy @design.shapes
   shapes.swap(index, other)
-  @set_shapes(shapes, held: other)
+  @change_shapes(shapes, held: other)
 }
 
 pub fn App.adjust(edit self, setting: Setting, direction: Int) {
-  if @held_shape() is some(held) { @replace_held(setting.stepped(held, direction)) }
+  if @held_shape() is some(held) {
+    @replace_held(setting.stepped(held, direction), :adjust(setting))
+  }
 }
 
 // Ties the held shape to the next landmark, and leaves it where it is in the size that's shown.
@@ -52,7 +54,7 @@ pub fn App.step_landmark(edit self, direction: Int) {
   var held = @held_shape() else return
   landmark = Landmark.all[(Int(held.landmark) + direction).floor_mod(Landmark.all.size)]
   held.tie(@jeans(), held.panel, landmark, @cursor)
-  @replace_held(held)
+  @replace_held(held, :single)
 }
 
 // A shape that's carried onto another panel is tied to the nearest landmark there.
@@ -69,21 +71,41 @@ fn App.move_shape(edit self, held: Shape, right_mm: Int, down_mm: Int) {
     moved.tie(jeans, moved.panel, moved.landmark, point)
   }
 
-  @replace_held(moved)
+  @replace_held(moved, :move)
 }
 
-fn App.replace_held(edit self, changed: Shape) {
+fn App.replace_held(edit self, changed: Shape, change: Change) {
   var shapes = copy @design.shapes
   shapes[@held else panic("a shape is held")] = changed
-  @set_shapes(shapes, @held)
+  @change_shapes(shapes, @held, change)
 }
 
+fn App.change_shapes(edit self, take shapes: List<Shape>, held: Size?, change: Change = :single) {
+  if shapes != @design.shapes { @history.record(@version(), change) }
+  @show_version(Version { shapes, held })
+}
+
+pub fn App.undo(edit self) {
+  current = @version()
+  earlier = @history.undo(current) else return @tell("There's nothing to undo.")
+  @show_version(earlier)
+}
+
+pub fn App.redo(edit self) {
+  current = @version()
+  later = @history.redo(current) else return @tell("There's nothing to redo.")
+  @show_version(later)
+}
+
+fn App.version(self) -> Version { Version { shapes: @design.shapes, held: @held } }
+
 // Every change to the shapes comes through here, so no preview or survey is left out of date.
-fn App.set_shapes(edit self, take shapes: List<Shape>, held: Size?) {
-  @design.shapes = shapes
+fn App.show_version(edit self, take version: Version) {
+  @design.shapes = version.shapes
+  @held = version.held
   @surveys.fill(none)
   @refresh()
-  @hold(held)
+  @follow_held()
 }
 
 pub fn App.let_go(edit self) { @hold(none) }
@@ -110,6 +132,11 @@ pub fn App.pick_up(edit self) {
 
 fn App.hold(edit self, index: Size?) {
   @held = index
+  @history.end_run()
+  @follow_held()
+}
+
+fn App.follow_held(edit self) {
   if @held_shape() is some(held) {
     (x, y) = held.center(@jeans())
     @cursor = @nearest_in_view(x, y)

@@ -18,6 +18,8 @@ pub fn handle(edit state: App) {
   if ui.is_pressed(:char('p'), help: "patch") { state.add_shape(:patch) }
   if ui.is_pressed(:tab) { state.step_held(1) }
   if ui.is_pressed(:tab, mods: :shift) { state.step_held(-1) }
+  if ui.is_pressed(:char('u'), help: "undo") { state.undo() }
+  if ui.is_pressed(:char('U')) { state.redo() }
   looking_keys(edit state)
   if ui.is_pressed(:char('q'), help: "quit") { ui.quit() }
 }

@@ -153,9 +153,37 @@ test "shapes can be mirrored, copied, reordered and removed" {
   expect tester.shapes().map(shape => shape.strength) == [80, 80] and tester.state.held is none
 }
 
+test "undo takes back a run of like changes at once, and redo brings it back" {
+  var tester = Tester.new([])
+  _ = tester.press("csss" + up + up + "x")
+  _ = tester.press("u")
+  expect tester.held().down == -20
+  _ = tester.press("u")
+  expect tester.held().down == 0 and tester.held().strength == 95
+  _ = tester.press("u")
+  expect tester.held().strength == 80
+  expect tester.press("uu").contains("nothing to undo") and tester.shapes().is_empty()
+  _ = tester.press("UU")
+  expect tester.held().strength == 95
+}
+
+test "changes to two shapes are undone apart, and a new change ends redo" {
+  var tester = Tester.new([flood(:front_left, 10), flood(:back_left, 10)])
+  _ = tester.press("\ts\tsu")
+  expect tester.shapes().map(shape => shape.strength) == [15, 10]
+  expect tester.press("lU").contains("nothing to redo")
+}
+
+test "a key that changes nothing isn't a step to undo" {
+  var tester = Tester.new([flood(:front_left, 255)])
+  expect tester.press("\tsu").contains("nothing to undo")
+}
+
 type Choices = List<u8> where it.size <= 30
 
-test "after any keys, the preview and the surveys are those of the design" (choices: Choices) {
+test "after any keys, the preview and the surveys are current, and undo leads back" (
+  choices: Choices,
+) {
   var tester = Tester.new([flood(:back_left, 150)], (40, 8))
   _ = tester.press("c")
   for choice in choices {
@@ -170,6 +198,10 @@ test "after any keys, the preview and the surveys are those of the design" (choi
       expect found is none or found == current.survey(current.expose(current.sizes[size]))
     }
   }
+
+  for _ in choices { tester.state.undo() }
+  tester.state.undo()
+  expect tester.shapes() == [flood(:back_left, 150)]
 }
 
 type Characters = Int where 0 <= it <= 50
