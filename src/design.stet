@@ -1,4 +1,5 @@
 // Everything that goes into one wash: the cloth, the machine, the shapes and the sizes.
+import json { Json }
 import ./fabric { Fabric }
 import ./garment { Garment }
 import ./grid { Grid }
@@ -13,6 +14,13 @@ pub type Sizes = List<Garment>
   where not it.is_empty(), "must have at least one size",
     Set.of(it.map(jeans => jeans.name.lower_ascii())).size == it.size,
     "has two sizes with the same name"
+
+pub Design is Json { is_saved = true }
+
+pub fn Design.to_json(self) -> Text { json.pretty(json.encode(self)) + "\n" }
+
+// The file is edited by hand too, so a misspelled or repeated name is refused.
+pub fn Design.from_json(bytes: [u8]) -> Design { json.decode_strict<Design>(bytes) }
 
 pub fn Design.expose(self, jeans: Garment) -> Grid { grid.expose(jeans, @shapes, @laser.cell_mm) }
 

@@ -1,4 +1,5 @@
 // One size of jeans, as it lies on the laser's bed.
+import json { Json }
 import ./bed { Area, Mm, Point }
 
 // Left and right are the wearer's.
@@ -37,10 +38,14 @@ pub data Piece {
   stitching: List<List<Point>> = [],
 }
 
-pub type Outline = List<Point> where it.size >= 3, "must have at least three points"
+pub type Outline = List<Point>
+  where it.size >= 3, "must have at least three points",
+    it.any(point => point.x != it[0].x) and it.any(point => point.y != it[0].y),
+    "must have some width and some height"
 
 // Something on the cloth that the laser must never hit.
 pub type Trim = rivet(Rivet) | label(Label)
+pub Trim is Json { tag = :member("kind") }
 
 pub data Rivet { center: Point, radius: Mm }
 

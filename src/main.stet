@@ -1,44 +1,117 @@
-// denimfade
+// denimfade DESIGN [--out FOLDER] [--blank]
 //
-// Designs laser fades for jeans.
+// Designs laser fades for jeans. The design is saved in its file as it changes.
 import cli
 import io
+import json
 import screen_io { ScreenIo }
 import terminal
 import extra/term_ui as ui
+import extra/tui { Style }
 import ./app { App }
+import ./design { Design }
 import ./sample
+import ./storage { Saved }
 import ./view
 
-// Designs laser fades for jeans.
-data Options is cli.Cli {}
+// Designs laser fades for jeans. If there's no file DESIGN, it's made from a sample.
+data Options {
+  design: cli.File,
+  out: cli.File?,  // the folder for what the program writes (default: exports)
+  blank: Bool,     // start a new design with no shapes
+}
+
+Options is cli.Cli { design as "DESIGN", out as "--out FOLDER" }
 
 // How long the program has to finish after a signal such as SIGTERM.
 const time_to_stop = 5s
+const save_interval = 500ms
 
-// Takes over the terminal, runs the view until it ends, and then puts the terminal back.
-fn run_on_screen(edit state: App) -> ui.Ending {
-  (ending, received) = terminal.full_screen(time_to_stop, screen => with ScreenIo = screen.io() {
-    ui.run(edit state, (edit draft, edit provider) => with ui.View = edit provider {
-      view.show(edit draft)
-    })
-  })
+type Places { design: Path, out: Path }
 
-  // If a signal stopped the program, it exits by that signal once main has returned.
-  if received is some(signal) { Signals.exit_with_signal(signal) }
-  ending
+// `save_problem` is empty unless the latest save failed.
+type State { app: App, saved: Saved, save_problem: Text = "" }
+
+fn describe(problem: io.Error) -> Text {
+  if problem.reason is :changed {
+    "another program has changed the design's file"
+  } else {
+    "{problem}"
+  }
 }
 
-fn main() -> u8 {
-  _ = cli.read<Options>("denimfade") catch e { return cli.report(e) }
-  var state = App.new(sample.wash())
-  ending = run_on_screen(edit state) catch e {
+// The designer can go on working after a failure, and the save is tried again.
+fn autosave(places: Places, edit state: State) {
+  if not state.saved.is_behind(state.app.design) { return }
+  if ui.every("save", save_interval) {
+    state.save_problem.clear()
+    state.saved.catch_up(places.design, state.app.design) catch e {
+      state.save_problem = describe(e)
+    }
+  }
+
+  if not state.save_problem.is_empty() {
+    ui.label("Not saved: {state.save_problem}", style: Style { color: :red, bold: true })
+  }
+}
+
+// Takes over the terminal, runs the view until it ends, and then puts the terminal back.
+fn run_on_screen(places: Places, edit state: State) -> u8 {
+  (ending, received) = terminal.full_screen(time_to_stop, screen => with ScreenIo = screen.io() {
+    ui.run(
+      edit state,
+      ui.Options { uses_mouse: false, uses_alt: false },
+      (edit draft, edit provider) => with ui.View = edit provider {
+        view.show(edit draft.app)
+        autosave(places, edit draft)
+      },
+    )
+  }) catch e {
     return io.report(1, "denimfade: can't use the terminal: {e}")
   }
 
-  // Save the user's work however it ended, but act on what they chose only after a quit.
+  // If a signal stopped the program, it exits by that signal once main has returned.
+  if received is some(signal) { Signals.exit_with_signal(signal) }
   match ending {
     :quit => 0
     :interrupted => 130  // as a shell reports Ctrl-C
   }
+}
+
+fn rescue(places: Places, unsaved: Design, problem: io.Error) -> u8 {
+  io.print_error("denimfade: can't save: {describe(problem)}")
+  path = storage.rescue(places.out, unsaved) catch e {
+    Console.print(unsaved.to_json())
+    return io.report(1, "denimfade: can't save a copy either, so the design is printed: {e}")
+  }
+
+  io.report(1, "denimfade: your design is in {path} instead")
+}
+
+fn main() -> u8 {
+  options = cli.read<Options>("denimfade") catch e { return cli.report(e) }
+  places = Places {
+    design: options.design.path(),
+    out: if options.out is some(folder) { folder.path() } else { "exports" },
+  }
+
+  (opened, saved) = storage.open(places.design, () => {
+    if options.blank { Design { ..sample.wash(), shapes: [] } } else { sample.wash() }
+  }) catch e {
+    return match e {
+      io.Error(problem) => io.report(1, "denimfade: {problem}")
+      json.Error(problem) =>
+        io.report(1, "denimfade: {places.design} isn't a valid design: {problem}")
+    }
+  }
+
+  var state = State { app: App.new(opened), saved }
+  exit_code = run_on_screen(places, edit state)
+
+  // The work is saved however the screen ended.
+  state.saved.catch_up(places.design, state.app.design) catch e {
+    return rescue(places, state.app.design, e)
+  }
+
+  exit_code
 }

@@ -1,0 +1,61 @@
+// Keeps a design in its file, without overwriting what anyone else has written there.
+import file_changes { Snapshot }
+import io
+import ./design { Design }
+import ./shape { Shape }
+
+// What this run last read from the file or wrote to it.
+pub type Saved {
+  bytes: Frozen<List<u8>>,
+  // The shapes are all that the program edits. They're none after a save that failed part way.
+  shapes: List<Shape>?,
+}
+
+// If there's no such file, it's made from `starter`.
+pub fn open(path: Path, starter: fn() -> Design) -> (Design, Saved) {
+  bytes = file_changes.snapshot(path).bytes else create(path, starter())
+  opened = Design.from_json(bytes)
+  saved = Saved { bytes: Frozen.of(bytes), shapes: opened.shapes }
+  (opened, saved)
+}
+
+fn create(path: Path, starter: Design) -> List<u8> {
+  bytes = starter.to_json().into_bytes()
+  io.save_new(path, bytes)
+  bytes
+}
+
+pub fn Saved.is_behind(self, current: Design) -> Bool { @shapes != some(current.shapes) }
+
+// Saves any changes. It fails with `changed` if someone else has changed the file.
+pub fn Saved.catch_up(edit self, path: Path, current: Design) {
+  if not @is_behind(current) { return }
+  bytes = current.to_json().into_bytes()
+  Snapshot { bytes: @bytes.value }.replace_if_unchanged(path, bytes) catch e {
+    // A save can fail after it has replaced the file. The next mustn't take that for a stranger's.
+    if file_changes.snapshot(path).bytes == some(bytes) {
+      self = Saved { bytes: Frozen.of(bytes), shapes: none }
+    }
+
+    fail e
+  }
+
+  self = Saved { bytes: Frozen.of(bytes), shapes: current.shapes }
+}
+
+// Saves a design that couldn't go in its own file, and returns where it is.
+pub fn rescue(folder: Path, current: Design) -> Path {
+  io.make_folders(folder)
+  path: Path = "{folder}/unsaved-{next_number(folder, "unsaved-")}.json"
+  io.save_new(path, current.to_json())
+  path
+}
+
+// Returns the number after the highest that follows `prefix` in a name in the folder.
+pub fn next_number(folder: Path, prefix: Str) -> Int {
+  numbers = io.list_names(folder).filter_map(name => {
+    u32.of(try (try name.strip_prefix(prefix)).trim_suffix(".json").to_int())
+  })
+
+  Int(numbers.max() else 0) + 1
+}
