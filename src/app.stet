@@ -12,6 +12,8 @@ import ./shape { Kind, Shape }
 import ./survey { Survey }
 import ./viewport { Zoom }
 
+pub type Dialog = export(surveys: List<Survey>)
+
 pub type App {
   pub readonly design: Design,
   // The position in `design.sizes` of the size that's shown, and that size's grid.
@@ -27,6 +29,7 @@ pub type App {
   pub readonly look: Look = :washed,
   // This shows until the next key.
   pub readonly notice: Text = "",
+  pub readonly dialog: Dialog? = none,
   history: History = History.new(),
 }
 
@@ -70,6 +73,11 @@ pub fn App.survey_next_size(edit self) {
   @surveys[size] = @design.survey(@design.expose(@design.sizes[size]))
 }
 
+fn App.survey_every_size(edit self) -> List<Survey> {
+  while @has_unsurveyed_size() { @survey_next_size() }
+  @surveys.map(found => found else panic("every size has been surveyed"))
+}
+
 // Moves the cursor or the held shape by this many steps, which are finer when it's zoomed in.
 pub fn App.move(edit self, right: Int, down: Int) {
   (right_mm, down_mm) = (right * @zoom.step_mm, down * @zoom.step_mm)
@@ -109,8 +117,12 @@ pub fn App.switch_look(edit self) {
 // Goes to the cell with the most exposure, in whichever size has it.
 pub fn App.go_to_peak(edit self) {
   @let_go()
-  while @has_unsurveyed_size() { @survey_next_size() }
-  worst = @surveys.find_max_by(found => found?.peak else 0) else panic("a design has a size")
-  if @surveys[worst]?.peak != @surveys[@size]?.peak { @show_size(worst) }
+  surveys = @survey_every_size()
+  worst = surveys.find_max_by(found => found.peak) else panic("a design has a size")
+  if surveys[worst].peak > surveys[@size].peak { @show_size(worst) }
   if @survey().peak > 0 { @cursor = @survey().peak_at }
 }
+
+pub fn App.ask_to_export(edit self) { @dialog = :export(@survey_every_size()) }
+
+pub fn App.close_dialog(edit self) { @dialog = none }

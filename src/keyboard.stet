@@ -21,6 +21,7 @@ pub fn handle(edit state: App) {
   if ui.is_pressed(:char('u'), help: "undo") { state.undo() }
   if ui.is_pressed(:char('U')) { state.redo() }
   looking_keys(edit state)
+  if ui.is_pressed(:char('e'), help: "export") { state.ask_to_export() }
   if ui.is_pressed(:char('q'), help: "quit") { ui.quit() }
 }
 

@@ -10,6 +10,7 @@ import extra/term_ui as ui
 import extra/tui { Style }
 import ./app { App }
 import ./design { Design }
+import ./job
 import ./sample
 import ./storage { Saved }
 import ./view
@@ -55,6 +56,20 @@ fn autosave(places: Places, edit state: State) {
   }
 }
 
+// Returns what to tell the designer.
+fn export(places: Places, saved: Saved, wash: Design) -> Text {
+  {
+    // Someone may have lowered the limit, or moved a rivet.
+    if saved.is_changed_by_others(places.design) {
+      return "Not exported: the design's file has changed. Quit, and open it again."
+    }
+
+    "Exported to {job.export(places.out, wash).display()}"
+  } catch e {
+    "Not exported: {e}"
+  }
+}
+
 // Takes over the terminal, runs the view until it ends, and then puts the terminal back.
 fn run_on_screen(places: Places, edit state: State) -> u8 {
   (ending, received) = terminal.full_screen(time_to_stop, screen => with ScreenIo = screen.io() {
@@ -62,7 +77,7 @@ fn run_on_screen(places: Places, edit state: State) -> u8 {
       edit state,
       ui.Options { uses_mouse: false, uses_alt: false },
       (edit draft, edit provider) => with ui.View = edit provider {
-        view.show(edit draft.app)
+        view.show(edit draft.app, shown => export(places, draft.saved, shown.design))
         autosave(places, edit draft)
       },
     )

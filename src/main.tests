@@ -1,9 +1,10 @@
 // These tests run the real main on a simulated machine, where waiting takes no time.
 import extra/tui
 import server/scenarios {
-  HostProcess, becomes_true, power_loss, read_file, run_command, set_disk_fault, start_command,
-  wait, write_file,
+  HostProcess, becomes_true, power_loss, read_file, read_file_bytes, run_command, set_disk_fault,
+  start_command, wait, write_file,
 }
+import ./bitmap
 import ./fixtures { doll_design, flood }
 import ./shape { Shape }
 
@@ -120,6 +121,78 @@ test "work that can't be saved anywhere is printed" with scenarios {
     set_disk_fault(:full)
     press(program, "c", "Not saved")
     expect quit(program) == 1 and program.terminal_output().contains(`"kind": "crease"`)
+  })
+}
+
+test "an export has a grid for each size, a report and the design" with scenarios {
+  shapes = [flood(:front_left, 150), flood(:front_left, 150), flood(:back_right, 50)]
+  with_design(shapes, () => {
+    program = launch()
+    press(program, "ey", "Exported to exports/job-1")
+    for jeans in doll_design(shapes).sizes {
+      expect read_file_bytes("exports/job-1/{jeans.name}.pgm")
+        == bitmap.encode(jeans, shapes, 5, 200)
+    }
+
+    expect read_file("exports/job-1/design.json") == read_file("doll.json")
+    expect read_file("exports/job-1/report.txt") == """
+      Fabric: Sample indigo (untested)
+      Exposure limit: 200
+      Each cell is 5 mm square. 0 (black) is laser off.
+
+      Size   Marking time  Held at limit  Unknown shade
+      short    0 min 02 s             96             96
+      doll     0 min 02 s             96             96
+
+      """
+
+    first = read_file_bytes("exports/job-1/doll.pgm")
+    press(program, "\txey", "Exported to exports/job-2")
+    expect read_file_bytes("exports/job-1/doll.pgm") == first
+    expect read_file_bytes("exports/job-2/doll.pgm") != first
+  })
+}
+
+test "nothing is exported once someone has lowered the limit in the file" with scenarios {
+  with_design([flood(:front_left, 150)], () => {
+    program = launch()
+    var careful = doll_design([flood(:front_left, 150)])
+    careful.fabric.exposure_limit = 100
+    write_file("doll.json", careful.to_json())
+    press(program, "ey", "Not exported: the design's file has changed")
+    expect read_file("exports/job-1/doll.pgm") is none and quit(program) == 0
+  })
+}
+
+fn files_in_job(number: Int) -> Int {
+  ["short.pgm", "doll.pgm", "report.txt", "design.json"].count(name => {
+    read_file_bytes("exports/job-{number}/{name}") is some(bytes) and not bytes.is_empty()
+  })
+}
+
+test "whatever fails, a job is whole or isn't there" with scenarios {
+  with_design([flood(:front_left, 150)], () => {
+    program = launch()
+    simulate(() => {
+      program.type_text("ey")
+      wait(1s)
+    })
+
+    expect files_in_job(1) is 0 | 4
+    expect files_in_job(1) == 4 or not screen(program).contains("Exported to")
+  })
+}
+
+test "two exports at once take turns, and each gets a job of its own" with scenarios {
+  with_design([], () => {
+    programs = [launch(), launch()]
+    simulate(only: [], () => {
+      for program in programs { program.type_text("ey") }
+      wait(1m)
+    })
+
+    expect programs.all(program => screen(program).contains("Exported to"))
+    expect files_in_job(1) == 4 and files_in_job(2) == 4
   })
 }
 

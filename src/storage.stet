@@ -27,6 +27,10 @@ fn create(path: Path, starter: Design) -> List<u8> {
 
 pub fn Saved.is_behind(self, current: Design) -> Bool { @shapes != some(current.shapes) }
 
+pub fn Saved.is_changed_by_others(self, path: Path) -> Bool {
+  file_changes.snapshot(path).bytes != some(@bytes.value)
+}
+
 // Saves any changes. It fails with `changed` if someone else has changed the file.
 pub fn Saved.catch_up(edit self, path: Path, current: Design) {
   if not @is_behind(current) { return }

@@ -2,6 +2,7 @@
 import extra/term_ui as ui
 import extra/tui { Frame, Run, Style }
 import ./app { App }
+import ./dialogs
 import ./garment { Landmark, Panel }
 import ./ink { Glyph }
 import ./keyboard
@@ -15,8 +16,9 @@ const landmark_mark = Glyph { text: "·", style: Style { color: :rgb(120, 255, 1
 const anchor_mark = Glyph { ..landmark_mark, text: "◆" }
 const tip_mark = Glyph { ..cursor_mark, text: "•" }
 
-// This runs again after every key or timer, so it changes the state only inside a handler.
-pub fn show(edit state: App) {
+// This runs again after every key or timer, so it changes the state only inside a handler. `export`
+// exports the design, and returns what to tell the designer.
+pub fn show(edit state: App, export: fn(App) -> Text) {
   size_tabs(state)
   ui.row(height: :fill, gap: 1, () => {
     ui.canvas((edit frame) => draw_preview(edit frame, state))
@@ -30,6 +32,7 @@ pub fn show(edit state: App) {
     ui.label(state.notice, style: Style { bold: true })
   }
 
+  dialogs.show(edit state, export)
   if state.has_unsurveyed_size() and ui.every("survey", survey_interval) {
     state.survey_next_size()
   }

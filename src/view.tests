@@ -20,7 +20,9 @@ fn Tester.new(shapes: [Shape], size: (Int, Int) = (80, 24)) -> Tester {
 // Returns the text on the screen after these keys.
 fn Tester.press(edit self, keys: Str) -> Text {
   @session.send_keys(keys)
-  @session.render((edit provider) => with ui.View = edit provider { show(edit @state) }).text()
+  @session
+    .render((edit provider) => with ui.View = edit provider { show(edit @state, _ => "Sent.") })
+    .text()
 }
 
 // Lets the other sizes be surveyed.
@@ -177,6 +179,15 @@ test "changes to two shapes are undone apart, and a new change ends redo" {
 test "a key that changes nothing isn't a step to undo" {
   var tester = Tester.new([flood(:front_left, 255)])
   expect tester.press("\tsu").contains("nothing to undo")
+}
+
+test "an export warns of a weak spot in a size that hasn't been looked at, and waits for y" {
+  at_knee = Shape { ..flood(:back_left, 120), across: 2, down: 12, length: 6, width: 6 }
+  var tester = Tester.new([at_knee, Shape { ..at_knee, landmark: :hem, down: -3 }])
+  expect tester.press("e").contains("more than the cloth can take in 1 size.")
+  expect not tester.press("c\r").contains("Sent.") and tester.shapes().size == 2
+  expect not tester.press("ny").contains("Sent.")
+  expect tester.press("ey").contains("Sent.")
 }
 
 type Choices = List<u8> where it.size <= 30

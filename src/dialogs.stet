@@ -1,0 +1,37 @@
+// What's shown over the preview: the question before an export.
+import extra/term_ui as ui
+import extra/tui { Style }
+import ./app { App }
+import ./job
+import ./survey { Survey }
+
+const width = 64
+
+// `export` does the work, and returns what to tell the designer.
+pub fn show(edit state: App, export: fn(App) -> Text) {
+  match state.dialog {
+    none => {}
+    some(:export(surveys)) => confirm_export(edit state, copy surveys, export)
+  }
+}
+
+fn confirm_export(edit state: App, surveys: [Survey], export: fn(App) -> Text) {
+  ui.dialog("export", "Export every size? y: yes, Esc: no", width: :at_most(width), gap: 1, () => {
+    weak_sizes = surveys.count(found => found.weak_cells > 0)
+    if weak_sizes > 0 {
+      limit = state.design.fabric.exposure_limit
+      ui.text(
+        "Shapes add up to more than the cloth can take in {weak_sizes.with_noun("size", "sizes")}. "
+          + "Those cells will be held at {limit}. To see the worst, press Esc and then !.",
+        style: Style { color: :red, bold: true },
+      )
+    }
+
+    ui.column(() => for line in job.size_table(state.design, surveys) { ui.label(line) })
+    if ui.is_pressed(:escape) or ui.is_pressed(:char('n')) { state.close_dialog() }
+    if ui.is_pressed(:char('y')) {
+      state.close_dialog()
+      state.tell(export(state))
+    }
+  })
+}
