@@ -12,7 +12,7 @@ import ./shape { Kind, Shape }
 import ./survey { Survey }
 import ./viewport { Zoom }
 
-pub type Dialog = export(surveys: List<Survey>)
+pub type Dialog = help | export(surveys: List<Survey>)
 
 pub type App {
   pub readonly design: Design,
@@ -124,5 +124,7 @@ pub fn App.go_to_peak(edit self) {
 }
 
 pub fn App.ask_to_export(edit self) { @dialog = :export(@survey_every_size()) }
+
+pub fn App.show_help(edit self) { @dialog = :help }
 
 pub fn App.close_dialog(edit self) { @dialog = none }

@@ -1,8 +1,9 @@
-// What's shown over the preview: the question before an export.
+// What's shown over the preview: the list of keys, and the question before an export.
 import extra/term_ui as ui
 import extra/tui { Style }
 import ./app { App }
 import ./job
+import ./keyboard
 import ./survey { Survey }
 
 const width = 64
@@ -11,8 +12,21 @@ const width = 64
 pub fn show(edit state: App, export: fn(App) -> Text) {
   match state.dialog {
     none => {}
+    some(:help) => help(edit state)
     some(:export(surveys)) => confirm_export(edit state, copy surveys, export)
   }
+}
+
+fn help(edit state: App) {
+  ui.dialog("help", "Keys. Esc: close", width: :at_most(width), gap: 1, () => {
+    ui.column(
+      () => for (keys, meaning) in keyboard.guide { ui.label("{keys.pad_end(8)}{meaning}") }
+    )
+    ui.text("A capital does the opposite: S L W R B F T O U N Z")
+    if ui.is_pressed(:escape) or ui.is_pressed(:char('?')) or ui.is_pressed(:char('q')) {
+      state.close_dialog()
+    }
+  })
 }
 
 fn confirm_export(edit state: App, surveys: [Survey], export: fn(App) -> Text) {

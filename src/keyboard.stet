@@ -7,12 +7,32 @@ import ./setting { Setting }
 const arrows: [(Key, Int, Int); 4] = [(:left, -1, 0), (:right, 1, 0), (:up, 0, -1), (:down, 0, 1)]
 const steps_with_shift = 5
 
+pub const guide: List<(Text, Text)> = [
+  ("arrows", "move the cursor or the held shape; Shift: faster"),
+  ("c p", "add a crease, add a patch"),
+  ("Enter", "pick up the shape at the cursor, or put it down"),
+  ("Tab", "hold the next shape; Shift: the one before"),
+  ("s l w", "more strength, length, width"),
+  ("r b f", "more rotation, bend, falloff"),
+  ("t", "tie the shape (+) to the next landmark (◆)"),
+  ("d m x", "copy it, mirror it to the other leg, remove it"),
+  ("o", "move it later in the list"),
+  ("u", "undo"),
+  ("n", "show the next size"),
+  ("z", "zoom in"),
+  ("v", "switch between washed shade and exposure"),
+  ("!", "go to the highest exposure in any size"),
+  ("e", "export every size"),
+  ("q", "quit; your work is saved as you go"),
+]
+
 pub fn handle(edit state: App) {
   ui.intercept_keys(_ => {
     state.tell("")
     false
   })
 
+  if ui.is_pressed(:char('?'), help: "keys") { state.show_help() }
   if state.held is none { free_keys(edit state) } else { holding_keys(edit state) }
   if ui.is_pressed(:char('c'), help: "crease") { state.add_shape(:crease) }
   if ui.is_pressed(:char('p'), help: "patch") { state.add_shape(:patch) }

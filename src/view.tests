@@ -190,6 +190,14 @@ test "an export warns of a weak spot in a size that hasn't been looked at, and w
   expect tester.press("ey").contains("Sent.")
 }
 
+test "the whole list of keys fits on a small terminal, and Esc closes it" {
+  var tester = Tester.new([])
+  screen = tester.press("?")
+  expect keyboard.guide.all(((_, meaning)) => screen.contains(meaning))
+  expect screen.contains("A capital does the opposite")
+  expect not tester.press("\x1b").contains("A capital")
+}
+
 type Choices = List<u8> where it.size <= 30
 
 test "after any keys, the preview and the surveys are current, and undo leads back" (
