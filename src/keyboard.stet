@@ -46,11 +46,11 @@ pub fn handle(edit state: App) {
 }
 
 fn free_keys(edit state: App) {
-  if ui.is_pressed(:enter, help: "pick up") { state.pick_up() }
+  if ui.is_pressed(:enter, help: "grab") { state.pick_up() }
 }
 
 fn holding_keys(edit state: App) {
-  if ui.is_pressed(:enter, help: "put down") or ui.is_pressed(:escape) { state.let_go() }
+  if ui.is_pressed(:enter, help: "drop") or ui.is_pressed(:escape) { state.let_go() }
   for setting in Setting.all {
     if ui.is_pressed(:char(setting.key)) { state.adjust(setting, 1) }
     if ui.is_pressed(:char(setting.down_key)) { state.adjust(setting, -1) }

@@ -46,8 +46,12 @@ fn scale_glyph(fabric: Fabric, exposure: Level) -> Glyph {
 fn size_facts(found: Survey, fabric: Fabric) {
   ui.label("Marking time {laser.time_text(found.marking_time)}")
   ui.label("Peak {found.peak}, limit {fabric.exposure_limit}")
-  legend(ink.weak, "Over limit: {found.weak_cells.with_commas()}")
-  legend(ink.unknown, "Unknown shade: {found.unknown_cells.with_commas()}")
+  legend(ink.weak, "Over limit: {cells(found.weak_cells)}")
+  legend(ink.unknown, "Unknown: {cells(found.unknown_cells)}")
+}
+
+fn cells(count: Size) -> Text {
+  if count == 1 { "1 cell" } else { "{count.with_commas()} cells" }
 }
 
 fn legend(glyph: Glyph, meaning: Str) {

@@ -63,10 +63,10 @@ test "a weak spot in another size is flagged, and ! goes to it" {
   at_knee = Shape { ..flood(:back_left, 120), across: 2, down: 12, length: 6, width: 6 }
   var tester = Tester.new([at_knee, Shape { ..at_knee, landmark: :hem, down: -3 }])
   screen = tester.rest()
-  expect screen.starts_with(" short ! doll") and screen.contains("Over limit: 0")
+  expect screen.starts_with(" short ! doll") and screen.contains("Over limit: 0 cells")
 
   found = tester.press("!")
-  expect found.contains("Over limit: 1") and found.contains("Exposure 240, held at 200")
+  expect found.contains("Over limit: 1 cell") and found.contains("Exposure 240, held at 200")
   expect tester.state.jeans().name == "short"
 }
 
@@ -196,6 +196,12 @@ test "the whole list of keys fits on a small terminal, and Esc closes it" {
   expect keyboard.guide.all(((_, meaning)) => screen.contains(meaning))
   expect screen.contains("A capital does the opposite")
   expect not tester.press("\x1b").contains("A capital")
+}
+
+test "the help line fits in 80 columns, so the preview doesn't change its size" {
+  var tester = Tester.new([])
+  last_line = tester.press(each("", "c")).lines()[23]
+  expect last_line.starts_with("? keys") and last_line.contains("q quit")
 }
 
 type Choices = List<u8> where it.size <= 30
