@@ -1,0 +1,127 @@
+#!/usr/bin/env python3
+"""Exports from the built program, and checks the grids against the design's file alone."""
+import fcntl
+import json
+import os
+import pty
+import random
+import select
+import struct
+import subprocess
+import termios
+import time
+
+
+def run(name, steps, *options):
+    """For each step, waits for its text to be drawn and then types its keys."""
+    ours, theirs = pty.openpty()
+    fcntl.ioctl(theirs, termios.TIOCSWINSZ, struct.pack("HHHH", 40, 120, 0, 0))
+    command = [os.environ["PROGRAM"], f"{name}.json", "--out", name, *options]
+    child = subprocess.Popen(command, stdin=theirs, stdout=theirs, stderr=theirs)
+    try:
+        for text, keys in steps:
+            seen, deadline = b"", time.monotonic() + 100
+            while text.encode() not in seen:
+                assert child.poll() is None and time.monotonic() < deadline, (text, seen[-500:])
+                if select.select([ours], [], [], 0.1)[0]:
+                    seen += os.read(ours, 1 << 16)
+            os.write(ours, keys.encode())
+        deadline = time.monotonic() + 30
+        while child.poll() is None and time.monotonic() < deadline:
+            if select.select([ours], [], [], 0.1)[0]:
+                os.read(ours, 1 << 16)
+        assert child.poll() == 0
+    finally:
+        child.kill()
+
+
+def load(name):
+    with open(f"{name}.json") as file:
+        return json.load(file)
+
+
+def export(name, design):
+    """Returns each size's width, height and cells."""
+    with open(f"{name}.json", "w") as file:
+        json.dump(design, file)
+    run(name, [("Marking time", "e"), ("Export every size?", "y"), ("Exported to", "q")])
+    grids = []
+    for size in design["sizes"]:
+        with open(f"{name}/job-1/{size['name']}.pgm", "rb") as file:
+            magic, _comment, dimensions, most, cells = file.read().split(b"\n", 4)
+        width, height = map(int, dimensions.split())
+        assert (magic, most, len(cells)) == (b"P5", b"255", width * height)
+        grids.append((width, height, cells))
+    return grids
+
+
+def point(text):
+    return tuple(map(int, text.split(",")))
+
+
+def points_of(trim):
+    if trim["kind"] == "rivet":
+        (x, y), radius = point(trim["center"]), trim["radius"]
+        reach = range(-radius, radius + 1)
+        return [(x + a, y + b) for a in reach for b in reach if a * a + b * b <= radius * radius]
+    xs, ys = map(sorted, zip(point(trim["corner"]), point(trim["opposite"])))
+    return [(x, y) for x in range(xs[0], xs[1] + 1) for y in range(ys[0], ys[1] + 1)]
+
+
+def check_limit_and_trims(design, grids):
+    cell_mm = design["laser"]["cell_mm"]
+    for size, (width, _, cells) in zip(design["sizes"], grids):
+        assert max(cells) == design["fabric"]["exposure_limit"]
+        for trim in size["trims"]:
+            for x, y in points_of(trim):
+                assert cells[y // cell_mm * width + x // cell_mm] == 0, (size["name"], x, y)
+
+
+PANELS = ["front_right", "front_left", "back_left", "back_right"]
+LANDMARKS = ["waist", "pocket", "crotch", "thigh", "knee", "hem"]
+rng = random.Random(1)
+
+
+def random_shape(reach):
+    return {
+        "kind": rng.choice(["crease", "patch"]),
+        "panel": rng.choice(PANELS),
+        "landmark": rng.choice(LANDMARKS),
+        "across": rng.randint(-reach, reach),
+        "down": rng.randint(-reach, reach),
+        "length": rng.randint(1, 500),
+        "width": rng.randint(1, 200),
+        "angle": rng.randrange(360),
+        "strength": rng.randrange(256),
+    }
+
+
+run("blank", [("Marking time", "q")], "--blank")
+assert load("blank")["shapes"] == []
+
+# The sample, with a wash over every trim and many shapes that overlap.
+run("sample", [("Marking time", "q")])
+design = load("sample")
+for panel in PANELS:
+    flood = {"kind": "patch", "landmark": "waist", "length": 900, "width": 900, "strength": 90}
+    design["shapes"].append({**flood, "panel": panel})
+design["shapes"] += [random_shape(100) for _ in range(100)]
+grids = export("busy", design)
+check_limit_and_trims(design, grids)
+rng.shuffle(design["shapes"])
+assert export("shuffled", design) == grids
+
+# The largest grid that there can be: the whole bed, in cells of 1 mm.
+size = design["sizes"][0]
+for index, panel in enumerate(PANELS):
+    left, right = 750 * index, 750 * (index + 1)
+    size[panel] = {
+        "outline": [f"{left},0", f"{right},0", f"{right},3000", f"{left},3000"],
+        "landmarks": {name: f"{left + 375},{250 + 500 * n}" for n, name in enumerate(LANDMARKS)},
+    }
+design["sizes"] = [size]
+design["laser"]["cell_mm"] = 1
+design["shapes"] += [random_shape(400) for _ in range(200)]
+grids = export("largest", design)
+assert grids[0][:2] == (3000, 3000)
+check_limit_and_trims(design, grids)
