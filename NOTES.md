@@ -13,3 +13,17 @@
 5. I'm told of every spot where my shapes add up to more than the limit, in every size, before I export.
 6. A shape follows its landmark from size to size.
 7. I don't lose my work, and nobody else's change to the file is overwritten.
+
+## Other rules
+- A shape marks only its own panel. One that's carried onto another panel is tied to the nearest landmark there.
+- A cell belongs to the panel that its center is on. Where outlines overlap, the first of front right, front left, back left and back right has it.
+- A cell that only touches the edge of a rivet or a label is 0 too.
+- Left and right are the wearer's. Mirroring takes the two legs to lie as mirror images on the bed.
+- The shade of a cell that's held at the limit is that of the limit. Between two swatches, red, green and blue are each interpolated in a straight line.
+- With no swatch at exposure 0, even unmarked cloth has an unknown shade. Two swatches with one exposure are refused.
+- One cell is enough for a `!` or a `?` at any zoom, and `!` wins where there are both.
+- The marking time counts a row change for each row that has a mark, a sweep from its first mark to its last, and the dwell. It leaves out loading the garment, and is rounded up to a second.
+- A size's name is also its file's name, so it may have only A to Z, a to z, digits, `-` and `_`, and two can't differ only in case.
+- A design's file with an unknown or repeated name, or a number out of range, is refused and left alone.
+- If another program changes the design's file while it's open, nothing more is saved there or exported. Work that can't be saved by the end goes to `unsaved-N.json` in the export folder, or failing that is printed, and the exit code is 1.
+- A run of moves, or of steps of one setting, is undone at once. Undo doesn't outlast the session.
