@@ -54,4 +54,4 @@ For every design:
 - In every size, a shape's center is at its stretched offset from that size's landmark, to within a millimeter.
 
 ## What's only tested
-The profiles of creases and patches, which cells are on which panel, the marking time, the screen and the keys, and that the preview and its warnings are up to date. So are reading and saving the design, and that an export passes the fabric's limit to the proved code and writes the bytes that it gets back. Saves and exports are tested against crashes, a failing disk and a second copy of the program. A script checks the built program's grids against the design's file.
+The profile of a crease or a patch around its center, looking up a landmark by its name, how far a grid extends, which cells are on which panel, the marking time, the screen and the keys, and that the preview and its warnings are up to date. So are reading and saving the design, and that an export passes the fabric's limit to the proved code and writes the bytes that it gets back. Saves and exports are tested against crashes, a failing disk and a second copy of the program. A script checks the built program's grids against the design's file.

@@ -1,3 +1,4 @@
+import ./fixtures { doll_jeans }
 import ./sample
 
 fn square(left: Int, top: Int) -> Area { Area { left, top, right: left + 2, bottom: top + 2 } }
@@ -31,6 +32,23 @@ test "each landmark of the sample jeans is on its own panel" {
       }
     }
   }
+}
+
+test "panels and landmarks are found by their names" {
+  jeans = doll_jeans()
+  expect [Panel.front_right, :front_left, :back_left, :back_right].map(
+    panel => jeans.landmark(panel, :knee).x
+  ) == [20, 60, 110, 160]
+  expect [Landmark.waist, :pocket, :crotch, :thigh, :knee, :hem].map(
+    landmark => jeans.landmark(:back_left, landmark).y
+  ) == [0, 10, 15, 20, 30, 55]
+}
+
+test twin {
+  :front_right => :front_left
+  :front_left  => :front_right
+  :back_left   => :back_right
+  :back_right  => :back_left
 }
 
 test "there's no panel between the legs" {

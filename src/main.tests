@@ -204,6 +204,13 @@ test "a file that isn't a design is left alone" with scenarios {
   })
 }
 
+test "it says so if the design's file can't be made" with scenarios {
+  with_design([], () => {
+    result = run_command("nowhere/new.json")
+    expect result.exit_code == 1 and result.stderr.contains("no such file or folder")
+  })
+}
+
 test "it says so if there's no terminal" with scenarios {
   with_design([], () => {
     result = run_command("doll.json")

@@ -97,6 +97,11 @@ test "a new shape is at the cursor, tied to the nearest landmark, and shows at o
   expect tester.state.survey().peak > 0
 }
 
+test "with no shapes, the keys for a shape do nothing" {
+  var tester = Tester.new([])
+  expect tester.press("\t\rsdmxot!").contains("At 60,30 mm") and tester.shapes().is_empty()
+}
+
 test "a shape can't be added off the cloth, and the notice lasts until the next key" {
   var tester = Tester.new([])
   expect tester.press(right.repeat(2) + "c").contains("Move the cursor onto the cloth first.")
@@ -150,6 +155,9 @@ test "shapes can be mirrored, copied, reordered and removed" {
   _ = tester.press("OOO")
   expect tester.shapes().map(shape => shape.strength) == [85, 80, 80]
   expect tester.state.grid.value == before
+
+  _ = tester.press("o")
+  expect tester.shapes().map(shape => shape.strength) == [80, 85, 80]
 
   _ = tester.press("x")
   expect tester.shapes().map(shape => shape.strength) == [80, 80] and tester.state.held is none
