@@ -37,6 +37,10 @@ pub spec fn Area.has(self, point: Point) -> Bool {
   @left <= point.x <= @right and @top <= point.y <= @bottom
 }
 
+pub spec fn Area.has_part_of_bed(self) -> Bool {
+  max(@left, 0) <= min(@right, max_mm) and max(@top, 0) <= min(@bottom, max_mm)
+}
+
 // Returns the stretches of a level line that lie inside a closed outline, from left to right.
 pub fn stretches_inside(outline: [Point], y: F64) -> List<(F64, F64)> {
   var crossings = List<F64>()

@@ -1,6 +1,5 @@
 // The intensity grid that goes to the laser, as a binary PGM file: a header, and then one byte for
 // each cell, row by row.
-import ./bed { Point }
 import ./fabric { Level }
 import ./garment { Garment }
 import ./grid { Cell, CellSize, Grid }
@@ -27,7 +26,9 @@ pub fn encode(jeans: Garment, shapes: [Shape], cell_mm: CellSize, limit: Level) 
   // **Trims.** A cell of the file is 0 if any point of a rivet or a label is in it or on its edge.
   claim every row in 0..height {
     every column in 0..width {
-      if is_over_trim(jeans, cell_mm, column, row) { result[start + row * width + column] == 0 }
+      if grid.is_over_trim(jeans, cell_mm, column, row) {
+        result[start + row * width + column] == 0
+      }
     }
   }
 
@@ -44,16 +45,6 @@ pub fn encode(jeans: Garment, shapes: [Shape], cell_mm: CellSize, limit: Level) 
 
   exposed = grid.expose(jeans, shapes, cell_mm)
   concat([header(exposed.width, exposed.rows.size, cell_mm), intensities(exposed, limit)])
-}
-
-spec fn is_over_trim(jeans: Garment, cell_mm: Int, column: Int, row: Int) -> Bool {
-  any trim in jeans.trims {
-    any point: Point {
-      trim.covers(point)
-        and column * cell_mm <= point.x <= (column + 1) * cell_mm
-        and row * cell_mm <= point.y <= (row + 1) * cell_mm
-    }
-  }
 }
 
 fn header(width: Int, height: Int, cell_mm: CellSize) -> Text {

@@ -101,6 +101,11 @@ pub fn Garment.nearest_landmark(self, panel: Panel, point: Point) -> Landmark {
 
 // Returns the bottom right corner of the part of the bed that the garment takes up.
 pub fn Garment.far_corner(self) -> Point {
+  // No outline goes beyond it, so a grid leaves out no cloth.
+  claim every panel: Panel {
+    every point in @piece(panel).outline { point.x <= result.x and point.y <= result.y }
+  }
+
   var corner = Point { x: 0, y: 0 }
   for panel in Panel.all {
     for point in @piece(panel).outline {
@@ -142,8 +147,23 @@ pub spec fn Trim.covers(self, point: Point) -> Bool {
 
 // Returns whether any part of the trim is in the area, or on its edge.
 pub fn Trim.touches(self, area: Area) -> Bool {
-  claim every point: Point {
-    if area.has(point) and @covers(point) { result }
+  claim if area.has_part_of_bed() {
+    result == any point: Point { area.has(point) and @covers(point) }
+  }
+
+  // If any point of the trim is in the area, this one is.
+  spec start = match self {
+    :rivet(Rivet { center, .. }) => center
+    :label(Label { corner, .. }) => corner
+  }
+
+  spec witness = bed.nearest_point(
+    max(area.left, min(start.x, area.right)),
+    max(area.top, min(start.y, area.bottom)),
+  )
+  prove if area.has_part_of_bed() { area.has(witness) }
+  prove every point: Point {
+    if area.has(point) and @covers(point) { @covers(witness) }
   }
 
   match self {

@@ -60,3 +60,11 @@ test "there's no panel between the legs" {
 
 expect SizeName.of(each("", "32/34", "..", "W 32")) is none
 expect SizeName.of("W32-L34") is not none
+
+type Radius = Int where 0 <= it <= 400
+
+test "a rivet of any size reaches just as far as its radius" (radius: Radius) {
+  rivet = Trim.rivet(Rivet { center: Point { x: 500, y: 500 }, radius })
+  expect rivet.touches(square(500 + radius, 499))
+  expect not rivet.touches(square(501 + radius, 499))
+}

@@ -36,11 +36,26 @@ pub fn expose(jeans: Garment, shapes: [Shape], cell_mm: CellSize) -> Grid {
     }
   }
 
+  // **Trims.** A cell is left out for a trim exactly when some point of one is in it.
+  claim every row in 0..result.rows.size {
+    every column in 0..result.width {
+      (result.rows[row][column] is :trim) == is_over_trim(jeans, cell_mm, column, row)
+    }
+  }
+
   corner = jeans.far_corner()
   width = corner.x.ceil_div(cell_mm)
   rows = List.filled_by(corner.y.ceil_div(cell_mm), row => {
     expose_row(jeans, shapes, cell_mm, width, row)
   })
+
+  prove every row in 0..rows.size {
+    every column in 0..width {
+      (rows[row][column] is :trim) == is_over_trim(jeans, cell_mm, column, row)
+    }
+  } by {
+    touching_is_covering(jeans, cell_mm, column, row)
+  }
 
   Grid { cell_mm, width, rows }
 }
@@ -78,6 +93,17 @@ fn cell_area(column: Mm, row: Mm, cell_mm: CellSize) -> Area {
   Area { left, top, right: left + cell_mm, bottom: top + cell_mm }
 }
 
+// Says whether any point of a rivet or a label is in a cell or on its edge.
+pub spec fn is_over_trim(jeans: Garment, cell_mm: Int, column: Int, row: Int) -> Bool {
+  any trim in jeans.trims {
+    any point: Point {
+      trim.covers(point)
+        and column * cell_mm <= point.x <= (column + 1) * cell_mm
+        and row * cell_mm <= point.y <= (row + 1) * cell_mm
+    }
+  }
+}
+
 pub spec fn is_cell_at(
   cell: Cell,
   jeans: Garment,
@@ -91,6 +117,13 @@ pub spec fn is_cell_at(
   panel = jeans.section(y).panel_at(x) else return cell is :bare
   cell is :cloth(total)
     and total == shapes.sum(shape => Int(shape.stamp(jeans).exposure(panel, x, y)))
+}
+
+proof fn touching_is_covering(jeans: Garment, cell_mm: CellSize, column: Mm, row: Mm) {
+  require column * cell_mm < bed.max_mm, row * cell_mm < bed.max_mm
+
+  claim jeans.trims.any(trim => trim.touches(cell_area(column, row, cell_mm)))
+    == is_over_trim(jeans, cell_mm, column, row)
 }
 
 // **Any order.** Reordering the shapes changes no cell.
