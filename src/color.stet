@@ -22,6 +22,7 @@ pub fn Color.toward(self, other: Color, part: u8, whole: u8) -> Color {
   require part <= whole, whole > 0
 
   claim result.is_between(self, other)
+  claim result.is_on_line(self, other, part, whole)
 
   Color {
     red: mix(@red, other.red, part, whole),
@@ -36,10 +37,23 @@ pub spec fn Color.is_between(self, a: Color, b: Color) -> Bool {
     and min(a.blue, b.blue) <= @blue <= max(a.blue, b.blue)
 }
 
+// Says whether red, green and blue are each `part` out of `whole` of the way from `a` to `b`, to
+// the nearest whole number.
+pub spec fn Color.is_on_line(self, a: Color, b: Color, part: Int, whole: Int) -> Bool {
+  is_part_way(@red, a.red, b.red, part, whole)
+    and is_part_way(@green, a.green, b.green, part, whole)
+    and is_part_way(@blue, a.blue, b.blue, part, whole)
+}
+
+spec fn is_part_way(value: Int, from: Int, to: Int, part: Int, whole: Int) -> Bool {
+  2 * ((value - from) * whole - (to - from) * part).abs() <= whole
+}
+
 fn mix(from: u8, to: u8, part: u8, whole: u8) -> u8 {
   require part <= whole, whole > 0
 
   claim min(from, to) <= result <= max(from, to)
+  claim is_part_way(result, from, to, part, whole)
 
   u8((Int(from) * (whole - part) + Int(to) * part + whole / 2) / whole)
 }

@@ -25,13 +25,22 @@ fn has_distinct_exposures(swatches: [Swatch]) -> Bool {
 // isn't one on each side.
 pub fn Fabric.shade(self, exposure: Level) -> Color? {
   // **Unknown shades.** A shade is unknown exactly when it's beyond the tested swatches.
-  claim (result is none)
-    == (@swatches.all(swatch => swatch.exposure < exposure)
-      or @swatches.all(swatch => swatch.exposure > exposure))
+  claim (result is none) == @is_beyond_swatches(exposure)
 
-  // A tested exposure shows as it was measured, and no prediction is outside what was measured.
+  // A tested exposure shows as it was measured.
   claim every swatch in @swatches {
     if swatch.exposure == exposure { result == some(swatch.color) }
+  }
+
+  // Any other is on the straight line between the nearest two, and so isn't outside their colors.
+  claim every a in @swatches {
+    every b in @swatches {
+      if a.exposure < exposure < b.exposure and @has_no_swatch_between(a, b) {
+        result is some(color)
+          and color.is_on_line(a.color, b.color, exposure - a.exposure, b.exposure - a.exposure)
+          and color.is_between(a.color, b.color)
+      }
+    }
   }
 
   claim if result is some(color) {
@@ -48,6 +57,15 @@ pub fn Fabric.shade(self, exposure: Level) -> Color? {
     try @swatches.filter(swatch => swatch.exposure >= exposure).min_by(swatch => swatch.exposure)
   if below.exposure == above.exposure { return below.color }
   below.color.toward(above.color, exposure - below.exposure, above.exposure - below.exposure)
+}
+
+pub spec fn Fabric.is_beyond_swatches(self, exposure: Int) -> Bool {
+  @swatches.all(swatch => swatch.exposure < exposure)
+    or @swatches.all(swatch => swatch.exposure > exposure)
+}
+
+spec fn Fabric.has_no_swatch_between(self, a: Swatch, b: Swatch) -> Bool {
+  every swatch in @swatches { not a.exposure < swatch.exposure < b.exposure }
 }
 
 // Returns the shade of every level, to look up for one cell after another.
