@@ -50,10 +50,7 @@ pub fn App.survey(self) -> Survey {
   @surveys[@size] else panic("the shown size is always surveyed")
 }
 
-pub fn App.cell_at_cursor(self) -> Cell {
-  row = @grid.rows.get(@cursor.y / @grid.cell_mm) else return :bare
-  row.get(@cursor.x / @grid.cell_mm) else :bare
-}
+pub fn App.cell_at_cursor(self) -> Cell { @grid.cell_at(@cursor) }
 
 // Returns the far corner of the largest size, so that every size is drawn at one scale.
 pub fn App.far_corner(self) -> Point {

@@ -19,8 +19,19 @@ pub type Grid {
 }
   claim @rows.size <= bed.max_mm
   claim every row in @rows { row.size == @width }
+  // Every cell starts on the bed.
+  claim (@width - 1) * @cell_mm < bed.max_mm and (@rows.size - 1) * @cell_mm < bed.max_mm
+
+pub fn Grid.cell_at(self, point: Point) -> Cell {
+  row = @rows.get(point.y / @cell_mm) else return :bare
+  row.get(point.x / @cell_mm) else :bare
+}
 
 pub fn Grid.middle_of(self, column: Int, row: Int) -> Point {
+  claim if 0 <= column < @width and 0 <= row < @rows.size {
+    result.x / @cell_mm == column and result.y / @cell_mm == row
+  }
+
   bed.nearest_point(column * @cell_mm + @cell_mm / 2, row * @cell_mm + @cell_mm / 2)
 }
 

@@ -23,6 +23,17 @@ pub fn of(exposed: Grid, fabric: Fabric, laser: Laser) -> Survey {
     row.count(cell => cell is :cloth(total) and total > fabric.exposure_limit)
   })
 
+  // So a size is flagged exactly when it has such a cell.
+  claim (result.weak_cells > 0) == (result.peak > fabric.exposure_limit)
+
+  // **Unknown shades.** Every cell whose exported level is beyond the swatches is counted, and no
+  // other.
+  claim result.unknown_cells == exposed.rows.sum(row => row.count(cell => {
+    cell is :cloth(total) and fabric.is_beyond_swatches(min(total, fabric.exposure_limit))
+  }))
+
+  claim is_peak(exposed, result.peak, result.peak_at)
+
   limit = fabric.exposure_limit
   shades = fabric.shades()
   (peak, peak_at) = find_peak(exposed)
@@ -37,10 +48,31 @@ pub fn of(exposed: Grid, fabric: Fabric, laser: Laser) -> Survey {
   }
 }
 
+// Says whether no cell has more than `peak`, and the one at `place` has just that, unless it's 0.
+pub spec fn is_peak(exposed: Grid, peak: Int, place: Point) -> Bool {
+  exposed.rows.all(row => has_at_most(row, peak))
+    and (peak == 0 or (exposed.cell_at(place) is :cloth(total) and total == peak))
+}
+
+spec fn has_at_most(cells: [Cell], most: Int) -> Bool {
+  every cell in cells {
+    if cell is :cloth(total) { total <= most }
+  }
+}
+
 fn find_peak(exposed: Grid) -> (Size, Point) {
+  claim is_peak(exposed, result.0, result.1)
+
   var peak: Size = 0, place = Point { x: 0, y: 0 }
   for row, cells in exposed.rows {
+    invariant every done in 0..row { has_at_most(exposed.rows[done], peak) }
+    invariant peak == 0 or exposed.cell_at(place) == :cloth(peak)
+
     for column, cell in cells {
+      invariant every done in 0..row { has_at_most(exposed.rows[done], peak) }
+      invariant has_at_most(cells[..column], peak)
+      invariant peak == 0 or exposed.cell_at(place) == :cloth(peak)
+
       if cell is :cloth(total) and total > peak {
         (peak, place) = (total, exposed.middle_of(column, row))
       }
