@@ -137,6 +137,25 @@ proof fn touching_is_covering(jeans: Garment, cell_mm: CellSize, column: Mm, row
     == is_over_trim(jeans, cell_mm, column, row)
 }
 
+// **Own panel.** Adding a shape changes no cell of another panel, and none that's off the cloth.
+pub proof fn other_panels_are_left_alone(
+  jeans: Garment,
+  shapes: [Shape],
+  added: Shape,
+  with_added: [Shape],
+  cell_mm: CellSize,
+  column: Mm,
+  row: Mm,
+) {
+  spec before = expose(jeans, shapes, cell_mm)
+
+  require with_added == shapes + [added]
+  require column < before.width, row < before.rows.size
+  require jeans.section(middle(row, cell_mm)).panel_at(middle(column, cell_mm)) != some(added.panel)
+
+  claim expose(jeans, with_added, cell_mm).rows[row][column] == before.rows[row][column]
+}
+
 // **Any order.** Reordering the shapes changes no cell.
 pub proof fn order_is_ignored(jeans: Garment, a: [Shape], b: [Shape], cell_mm: CellSize) {
   require is_permutation(a, b)

@@ -85,7 +85,7 @@ pub type Stamp {
 pub fn Shape.stamp(self, jeans: Garment) -> Stamp {
   (x, y) = @center(jeans)
   (stretch_x, stretch_y) = (F64(jeans.grade.across) / 100.0, F64(jeans.grade.down) / 100.0)
-  (cos, sin) = (F64(@angle).to_radians().cos(), F64(@angle).to_radians().sin())
+  (cos, sin) = cos_and_sin(@angle)
   (along, aside) = (F64(@length) / 2.0, F64(@width) / 2.0 + F64(@bend).abs())
   Stamp {
     shape: self,
@@ -98,6 +98,18 @@ pub fn Shape.stamp(self, jeans: Garment) -> Stamp {
     reach_x: (along * cos.abs() + aside * sin.abs()) * stretch_x + 1.0,
     reach_y: (along * sin.abs() + aside * cos.abs()) * stretch_y + 1.0,
   }
+}
+
+fn cos_and_sin(angle: Degrees) -> (F64, F64) {
+  claim -1.0 <= result.0 <= 1.0 and -1.0 <= result.1 <= 1.0
+
+  radians = F64(angle).to_radians()
+  (within_one(radians.cos()), within_one(radians.sin()))
+}
+
+// This changes no sine or cosine. It's how the proofs know their range.
+fn within_one(x: F64) -> F64 {
+  if x > 1.0 { 1.0 } else if x >= -1.0 { x } else { -1.0 }
 }
 
 // Returns where the shape's two ends are on the bed, to the nearest millimeter.
@@ -115,14 +127,22 @@ pub fn Stamp.reaches_row(self, y: F64) -> Bool { (y - @y).abs() < @reach_y }
 // Returns the exposure that the stamp gives to a place on a panel. It gives none to other panels.
 pub fn Stamp.exposure(self, panel: Panel, x: F64, y: F64) -> Level {
   claim result <= @shape.strength
-  claim if not @reaches_row(y) { result == 0 }
+  claim if not @reaches_row(y) or panel != @shape.panel { result == 0 }
 
   if panel != @shape.panel or not @reaches_row(y) or (x - @x).abs() >= @reach_x { return 0 }
-  Level((F64(@shape.strength) * @coverage(x, y) + 0.5).to_int_clamped(0, @shape.strength))
+  part_of(@shape.strength, @coverage(x, y))
+}
+
+fn part_of(strength: Level, part: F64) -> Level {
+  claim if 0.9999 <= part <= 1.0001 { result == strength }
+
+  Level((F64(strength) * part + 0.5).to_int_clamped(0, strength))
 }
 
 // Returns the part of its strength that the stamp has at a place, from 0 to 1.
 fn Stamp.coverage(self, x: F64, y: F64) -> F64 {
+  claim if x == @x and y == @y and @is_in_range() { 0.9999 <= result <= 1.0001 }
+
   (right, down) = ((x - @x) * @shrink_x, (y - @y) * @shrink_y)
 
   // In the shape's own frame, both of these run from -1 to 1.
@@ -141,10 +161,54 @@ fn Stamp.coverage(self, x: F64, y: F64) -> F64 {
   }
 }
 
+// This is true of every stamp, and rules out overflow and NaN.
+spec fn Stamp.is_in_range(self) -> Bool {
+  @x.abs() <= 1e5
+    and @y.abs() <= 1e5
+    and 0.4 <= @shrink_x <= 2.1
+    and 0.4 <= @shrink_y <= 2.1
+    and -1.0 <= @cos <= 1.0
+    and -1.0 <= @sin <= 1.0
+}
+
 // Rises smoothly from 0 at the edge, where `depth` is 0, to 1 at `falloff` percent of the way in.
 fn fade_in(depth: F64, falloff: Percent) -> F64 {
   if depth <= 0.0 { return 0.0 }
   if depth * 100.0 >= F64(falloff) { return 1.0 }
   t = depth * 100.0 / F64(falloff)
   t * t * (3.0 - 2.0 * t)
+}
+
+// **Around the center.** In every size, a shape has its whole strength at its center, and
+// `Stamp.exposure` claims that it has no more anywhere.
+pub proof fn is_strongest_at_center(shape: Shape, jeans: Garment) {
+  spec center = shape.center(jeans)
+  claim shape.stamp(jeans).exposure(shape.panel, F64(center.0), F64(center.1)) == shape.strength
+
+  spec stamp = shape.stamp(jeans)
+  prove F64(center.0) - stamp.x == 0.0 and F64(center.1) - stamp.y == 0.0
+  prove 0.4 <= stamp.shrink_x <= 2.1 and 0.4 <= stamp.shrink_y <= 2.1
+  prove stamp.reach_x >= 0.5 and stamp.reach_y >= 0.5
+  prove 0.9999 <= stamp.coverage(F64(center.0), F64(center.1)) <= 1.0001
+}
+
+// What it gives to a place depends only on the size's stretch, and on where that place is from the
+// center. So all of the shape moves with its landmark.
+pub proof fn moves_with_center(
+  shape: Shape,
+  a: Garment,
+  b: Garment,
+  in_a: (F64, F64),
+  in_b: (F64, F64),
+) {
+  require a.grade == b.grade
+  require identical(from_center(shape, a, in_a), from_center(shape, b, in_b))
+
+  claim shape.stamp(a).exposure(shape.panel, in_a.0, in_a.1)
+    == shape.stamp(b).exposure(shape.panel, in_b.0, in_b.1)
+}
+
+spec fn from_center(shape: Shape, jeans: Garment, place: (F64, F64)) -> (F64, F64) {
+  (x, y) = shape.center(jeans)
+  (place.0 - F64(x), place.1 - F64(y))
 }

@@ -42,6 +42,13 @@ test "a shape turns clockwise, and a bend lowers its ends" {
   expect exposure_near(bent, each(-25, 25), 20) == 71 and exposure_near(bent, 25, 0) == 0
 }
 
+test "a shape turns by the true sine and cosine of every angle" {
+  for angle in 0..360 {
+    radians = F64(angle).to_radians()
+    expect cos_and_sin(angle) == (radians.cos(), radians.sin())
+  }
+}
+
 test "the tips are at the ends of a turned and bent shape" {
   shape = Shape { ..crease, angle: 90, bend: 10 }
   (x, y) = shape.center(sample.sizes()[2])
