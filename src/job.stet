@@ -4,6 +4,7 @@ import io
 import system
 import ./bitmap
 import ./design { Design }
+import ./garment { Garment }
 import ./laser
 import ./storage
 import ./survey { Survey }
@@ -14,6 +15,21 @@ const time_for_others = 30s
 // Each job gets a new folder, which appears whole or not at all. So an operator never finds grids
 // from two versions of a design side by side. Returns that folder.
 pub fn export(out: Path, wash: Design) -> Path {
+  // **The right grid.** A size's file has that size's grid, made with the design's own shapes, cell
+  // size and limit. The job's only other files are its report and its design.
+  claim before add_file(_, name, bytes) {
+    wash.sizes.any(jeans => name == grid_name(jeans) and is_grid_of(bytes, wash, jeans))
+      or (name == "report.txt" and bytes == report(wash).bytes)
+      or (name == "design.json" and bytes == wash.to_json().bytes)
+  }
+
+  claim never uses file_trees.TreeWriter.add_file except [add_file]
+
+  // No size is left out.
+  claim if succeeds {
+    every jeans in wash.sizes { add_file(name: grid_name(jeans)) returned _ }
+  }
+
   io.make_folders(out)
   _lock = io.lock("{out}/", wait: time_for_others)
   folder: Path = "{out}/job-{storage.next_number(out, "job-")}"
@@ -21,14 +37,24 @@ pub fn export(out: Path, wash: Design) -> Path {
   file_trees.save_tree_with(folder, options, (edit tree) => {
     for jeans in wash.sizes {
       grid = bitmap.encode(jeans, wash.shapes, wash.laser.cell_mm, wash.fabric.exposure_limit)
-      tree.add_file("{jeans.name}.pgm", add => add(grid))
+      add_file(edit tree, "{jeans.name}.pgm", grid)
     }
 
-    tree.add_file("report.txt", add => add(report(wash)))
-    tree.add_file("design.json", add => add(wash.to_json()))
+    add_file(edit tree, "report.txt", report(wash))
+    add_file(edit tree, "design.json", wash.to_json())
   })
 
   folder
+}
+
+fn grid_name(jeans: Garment) -> Text { "{jeans.name}.pgm" }
+
+spec fn is_grid_of(bytes: [u8], wash: Design, jeans: Garment) -> Bool {
+  bytes == bitmap.encode(jeans, wash.shapes, wash.laser.cell_mm, wash.fabric.exposure_limit)
+}
+
+fn add_file(edit tree: file_trees.TreeWriter, name: Str, bytes: [u8]) {
+  tree.add_file(name, add => add(bytes))
 }
 
 fn report(wash: Design) -> Text {
