@@ -32,12 +32,38 @@ pub type App {
   pub readonly dialog: Dialog? = none,
   history: History = History.new(),
 }
+  claim @size < @design.sizes.size and @surveys.size == @design.sizes.size
+
+  // **Never out of date.** The preview's grid and every survey are those of the shapes as they are
+  // now, and the shown size always has a survey.
+  claim @grid.value == @design.expose(@design.sizes[@size])
+  claim @surveys[@size] is some(shown) and survey.is_peak(@grid.value, shown.peak, shown.peak_at)
+  claim every size, found in @surveys {
+    if found is some(known) { known == @design.survey_size(size) }
+  }
+
+  // The question before an export has a current survey of every size.
+  claim if @dialog is some(:export(surveys)) { is_every_survey(surveys, @design) }
+
+  // Only the shapes are edited, so the limit, the cell size and the trims are still the file's.
+  claim every method {
+    @design.fabric == old @design.fabric
+      and @design.laser == old @design.laser
+      and @design.sizes == old @design.sizes
+  }
+
+spec fn is_every_survey(surveys: [Survey], wash: Design) -> Bool {
+  surveys.size == wash.sizes.size
+    and every size, found in surveys { found == wash.survey_size(size) }
+}
 
 pub fn App.new(take design: Design) -> App {
+  claim result.design == old design
+
   size = design.sizes.size / 2
-  grid = Frozen.of(design.expose(design.sizes[size]))
+  (grid, found) = look_at(design, size)
   var surveys: List<Survey?> = List.filled(design.sizes.size, none)
-  surveys[size] = design.survey(grid.value)
+  surveys[size] = found
   cursor = design.sizes[size].landmark(:front_left, :knee)
   App { design, size, grid, surveys, cursor }
 }
@@ -67,11 +93,19 @@ pub fn App.has_unsurveyed_size(self) -> Bool { @surveys.has(none) }
 
 pub fn App.survey_next_size(edit self) {
   size = @surveys.find(none) else return
-  @surveys[size] = @design.survey(@design.expose(@design.sizes[size]))
+  @surveys[size] = @design.survey_size(size)
 }
 
 fn App.survey_every_size(edit self) -> List<Survey> {
-  while @has_unsurveyed_size() { @survey_next_size() }
+  claim is_every_survey(result, @design)
+  claim @design == old @design
+
+  while @has_unsurveyed_size() {
+    invariant @design == old @design
+
+    @survey_next_size()
+  }
+
   @surveys.map(found => found else panic("every size has been surveyed"))
 }
 
@@ -93,14 +127,17 @@ pub fn App.step_size(edit self, direction: Int) {
 }
 
 fn App.show_size(edit self, size: Size) {
+  (grid, found) = look_at(@design, size)
   @size = size
-  @refresh()
+  @grid = grid
+  @surveys[size] = found
   @follow_held()
 }
 
-fn App.refresh(edit self) {
-  @grid = Frozen.of(@design.expose(@jeans()))
-  @surveys[@size] = @design.survey(@grid.value)
+fn look_at(wash: Design, size: Size) -> (Frozen<Grid>, Survey) {
+  grid = Frozen.of(wash.expose(wash.sizes[size]))
+  found = wash.survey(grid.value)
+  (grid, found)
 }
 
 pub fn App.step_zoom(edit self, direction: Int) {
@@ -113,10 +150,17 @@ pub fn App.switch_look(edit self) {
 
 // Goes to the cell with the most exposure, in whichever size has it.
 pub fn App.go_to_peak(edit self) {
+  claim @design == old @design
+  claim every size in 0..@design.sizes.size { @design.survey_size(size).peak <= @survey().peak }
+  claim survey.is_peak(@grid.value, @survey().peak, @cursor)
+
   @let_go()
   surveys = @survey_every_size()
   worst = surveys.find_max_by(found => found.peak) else panic("a design has a size")
   if surveys[worst].peak > surveys[@size].peak { @show_size(worst) }
+  prove @design == old @design
+  prove @survey() == surveys[@size]
+  prove every found in surveys { found.peak <= surveys[@size].peak }
   if @survey().peak > 0 { @cursor = @survey().peak_at }
 }
 

@@ -24,4 +24,6 @@ pub fn Design.from_json(bytes: [u8]) -> Design { json.decode_strict<Design>(byte
 
 pub fn Design.expose(self, jeans: Garment) -> Grid { grid.expose(jeans, @shapes, @laser.cell_mm) }
 
+pub fn Design.survey_size(self, size: Size) -> Survey { @survey(@expose(@sizes[size])) }
+
 pub fn Design.survey(self, exposed: Grid) -> Survey { survey.of(exposed, @fabric, @laser) }
