@@ -4,7 +4,7 @@ import ./bed { Area, Point }
 import ./bitmap
 import ./color { Color }
 import ./fabric { Fabric, Level }
-import ./grid { Grid }
+import ./grid { Cell, Grid }
 import ./ink { Glyph }
 import ./survey
 import ./viewport { Viewport }
@@ -30,32 +30,134 @@ data Pixel {
 
 pub type Picture {
   viewport: Viewport,
-  columns: Size,
-  rows: Size,
+  pub readonly columns: Size,
+  pub readonly rows: Size,
   limit: Level,
   pixels: List<Pixel>,
 }
+  claim @pixels.size == @columns * 2 * @rows
+
+spec type Trouble = weak | unknown
+
+spec fn is_troubled(cell: Cell, fabric: Fabric, trouble: Trouble) -> Bool {
+  :cloth(total) = cell else return false
+  match trouble {
+    :weak => total > fabric.exposure_limit
+    :unknown => fabric.is_beyond_swatches(min(total, fabric.exposure_limit))
+  }
+}
+
+// Says whether a troubled cell has any part in a square of the bed, other than on its edge.
+spec fn has_trouble(
+  exposed: Grid,
+  fabric: Fabric,
+  trouble: Trouble,
+  left: Int,
+  top: Int,
+  side: Int,
+) -> Bool {
+  any row in 0..exposed.rows.size {
+    any column in 0..exposed.width {
+      overlaps(row, exposed.cell_mm, top, top + side)
+        and overlaps(column, exposed.cell_mm, left, left + side)
+        and is_troubled(exposed.rows[row][column], fabric, trouble)
+    }
+  }
+}
+
+spec fn overlaps(index: Int, cell_mm: Int, from_mm: Int, to_mm: Int) -> Bool {
+  index * cell_mm < to_mm and from_mm < (index + 1) * cell_mm
+}
+
+// The warning that's due at a character of the preview, for the cells under its two pixels.
+pub spec fn due_warning(
+  exposed: Grid,
+  fabric: Fabric,
+  viewport: Viewport,
+  column: Int,
+  row: Int,
+) -> Str? {
+  side = viewport.pixel_mm
+  (left, top) = (viewport.left + column * side, viewport.top + 2 * row * side)
+  if has_trouble(exposed, fabric, :weak, left, top, side)
+      or has_trouble(exposed, fabric, :weak, left, top + side, side) {
+    return "!"
+  }
+
+  if has_trouble(exposed, fabric, :unknown, left, top, side)
+      or has_trouble(exposed, fabric, :unknown, left, top + side, side) {
+    return "?"
+  }
+
+  none
+}
+
+// The warning that the picture has at a character.
+pub spec fn Picture.warning_at(self, column: Int, row: Int) -> Str? {
+  upper = try @pixels.get(2 * row * @columns + column)
+  lower = try @pixels.get((2 * row + 1) * @columns + column)
+  if upper.is_weak or lower.is_weak { return "!" }
+  if upper.is_unknown or lower.is_unknown { return "?" }
+  none
+}
 
 pub fn of(exposed: Grid, fabric: Fabric, viewport: Viewport, columns: Size, rows: Size) -> Picture {
+  claim result.columns == columns and result.rows == rows
+
+  // **Warnings.** One cell is enough for a warning at any scale, and there's none without one.
+  claim every row in 0..rows {
+    every column in 0..columns {
+      result.warning_at(column, row) == due_warning(exposed, fabric, viewport, column, row)
+    }
+  }
+
   shades = fabric.shades()
   pixels = List.filled_by(columns * 2 * rows, index => {
-    summarize(
-      exposed,
-      viewport.area_of(index % columns, index / columns),
-      shades,
-      fabric.exposure_limit,
-    )
+    summarize(exposed, viewport.area_of(index % columns, index / columns), fabric, shades)
   })
+
+  prove every row in 0..2 * rows {
+    every column in 0..columns {
+      side = viewport.pixel_mm
+      (left, top) = (viewport.left + column * side, viewport.top + row * side)
+      pixel = pixels[row * columns + column]
+      pixel.is_weak == has_trouble(exposed, fabric, :weak, left, top, side)
+        and pixel.is_unknown == has_trouble(exposed, fabric, :unknown, left, top, side)
+    }
+  }
 
   Picture { viewport, columns, rows, limit: fabric.exposure_limit, pixels }
 }
 
-fn summarize(exposed: Grid, area: Area, shades: [Color?], limit: Level) -> Pixel {
+fn summarize(exposed: Grid, area: Area, fabric: Fabric, shades: [Color?]) -> Pixel {
+  spec side = area.right - area.left
+  proved require area.bottom - area.top == side and shades.size == 256
+  proved require every level: Level { (shades[level] is none) == fabric.is_beyond_swatches(level) }
+
+  claim result.is_weak == has_trouble(exposed, fabric, :weak, area.left, area.top, side)
+  claim result.is_unknown == has_trouble(exposed, fabric, :unknown, area.left, area.top, side)
+
+  limit = fabric.exposure_limit
   var pixel = Pixel {}, red = 0, green = 0, blue = 0, count = 0
   (top, bottom) = cells_between(area.top, area.bottom, exposed.cell_mm, exposed.rows.size)
   (left, right) = cells_between(area.left, area.right, exposed.cell_mm, exposed.width)
-  for row in exposed.rows[top..bottom] {
-    for cell in row[left..right] {
+  for down, row in exposed.rows[top..bottom] {
+    invariant pixel.is_weak == any r in top..top + down {
+      any c in left..right { is_troubled(exposed.rows[r][c], fabric, :weak) }
+    }
+
+    invariant pixel.is_unknown == any r in top..top + down {
+      any c in left..right { is_troubled(exposed.rows[r][c], fabric, :unknown) }
+    }
+
+    spec before = pixel
+    for across, cell in row[left..right] {
+      invariant pixel.is_weak
+        == (before.is_weak or any c in left..left + across { is_troubled(row[c], fabric, :weak) })
+      invariant pixel.is_unknown
+        == (before.is_unknown
+          or any c in left..left + across { is_troubled(row[c], fabric, :unknown) })
+
       var color = bed_color
       match cell {
         :bare => {}
@@ -82,6 +184,13 @@ fn summarize(exposed: Grid, area: Area, shades: [Color?], limit: Level) -> Pixel
 
 // Returns the range of the grid's columns or rows that overlap a stretch of the bed.
 fn cells_between(from_mm: Int, to_mm: Int, cell_mm: Int, count: Size) -> (Int, Int) {
+  claim 0 <= result.0 <= count and 0 <= result.1 <= count
+  claim if cell_mm > 0 {
+    every index in 0..count {
+      (result.0 <= index < result.1) == overlaps(index, cell_mm, from_mm, to_mm)
+    }
+  }
+
   (from_mm.floor_div(cell_mm).clamp(0, count), to_mm.ceil_div(cell_mm).clamp(0, count))
 }
 
