@@ -80,6 +80,10 @@ pub fn App.cell_at_cursor(self) -> Cell { @grid.cell_at(@cursor) }
 
 // Returns the far corner of the largest size, so that every size is drawn at one scale.
 pub fn App.far_corner(self) -> Point {
+  claim every jeans in @design.sizes {
+    jeans.far_corner().x <= result.x and jeans.far_corner().y <= result.y
+  }
+
   var far = Point { x: 0, y: 0 }
   for jeans in @design.sizes {
     corner = jeans.far_corner()

@@ -196,6 +196,13 @@ fn cells_between(from_mm: Int, to_mm: Int, cell_mm: Int, count: Size) -> (Int, I
 
 // Tints the pixels along these lines. A thread is thin, so it shows less in a larger pixel.
 pub fn Picture.add_stitching(edit self, lines: [List<Point>]) {
+  claim @columns == old @columns and @rows == old @rows
+  claim every row in 0..@rows {
+    every column in 0..@columns {
+      @warning_at(column, row) == (old self).warning_at(column, row)
+    }
+  }
+
   var stitched = Set<Int>()
   for line in lines {
     for index in 1..line.size {
@@ -211,11 +218,24 @@ pub fn Picture.add_stitching(edit self, lines: [List<Point>]) {
 
   tint = u8(200 / (@viewport.pixel_mm + 3))
   for index in stitched {
+    invariant @pixels.size == (old @pixels).size
+    invariant every at, pixel in @pixels {
+      pixel.is_weak == (old @pixels)[at].is_weak
+        and pixel.is_unknown == (old @pixels)[at].is_unknown
+    }
+
     @pixels[index].color = @pixels[index].color.toward(thread_color, tint, 100)
   }
 }
 
 pub fn Picture.draw(self, edit frame: Frame, look: Look) {
+  // Every warning is drawn.
+  claim every row in 0..@rows {
+    every column in 0..@columns {
+      if @warning_at(column, row) is some(sign) { Frame.put(_, column, row, sign) called }
+    }
+  }
+
   for row in 0..@rows {
     for column in 0..@columns {
       (upper, lower) = @pixels_at(column, row)

@@ -8,7 +8,7 @@ import ./ink { Glyph }
 import ./keyboard
 import ./picture { Picture }
 import ./sidebar
-import ./viewport
+import ./viewport { Viewport }
 
 const survey_interval = 30ms
 const cursor_mark = Glyph { text: "+", style: Style { color: :rgb(255, 235, 60), bold: true } }
@@ -58,8 +58,36 @@ fn size_tabs(state: App) {
 }
 
 fn draw_preview(edit frame: Frame, state: App) {
+  // With no zoom, no part of the shown size is out of view.
+  claim old frame.columns == 0 or old frame.rows == 0 or draw_part called
+  claim before draw_part(_, _, shown) {
+    if state.zoom is :whole {
+      shown.shows_all_up_to(state.jeans().far_corner(), old frame.columns, old frame.rows)
+    }
+  }
+
   if frame.columns == 0 or frame.rows == 0 { return }
   shown = viewport.fit(state.far_corner(), frame.columns, frame.rows, state.zoom, state.cursor)
+  draw_part(edit frame, state, shown)
+}
+
+fn draw_part(edit frame: Frame, state: App, shown: Viewport) {
+  spec exposed = state.grid.value
+  spec fabric = state.design.fabric
+
+  // **Warnings.** Each one that's due is drawn, and nothing else is ever drawn in its place.
+  claim every row in 0..old frame.rows {
+    every column in 0..old frame.columns {
+      if picture.due_warning(exposed, fabric, shown, column, row) is some(sign) {
+        Frame.put(_, column, row, sign) called
+      }
+    }
+  }
+
+  claim before Frame.put(_, column, row, text, _) {
+    if picture.due_warning(exposed, fabric, shown, column, row) is some(sign) { text == sign }
+  }
+
   var preview = picture.of(state.grid.value, state.design.fabric, shown, frame.columns, frame.rows)
   preview.add_stitching(Panel.all.flat_map(panel => state.jeans().piece(panel).stitching))
   preview.draw(edit frame, state.look)

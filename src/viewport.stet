@@ -12,12 +12,25 @@ pub table Zoom | power: Int | step_mm: Int {
 
 pub data Viewport { left: Int, top: Int, pixel_mm: Int } where pixel_mm >= 1
 
+pub spec fn Viewport.shows_all_up_to(self, corner: Point, columns: Int, rows: Int) -> Bool {
+  @left <= 0
+    and corner.x < @left + columns * @pixel_mm
+    and @top <= 0
+    and corner.y < @top + 2 * rows * @pixel_mm
+}
+
 // Shows the bed up to `corner` in this many characters, magnified around `focus`.
 pub fn fit(corner: Point, columns: Size, rows: Size, zoom: Zoom, focus: Point) -> Viewport {
   require columns > 0, rows > 0
 
+  claim if zoom is :whole { result.shows_all_up_to(corner, columns, rows) }
+
   (width, height) = (max(corner.x, focus.x) + 1, max(corner.y, focus.y) + 1)
   pixel_mm = max(width.ceil_div(columns), height.ceil_div(2 * rows)).ceil_div(zoom.power)
+  prove if zoom is :whole {
+    width <= columns * pixel_mm and height <= rows * (2 * pixel_mm)
+  }
+
   Viewport {
     left: first_shown(width, columns, pixel_mm, focus.x),
     top: first_shown(height, rows, 2 * pixel_mm, focus.y),
@@ -28,6 +41,10 @@ pub fn fit(corner: Point, columns: Size, rows: Size, zoom: Zoom, focus: Point) -
 // Along one axis, centers the bed if all of it fits, and else the focus as far as the edges allow.
 // The answer is a whole number of characters, so that the picture doesn't shimmer as it scrolls.
 fn first_shown(extent: Int, characters: Int, character_mm: Int, focus: Int) -> Int {
+  claim if character_mm > 0 and extent <= characters * character_mm {
+    result <= 0 and extent <= result + characters * character_mm
+  }
+
   hidden = extent.ceil_div(character_mm) - characters
   if hidden <= 0 { return hidden / 2 * character_mm }
   (focus / character_mm - characters / 2).clamp(0, hidden) * character_mm
