@@ -7,6 +7,7 @@ import ./keyboard
 import ./survey { Survey }
 
 const width = 64
+const border_width = 4
 
 // `export` does the work, and returns what to tell the designer.
 pub fn show(edit state: App, export: fn(App) -> Text) {
@@ -30,22 +31,31 @@ fn help(edit state: App) {
 }
 
 fn confirm_export(edit state: App, surveys: [Survey], export: fn(App) -> Text) {
-  ui.dialog("export", "Export every size? y: yes, Esc: no", width: :at_most(width), gap: 1, () => {
-    weak_sizes = surveys.count(found => found.weak_cells > 0)
-    if weak_sizes > 0 {
-      limit = state.design.fabric.exposure_limit
-      ui.text(
-        "Shapes add up to more than the cloth can take in {weak_sizes.with_noun("size", "sizes")}. "
-          + "Those cells will be held at {limit}. To see the worst, press Esc and then !.",
-        style: Style { color: :red, bold: true },
-      )
-    }
+  // A long name widens the dialog, and then wraps, so that it never pushes a count out of sight.
+  lines = job.size_table(state.design, surveys)
+  columns = max(width, lines[0].size + border_width)
+  ui.dialog(
+    "export",
+    "Export every size? y: yes, Esc: no",
+    width: :at_most(columns),
+    gap: 1,
+    () => {
+      weak_sizes = surveys.count(found => found.weak_cells > 0)
+      if weak_sizes > 0 {
+        limit = state.design.fabric.exposure_limit
+        ui.text(
+          "Shapes add up to more than the cloth can take in {weak_sizes.with_noun("size", "sizes")}. "
+            + "Those cells will be held at {limit}. To see the worst, press Esc and then !.",
+          style: Style { color: :red, bold: true },
+        )
+      }
 
-    ui.column(() => for line in job.size_table(state.design, surveys) { ui.label(line) })
-    if ui.is_pressed(:escape) or ui.is_pressed(:char('n')) { state.close_dialog() }
-    if ui.is_pressed(:char('y')) {
-      state.close_dialog()
-      state.tell(export(state))
-    }
-  })
+      ui.column(() => for line in lines { ui.text(line) })
+      if ui.is_pressed(:escape) or ui.is_pressed(:char('n')) { state.close_dialog() }
+      if ui.is_pressed(:char('y')) {
+        state.close_dialog()
+        state.tell(export(state))
+      }
+    },
+  )
 }

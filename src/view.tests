@@ -10,6 +10,7 @@ const left = "\x1b[D"
 const right = "\x1b[C"
 const shift_left = "\x1b[1;2D"
 const up = "\x1b[A"
+const page_down = "\x1b[6~"
 
 type Tester { state: App, session: ui.Session }
 
@@ -252,4 +253,27 @@ test "the sample design is within its fabric's limit and swatches, in every size
 
   state.go_to_peak()
   expect 100 < state.survey().peak <= 170
+}
+
+// Returns the words inside the dialog's border.
+fn dialog_words(screen: Text) -> Text {
+  plain = screen.replace("┃", "│")
+  inside = plain.lines().filter_map(line => line.split_text("│").get(1))
+  inside.flat_map(line => line.words().list()).join(" ")
+}
+
+test "the export's question shows a size's counts, however long its name is" {
+  name = "W".repeat(each(3, 18, 19, 34, 35, 70))
+  var named = doll_design([flood(:back_left, 255), flood(:back_right, 171)])
+  named.sizes = [garment.Garment { ..named.sizes[1], name }]
+  var tester = Tester { state: App.new(named), session: ui.Session.new((80, 24)) }
+  expect dialog_words(tester.press("e")).ends_with("{name} 0 min 03 s 96 184")
+}
+
+test "the export's question opens on its warning, and scrolls to the last of many sizes" {
+  var crowded = doll_design([flood(:back_left, 255)])
+  crowded.sizes = List.filled_by(30, n => garment.Garment { ..crowded.sizes[0], name: "size{n}" })
+  var tester = Tester { state: App.new(crowded), session: ui.Session.new((80, 24)) }
+  expect tester.press("e").contains("more than the cloth can take in 30 sizes.")
+  expect dialog_words(tester.press(page_down)).ends_with("size29 0 min 02 s 96 96")
 }
