@@ -52,7 +52,7 @@ pub type App {
       and @design.sizes == old @design.sizes
   }
 
-spec fn is_every_survey(surveys: [Survey], wash: Design) -> Bool {
+pub spec fn is_every_survey(surveys: [Survey], wash: Design) -> Bool {
   surveys.size == wash.sizes.size
     and every size, found in surveys { found == wash.survey_size(size) }
 }
@@ -172,4 +172,8 @@ pub fn App.ask_to_export(edit self) { @dialog = :export(@survey_every_size()) }
 
 pub fn App.show_help(edit self) { @dialog = :help }
 
-pub fn App.close_dialog(edit self) { @dialog = none }
+pub fn App.close_dialog(edit self) {
+  claim @design == old @design
+
+  @dialog = none
+}

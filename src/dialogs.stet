@@ -2,12 +2,14 @@
 import extra/term_ui as ui
 import extra/tui { Style }
 import ./app { App }
+import ./design { Design }
 import ./job
 import ./keyboard
 import ./survey { Survey }
 
 const width = 64
 const border_width = 4
+const export_title = "Export every size? y: yes, Esc: no"
 
 // `export` does the work, and returns what to tell the designer.
 pub fn show(edit state: App, export: fn(App) -> Text) {
@@ -31,31 +33,35 @@ fn help(edit state: App) {
 }
 
 fn confirm_export(edit state: App, surveys: [Survey], export: fn(App) -> Text) {
+  proved require app.is_every_survey(surveys, state.design)
+
+  warning = weak_warning(state.design, surveys)
+
   // A long name widens the dialog, and then wraps, so that it never pushes a count out of sight.
   lines = job.size_table(state.design, surveys)
   columns = max(width, lines[0].size + border_width)
-  ui.dialog(
-    "export",
-    "Export every size? y: yes, Esc: no",
-    width: :at_most(columns),
-    gap: 1,
-    () => {
-      weak_sizes = surveys.count(found => found.weak_cells > 0)
-      if weak_sizes > 0 {
-        limit = state.design.fabric.exposure_limit
-        ui.text(
-          "Shapes add up to more than the cloth can take in {weak_sizes.with_noun("size", "sizes")}. "
-            + "Those cells will be held at {limit}. To see the worst, press Esc and then !.",
-          style: Style { color: :red, bold: true },
-        )
-      }
+  ui.dialog("export", export_title, width: :at_most(columns), gap: 1, () => {
+    invariant state.design == old state.design
 
-      ui.column(() => for line in lines { ui.text(line) })
-      if ui.is_pressed(:escape) or ui.is_pressed(:char('n')) { state.close_dialog() }
-      if ui.is_pressed(:char('y')) {
-        state.close_dialog()
-        state.tell(export(state))
-      }
-    },
-  )
+    if warning is some(text) { ui.text(text, style: Style { color: :red, bold: true }) }
+    ui.column(() => for line in lines { ui.text(line) })
+    if ui.is_pressed(:escape) or ui.is_pressed(:char('n')) { state.close_dialog() }
+    if ui.is_pressed(:char('y')) {
+      state.close_dialog()
+      state.tell(export(state))
+    }
+  })
+}
+
+fn weak_warning(wash: Design, surveys: [Survey]) -> Text? {
+  proved require app.is_every_survey(surveys, wash)
+
+  claim (result is none)
+    == every size in 0..wash.sizes.size { wash.survey_size(size).weak_cells == 0 }
+
+  weak_sizes = surveys.count(found => found.weak_cells > 0)
+  if weak_sizes == 0 { return none }
+  "Shapes add up to more than the cloth can take in {weak_sizes.with_noun("size", "sizes")}. "
+    + "Those cells will be held at {wash.fabric.exposure_limit}. "
+    + "To see the worst, press Esc and then !."
 }

@@ -10,6 +10,7 @@ import extra/term_ui as ui
 import extra/tui { Style }
 import ./app { App }
 import ./design { Design }
+import ./dialogs
 import ./job
 import ./sample
 import ./storage { Saved }
@@ -32,6 +33,14 @@ type Places { design: Path, out: Path }
 
 // `save_problem` is empty unless the latest save failed.
 type State { app: App, saved: Saved, save_problem: Text = "" }
+
+// **Told first.** A design is only exported from the question, after a `y`, and once that has shown
+// any warning that's due for that same design.
+claim before job.export(_, wash) inside dialogs.confirm_export {
+  ui.is_pressed(:char('y')) returned true and any dialogs.weak_warning(asked, _) returned warning {
+    asked == wash and if warning is some(text) { ui.text(text) called }
+  }
+}
 
 fn describe(problem: io.Error) -> Text {
   if problem.reason is :changed {
@@ -58,6 +67,10 @@ fn autosave(places: Places, edit state: State) {
 
 // Returns what to tell the designer.
 fn export(places: Places, saved: Saved, wash: Design) -> Text {
+  claim before job.export(_, exported) {
+    exported == wash and last Saved.is_changed_by_others returned false
+  }
+
   {
     // Someone may have lowered the limit, or moved a rivet.
     if saved.is_changed_by_others(places.design) {
