@@ -37,8 +37,12 @@ pub fn Saved.catch_up(edit self, path: Path, current: Design) {
   bytes = current.to_json().into_bytes()
   Snapshot { bytes: @bytes.value }.replace_if_unchanged(path, bytes) catch e {
     // A save can fail after it has replaced the file. The next mustn't take that for a stranger's.
+    // If this look fails too, the file may have either design, so its shapes stay unknown.
+    earlier = @shapes.take()
     if file_changes.snapshot(path).bytes == some(bytes) {
-      self = Saved { bytes: Frozen.of(bytes), shapes: none }
+      @bytes = Frozen.of(bytes)
+    } else {
+      @shapes = earlier
     }
 
     fail e
