@@ -23,6 +23,7 @@ pub fn export(out: Path, wash: Design) -> Path {
       or (name == "design.json" and bytes == wash.to_json().bytes)
   }
 
+  claim before file_trees.save_tree_with(_, options, _) { not options.replace_target }
   claim never uses file_trees.TreeWriter.add_file except [add_file]
 
   // No size is left out.

@@ -2,6 +2,8 @@
 //
 // Designs laser fades for jeans. The design is saved in its file as it changes.
 import cli
+import file_changes { Snapshot }
+import file_trees
 import io
 import json
 import screen_io { ScreenIo }
@@ -41,6 +43,20 @@ claim before job.export(_, wash) inside dialogs.confirm_export {
     asked == wash and if warning is some(text) { ui.text(text) called }
   }
 }
+
+// **Nothing is overwritten.** A file is written only under a new name, in a new job, or by the save
+// that first checks for other people's changes.
+claim never uses files except [
+  files.read,
+  io.make_folders,
+  io.lock,
+  io.save_new,
+  file_trees.save_tree_with,
+  job.add_file,
+  Snapshot.replace_if_unchanged,
+]
+
+claim never uses Snapshot.replace_if_unchanged except [Saved.catch_up]
 
 fn describe(problem: io.Error) -> Text {
   if problem.reason is :changed {
@@ -117,6 +133,11 @@ fn rescue(places: Places, unsaved: Design, problem: io.Error) -> u8 {
 }
 
 fn main() -> u8 {
+  // However the screen ends, the work is then saved or rescued.
+  claim after run_on_screen returned _ {
+    Saved.catch_up returned _ or (rescue called and result == 1)
+  }
+
   options = cli.read<Options>("denimfade") catch e { return cli.report(e) }
   places = Places {
     design: options.design.path(),

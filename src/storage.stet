@@ -33,6 +33,19 @@ pub fn Saved.is_changed_by_others(self, path: Path) -> Bool {
 
 // Saves any changes. It fails with `changed` if someone else has changed the file.
 pub fn Saved.catch_up(edit self, path: Path, current: Design) {
+  // The file is only replaced if it has what this run last read or wrote, and then with the design.
+  claim before Snapshot.replace_if_unchanged(expected, _, bytes) {
+    expected.bytes == some(old @bytes.value) and bytes == current.to_json().bytes
+  }
+
+  claim @bytes.value == old @bytes.value or @bytes.value == current.to_json().bytes
+
+  // Work counts as saved only once a save has succeeded.
+  claim (@shapes == some(current.shapes)) == succeeds
+  claim if succeeds {
+    old @shapes == some(current.shapes) or Snapshot.replace_if_unchanged returned _
+  }
+
   if not @is_behind(current) { return }
   bytes = current.to_json().into_bytes()
   Snapshot { bytes: @bytes.value }.replace_if_unchanged(path, bytes) catch e {
