@@ -11,6 +11,9 @@ import subprocess
 import termios
 import time
 
+import model
+from model import PANELS, points_of
+
 
 def run(name, steps, *options):
     """For each step, waits for its text to be drawn and then types its keys."""
@@ -55,19 +58,6 @@ def export(name, design):
     return grids
 
 
-def point(text):
-    return tuple(map(int, text.split(",")))
-
-
-def points_of(trim):
-    if trim["kind"] == "rivet":
-        (x, y), radius = point(trim["center"]), trim["radius"]
-        reach = range(-radius, radius + 1)
-        return [(x + a, y + b) for a in reach for b in reach if a * a + b * b <= radius * radius]
-    xs, ys = map(sorted, zip(point(trim["corner"]), point(trim["opposite"])))
-    return [(x, y) for x in range(xs[0], xs[1] + 1) for y in range(ys[0], ys[1] + 1)]
-
-
 def check_limit_and_trims(design, grids):
     cell_mm = design["laser"]["cell_mm"]
     for size, (width, _, cells) in zip(design["sizes"], grids):
@@ -77,7 +67,20 @@ def check_limit_and_trims(design, grids):
                 assert cells[y // cell_mm * width + x // cell_mm] == 0, (size["name"], x, y)
 
 
-PANELS = ["front_right", "front_left", "back_left", "back_right"]
+def check_against_model(name, design):
+    """Exports the design, and compares every cell and every line of the report."""
+    grids = export(name, design)
+    totals = [model.totals(design, size) for size in design["sizes"]]
+    for size, (width, height, cells), rows in zip(design["sizes"], grids, totals):
+        assert (width, height) == (len(rows[0]), len(rows)), (name, size["name"])
+        for y, row in enumerate(model.levels(design, rows)):
+            for x, level in enumerate(row):
+                assert cells[y * width + x] == level, (name, size["name"], x, y, level)
+    with open(f"{name}/job-1/report.txt") as file:
+        lines = [" ".join(line.split()) for line in file]
+    assert lines == model.report(design, totals), (lines, model.report(design, totals))
+
+
 LANDMARKS = ["waist", "pocket", "crotch", "thigh", "knee", "hem"]
 rng = random.Random(1)
 
@@ -110,6 +113,33 @@ grids = export("busy", design)
 check_limit_and_trims(design, grids)
 rng.shuffle(design["shapes"])
 assert export("shuffled", design) == grids
+
+# The sample as it comes, in the size that's stretched most.
+plain = load("sample")
+check_against_model("plain", {**plain, "sizes": plain["sizes"][-1:]})
+
+# No number of the fabric or the laser is the sample's, the sizes and swatches are out of order,
+# shades are unknown at both ends, two outlines overlap, and a large rivet hangs off the bed.
+odd = load("sample")
+odd["fabric"] = {
+    "name": "Çiğ indigo",
+    "exposure_limit": 173,
+    "swatches": [{"exposure": level, "color": "#405060"} for level in (150, 12, 90)],
+}
+odd["laser"] = {
+    "cell_mm": 7,
+    "sweep_mm_per_second": 777,
+    "row_change_microseconds": 31_000,
+    "dwell_microseconds": 11,
+}
+odd["sizes"].reverse()
+odd["sizes"][0]["grade"] = {"across": 57, "down": 191}
+odd["sizes"][1]["front_left"]["outline"] = ["200,30", "700,90", "450,500", "650,990", "150,800"]
+odd["sizes"][2]["trims"].append({"kind": "rivet", "center": "260,40", "radius": 90})
+for _ in range(60):
+    shape = {**random_shape(100), "bend": rng.randint(-80, 80), "falloff": rng.choice([0, 35, 100])}
+    odd["shapes"].append(shape)
+check_against_model("odd", odd)
 
 # The largest grid that there can be: the whole bed, in cells of 1 mm.
 size = design["sizes"][0]

@@ -1,0 +1,131 @@
+"""Works out a job's grids and report from a design's file, slowly and without the program.
+
+It tries every shape on every cell, and uses exact numbers for all but a shape's profile.
+"""
+import cmath
+import math
+from fractions import Fraction
+
+PANELS = ["front_right", "front_left", "back_left", "back_right"]
+
+
+def point(text):
+    return tuple(map(int, text.split(",")))
+
+
+def points_of(trim):
+    if trim["kind"] == "rivet":
+        (x, y), radius = point(trim["center"]), trim["radius"]
+        reach = range(-radius, radius + 1)
+        return [(x + a, y + b) for a in reach for b in reach if a * a + b * b <= radius * radius]
+    xs, ys = map(sorted, zip(point(trim["corner"]), point(trim["opposite"])))
+    return [(x, y) for x in range(xs[0], xs[1] + 1) for y in range(ys[0], ys[1] + 1)]
+
+
+def cells_over_trims(size, cell_mm):
+    """A point on the line between two cells is in both."""
+    return {
+        (column, row)
+        for trim in size["trims"]
+        for x, y in points_of(trim)
+        for column in (x // cell_mm, (x - 1) // cell_mm)
+        for row in (y // cell_mm, (y - 1) // cell_mm)
+    }
+
+
+def is_inside(outline, x, y):
+    """Counts the edges that pass on or to the left of a place, whose halves are exact in a float."""
+    crossings = 0
+    for a, b in zip(outline, outline[1:] + outline[:1]):
+        (x1, y1), (x2, y2) = (a, b) if a[1] < b[1] else (b, a)
+        crossings += y1 <= y < y2 and (y - y1) * (x2 - x1) <= (x - x1) * (y2 - y1)
+    return crossings % 2 == 1
+
+
+def smooth_step(depth, falloff):
+    if depth <= 0:
+        return 0
+    t = min(1, depth * 100 / falloff) if falloff else 1
+    return 3 * t**2 - 2 * t**3
+
+
+def brush(shape, size):
+    """Returns a function that gives the shape's exposure at a place in this size."""
+    across, down = (Fraction(size["grade"][axis], 100) for axis in ("across", "down"))
+    anchor_x, anchor_y = point(size[shape["panel"]]["landmarks"][shape["landmark"]])
+    center_x = anchor_x + math.trunc(shape.get("across", 0) * across)
+    center_y = anchor_y + math.trunc(shape.get("down", 0) * down)
+    stretch_x, stretch_y = float(across), float(down)
+    turn = cmath.rect(1, math.radians(shape.get("angle", 0)))
+    bend, falloff = shape.get("bend", 0), shape.get("falloff", 100)
+
+    def exposure(x, y):
+        place = complex((x - center_x) / stretch_x, (y - center_y) / stretch_y) / turn
+        along = 2 * place.real / shape["length"]
+        aside = 2 * (place.imag - bend * along**2) / shape["width"]
+        if shape["kind"] == "patch":
+            part = smooth_step(1 - math.hypot(along, aside), falloff)
+        else:
+            girth = math.sqrt(smooth_step(1 - abs(along), falloff))
+            part = girth - aside**2 / girth if abs(aside) < girth else 0
+        return math.floor(shape["strength"] * part + 0.5)
+
+    return exposure
+
+
+def totals(design, size):
+    """Returns the rows of total exposures, with None for a cell on a trim or off the cloth."""
+    cell_mm = design["laser"]["cell_mm"]
+    outlines = {panel: [point(text) for text in size[panel]["outline"]] for panel in PANELS}
+    brushes = {
+        panel: [brush(shape, size) for shape in design["shapes"] if shape["panel"] == panel]
+        for panel in PANELS
+    }
+    trims = cells_over_trims(size, cell_mm)
+
+    def total(column, row):
+        x, y = (column + 0.5) * cell_mm, (row + 0.5) * cell_mm
+        panel = next((panel for panel in PANELS if is_inside(outlines[panel], x, y)), None)
+        if panel is None or (column, row) in trims:
+            return None
+        return sum(exposure(x, y) for exposure in brushes[panel])
+
+    corners = [corner for outline in outlines.values() for corner in outline]
+    width, height = (math.ceil(Fraction(max(axis), cell_mm)) for axis in zip(*corners))
+    return [[total(column, row) for column in range(width)] for row in range(height)]
+
+
+def levels(design, rows):
+    return [[min(total or 0, design["fabric"]["exposure_limit"]) for total in row] for row in rows]
+
+
+def marking_seconds(design, rows):
+    laser, seconds = design["laser"], 0
+    for row in levels(design, rows):
+        marked = [column for column, level in enumerate(row) if level]
+        if marked:
+            swept_mm = (marked[-1] - marked[0] + 1) * laser["cell_mm"]
+            dwell = sum(row) * laser["cell_mm"] ** 2 * laser["dwell_microseconds"]
+            seconds += Fraction(swept_mm, laser["sweep_mm_per_second"])
+            seconds += Fraction(laser["row_change_microseconds"] + dwell, 10**6)
+    return math.ceil(seconds)
+
+
+def report(design, totals_by_size):
+    """Returns the report's lines, with one space between words."""
+    limit = design["fabric"]["exposure_limit"]
+    tested = [swatch["exposure"] for swatch in design["fabric"]["swatches"]]
+    lines = [
+        f"Fabric: {design['fabric']['name']}",
+        f"Exposure limit: {limit}",
+        f"Each cell is {design['laser']['cell_mm']} mm square. 0 (black) is laser off.",
+        "",
+        "Size Marking time Held at limit Unknown shade",
+    ]
+    for size, rows in zip(design["sizes"], totals_by_size):
+        cloth = [total for row in rows for total in row if total is not None]
+        held = sum(total > limit for total in cloth)
+        unknown = sum(not min(tested) <= min(total, limit) <= max(tested) for total in cloth)
+        minutes, seconds = divmod(marking_seconds(design, rows), 60)
+        lines.append(f"{size['name']} {minutes} min {seconds:02} s {held:,} {unknown:,}")
+    return lines
