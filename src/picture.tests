@@ -31,6 +31,13 @@ test "the washed look shows the predicted shade" {
   expect runs[1] == tui.Run { text: "▀▀▀▀", style: Style { color: swatch, background: swatch } }
 }
 
+test "a pixel over two shades has their average" {
+  exposed = grid.expose(doll_jeans(), [flood(:front_right, 120), flood(:front_left, 40)], 2)
+  across_fly = Viewport { left: 30, top: 20, pixel_mm: 20 }
+  expect of(exposed, sample.indigo(), across_fly, 1, 1).pixels[0].color
+    == Color { red: 0x66, green: 0x7f, blue: 0xa2 }
+}
+
 test "one cell is enough for a warning, at any scale" (
   columns: Characters,
   rows: Characters,

@@ -1,5 +1,7 @@
 // A Session runs the view with no terminal.
+import ./color { Color }
 import ./design
+import ./fabric { Swatch }
 import ./laser
 import ./fixtures { doll_design, flood }
 import ./sample
@@ -39,6 +41,46 @@ fn Tester.rest(edit self) -> Text {
 test "the scale shows the known shades, then the unknown ones, then what's over the limit" {
   var tester = Tester.new([])
   expect tester.press("").contains("█████████████████???!!!!!!")
+}
+
+test "the limit itself isn't over the limit on the scale" {
+  var wash = doll_design([])
+  wash.fabric.exposure_limit = 255
+  var tester = Tester { state: App.new(wash), session: ui.Session.new((80, 24)) }
+  expect tester.press("").contains("█████████████████?????????")
+}
+
+test "the sidebar has the size's peak, and each count by its own sign" {
+  var tester = Tester.new([flood(:back_left, 255), flood(:back_left, 45), flood(:back_right, 171)])
+  screen = tester.press("")
+  expect screen.contains("Peak 300, limit 200")
+  expect screen.contains("! Over limit: 96 cells") and screen.contains("? Unknown: 184 cells")
+}
+
+test "the cursor's shade is that of what's exported, and is never a guess" (
+  a: u8,
+  b: u8,
+  limit: u8,
+) {
+  var wash = doll_design([flood(:front_left, a), flood(:front_left, b)])
+  wash.fabric.exposure_limit = limit
+  wash.fabric.swatches = [gray_swatch(20), gray_swatch(170)]
+  var tester = Tester { state: App.new(wash), session: ui.Session.new((80, 24)) }
+  level = min(Int(a) + b, limit)
+  shade = if 20 <= level <= 170 { "#{level.hex(2).repeat(3)}" } else { "unknown" }
+  expect tester.press("").contains("Shade {shade}")
+}
+
+// Between two of these, a shade's red, green and blue are all its exposure.
+fn gray_swatch(level: u8) -> Swatch {
+  Swatch { exposure: level, color: Color { red: level, green: level, blue: level } }
+}
+
+test "after an edit, another size's tab doesn't look safe until it has been surveyed" {
+  var tester = Tester.new([flood(:back_left, 200)])
+  expect tester.rest().lines()[0].trim_end() == " short   doll"
+  expect tester.press("\ts").starts_with(" short … doll !")
+  expect tester.rest().starts_with(" short ! doll !")
 }
 
 test "the cursor reads out what's under it" {
