@@ -36,7 +36,7 @@ pub type App {
 
   // **Never out of date.** The preview's grid and every survey are those of the shapes as they are
   // now, and the shown size always has a survey.
-  claim @grid.value == @design.expose(@design.sizes[@size])
+  claim @grid.value == grid.expose(@design.sizes[@size], @design.shapes, @design.laser.cell_mm)
   claim @surveys[@size] is some(shown) and survey.is_peak(@grid.value, shown.peak, shown.peak_at)
   claim every size, found in @surveys {
     if found is some(known) { known == @design.survey_size(size) }

@@ -24,6 +24,21 @@ pub fn Design.from_json(bytes: [u8]) -> Design { json.decode_strict<Design>(byte
 
 pub fn Design.expose(self, jeans: Garment) -> Grid { grid.expose(jeans, @shapes, @laser.cell_mm) }
 
-pub fn Design.survey_size(self, size: Size) -> Survey { @survey(@expose(@sizes[size])) }
+pub fn Design.survey_size(self, size: Size) -> Survey {
+  // It's of the very grid that an export encodes, with the design's own fabric and laser.
+  spec exported = grid.expose(@sizes[size], @shapes, @laser.cell_mm)
+  claim result == survey.of(exported, @fabric, @laser)
+
+  // **No surprise.** If a size isn't flagged, its export holds back nothing that was painted.
+  claim if result.weak_cells == 0 {
+    every row in exported.rows {
+      every cell in row {
+        if cell is :cloth(total) { total <= @fabric.exposure_limit }
+      }
+    }
+  }
+
+  @survey(@expose(@sizes[size]))
+}
 
 pub fn Design.survey(self, exposed: Grid) -> Survey { survey.of(exposed, @fabric, @laser) }
