@@ -123,6 +123,8 @@ fn run_on_screen(places: Places, edit state: State) -> u8 {
 }
 
 fn rescue(places: Places, unsaved: Design, problem: io.Error) -> u8 {
+  claim result == 1
+
   io.print_error("denimfade: can't save: {describe(problem)}")
   path = storage.rescue(places.out, unsaved) catch e {
     Console.print(unsaved.to_json())
