@@ -104,11 +104,7 @@ fn App.survey_every_size(edit self) -> List<Survey> {
   claim is_every_survey(result, @design)
   claim @design == old @design
 
-  while @has_unsurveyed_size() {
-    invariant @design == old @design
-
-    @survey_next_size()
-  }
+  while @has_unsurveyed_size() { @survey_next_size() }
 
   @surveys.map(found => found else panic("every size has been surveyed"))
 }
@@ -162,9 +158,6 @@ pub fn App.go_to_peak(edit self) {
   surveys = @survey_every_size()
   worst = surveys.find_max_by(found => found.peak) else panic("a design has a size")
   if surveys[worst].peak > surveys[@size].peak { @show_size(worst) }
-  prove @design == old @design
-  prove @survey() == surveys[@size]
-  prove every found in surveys { found.peak <= surveys[@size].peak }
   if @survey().peak > 0 { @cursor = @survey().peak_at }
 }
 

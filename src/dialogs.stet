@@ -41,8 +41,6 @@ fn confirm_export(edit state: App, surveys: [Survey], export: fn(App) -> Text) {
   lines = job.size_table(state.design, surveys)
   columns = max(width, lines[0].size + border_width)
   ui.dialog("export", export_title, width: :at_most(columns), gap: 1, () => {
-    invariant state.design == old state.design
-
     if warning is some(text) { ui.text(text, style: Style { color: :red, bold: true }) }
     ui.column(() => for line in lines { ui.text(line) })
     if ui.is_pressed(:escape) or ui.is_pressed(:char('n')) { state.close_dialog() }

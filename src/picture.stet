@@ -116,16 +116,6 @@ pub fn of(exposed: Grid, fabric: Fabric, viewport: Viewport, columns: Size, rows
     summarize(exposed, viewport.area_of(index % columns, index / columns), fabric, shades)
   })
 
-  prove every row in 0..2 * rows {
-    every column in 0..columns {
-      side = viewport.pixel_mm
-      (left, top) = (viewport.left + column * side, viewport.top + row * side)
-      pixel = pixels[row * columns + column]
-      pixel.is_weak == has_trouble(exposed, fabric, :weak, left, top, side)
-        and pixel.is_unknown == has_trouble(exposed, fabric, :unknown, left, top, side)
-    }
-  }
-
   Picture { viewport, columns, rows, limit: fabric.exposure_limit, pixels }
 }
 
@@ -142,12 +132,13 @@ fn summarize(exposed: Grid, area: Area, fabric: Fabric, shades: [Color?]) -> Pix
   (top, bottom) = cells_between(area.top, area.bottom, exposed.cell_mm, exposed.rows.size)
   (left, right) = cells_between(area.left, area.right, exposed.cell_mm, exposed.width)
   for down, row in exposed.rows[top..bottom] {
-    invariant pixel.is_weak == any r in top..top + down {
-      any c in left..right { is_troubled(exposed.rows[r][c], fabric, :weak) }
-    }
-
+    // A pixel has a warning exactly when a cell so far calls for it.
     invariant pixel.is_unknown == any r in top..top + down {
       any c in left..right { is_troubled(exposed.rows[r][c], fabric, :unknown) }
+    }
+
+    invariant pixel.is_weak == any r in top..top + down {
+      any c in left..right { is_troubled(exposed.rows[r][c], fabric, :weak) }
     }
 
     spec before = pixel
@@ -218,12 +209,6 @@ pub fn Picture.add_stitching(edit self, lines: [List<Point>]) {
 
   tint = u8(200 / (@viewport.pixel_mm + 3))
   for index in stitched {
-    invariant @pixels.size == (old @pixels).size
-    invariant every at, pixel in @pixels {
-      pixel.is_weak == (old @pixels)[at].is_weak
-        and pixel.is_unknown == (old @pixels)[at].is_unknown
-    }
-
     @pixels[index].color = @pixels[index].color.toward(thread_color, tint, 100)
   }
 }

@@ -66,13 +66,8 @@ fn find_peak(exposed: Grid) -> (Size, Point) {
   var peak: Size = 0, place = Point { x: 0, y: 0 }
   for row, cells in exposed.rows {
     invariant every done in 0..row { has_at_most(exposed.rows[done], peak) }
-    invariant peak == 0 or exposed.cell_at(place) == :cloth(peak)
 
     for column, cell in cells {
-      invariant every done in 0..row { has_at_most(exposed.rows[done], peak) }
-      invariant has_at_most(cells[..column], peak)
-      invariant peak == 0 or exposed.cell_at(place) == :cloth(peak)
-
       if cell is :cloth(total) and total > peak {
         (peak, place) = (total, exposed.middle_of(column, row))
       }

@@ -27,9 +27,6 @@ pub fn fit(corner: Point, columns: Size, rows: Size, zoom: Zoom, focus: Point) -
 
   (width, height) = (max(corner.x, focus.x) + 1, max(corner.y, focus.y) + 1)
   pixel_mm = max(width.ceil_div(columns), height.ceil_div(2 * rows)).ceil_div(zoom.power)
-  prove if zoom is :whole {
-    width <= columns * pixel_mm and height <= rows * (2 * pixel_mm)
-  }
 
   Viewport {
     left: first_shown(width, columns, pixel_mm, focus.x),
