@@ -21,7 +21,7 @@ If `jeans.json` isn't there, it's made with sample jeans in five sizes and a sam
 | `u` | Undo |
 | `n` `z` `v` | Show the next size, zoom in, or switch between the washed shade and the exposure, which needs no color |
 | `!` | Go to the highest exposure in any size |
-| `e` | Export |
+| `e` | Export. Page Down scrolls a long list of sizes |
 | `?` `q` | List the keys, and quit |
 
 A capital does the opposite, so `S` is less strength and `U` is redo.
@@ -45,13 +45,32 @@ It's JSON. Quit before you edit it. Exposures run from 0 to 255. A point is `"x,
 | `sizes` | Each has a `name`, a `grade` that stretches shapes `across` and `down` by 50 to 200 percent, its `trims`, and four panels. A panel has an `outline`, six `landmarks`, and any `stitching` to draw |
 | `trims` | `{"kind": "rivet", "center": "180,68", "radius": 6}` or `{"kind": "label", "corner": "830,22", "opposite": "910,72"}` |
 
-## What's proved
-For every design:
-- No cell in the bytes of a grid's file is over the limit, and a cell is 0 if any part of a rivet or a label is in it. Every other cell on the cloth has its total exposure, held at the limit.
-- A cell's total is the sum of what each shape gives it, and reordering the shapes changes no cell.
-- A size's count of cells over the limit is exact for its grid.
-- An exposure's shade is unknown exactly when it's beyond the swatches. A tested exposure has its swatch's color, and any other known shade lies between the colors of a swatch on each side.
-- In every size, a shape's center is at its stretched offset from that size's landmark, to within a millimeter.
+## What's proved, and where each proof stops
+These hold for every design. They don't say that the program never panics.
 
-## What's only tested
-The profile of a crease or a patch around its center, looking up a landmark by its name, how far a grid extends, which cells are on which panel, the marking time, the screen and the keys, and that the preview and its warnings are up to date. So are reading and saving the design, and that an export passes the fabric's limit to the proved code and writes the bytes that it gets back. Saves and exports are tested against crashes, a failing disk and a second copy of the program. A script checks the built program's grids against the design's file.
+**The export**
+- Proved: a job has a grid for every size, under that size's name, made with the design's own shapes, cell size and limit. No cell in a grid's bytes is over the limit, and a cell is 0 if any part of a rivet or a label is in it. Every other cell on the cloth has its total exposure, held at the limit. A grid reaches as far as every outline. No edit changes the fabric, the laser or the sizes.
+- Only tested: which cells are on the cloth and on which panel, the header's text, that the bytes reach the disk, the marking time and the report's text.
+
+**Shapes**
+- Proved: a cell's total is the sum of what each shape gives it, and reordering the shapes changes no cell. A shape changes no cell of another panel. In every size, its center is at its stretched offset from that size's landmark, to within a millimeter. It has its whole strength there, and no more anywhere. In two sizes with the same stretch, it gives the same exposure at the same offset from its center.
+- Only tested: how a crease or a patch fades around its center, how it's turned, bent and stretched, and looking up a landmark by its name.
+
+**Shades**
+- Proved: a shade is unknown exactly when it's beyond the swatches. A tested exposure has its swatch's color, and any other known shade is on the straight line between the nearest swatch on each side.
+- Only tested: the colors in the preview, and the shades in the sidebar.
+
+**Warnings**
+- Proved: a size's counts of cells over the limit and of unknown cells are exact, and so is its peak. They and the preview's grid are never out of date, and are of the grid that an export would encode. The `!` key goes to the highest total of any size, if anything is marked.
+- Proved: the preview draws a `!` on every character that has a cell over the limit under it, and otherwise a `?` if it has an unknown one. No marker or stitching hides them, and with no zoom the whole size is in view.
+- Proved: a design is exported only after a `y` in the export's question. If any size is over the limit, that question has first given its warning.
+- These proofs end at the calls to the terminal library. Only tested: the screen's layout and words, the flags on the tabs, the numbers as the sidebar and the question print them, and what the other keys do.
+
+**Saving**
+- Proved: the only call that replaces a file is the design's save, which tells the file library to go ahead only if the file has what this run last read or wrote. Work counts as saved only once a save has succeeded. When the screen ends, the program saves, or else tries to rescue the work and returns 1.
+- Only tested: reading the design, saving as you go, what a rescue writes, and undo. Saves and exports are tested against crashes, a failing disk and a second copy of the program.
+- Neither: the file is compared just before it's replaced. If another program, such as an editor, writes in that instant, its change may be lost.
+
+**Checked as it runs:** the ranges of the design's numbers, and that no two swatches share an exposure and no two sizes a name, when the file is read. Before an export, the file is checked for other people's changes.
+
+`test/export.py` runs the built program. It compares every cell and every line of the report of two designs with `test/model.py`, which works them out separately, and checks the limit and the trims on the largest grid.
