@@ -104,6 +104,19 @@ test "two designers on one file both keep their work" with scenarios {
   })
 }
 
+test "saved work is rescued if an editor then writes its older copy over it" with scenarios {
+  with_design([], () => {
+    program = launch()
+    press(program, "c", "1/1 crease")
+    wait(1s)
+    expect saved_kinds() == [:crease]
+
+    write_file("doll.json", doll_design([]).to_json())
+    expect quit(program) == 1
+    expect saved_kinds().is_empty() and saved_kinds("exports/unsaved-1.json") == [:crease]
+  })
+}
+
 test "a full disk is reported, and the work is saved once there's room" with scenarios {
   with_design([], () => {
     program = launch()
