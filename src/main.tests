@@ -1,8 +1,8 @@
 // These tests run the real main on a simulated machine, where waiting takes no time.
 import extra/tui
 import server/scenarios {
-  HostProcess, becomes_true, power_loss, read_file, read_file_bytes, run_command, set_disk_fault,
-  start_command, wait, write_file,
+  HostProcess, becomes_true, power_loss, read_file, read_file_bytes, remove_file, run_command,
+  set_disk_fault, start_command, wait, write_file,
 }
 import ./bitmap
 import ./fixtures { doll_design, flood }
@@ -114,6 +114,58 @@ test "saved work is rescued if an editor then writes its older copy over it" wit
     write_file("doll.json", doll_design([]).to_json())
     expect quit(program) == 1
     expect saved_kinds().is_empty() and saved_kinds("exports/unsaved-1.json") == [:crease]
+  })
+}
+
+// The designer does the first three, and another program does the rest to the file.
+type Step = paint | undo | pause | restore | lower_limit | damage | remove
+type Steps = List<Step> where it.size <= 6
+
+// Returns none if the file isn't a design.
+fn shape_count(file: Text?) -> Int? {
+  wash = Design.from_json(try file) catch _ { return none }
+  wash.shapes.size
+}
+
+test "whatever others do to the file, no work is lost, and it's rescued only if it has to be" (
+  steps: Steps,
+) with scenarios {
+  with_design([], () => {
+    program = launch()
+    var painted = 0, theirs: Text? = none, is_changed = false
+    for step in [Step.paint] + steps {
+      before = read_file("doll.json")
+      match step {
+        :paint => {
+          program.type_text("c")
+          painted += 1
+        }
+        :undo => {
+          program.type_text("u")
+          painted = max(painted - 1, 0)
+        }
+        :pause => wait(1s)
+        :restore => write_file("doll.json", json.encode(doll_design([])))
+        :lower_limit => if before is some(text) {
+          write_file("doll.json", text.replace(`limit": 200`, `limit": 100`))
+        }
+        :damage => write_file("doll.json", "eggs")
+        :remove => remove_file("doll.json")
+      }
+
+      if step is not :paint | :undo | :pause {
+        (theirs, is_changed) = (read_file("doll.json"), true)
+      }
+    }
+
+    code = quit(program)
+    (file, rescued) = (read_file("doll.json"), read_file("exports/unsaved-1.json"))
+    expect if is_changed { file == theirs } else { shape_count(file) == painted }
+    if shape_count(file) == painted {
+      expect code == 0 and rescued is none
+    } else if painted > 0 {
+      expect code == 1 and shape_count(rescued) == painted
+    }
   })
 }
 
