@@ -137,7 +137,7 @@ fn rescue(places: Places, unsaved: Design, problem: io.Error) -> u8 {
 fn main() -> u8 {
   // However the screen ends, the work is then saved or rescued.
   claim after run_on_screen returned _ {
-    Saved.catch_up returned _ or (rescue called and result == 1)
+    Saved.finish returned _ or (rescue called and result == 1)
   }
 
   options = cli.read<Options>("denimfade") catch e { return cli.report(e) }
@@ -160,7 +160,7 @@ fn main() -> u8 {
   exit_code = run_on_screen(places, edit state)
 
   // The work is saved however the screen ended.
-  state.saved.catch_up(places.design, state.app.design) catch e {
+  state.saved.finish(places.design, opened, state.app.design) catch e {
     return rescue(places, state.app.design, e)
   }
 

@@ -64,6 +64,27 @@ pub fn Saved.catch_up(edit self, path: Path, current: Design) {
   self = Saved { bytes: Frozen.of(bytes), shapes: current.shapes }
 }
 
+// The last save. It also fails with `changed` if work that was saved earlier is no longer there, as
+// when an editor has written its older copy over it.
+pub fn Saved.finish(edit self, path: Path, opened: Design, current: Design) {
+  claim if succeeds {
+    Saved.catch_up(_, _, current) returned _
+      and (current.shapes == opened.shapes or last read_shapes returned some(current.shapes))
+  }
+
+  @catch_up(path, current)
+  if current.shapes != opened.shapes and read_shapes(path) != some(current.shapes) {
+    fail io.error(path, :changed)
+  }
+}
+
+// Returns none if the file is gone, or is no longer a design.
+fn read_shapes(path: Path) -> List<Shape>? {
+  bytes = try file_changes.snapshot(path).bytes
+  found = Design.from_json(bytes) catch _ { return none }
+  found.shapes
+}
+
 // Saves a design that couldn't go in its own file, and returns where it is.
 pub fn rescue(folder: Path, current: Design) -> Path {
   io.make_folders(folder)
