@@ -1,4 +1,5 @@
 import system { FakeDisk }
+import tasks
 import ./fabric { Level }
 import ./fixtures { doll_design, flood }
 
@@ -40,4 +41,11 @@ test "rescued work never replaces what was rescued before" {
   for index, wash in designs {
     expect io.read_text("kept/unsaved-{index + 1}.json") == wash.to_json()
   }
+}
+
+test "two rescues at once both succeed" {
+  designs = [doll_design([]), doll_design([flood(:front_left, 9)])]
+  io.make_folders("kept")
+  paths = tasks.map(designs, wash => rescue("kept", wash))
+  for index, path in paths { expect io.read_text(path) == designs[index].to_json() }
 }
