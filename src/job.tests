@@ -1,9 +1,10 @@
 import system { FakeDisk }
 import tasks
+import unix { FakeProcess }
 import ./fabric { Level }
 import ./fixtures { doll_design, flood }
 
-with Fs, Disk, FileInfo, FileControl = FakeDisk.new()
+with Fs, Disk, FileInfo, FileControl = FakeDisk.new(), Process = FakeProcess.new()
 
 // Three programs each export a design and rescue it, side by side in one folder. All of them have
 // to succeed, and to find their own design where they were told that it is.

@@ -85,19 +85,30 @@ fn read_shapes(path: Path) -> List<Shape>? {
   found.shapes
 }
 
-// Saves a design that couldn't go in its own file, and returns where it is.
+// Saves a design that couldn't go in its own file, and returns where it is. It doesn't wait for the
+// folder's lock, which an export may hold for longer than a signal leaves us.
 pub fn rescue(folder: Path, current: Design) -> Path {
   io.make_folders(folder)
-  path: Path = "{folder}/unsaved-{next_number(folder, "unsaved-")}.json"
-  io.save_new(path, current.to_json())
-  path
+  var number = next_number(folder, "unsaved-")
+  loop {
+    path: Path = "{folder}/unsaved-{number}.json"
+    io.save_new(path, current.to_json()) catch io.Error { reason: :exists, .. } {
+      number += 1
+      continue
+    }
+
+    return path
+  }
 }
 
-// Returns the number after the highest that follows `prefix` in a name in the folder.
+// Returns the first free number after the highest that follows `prefix` in a name in the folder.
+// One that's too large for a u32 doesn't count as the highest, so there's always one after it.
 pub fn next_number(folder: Path, prefix: Str) -> Int {
   numbers = io.list_names(folder).filter_map(name => {
-    u32.of(try (try name.strip_prefix(prefix)).trim_suffix(".json").to_int())
+    (try name.strip_prefix(prefix)).trim_suffix(".json").to_int()
   })
 
-  Int(numbers.max() else 0) + 1
+  var next = Int(numbers.filter_map(number => u32.of(number)).max() else 0) + 1
+  while numbers.has(next) { next += 1 }
+  next
 }
