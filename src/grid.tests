@@ -1,5 +1,6 @@
 import random
 import ./fixtures { Sketch, doll_jeans, flood }
+import ./sample
 
 type Coarse = Int where 3 <= it <= 25
 
@@ -36,4 +37,12 @@ test "shuffling the shapes changes no cell" (sketches: List<Sketch>, cell_mm: Co
   before = expose(doll_jeans(), shapes, cell_mm)
   rng.shuffle(edit shapes)
   expect expose(doll_jeans(), shapes, cell_mm) == before
+}
+
+test "a fine crease is on the knee in every size" {
+  crease = Shape { ..flood(:front_left, 80), kind: :crease, length: 160, width: 2, falloff: 100 }
+  for jeans in sample.sizes() {
+    knee = jeans.landmark(:front_left, :knee)
+    expect expose(jeans, [crease], 2).cell_at(knee) is :cloth(total) and total >= 40
+  }
 }
