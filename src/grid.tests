@@ -1,5 +1,6 @@
 import random
 import ./fixtures { Sketch, doll_jeans, flood }
+import ./garment { Grade }
 import ./sample
 
 type Coarse = Int where 3 <= it <= 25
@@ -44,5 +45,38 @@ test "a fine crease is on the knee in every size" {
   for jeans in sample.sizes() {
     knee = jeans.landmark(:front_left, :knee)
     expect expose(jeans, [crease], 2).cell_at(knee) is :cloth(total) and total >= 40
+  }
+}
+
+type Fine = Int where 1 <= it <= 10
+
+test "a straight shape of any size marks the cell at its center, wherever the cells fall" (
+  sketch: Sketch,
+  width: Fine,
+  grade: Grade,
+  cell_mm: Fine,
+) {
+  jeans = Garment { ..doll_jeans(), grade, trims: [] }
+  (across, down) = (sketch.across / 6, sketch.down / 6)  // This keeps that cell on the cloth.
+  painted = Shape { ..sketch.shape(), landmark: :knee, across, down, width, bend: 0, strength: 100 }
+  (x, y) = painted.center(jeans)
+  expect expose(jeans, [painted], cell_mm).cell_at(Point { x, y }) is :cloth(total) and total >= 20
+}
+
+test "a crease that doesn't taper has no gaps, however thin it is and however it's turned" (
+  width: Fine,
+  angle: shape.Degrees,
+  grade: Grade,
+  cell_mm: Fine,
+) {
+  jeans = Garment { ..doll_jeans(), grade }
+  crease = Shape { ..flood(:front_left, 100), kind: :crease, width, angle }
+  exposed = expose(jeans, [crease], cell_mm)
+  radians = F64(angle).to_radians()
+  for along in -7..=7 {
+    x = 60.0 + F64(along * grade.across) / 100.0 * radians.cos()
+    y = 30.0 + F64(along * grade.down) / 100.0 * radians.sin()
+    on_crease = Point { x: x.floor().to_int_clamped(), y: y.floor().to_int_clamped() }
+    expect exposed.cell_at(on_crease) is :cloth(total) and total >= 50
   }
 }
