@@ -3,6 +3,7 @@
 ## Open questions
 - **What does the laser read?** The spec names no format. Each size is exported as a binary PGM picture, where 0 means "laser off" and 255 is the most exposure. Some laser software burns *black* (0) hardest, and would have to be set to invert it.
 - **Should a design that's over the limit be exported at all?** It is, once the designer has confirmed it, and those cells are held at the limit.
+- **What should a shape thinner than two cells do?** It's laid two cells wide at its full strength, so that it's there in every size, and so it burns more cloth than was painted. The alternatives are to lay it fainter, by averaging over each cell, or to refuse it.
 - **Do exposures add in a straight line?** They're taken to: two shapes of 60 give the shade of a swatch at 120.
 
 ## Rules that must always hold
@@ -17,6 +18,7 @@
 ## Other rules
 - A shape marks only its own panel. One that's carried onto another panel is tied to the nearest landmark there.
 - A cell belongs to the panel that its center is on. Where outlines overlap, the first of front right, front left, back left and back right has it.
+- A cell gets the exposure at its center. A shape's length and width are each raised, if need be, to two cells at the size's lesser stretch. The file keeps the numbers as they were painted.
 - A cell that only touches the edge of a rivet or a label is 0 too.
 - Left and right are the wearer's. Mirroring takes the two legs to lie as mirror images on the bed.
 - The shade of a cell that's held at the limit is that of the limit. Between two swatches, red, green and blue are each interpolated in a straight line.

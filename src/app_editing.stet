@@ -123,11 +123,11 @@ pub fn App.step_held(edit self, direction: Int) {
 // Of the shapes that mark the cloth at the cursor, holds the one whose center is nearest. If none
 // does, it holds the nearest of all.
 pub fn App.pick_up(edit self) {
-  (jeans, cursor) = (@jeans(), @cursor)
+  (jeans, cursor, cell_mm) = (@jeans(), @cursor, @grid.cell_mm)
   panel = jeans.panel_at(cursor)
   @hold(@design.shapes.find_min_by(candidate => {
     marks = panel is some(under)
-      and candidate.stamp(jeans).exposure(under, F64(cursor.x), F64(cursor.y)) > 0
+      and candidate.stamp(jeans, cell_mm).exposure(under, F64(cursor.x), F64(cursor.y)) > 0
     (x, y) = candidate.center(jeans)
     (not marks, bed.nearest_point(x, y).squared_distance(cursor))
   }))

@@ -4,6 +4,9 @@ pub const max_mm = 3000
 
 pub type Mm = Int where 0 <= it <= max_mm
 
+// The side of a square cell, in millimeters.
+pub type CellSize = Int where 1 <= it <= max_mm
+
 // This is written as "x,y".
 pub data Point { x: Mm, y: Mm }
 

@@ -1,8 +1,9 @@
 // The intensity grid that goes to the laser, as a binary PGM file: a header, and then one byte for
 // each cell, row by row.
+import ./bed { CellSize }
 import ./fabric { Level }
 import ./garment { Garment }
-import ./grid { Cell, CellSize, Grid }
+import ./grid { Cell, Grid }
 import ./shape { Shape }
 
 // Returns what the laser gives to a cell.

@@ -3,9 +3,6 @@ import ./bed { Area, Mm, Point }
 import ./garment { Garment }
 import ./shape { Shape }
 
-// The side of a square cell, in millimeters.
-pub type CellSize = Int where 1 <= it <= bed.max_mm
-
 pub type Cell =
   | bare                // There's no cloth at the cell's center.
   | trim                // Some part of the cell is over a rivet or a label.
@@ -13,7 +10,7 @@ pub type Cell =
 
 // The first cell is at the bed's top left corner.
 pub type Grid {
-  pub readonly cell_mm: CellSize,
+  pub readonly cell_mm: bed.CellSize,
   pub readonly width: Mm,
   pub readonly rows: List<List<Cell>>,
 }
@@ -35,7 +32,7 @@ pub fn Grid.middle_of(self, column: Int, row: Int) -> Point {
   bed.nearest_point(column * @cell_mm + @cell_mm / 2, row * @cell_mm + @cell_mm / 2)
 }
 
-pub fn expose(jeans: Garment, shapes: [Shape], cell_mm: CellSize) -> Grid {
+pub fn expose(jeans: Garment, shapes: [Shape], cell_mm: bed.CellSize) -> Grid {
   claim result.cell_mm == cell_mm
   claim result.width == jeans.far_corner().x.ceil_div(cell_mm)
   claim result.rows.size == jeans.far_corner().y.ceil_div(cell_mm)
@@ -75,7 +72,7 @@ pub fn expose(jeans: Garment, shapes: [Shape], cell_mm: CellSize) -> Grid {
 fn expose_row(
   jeans: Garment,
   shapes: [Shape],
-  cell_mm: CellSize,
+  cell_mm: bed.CellSize,
   width: Mm,
   row: Mm,
 ) -> List<Cell> {
@@ -86,7 +83,8 @@ fn expose_row(
 
   y = middle(row, cell_mm)
   section = jeans.section(y)
-  near_stamps = shapes.map(shape => shape.stamp(jeans)).filter(stamp => stamp.reaches_row(y))
+  near_stamps =
+    shapes.map(shape => shape.stamp(jeans, cell_mm)).filter(stamp => stamp.reaches_row(y))
   whole_row = Area { ..cell_area(0, row, cell_mm), right: 2 * bed.max_mm }
   near_trims = jeans.trims.filter(trim => trim.touches(whole_row))
   List.filled_by(width, column => {
@@ -97,9 +95,9 @@ fn expose_row(
   })
 }
 
-fn middle(index: Mm, cell_mm: CellSize) -> F64 { (F64(index) + 0.5) * F64(cell_mm) }
+fn middle(index: Mm, cell_mm: bed.CellSize) -> F64 { (F64(index) + 0.5) * F64(cell_mm) }
 
-fn cell_area(column: Mm, row: Mm, cell_mm: CellSize) -> Area {
+fn cell_area(column: Mm, row: Mm, cell_mm: bed.CellSize) -> Area {
   (left, top) = (column * cell_mm, row * cell_mm)
   Area { left, top, right: left + cell_mm, bottom: top + cell_mm }
 }
@@ -119,7 +117,7 @@ pub spec fn is_cell_at(
   cell: Cell,
   jeans: Garment,
   shapes: [Shape],
-  cell_mm: CellSize,
+  cell_mm: bed.CellSize,
   column: Mm,
   row: Mm,
 ) -> Bool {
@@ -127,10 +125,10 @@ pub spec fn is_cell_at(
   if jeans.trims.any(trim => trim.touches(cell_area(column, row, cell_mm))) { return cell is :trim }
   panel = jeans.section(y).panel_at(x) else return cell is :bare
   cell is :cloth(total)
-    and total == shapes.sum(shape => Int(shape.stamp(jeans).exposure(panel, x, y)))
+    and total == shapes.sum(shape => Int(shape.stamp(jeans, cell_mm).exposure(panel, x, y)))
 }
 
-proof fn touching_is_covering(jeans: Garment, cell_mm: CellSize, column: Mm, row: Mm) {
+proof fn touching_is_covering(jeans: Garment, cell_mm: bed.CellSize, column: Mm, row: Mm) {
   require column * cell_mm < bed.max_mm, row * cell_mm < bed.max_mm
 
   claim jeans.trims.any(trim => trim.touches(cell_area(column, row, cell_mm)))
@@ -143,7 +141,7 @@ pub proof fn other_panels_are_left_alone(
   shapes: [Shape],
   added: Shape,
   with_added: [Shape],
-  cell_mm: CellSize,
+  cell_mm: bed.CellSize,
   column: Mm,
   row: Mm,
 ) {
@@ -157,7 +155,7 @@ pub proof fn other_panels_are_left_alone(
 }
 
 // **Any order.** Reordering the shapes changes no cell.
-pub proof fn order_is_ignored(jeans: Garment, a: [Shape], b: [Shape], cell_mm: CellSize) {
+pub proof fn order_is_ignored(jeans: Garment, a: [Shape], b: [Shape], cell_mm: bed.CellSize) {
   require is_permutation(a, b)
 
   claim expose(jeans, a, cell_mm) == expose(jeans, b, cell_mm)

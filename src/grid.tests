@@ -48,6 +48,13 @@ test "a fine crease is on the knee in every size" {
   }
 }
 
+test "a crease that's thinner than a cell is laid no more than two cells wide" {
+  (down, expected) = each((5, "000800"), (2, "004700"), (0, "006600"))
+  crease = Shape { ..flood(:front_left, 8), kind: :crease, down, width: 1 }
+  grid = expose(doll_jeans(), [crease], 10)
+  expect List.filled_by(6, row => "{drawn(grid, row)[5..6]}").join("") == expected
+}
+
 type Fine = Int where 1 <= it <= 10
 
 test "a straight shape of any size marks the cell at its center, wherever the cells fall" (

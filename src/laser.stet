@@ -1,7 +1,8 @@
 // The marking machine, and how long it takes.
+import ./bed { CellSize }
 import ./bitmap
 import ./fabric { Level }
-import ./grid { Cell, CellSize, Grid }
+import ./grid { Cell, Grid }
 
 // This leaves room for any real machine, and keeps the longest marking time within an Int.
 pub type Rate = Int where 0 <= it <= 1_000_000

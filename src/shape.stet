@@ -1,7 +1,7 @@
 // The creases and patches that a designer paints, and where they land in each size.
-import ./bed { Point }
+import ./bed { CellSize, Point }
 import ./fabric { Level }
-import ./garment { Garment, Landmark, Panel }
+import ./garment { Garment, Grade, Landmark, Panel }
 
 pub type Kind = crease | patch
 
@@ -77,16 +77,21 @@ pub type Stamp {
   shrink_y: F64,
   cos: F64,
   sin: F64,
+  // These are before the stretch.
+  half_length: F64,
+  half_width: F64,
   // The stamp gives no exposure this far from its center, or farther.
   reach_x: F64,
   reach_y: F64,
 }
 
-pub fn Shape.stamp(self, jeans: Garment) -> Stamp {
+pub fn Shape.stamp(self, jeans: Garment, cell_mm: CellSize) -> Stamp {
   (x, y) = @center(jeans)
   (stretch_x, stretch_y) = (F64(jeans.grade.across) / 100.0, F64(jeans.grade.down) / 100.0)
   (cos, sin) = cos_and_sin(@angle)
-  (along, aside) = (F64(@length) / 2.0, F64(@width) / 2.0 + F64(@bend).abs())
+  half_length = half_as_laid(@length, jeans.grade, cell_mm)
+  half_width = half_as_laid(@width, jeans.grade, cell_mm)
+  aside = half_width + F64(@bend).abs()
   Stamp {
     shape: self,
     x: F64(x),
@@ -95,9 +100,31 @@ pub fn Shape.stamp(self, jeans: Garment) -> Stamp {
     shrink_y: 1.0 / stretch_y,
     cos,
     sin,
-    reach_x: (along * cos.abs() + aside * sin.abs()) * stretch_x + 1.0,
-    reach_y: (along * sin.abs() + aside * cos.abs()) * stretch_y + 1.0,
+    half_length,
+    half_width,
+    reach_x: reach(half_length, aside, cos, sin, stretch_x),
+    reach_y: reach(half_length, aside, sin, cos, stretch_y),
   }
+}
+
+// A cell gets the exposure at its middle, so a shape is laid at least two cells long and wide. A
+// thinner one would be marked in some sizes, and fall between the cells in others.
+fn half_as_laid(extent: Extent, grade: Grade, cell_mm: CellSize) -> F64 {
+  claim 0.4 <= result <= 1e4
+
+  one_cell = F64(100 * cell_mm) / F64(min(grade.across, grade.down))
+  max(F64(extent) / 2.0, one_cell)
+}
+
+// Returns a millimeter more than a turned rectangle spans from its center, along one axis of the
+// bed. The cosine and the sine are of its angle to that axis.
+fn reach(along: F64, aside: F64, cos: F64, sin: F64, stretch: F64) -> F64 {
+  proved require 0.0 <= along <= 1e5 and 0.0 <= aside <= 1e5 and 0.4 <= stretch <= 2.1
+  proved require -1.0 <= cos <= 1.0 and -1.0 <= sin <= 1.0
+
+  claim result >= 0.5
+
+  (along * cos.abs() + aside * sin.abs()) * stretch + 1.0
 }
 
 fn cos_and_sin(angle: Degrees) -> (F64, F64) {
@@ -114,8 +141,8 @@ fn within_one(x: F64) -> F64 {
 
 // Returns where the shape's two ends are on the bed, to the nearest millimeter.
 pub fn Stamp.tips(self) -> List<(Int, Int)> {
-  [-0.5, 0.5].map(part => {
-    (along, aside) = (part * F64(@shape.length), F64(@shape.bend))
+  aside = F64(@shape.bend)
+  [-@half_length, @half_length].map(along => {
     x = @x + (along * @cos - aside * @sin) / @shrink_x
     y = @y + (along * @sin + aside * @cos) / @shrink_y
     (x.round().to_int_clamped(), y.round().to_int_clamped())
@@ -146,9 +173,8 @@ fn Stamp.coverage(self, x: F64, y: F64) -> F64 {
   (right, down) = ((x - @x) * @shrink_x, (y - @y) * @shrink_y)
 
   // In the shape's own frame, both of these run from -1 to 1.
-  along = (right * @cos + down * @sin) / (F64(@shape.length) / 2.0)
-  aside =
-    (down * @cos - right * @sin - F64(@shape.bend) * along * along) / (F64(@shape.width) / 2.0)
+  along = (right * @cos + down * @sin) / @half_length
+  aside = (down * @cos - right * @sin - F64(@shape.bend) * along * along) / @half_width
   if along.abs() >= 1.0 or aside.abs() >= 1.0 { return 0.0 }
 
   match @shape.kind {
@@ -169,6 +195,8 @@ spec fn Stamp.is_in_range(self) -> Bool {
     and 0.4 <= @shrink_y <= 2.1
     and -1.0 <= @cos <= 1.0
     and -1.0 <= @sin <= 1.0
+    and 0.4 <= @half_length <= 1e4
+    and 0.4 <= @half_width <= 1e4
 }
 
 // Rises smoothly from 0 at the edge, where `depth` is 0, to 1 at `falloff` percent of the way in.
@@ -181,13 +209,15 @@ fn fade_in(depth: F64, falloff: Percent) -> F64 {
 
 // **Around the center.** In every size, a shape has its whole strength at its center, and
 // `Stamp.exposure` claims that it has no more anywhere.
-pub proof fn is_strongest_at_center(shape: Shape, jeans: Garment) {
+pub proof fn is_strongest_at_center(shape: Shape, jeans: Garment, cell_mm: CellSize) {
   spec center = shape.center(jeans)
-  claim shape.stamp(jeans).exposure(shape.panel, F64(center.0), F64(center.1)) == shape.strength
+  claim shape.stamp(jeans, cell_mm).exposure(shape.panel, F64(center.0), F64(center.1))
+    == shape.strength
 
-  spec stamp = shape.stamp(jeans)
+  spec stamp = shape.stamp(jeans, cell_mm)
   prove F64(center.0) - stamp.x == 0.0 and F64(center.1) - stamp.y == 0.0
   prove 0.4 <= stamp.shrink_x <= 2.1 and 0.4 <= stamp.shrink_y <= 2.1
+  prove 0.4 <= stamp.half_length <= 1e4 and 0.4 <= stamp.half_width <= 1e4
   prove stamp.reach_x >= 0.5 and stamp.reach_y >= 0.5
   prove 0.9999 <= stamp.coverage(F64(center.0), F64(center.1)) <= 1.0001
 }
@@ -198,14 +228,15 @@ pub proof fn moves_with_center(
   shape: Shape,
   a: Garment,
   b: Garment,
+  cell_mm: CellSize,
   in_a: (F64, F64),
   in_b: (F64, F64),
 ) {
   require a.grade == b.grade
   require identical(from_center(shape, a, in_a), from_center(shape, b, in_b))
 
-  claim shape.stamp(a).exposure(shape.panel, in_a.0, in_a.1)
-    == shape.stamp(b).exposure(shape.panel, in_b.0, in_b.1)
+  claim shape.stamp(a, cell_mm).exposure(shape.panel, in_a.0, in_a.1)
+    == shape.stamp(b, cell_mm).exposure(shape.panel, in_b.0, in_b.1)
 }
 
 spec fn from_center(shape: Shape, jeans: Garment, place: (F64, F64)) -> (F64, F64) {

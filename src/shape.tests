@@ -18,7 +18,7 @@ type Near = Int where -150 <= it <= 150
 fn exposure_near(shape: Shape, right: Int, down: Int) -> Level {
   jeans = sample.sizes()[2]
   (x, y) = shape.center(jeans)
-  shape.stamp(jeans).exposure(shape.panel, F64(x + right), F64(y + down))
+  shape.stamp(jeans, 2).exposure(shape.panel, F64(x + right), F64(y + down))
 }
 
 test "a crease gets narrower and fainter toward both ends" {
@@ -52,11 +52,11 @@ test "a shape turns by the true sine and cosine of every angle" {
 test "the tips are at the ends of a turned and bent shape" {
   shape = Shape { ..crease, angle: 90, bend: 10 }
   (x, y) = shape.center(sample.sizes()[2])
-  expect shape.stamp(sample.sizes()[2]).tips() == [(x - 10, y - 50), (x - 10, y + 50)]
+  expect shape.stamp(sample.sizes()[2], 2).tips() == [(x - 10, y - 50), (x - 10, y + 50)]
 }
 
 test "a shape marks only its own panel" {
-  stamp = patch.stamp(sample.sizes()[2])
+  stamp = patch.stamp(sample.sizes()[2], 2)
   expect stamp.exposure(:front_right, stamp.x, stamp.y) == 0
 }
 
@@ -64,10 +64,10 @@ test "a shape on the knee is on the knee in every size, and grows with the size"
   sizes = sample.sizes()
   for jeans in sizes {
     knee = jeans.landmark(:front_left, :knee)
-    expect patch.stamp(jeans).exposure(:front_left, F64(knee.x), F64(knee.y)) == 100
+    expect patch.stamp(jeans, 2).exposure(:front_left, F64(knee.x), F64(knee.y)) == 100
   }
 
-  (small, large) = (patch.stamp(sizes[0]), patch.stamp(sizes[4]))
+  (small, large) = (patch.stamp(sizes[0], 2), patch.stamp(sizes[4], 2))
   expect small.exposure(:front_left, small.x + 48.0, small.y) == 0
   expect large.exposure(:front_left, large.x + 48.0, large.y) > 0
 }
@@ -78,7 +78,7 @@ test "a stamp's reach cuts nothing off it" (
   kind: Kind,
   size: SizeIndex,
 ) {
-  stamp = Shape { ..patch, kind, angle, bend, falloff: 0 }.stamp(sample.sizes()[size])
+  stamp = Shape { ..patch, kind, angle, bend, falloff: 0 }.stamp(sample.sizes()[size], 2)
   for step in -40..=40 {
     for side in [-1.0, 1.0] {
       expect stamp.coverage(stamp.x + side * stamp.reach_x, stamp.y + F64(step * 5)) == 0.0

@@ -93,7 +93,7 @@ fn draw_part(edit frame: Frame, state: App, shown: Viewport) {
   preview.draw(edit frame, state.look)
   mark_landmarks(edit frame, preview, state)
   if state.held_shape() is some(held) {
-    for tip in held.stamp(state.jeans()).tips() {
+    for tip in held.stamp(state.jeans(), state.grid.cell_mm).tips() {
       preview.mark(edit frame, state.look, tip, tip_mark)
     }
   }

@@ -103,7 +103,8 @@ test "the cursor stays on the bed, and takes finer steps when it's zoomed in" {
 
 test "a weak spot in another size is flagged, and ! goes to it" {
   // The knee is 10 mm nearer to the hem in the short size, so only there do these two overlap.
-  at_knee = Shape { ..flood(:back_left, 120), across: 2, down: 12, length: 6, width: 6 }
+  dot = Shape { ..flood(:back_left, 120), length: 10, width: 10, falloff: 50 }
+  at_knee = Shape { ..dot, across: 2, down: 12 }
   var tester = Tester.new([at_knee, Shape { ..at_knee, landmark: :hem, down: -3 }])
   screen = tester.rest()
   expect screen.starts_with(" short ! doll") and screen.contains("Over limit: 0 cells")

@@ -49,7 +49,7 @@ def smooth_step(depth, falloff):
     return 3 * t**2 - 2 * t**3
 
 
-def brush(shape, size):
+def brush(shape, size, cell_mm):
     """Returns a function that gives the shape's exposure at a place in this size."""
     across, down = (Fraction(size["grade"][axis], 100) for axis in ("across", "down"))
     anchor_x, anchor_y = point(size[shape["panel"]]["landmarks"][shape["landmark"]])
@@ -58,11 +58,13 @@ def brush(shape, size):
     stretch_x, stretch_y = float(across), float(down)
     turn = cmath.rect(1, math.radians(shape.get("angle", 0)))
     bend, falloff = shape.get("bend", 0), shape.get("falloff", 100)
+    two_cells = 2 * cell_mm / min(across, down)
+    length, width = (float(max(shape[extent], two_cells)) for extent in ("length", "width"))
 
     def exposure(x, y):
         place = complex((x - center_x) / stretch_x, (y - center_y) / stretch_y) / turn
-        along = 2 * place.real / shape["length"]
-        aside = 2 * (place.imag - bend * along**2) / shape["width"]
+        along = 2 * place.real / length
+        aside = 2 * (place.imag - bend * along**2) / width
         if shape["kind"] == "patch":
             part = smooth_step(1 - math.hypot(along, aside), falloff)
         else:
@@ -75,10 +77,10 @@ def brush(shape, size):
 
 def totals(design, size):
     """Returns the rows of total exposures, with None for a cell on a trim or off the cloth."""
-    cell_mm = design["laser"]["cell_mm"]
+    cell_mm, shapes = design["laser"]["cell_mm"], design["shapes"]
     outlines = {panel: [point(text) for text in size[panel]["outline"]] for panel in PANELS}
     brushes = {
-        panel: [brush(shape, size) for shape in design["shapes"] if shape["panel"] == panel]
+        panel: [brush(shape, size, cell_mm) for shape in shapes if shape["panel"] == panel]
         for panel in PANELS
     }
     trims = cells_over_trims(size, cell_mm)
