@@ -218,6 +218,14 @@ test "an export has a grid for each size, a report and the design" with scenario
   })
 }
 
+test "a y that's typed ahead doesn't skip the warning" with scenarios {
+  with_design([flood(:front_left, 201)], () => {
+    program = launch()
+    press(program, "ey", "more than the cloth can take")
+    expect read_file("exports/job-1/report.txt") is none
+  })
+}
+
 test "nothing is exported once someone has lowered the limit in the file" with scenarios {
   with_design([flood(:front_left, 150)], () => {
     program = launch()
