@@ -44,6 +44,13 @@ claim before job.export(_, wash) inside dialogs.confirm_export {
   }
 }
 
+// Keys that are typed ahead are handled before the question is drawn. So the key that answers it
+// every day never exports a design that's over the limit.
+claim before job.export(_, wash) inside dialogs.confirm_export {
+  ui.is_pressed(:char('y')) never returned true
+    or every size in 0..wash.sizes.size { wash.survey_size(size).weak_cells == 0 }
+}
+
 // **Nothing is overwritten.** A file is written only under a new name, in a new job, or by the save
 // that first checks for other people's changes.
 claim never uses files except [
