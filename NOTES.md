@@ -2,7 +2,7 @@
 
 ## Open questions
 - **What does the laser read?** The spec names no format. Each size is exported as a binary PGM picture, where 0 means "laser off" and 255 is the most exposure. Some laser software burns *black* (0) hardest, and would have to be set to invert it.
-- **Should a design that's over the limit be exported at all?** It is, once the designer has confirmed it, and those cells are held at the limit.
+- **Should a design that's over the limit be exported at all?** It is, once the designer has confirmed it with `h` in place of the usual `y`, and those cells are held at the limit.
 - **What should a shape thinner than two cells do?** It's laid two cells wide at its full strength, so that it's there in every size, and so it burns more cloth than was painted. The alternatives are to lay it fainter, by averaging over each cell, or to refuse it.
 - **Do exposures add in a straight line?** They're taken to: two shapes of 60 give the shade of a swatch at 120.
 

@@ -21,7 +21,7 @@ If `jeans.json` isn't there, it's made with sample jeans in five sizes and a sam
 | `u` | Undo |
 | `n` `z` `v` | Show the next size, zoom in, or switch between the washed shade and the exposure, which needs no color |
 | `!` | Go to the highest exposure in any size |
-| `e` | Export. Page Down scrolls a long list of sizes |
+| `e` | Export, and `y` to confirm. If a size is over the limit it takes `h`, to hold those cells at the limit. Page Down scrolls a long list of sizes |
 | `?` `q` | List the keys, and quit |
 
 A capital does the opposite, so `S` is less strength and `U` is redo.
@@ -63,7 +63,7 @@ These hold for every design. They don't say that the program never panics.
 **Warnings**
 - Proved: a size's counts of cells over the limit and of unknown cells are exact, and so is its peak. They and the preview's grid are never out of date, and are of the grid that an export would encode. The `!` key goes to the highest total of any size, if anything is marked.
 - Proved: the preview draws a `!` on every character that has a cell over the limit under it, and otherwise a `?` if it has an unknown one. No marker or stitching hides them, and with no zoom the whole size is in view.
-- Proved: a design is exported only after a `y` in the export's question. If any size is over the limit, that question has first given its warning.
+- Proved: a design is exported only from the export's question, after a `y` if every size is within the limit. Otherwise the question has its warning, and the answer has to be `h`. Typing `e` and `h` at once can still export before the question is drawn.
 - These proofs end at the calls to the terminal library. Only tested: the screen's layout and words, the flags on the tabs, the numbers as the sidebar and the question print them, and what the other keys do.
 
 **Saving**

@@ -9,7 +9,6 @@ import ./survey { Survey }
 
 const width = 64
 const border_width = 4
-const export_title = "Export every size? y: yes, Esc: no"
 
 // `export` does the work, and returns what to tell the designer.
 pub fn show(edit state: App, export: fn(App) -> Text) {
@@ -36,15 +35,17 @@ fn confirm_export(edit state: App, surveys: [Survey], export: fn(App) -> Text) {
   proved require app.is_every_survey(surveys, state.design)
 
   warning = weak_warning(state.design, surveys)
+  (key, meaning) = if warning is none { ('y', "yes") } else { ('h', "yes and hold at the limit") }
+  title = "Export every size? {key}: {meaning}, Esc: no"
 
   // A long name widens the dialog, and then wraps, so that it never pushes a count out of sight.
   lines = job.size_table(state.design, surveys)
   columns = max(width, lines[0].size + border_width)
-  ui.dialog("export", export_title, width: :at_most(columns), gap: 1, () => {
+  ui.dialog("export", title, width: :at_most(columns), gap: 1, () => {
     if warning is some(text) { ui.text(text, style: Style { color: :red, bold: true }) }
     ui.column(() => for line in lines { ui.text(line) })
     if ui.is_pressed(:escape) or ui.is_pressed(:char('n')) { state.close_dialog() }
-    if ui.is_pressed(:char('y')) {
+    if ui.is_pressed(:char(key)) {
       state.close_dialog()
       state.tell(export(state))
     }

@@ -36,19 +36,23 @@ type Places { design: Path, out: Path }
 // `save_problem` is empty unless the latest save failed.
 type State { app: App, saved: Saved, save_problem: Text = "" }
 
-// **Told first.** A design is only exported from the question, after a `y`, and once that has shown
-// any warning that's due for that same design.
+// **Told first.** A design is only exported from the question, after a `y`. If a warning is due for
+// that same design, it's only exported after that warning and an `h`.
 claim before job.export(_, wash) inside dialogs.confirm_export {
-  ui.is_pressed(:char('y')) returned true and any dialogs.weak_warning(asked, _) returned warning {
-    asked == wash and if warning is some(text) { ui.text(text) called }
+  any dialogs.weak_warning(asked, _) returned warning {
+    asked == wash
+      and if warning is some(text) {
+        ui.text(text) called and ui.is_pressed(:char('h')) returned true
+      } else {
+        ui.is_pressed(:char('y')) returned true
+      }
   }
 }
 
 // Keys that are typed ahead are handled before the question is drawn. So the key that answers it
 // every day never exports a design that's over the limit.
 claim before job.export(_, wash) inside dialogs.confirm_export {
-  ui.is_pressed(:char('y')) never returned true
-    or every size in 0..wash.sizes.size { wash.survey_size(size).weak_cells == 0 }
+  ui.is_pressed(:char('y')) never returned true or dialogs.weak_warning(wash) returned none
 }
 
 // **Nothing is overwritten.** A file is written only under a new name, in a new job, or by the save

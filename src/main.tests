@@ -193,7 +193,7 @@ test "an export has a grid for each size, a report and the design" with scenario
   shapes = [flood(:front_left, 150), flood(:front_left, 150), flood(:back_right, 50)]
   with_design(shapes, () => {
     program = launch()
-    press(program, "ey", "Exported to exports/job-1")
+    press(program, "eh", "Exported to exports/job-1")
     for jeans in doll_design(shapes).sizes {
       expect read_file_bytes("exports/job-1/{jeans.name}.pgm")
         == bitmap.encode(jeans, shapes, 5, 200)

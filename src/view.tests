@@ -233,13 +233,20 @@ test "a key that changes nothing isn't a step to undo" {
   expect tester.press("\tsu").contains("nothing to undo")
 }
 
-test "an export warns of a weak spot in a size that hasn't been looked at, and waits for y" {
+test "an export warns of a weak spot in a size that hasn't been looked at, and waits for h" {
   at_knee = Shape { ..flood(:back_left, 120), across: 2, down: 12, length: 6, width: 6 }
   var tester = Tester.new([at_knee, Shape { ..at_knee, landmark: :hem, down: -3 }])
   expect tester.press("e").contains("more than the cloth can take in 1 size.")
   expect not tester.press("c\r").contains("Sent.") and tester.shapes().size == 2
-  expect not tester.press("ny").contains("Sent.")
-  expect tester.press("ey").contains("Sent.")
+  expect not tester.press(each("ny", "nh")).contains("Sent.")
+  expect tester.press("ey").contains("h: yes and hold at the limit, Esc: no")
+  expect tester.press("h").contains("Sent.")
+}
+
+test "an export within the limit waits for y, and h is no shortcut to it" {
+  var tester = Tester.new([flood(:back_left, 200)])
+  expect tester.press("eh").contains("y: yes, Esc: no")
+  expect tester.press("y").contains("Sent.")
 }
 
 test "the whole list of keys fits on a small terminal, and Esc closes it" {

@@ -43,11 +43,11 @@ def load(name):
         return json.load(file)
 
 
-def export(name, design):
-    """Returns each size's width, height and cells."""
+def export(name, design, key="h"):
+    """Returns each size's width, height and cells. The key is y for a design within its limit."""
     with open(f"{name}.json", "w") as file:
         json.dump(design, file)
-    run(name, [("Marking time", "e"), ("Export every size?", "y"), ("Exported to", "q")])
+    run(name, [("Marking time", "e"), ("Export every size?", key), ("Exported to", "q")])
     grids = []
     for size in design["sizes"]:
         with open(f"{name}/job-1/{size['name']}.pgm", "rb") as file:
@@ -67,9 +67,9 @@ def check_limit_and_trims(design, grids):
                 assert cells[y // cell_mm * width + x // cell_mm] == 0, (size["name"], x, y)
 
 
-def check_against_model(name, design):
+def check_against_model(name, design, key="h"):
     """Exports the design, and compares every cell and every line of the report."""
-    grids = export(name, design)
+    grids = export(name, design, key)
     totals = [model.totals(design, size) for size in design["sizes"]]
     for size, (width, height, cells), rows in zip(design["sizes"], grids, totals):
         assert (width, height) == (len(rows[0]), len(rows)), (name, size["name"])
@@ -116,7 +116,7 @@ assert export("shuffled", design) == grids
 
 # The sample as it comes, in the size that's stretched most.
 plain = load("sample")
-check_against_model("plain", {**plain, "sizes": plain["sizes"][-1:]})
+check_against_model("plain", {**plain, "sizes": plain["sizes"][-1:]}, key="y")
 
 # No number of the fabric or the laser is the sample's, the sizes and swatches are out of order,
 # shades are unknown at both ends, two outlines overlap, and a large rivet hangs off the bed.
