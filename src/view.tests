@@ -179,6 +179,14 @@ test "tying a shape to another landmark leaves it in place here, and moves it in
   expect tester.press("n").contains("At 60,30 mm")
 }
 
+test "a patch that's centered above the bed doesn't drop onto the waist at t or a step sideways" {
+  above = Shape { ..flood(:front_left, 90), landmark: :waist, down: -100, falloff: 100 }
+  var tester = Tester.new([above])
+  (key, x) = each(("t", 60), (right, 70))
+  _ = tester.press("\t" + key)
+  expect tester.held().center(tester.state.jeans()) == (x, -100)
+}
+
 test "Enter picks up a shape that marks the cursor, before one whose center is nearer" {
   speck = Shape { ..flood(:front_left, 9), down: 6, length: 2, width: 2 }
   wide = Shape { ..flood(:front_left, 9), down: 20 }
