@@ -17,6 +17,7 @@
 
 ## Other rules
 - A shape marks only its own panel. One that's carried onto another panel is tied to the nearest landmark there.
+- A shape that's carried stops at the edge of the view. One whose center is already beyond it can be moved along or back, but no farther out. `t` refuses a landmark that's over 6,000 mm across or down from the shape, before the stretch.
 - A cell belongs to the panel that its center is on. Where outlines overlap, the first of front right, front left, back left and back right has it.
 - A cell gets the exposure at its center. A shape's length and width are each raised, if need be, to two cells at the size's lesser stretch. The file keeps the numbers as they were painted.
 - A cell that only touches the edge of a rivet or a label is 0 too.

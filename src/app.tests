@@ -1,4 +1,4 @@
-import ./fixtures { doll_design }
+import ./fixtures { doll_design, flood }
 import ./garment { Grade }
 
 // A generated shape is seldom in view, so this also tries it near its landmark.
@@ -38,4 +38,12 @@ test "wherever a shape is, an arrow moves it only that way, and by a step at mos
   after = state.held_center()
   expect is_along_step(before.0, after.0, right * (10 * grade.across).ceil_div(100))
   expect is_along_step(before.1, after.1, down * (10 * grade.down).ceil_div(100))
+}
+
+test "a landmark that's too far for an offset is refused" {
+  distant = Shape { ..flood(:front_left, 9), down: shape.max_offset }
+  var state = App.new(doll_design([distant]))
+  state.step_held(1)
+  state.step_landmark(-1)
+  expect state.design.shapes == [distant] and state.notice.contains("thigh is too far")
 }

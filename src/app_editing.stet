@@ -1,4 +1,5 @@
-// Adding, choosing and changing shapes. While a shape is held, the cursor is at its center.
+// Adding, choosing and changing shapes. While a shape is held, the cursor is at its center, or as
+// near to that as is in view.
 part of app
 
 pub fn App.held_shape(self) -> Shape? { @design.shapes[try @held] }
@@ -7,13 +8,13 @@ pub fn App.held_shape(self) -> Shape? { @design.shapes[try @held] }
 pub fn App.add_shape(edit self, kind: Kind) {
   panel = @jeans().panel_at(@cursor) else return @tell("Move the cursor onto the cloth first.")
   landmark = @jeans().nearest_landmark(panel, @cursor)
-  var added = match kind {
+  added = match kind {
     :crease => Shape { kind, panel, landmark, length: 160, width: 14, strength: 80 }
     :patch => Shape { kind, panel, landmark, length: 200, width: 140, angle: 90, strength: 60 }
   }
 
-  added.tie(@jeans(), panel, landmark, @cursor)
-  @append(added)
+  place = (@cursor.x, @cursor.y)
+  @append(added.tied(@jeans(), panel, landmark, place) else panic("the cursor is on the bed"))
 }
 
 pub fn App.duplicate(edit self) {
@@ -51,24 +52,28 @@ pub fn App.adjust(edit self, setting: Setting, direction: Int) {
 
 // Ties the held shape to the next landmark, and leaves it where it is in the size that's shown.
 pub fn App.step_landmark(edit self, direction: Int) {
-  var held = @held_shape() else return
+  held = @held_shape() else return
   landmark = Landmark.all[(Int(held.landmark) + direction).floor_mod(Landmark.all.size)]
-  held.tie(@jeans(), held.panel, landmark, @cursor)
-  @replace_held(held, :single)
+  tied = held.tied(@jeans(), held.panel, landmark, held.center(@jeans()))
+    else return @tell("The {landmark.name} is too far from this shape.")
+  @replace_held(tied, :single)
 }
 
-// A shape that's carried onto another panel is tied to the nearest landmark there.
+// A shape that's carried onto another panel is tied to the nearest landmark there. It stops at the
+// edge of the view, and if it's already beyond that, it goes no farther out.
 fn App.move_shape(edit self, held: Shape, right_mm: Int, down_mm: Int) {
   jeans = @jeans()
   var moved = held
   moved.across = setting.nearest_offset(moved.across + right_mm)
   moved.down = setting.nearest_offset(moved.down + down_mm)
   (x, y) = moved.center(jeans)
-  point = @nearest_in_view(x, y)
-  if jeans.panel_at(point) is some(panel) and panel != moved.panel {
-    moved.tie(jeans, panel, jeans.nearest_landmark(panel, point), point)
-  } else if (point.x, point.y) != (x, y) {
-    moved.tie(jeans, moved.panel, moved.landmark, point)
+  ((from_x, from_y), far) = (held.center(jeans), @far_corner())
+  place = (x.clamp(min(from_x, 0), max(from_x, far.x)), y.clamp(min(from_y, 0), max(from_y, far.y)))
+  if jeans.section(F64(place.1)).panel_at(F64(place.0)) is some(panel) and panel != held.panel {
+    landmark = jeans.nearest_landmark(panel, Point { x: place.0, y: place.1 })
+    moved = held.tied(jeans, panel, landmark, place) else panic("a panel is on the bed")
+  } else if place != (x, y) {
+    moved = held.tied(jeans, held.panel, held.landmark, place) else panic("it's along the step")
   }
 
   @replace_held(moved, :move)

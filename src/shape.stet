@@ -47,19 +47,29 @@ pub fn Shape.center(self, jeans: Garment) -> (Int, Int) {
   (anchor.x + @across * jeans.grade.across / 100, anchor.y + @down * jeans.grade.down / 100)
 }
 
-// Ties the shape to a landmark, so that its center is at `point` in this size, to within a
-// millimeter.
-pub fn Shape.tie(edit self, jeans: Garment, panel: Panel, landmark: Landmark, point: Point) {
+// Returns the shape tied to a landmark, so that its center is at `place` in this size. It's none if
+// that's too far for an offset, which no place on the bed is.
+pub fn Shape.tied(
+  self,
+  jeans: Garment,
+  panel: Panel,
+  landmark: Landmark,
+  place: (Int, Int),
+) -> Shape? {
+  claim if 0 <= place.0 <= bed.max_mm and 0 <= place.1 <= bed.max_mm { result is not none }
+  claim if result is some(shape) {
+    (shape.center(jeans).0 - place.0).abs() <= 1 and (shape.center(jeans).1 - place.1).abs() <= 1
+  }
+
   anchor = jeans.landmark(panel, landmark)
-  @panel = panel
-  @landmark = landmark
-  @across = unstretched(point.x - anchor.x, jeans.grade.across)
-  @down = unstretched(point.y - anchor.y, jeans.grade.down)
+  across = try unstretched(place.0 - anchor.x, jeans.grade.across)
+  down = try unstretched(place.1 - anchor.y, jeans.grade.down)
+  Shape { ..self, panel, landmark, across, down }
 }
 
 // This rounds away from 0, since `center` rounds toward it.
-fn unstretched(distance: Int, stretch: garment.Stretch) -> Offset {
-  distance.sign() * (distance.abs() * 100).ceil_div(stretch)
+fn unstretched(distance: Int, stretch: garment.Stretch) -> Offset? {
+  Offset.of(distance.sign() * (distance.abs() * 100).ceil_div(stretch))
 }
 
 // Returns the shape's mirror image on the other leg.

@@ -94,8 +94,7 @@ test "tying a shape to any landmark puts it where it was asked for" (
   grade: garment.Grade,
 ) {
   jeans = Garment { ..sample.sizes()[0], grade }
-  var shape = copy crease
-  shape.tie(jeans, panel, landmark, point)
+  shape = crease.tied(jeans, panel, landmark, (point.x, point.y)) else panic("it's on the bed")
   (x, y) = shape.center(jeans)
   expect (x - point.x).abs() <= 1 and (y - point.y).abs() <= 1
 }
