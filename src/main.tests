@@ -237,6 +237,18 @@ test "nothing is exported once someone has lowered the limit in the file" with s
   })
 }
 
+test "a long path hides neither the job's number nor why something failed" with scenarios {
+  with_design([], () => {
+    name = "spring-collection-".repeat(5)
+    write_file("{name}.json", doll_design([]).to_json())
+    program = launch("{name}.json --out {name}")
+    press(program, "ey", "/job-1")
+    set_disk_fault(:full)
+    press(program, "c", "Not saved")
+    expect screen(program).contains("full")
+  })
+}
+
 fn files_in_job(number: Int) -> Int {
   ["short.pgm", "doll.pgm", "report.txt", "design.json"].count(name => {
     read_file_bytes("exports/job-{number}/{name}") is some(bytes) and not bytes.is_empty()
