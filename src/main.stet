@@ -88,7 +88,7 @@ fn autosave(places: Places, edit state: State) {
   }
 
   if not state.save_problem.is_empty() {
-    ui.label("Not saved: {state.save_problem}", style: Style { color: :red, bold: true })
+    ui.text("Not saved: {state.save_problem}", style: Style { color: :red, bold: true })
   }
 }
 

@@ -29,7 +29,7 @@ pub fn show(edit state: App, export: fn(App) -> Text) {
   if state.notice.is_empty() {
     ui.key_help()
   } else {
-    ui.label(state.notice, style: Style { bold: true })
+    ui.text(state.notice, style: Style { bold: true })
   }
 
   dialogs.show(edit state, export)
