@@ -135,6 +135,7 @@ fn run_on_screen(places: Places, edit state: State) -> u8 {
 
 fn rescue(places: Places, unsaved: Design, problem: io.Error) -> u8 {
   claim result == 1
+  claim storage.rescue(current: unsaved) returned _ or Console.print(unsaved.to_json()) called
 
   io.print_error("denimfade: can't save: {describe(problem)}")
   path = storage.rescue(places.out, unsaved) catch e {
@@ -146,9 +147,14 @@ fn rescue(places: Places, unsaved: Design, problem: io.Error) -> u8 {
 }
 
 fn main() -> u8 {
-  // However the screen ends, the work is then saved or rescued.
-  claim after run_on_screen returned _ {
-    Saved.finish returned _ or (rescue called and result == 1)
+  // However the screen ends, the design as it was left there is then saved or rescued.
+  claim after run_on_screen(_, ended) returned _ {
+    Saved.finish(current: ended.app.design) returned _
+      or (rescue(unsaved: ended.app.design) called and result == 1)
+  }
+
+  claim before Saved.finish(_, _, first, _) {
+    any storage.open returned found { found.0 == first }
   }
 
   options = cli.read<Options>("denimfade") catch e { return cli.report(e) }
