@@ -67,6 +67,19 @@ test "work is saved at Ctrl-C or a signal" with scenarios {
   })
 }
 
+test "a signal leaves time to save, even if the program is held up for a minute" with scenarios {
+  with_design([], () => {
+    program = launch()
+    set_disk_fault(:stalled("doll.json"))
+    program.type_text("c")
+    wait(1s)
+    program.signal(:hup)
+    wait(1m)
+    set_disk_fault(:ok)
+    expect program.wait_for_exit(1m) is not none and saved_kinds() == [:crease]
+  })
+}
+
 test "work survives a power cut a second later" with scenarios {
   with_design([], () => {
     press(launch(), "c", "1/1 crease")
