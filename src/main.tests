@@ -67,16 +67,18 @@ test "work is saved at Ctrl-C or a signal" with scenarios {
   })
 }
 
-test "a signal leaves time to save, even if the program is held up for a minute" with scenarios {
+test "any signal leaves time to save or rescue, even if the program is held up" with scenarios {
   with_design([], () => {
     program = launch()
+    kept_in = each("doll.json", "exports/unsaved-1.json")
+    if kept_in != "doll.json" { write_file("doll.json", "theirs") }
     set_disk_fault(:stalled("doll.json"))
     program.type_text("c")
     wait(1s)
-    program.signal(:hup)
-    wait(1m)
+    program.signal(each(:hup, :term, :int))
+    wait(each(1m, 9m))
     set_disk_fault(:ok)
-    expect program.wait_for_exit(1m) is not none and saved_kinds() == [:crease]
+    expect program.wait_for_exit(1m) is not none and saved_kinds(kept_in) == [:crease]
   })
 }
 
