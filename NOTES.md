@@ -30,4 +30,5 @@
 - A design's file with an unknown or repeated name, or a number out of range, is refused and left alone.
 - If another program changes the design's file while it's open, nothing more is saved there or exported. Work that can't be saved by the end, or that was saved in this session and is no longer in the file, goes to `unsaved-N.json` in the export folder, or failing that is printed, and the exit code is 1.
 - If a save fails and the file can't be read back either, the work counts as unsaved, even after an undo. If that save did reach the file, it's then taken for another program's change.
+- After a signal or a closed terminal, the program has 10 minutes to finish the keys that it has read and any export, and then to save.
 - A run of moves, or of steps of one setting, is undone at once. Undo doesn't outlast the session.

@@ -27,8 +27,9 @@ data Options {
 
 Options is cli.Cli { design as "DESIGN", out as "--out FOLDER" }
 
-// How long the program has to finish after a signal such as SIGTERM.
-const time_to_stop = 5s
+// How long the program has to finish after a signal such as SIGTERM. The last save comes after the
+// keys that are waiting and any export, which can take minutes on a large grid.
+const time_to_stop = 10m
 const save_interval = 500ms
 
 type Places { design: Path, out: Path }

@@ -86,7 +86,7 @@ fn read_shapes(path: Path) -> List<Shape>? {
 }
 
 // Saves a design that couldn't go in its own file, and returns where it is. It doesn't wait for the
-// folder's lock, which an export may hold for longer than a signal leaves us.
+// folder's lock, which someone else's export may hold for a long time.
 pub fn rescue(folder: Path, current: Design) -> Path {
   claim if succeeds { io.save_new(result, current.to_json().bytes) returned _ }
 
