@@ -5,6 +5,8 @@
 - **Should a design that's over the limit be exported at all?** It is, once the designer has confirmed it with `h` in place of the usual `y`, and those cells are held at the limit.
 - **What should a shape thinner than two cells do?** It's laid two cells wide at its full strength, so that it's there in every size, and so it burns more cloth than was painted. The alternatives are to lay it fainter, by averaging over each cell, or to refuse it.
 - **Do exposures add in a straight line?** They're taken to: two shapes of 60 give the shade of a swatch at 120.
+- **Should a shape that marks nothing in some size be flagged?** It isn't, and only that size's preview shows it. That happens if it's off its panel there, or under another panel's outline, as all of the back is if the front and the back are drawn in the same place.
+- **Does anyone edit a design's file while it's open?** If so, rule 7 has a gap: a write in the instant between a save's check and its rename is lost. Closing it would take saving each version under a new name.
 
 ## Rules that must always hold
 1. No exported cell exceeds my fabric's exposure limit.

@@ -26,6 +26,8 @@ If `jeans.json` isn't there, it's made with sample jeans in five sizes and a sam
 
 A capital does the opposite, so `S` is less strength and `U` is redo.
 
+A shape is marked at least two cells long and wide, which is about 4 mm in the sample. For finer creases, lower `cell_mm`.
+
 In the preview, a red `!` is a spot over the fabric's limit, and a purple `?` is a shade beyond your swatches. A size with a spot over the limit has a `!` on its tab. Rivets and labels are copper, and landmarks are green.
 
 ## What's exported
@@ -53,22 +55,22 @@ These hold for every design. They don't say that the program never panics.
 - Only tested: which cells are on the cloth and on which panel, the header's text, that the bytes reach the disk, the marking time and the report's text.
 
 **Shapes**
-- Proved: a cell's total is the sum of what each shape gives it, and reordering the shapes changes no cell. A shape changes no cell of another panel. In every size, its center is at its stretched offset from that size's landmark, to within a millimeter. It has its whole strength there, and no more anywhere. In two sizes with the same stretch, it gives the same exposure at the same offset from its center.
-- Only tested: how a crease or a patch fades around its center, how it's turned, bent and stretched, and looking up a landmark by its name.
+- Proved: a cell's total is the sum of what each shape gives it, and reordering the shapes changes no cell. A shape changes no cell of another panel. In every size, its center is at its stretched offset from that size's landmark, to within a millimeter. It has its whole strength at that point, and no more anywhere. A cell is measured at its own center, so even the nearest one may get less. In two sizes with the same stretch, it gives the same exposure at the same offset from its center.
+- Only tested: how a crease or a patch fades around its center, how it's turned, bent and stretched, that a thin one doesn't fall between the cells, and looking up a landmark by its name.
 
 **Shades**
 - Proved: a shade is unknown exactly when it's beyond the swatches. A tested exposure has its swatch's color, and any other known shade is on the straight line between the nearest swatch on each side.
 - Only tested: the colors in the preview, and the shades in the sidebar.
 
 **Warnings**
-- Proved: a size's counts of cells over the limit and of unknown cells are exact, and so is its peak. They and the preview's grid are never out of date, and are of the grid that an export would encode. The `!` key goes to the highest total of any size, if anything is marked.
+- Proved: a size's counts of cells over the limit and of unknown cells are exact, and so is its peak. They and the preview's grid are never out of date, and are of the grid that an export would encode. Going to the peak finds the highest total of any size, if anything is marked.
 - Proved: the preview draws a `!` on every character that has a cell over the limit under it, and otherwise a `?` if it has an unknown one. No marker or stitching hides them, and with no zoom the whole size is in view.
 - Proved: a design is exported only from the export's question, after a `y` if every size is within the limit. Otherwise the question has its warning, and the answer has to be `h`. Typing `e` and `h` at once can still export before the question is drawn.
-- These proofs end at the calls to the terminal library. Only tested: the screen's layout and words, the flags on the tabs, the numbers as the sidebar and the question print them, and what the other keys do.
+- These proofs end at the calls to the terminal library. Only tested: the screen's layout and words, the flags on the tabs, the numbers as the sidebar and the question print them, and which key does what outside the question, `!` included.
 
 **Saving**
-- Proved: the only call that replaces a file is the design's save, which tells the file library to go ahead only if the file has what this run last read or wrote. Work counts as saved only once a save has succeeded. When the screen ends, the program saves, or else tries to rescue the work and returns 1.
-- Only tested: reading the design, saving as you go, what a rescue writes, and undo. Saves and exports are tested against crashes, a failing disk and a second copy of the program.
+- Proved: the only call that replaces a file is the design's save, which tells the file library to go ahead only if the file has what this run last read or wrote. Work counts as saved only once a save has succeeded. When the screen ends, the program saves the design as you left it and, if you changed its shapes, finds them in the file. Or else it tries to rescue that design, and returns 1.
+- Only tested: reading the design, saving as you go or after a signal, that a rescue succeeds, and undo. Saves and exports are tested against crashes, a failing disk and other copies of the program.
 - Neither: the file is compared just before it's replaced. If another program, such as an editor, writes in that instant, its change may be lost.
 
 **Checked as it runs:** the ranges of the design's numbers, and that no two swatches share an exposure and no two sizes a name, when the file is read. Before an export, the file is checked for other people's changes.
