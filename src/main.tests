@@ -176,11 +176,22 @@ test "whatever others do to the file, no work is lost, and it's rescued only if 
     code = quit(program)
     (file, rescued) = (read_file("doll.json"), read_file("exports/unsaved-1.json"))
     expect if is_changed { file == theirs } else { shape_count(file) == painted }
-    if shape_count(file) == painted {
+    if shape_count(file) == painted and not steps.has(:restore) {
       expect code == 0 and rescued is none
     } else if painted > 0 {
       expect code == 1 and shape_count(rescued) == painted
     }
+  })
+}
+
+test "an undo that can't be saved is rescued, even if the file has those shapes" with scenarios {
+  with_design([], () => {
+    program = launch()
+    press(program, "c", "1/1 crease")
+    wait(1s)
+    write_file("doll.json", json.encode(doll_design([])))
+    press(program, "u", "Not saved")
+    expect quit(program) == 1 and saved_kinds("exports/unsaved-1.json").is_empty()
   })
 }
 
