@@ -1,5 +1,5 @@
 // Adds up the exposure that a design's shapes give to each cell of the bed, in one size.
-import ./bed { Area, Mm, Point }
+import ./bed { Area, CellSize, Mm, Point }
 import ./garment { Garment }
 import ./shape { Shape }
 
@@ -10,7 +10,7 @@ pub type Cell =
 
 // The first cell is at the bed's top left corner.
 pub type Grid {
-  pub readonly cell_mm: bed.CellSize,
+  pub readonly cell_mm: CellSize,
   pub readonly width: Mm,
   pub readonly rows: List<List<Cell>>,
 }
@@ -32,7 +32,7 @@ pub fn Grid.middle_of(self, column: Int, row: Int) -> Point {
   bed.nearest_point(column * @cell_mm + @cell_mm / 2, row * @cell_mm + @cell_mm / 2)
 }
 
-pub fn expose(jeans: Garment, shapes: [Shape], cell_mm: bed.CellSize) -> Grid {
+pub fn expose(jeans: Garment, shapes: [Shape], cell_mm: CellSize) -> Grid {
   claim result.cell_mm == cell_mm
   claim result.width == jeans.far_corner().x.ceil_div(cell_mm)
   claim result.rows.size == jeans.far_corner().y.ceil_div(cell_mm)
@@ -72,7 +72,7 @@ pub fn expose(jeans: Garment, shapes: [Shape], cell_mm: bed.CellSize) -> Grid {
 fn expose_row(
   jeans: Garment,
   shapes: [Shape],
-  cell_mm: bed.CellSize,
+  cell_mm: CellSize,
   width: Mm,
   row: Mm,
 ) -> List<Cell> {
@@ -95,9 +95,9 @@ fn expose_row(
   })
 }
 
-fn middle(index: Mm, cell_mm: bed.CellSize) -> F64 { (F64(index) + 0.5) * F64(cell_mm) }
+fn middle(index: Mm, cell_mm: CellSize) -> F64 { (F64(index) + 0.5) * F64(cell_mm) }
 
-fn cell_area(column: Mm, row: Mm, cell_mm: bed.CellSize) -> Area {
+fn cell_area(column: Mm, row: Mm, cell_mm: CellSize) -> Area {
   (left, top) = (column * cell_mm, row * cell_mm)
   Area { left, top, right: left + cell_mm, bottom: top + cell_mm }
 }
@@ -117,7 +117,7 @@ pub spec fn is_cell_at(
   cell: Cell,
   jeans: Garment,
   shapes: [Shape],
-  cell_mm: bed.CellSize,
+  cell_mm: CellSize,
   column: Mm,
   row: Mm,
 ) -> Bool {
@@ -128,7 +128,7 @@ pub spec fn is_cell_at(
     and total == shapes.sum(shape => Int(shape.stamp(jeans, cell_mm).exposure(panel, x, y)))
 }
 
-proof fn touching_is_covering(jeans: Garment, cell_mm: bed.CellSize, column: Mm, row: Mm) {
+proof fn touching_is_covering(jeans: Garment, cell_mm: CellSize, column: Mm, row: Mm) {
   require column * cell_mm < bed.max_mm, row * cell_mm < bed.max_mm
 
   claim jeans.trims.any(trim => trim.touches(cell_area(column, row, cell_mm)))
@@ -141,7 +141,7 @@ pub proof fn other_panels_are_left_alone(
   shapes: [Shape],
   added: Shape,
   with_added: [Shape],
-  cell_mm: bed.CellSize,
+  cell_mm: CellSize,
   column: Mm,
   row: Mm,
 ) {
@@ -155,7 +155,7 @@ pub proof fn other_panels_are_left_alone(
 }
 
 // **Any order.** Reordering the shapes changes no cell.
-pub proof fn order_is_ignored(jeans: Garment, a: [Shape], b: [Shape], cell_mm: bed.CellSize) {
+pub proof fn order_is_ignored(jeans: Garment, a: [Shape], b: [Shape], cell_mm: CellSize) {
   require is_permutation(a, b)
 
   claim expose(jeans, a, cell_mm) == expose(jeans, b, cell_mm)
