@@ -1,13 +1,5 @@
 # Notes
 
-## Open questions
-- **What does the laser read?** The spec names no format. Each size is exported as a binary PGM picture, where 0 means "laser off" and 255 is the most exposure. Some laser software burns *black* (0) hardest, and would have to be set to invert it.
-- **Should a design that's over the limit be exported at all?** It is, once the designer has confirmed it with `h` in place of the usual `y`, and those cells are held at the limit.
-- **What should a shape thinner than two cells do?** It's laid two cells wide at its full strength, so that it's there in every size, and so it burns more cloth than was painted. The alternatives are to lay it fainter, by averaging over each cell, or to refuse it.
-- **Do exposures add in a straight line?** They're taken to: two shapes of 60 give the shade of a swatch at 120.
-- **Should a shape that marks nothing in some size be flagged?** It isn't, and only that size's preview shows it. That happens if it's off its panel there, or under another panel's outline, as all of the back is if the front and the back are drawn in the same place.
-- **Does anyone edit a design's file while it's open?** If so, rule 7 has a gap: a write in the instant between a save's check and its rename is lost. Closing it would take saving each version under a new name.
-
 ## Rules that must always hold
 1. No exported cell exceeds my fabric's exposure limit.
 2. The laser never fires on a rivet or a label, even on a cell that only partly covers one.
@@ -15,13 +7,14 @@
 4. I'm never shown a guessed shade: one beyond my tested swatches is marked as unknown.
 5. I'm told of every spot where my shapes add up to more than the limit, in every size, before I export.
 6. A shape follows its landmark from size to size.
-7. I don't lose my work, and nobody else's change to the file is overwritten.
+7. I don't lose my work, and nobody else's change to the file is overwritten. Its limit: nobody is to edit a design's file while it's open, and a write in the instant between a save's check and its rename is lost.
 
 ## Other rules
 - A shape marks only its own panel. One that's carried onto another panel is tied to the nearest landmark there.
-- A shape that's carried stops at the edge of the view. One whose center is already beyond it can be moved along or back, but no farther out. `t` refuses a landmark that's over 6,000 mm across or down from the shape, before the stretch.
+- A shape that's carried stops at the edge of the view. One whose center is already beyond it can be moved along or back, but no farther out. `t` refuses a landmark that's over 6,000 mm across or down from the shape, before the stretch. It may shift a shape by a millimeter in a stretched size.
 - A cell belongs to the panel that its center is on. Where outlines overlap, the first of front right, front left, back left and back right has it.
-- A cell gets the exposure at its center. A shape's length and width are each raised, if need be, to two cells at the size's lesser stretch. The file keeps the numbers as they were painted.
+- A cell gets the exposure at its center. A shape's length and width are each raised, if need be, to two cells at the size's lesser stretch, and it keeps its full strength. The file keeps the numbers as they were painted.
+- Exposures add in a straight line: two shapes of 60 give the shade of a swatch at 120.
 - A cell that only touches the edge of a rivet or a label is 0 too.
 - Left and right are the wearer's. Mirroring takes the two legs to lie as mirror images on the bed.
 - The shade of a cell that's held at the limit is that of the limit. Between two swatches, red, green and blue are each interpolated in a straight line.

@@ -32,12 +32,12 @@ In the preview, a red `!` is a spot over the fabric's limit, and a purple `?` is
 
 ## What's exported
 Each export makes a new folder, `exports/job-1`, `exports/job-2` and so on. To choose another place than `exports`, pass `--out FOLDER`. A job has:
-- A grid for each size, such as `W32.pgm`. It's a binary PGM picture of the bed from its top left corner, with one byte for each cell. **0, which is black, means laser off.** A cell whose shapes add up to more than the limit is held at the limit.
+- A grid for each size, such as `W32.pgm`. It's a binary PGM picture of the bed from its top left corner, with one byte for each cell. **0, which is black, means laser off,** so software that burns black hardest has to be set to invert it. A cell whose shapes add up to more than the limit is held at the limit.
 - `report.txt`, with each size's marking time and its counts of held and unknown cells.
 - `design.json`, the design that it was made from.
 
 ## The design's file
-It's JSON. Quit before you edit it. Exposures run from 0 to 255. A point is `"x,y"`, in whole millimeters up to 3,000 from the bed's top left corner.
+It's JSON. Nobody is to edit it while it's open, so quit first. Exposures run from 0 to 255. A point is `"x,y"`, in whole millimeters up to 3,000 from the bed's top left corner.
 
 | Part | What it holds |
 |-|-|
