@@ -54,6 +54,23 @@ pub fn flood(panel: garment.Panel, strength: Level) -> Shape {
   Shape { kind: :patch, panel, landmark: :knee, length: 500, width: 500, falloff: 0, strength }
 }
 
+// In the sample's W28, this lies above the waistband.
+pub const waistband_crease = Shape {
+  kind: :crease,
+  panel: :front_left,
+  landmark: :crotch,
+  across: 100,
+  down: -249,
+  length: 100,
+  width: 6,
+  strength: 120,
+}
+
+pub fn sample_with(added: [Shape]) -> Design {
+  wash = sample.wash()
+  Design { ..wash, shapes: wash.shapes + added }
+}
+
 type Near = Int where -30 <= it <= 30
 type Small = Int where 1 <= it <= 120
 

@@ -5,7 +5,7 @@ import server/scenarios {
   set_disk_fault, start_command, wait, write_file,
 }
 import ./bitmap
-import ./fixtures { doll_design, flood }
+import ./fixtures { doll_design, flood, sample_with, waistband_crease }
 import ./shape { Shape }
 
 fn with_design(shapes: [Shape], scene: fn()) {
@@ -272,6 +272,45 @@ test "a long path hides neither the job's number nor why something failed" with 
     set_disk_fault(:full)
     press(program, "c", "Not saved")
     expect screen(program).contains("full")
+  })
+}
+
+fn notice(program: HostProcess) -> Text { screen(program).lines()[23].trim_end() }
+
+fn report_of_job(number: Int) -> Text {
+  read_file("exports/job-{number}/report.txt") else panic("job {number} has no report")
+}
+
+test "a crease that's missing from W28 is named in the report, and the notice says so"
+    with scenarios {
+  with_design([], () => {
+    write_file("jeans.json", sample_with([waistband_crease]).to_json())
+    program = launch("jeans.json")
+    if each(true, false) {
+      press(program, "e", "W28: no mark from shape 25")
+      expect screen(program).count("no mark") == 1
+      press(program, "y", "Exported to")
+    } else {
+      press(program, "ey", "Exported to")
+    }
+
+    expect notice(program) == "Exported to exports/job-1. Some shapes mark nothing: see report.txt."
+    expect report_of_job(1).ends_with(" 0\n\nW28: no mark from shape 25\n")
+  })
+}
+
+test "a shape with no strength isn't missing" with scenarios {
+  with_design([], () => {
+    for index, added in [List<Shape>(), [Shape { ..waistband_crease, strength: 0 }]] {
+      write_file("jeans.json", sample_with(added).to_json())
+      program = launch("jeans.json")
+      press(program, "e", "Export every size?")
+      expect not screen(program).contains("no mark")
+      press(program, "y", "Exported to")
+      expect notice(program) == "Exported to exports/job-{index + 1}" and quit(program) == 0
+    }
+
+    expect report_of_job(2) == report_of_job(1)
   })
 }
 

@@ -3,7 +3,7 @@ import ./color { Color }
 import ./design
 import ./fabric { Swatch }
 import ./laser
-import ./fixtures { doll_design, flood }
+import ./fixtures { doll_design, flood, sample_with, waistband_crease }
 import ./sample
 import ./setting { Setting }
 import ./shape { Shape }
@@ -334,4 +334,39 @@ test "the export's question opens on its warning, and scrolls to the last of man
   var tester = Tester { state: App.new(crowded), session: ui.Session.new((80, 24)) }
   expect tester.press("e").contains("more than the cloth can take in 30 sizes.")
   expect dialog_words(tester.press(page_down)).ends_with("size29 0 min 02 s 96 96")
+}
+
+// Returns the screen with the export's question on it.
+fn question_for(wash: design.Design) -> Text {
+  var tester = Tester { state: App.new(wash), session: ui.Session.new((80, 24)) }
+  tester.press("e")
+}
+
+test "a patch on a rivet is missing only from the sizes in which it marks no cell at all" {
+  on_rivet = Shape {
+    kind: :patch,
+    panel: :front_left,
+    landmark: :pocket,
+    across: 65,
+    down: 2,
+    length: 10,
+    width: 10,
+    strength: 120,
+  }
+
+  expect dialog_words(question_for(sample_with([waistband_crease, on_rivet]))).starts_with(
+    "W28: no mark from shape 25 W32: no mark from shape 26 W34: no mark from shape 26 Size "
+  )
+}
+
+test "every shape that's under another panel can be read in the question" {
+  var wash = sample.wash()
+  for edit jeans in wash.sizes {
+    jeans.back_left = jeans.front_right
+    jeans.back_right = jeans.front_left
+  }
+
+  numbers = "7, 8, 9, 10, 11, 12, 19, 20, 21, 22, 23, 24"
+  lines = wash.sizes.map(jeans => "{jeans.name}: no mark from shapes {numbers}")
+  expect dialog_words(question_for(wash)).starts_with("{lines.join(" ")} Size ")
 }
