@@ -1,9 +1,12 @@
 // A Session runs the view with no terminal.
+import ./bed { Point }
 import ./color { Color }
 import ./design
 import ./fabric { Swatch }
+import ./garment { Rivet }
+import ./grid
 import ./laser
-import ./fixtures { doll_design, flood, sample_with, waistband_crease }
+import ./fixtures { Sketch, doll_design, flood, sample_with, waistband_crease }
 import ./sample
 import ./setting { Setting }
 import ./shape { Shape }
@@ -369,4 +372,44 @@ test "every shape that's under another panel can be read in the question" {
   numbers = "7, 8, 9, 10, 11, 12, 19, 20, 21, 22, 23, 24"
   lines = wash.sizes.map(jeans => "{jeans.name}: no mark from shapes {numbers}")
   expect dialog_words(question_for(wash)).starts_with("{lines.join(" ")} Size ")
+}
+
+type Sketches = List<Sketch> where it.size <= 5
+type Coarse = Int where 2 <= it <= 25
+
+test "the question names a shape just if it has strength, and a size would be the same without it" (
+  sketches: Sketches,
+  grade: garment.Grade,
+  cell_mm: Coarse,
+  limit: u8,
+) {
+  var wash = doll_design(sketches.map(sketch => sketch.shape()))
+  wash.laser.cell_mm = cell_mm
+  wash.fabric.exposure_limit = limit
+  wash.sizes[0].grade = grade
+  wash.sizes[0].back_left = wash.sizes[0].front_left
+  wash.sizes[1].trims.push(:rivet(Rivet { center: Point { x: 110, y: 20 }, radius: 25 }))
+
+  var expected = ""
+  for jeans in wash.sizes {
+    var numbers = List<Text>()
+    for index, shape in wash.shapes {
+      others = wash.shapes[..index] + wash.shapes[index + 1..]
+      if shape.strength > 0 and grid.expose(jeans, others, cell_mm) == wash.expose(jeans) {
+        numbers.push("{index + 1}")
+      }
+    }
+
+    if numbers.size == 1 {
+      expected.add("{jeans.name}: no mark from shape {numbers[0]} ")
+    }
+
+    if numbers.size > 1 {
+      expected.add("{jeans.name}: no mark from shapes {numbers.join(", ")} ")
+    }
+  }
+
+  // They come between any warning about the limit and the table.
+  words = dialog_words(question_for(wash))
+  expect (words.cut_text("and then !. ").1 else words).starts_with("{expected}Size ")
 }

@@ -75,26 +75,34 @@ def brush(shape, size, cell_mm):
     return exposure
 
 
+def cloth_cells(design, size):
+    """Returns rows of each cell's panel and center, with None for one on a trim or off the cloth."""
+    cell_mm = design["laser"]["cell_mm"]
+    outlines = {panel: [point(text) for text in size[panel]["outline"]] for panel in PANELS}
+    trims = cells_over_trims(size, cell_mm)
+
+    def cell(column, row):
+        x, y = (column + 0.5) * cell_mm, (row + 0.5) * cell_mm
+        panel = next((panel for panel in PANELS if is_inside(outlines[panel], x, y)), None)
+        return None if panel is None or (column, row) in trims else (panel, x, y)
+
+    corners = [corner for outline in outlines.values() for corner in outline]
+    width, height = (math.ceil(Fraction(max(axis), cell_mm)) for axis in zip(*corners))
+    return [[cell(column, row) for column in range(width)] for row in range(height)]
+
+
 def totals(design, size):
     """Returns the rows of total exposures, with None for a cell on a trim or off the cloth."""
     cell_mm, shapes = design["laser"]["cell_mm"], design["shapes"]
-    outlines = {panel: [point(text) for text in size[panel]["outline"]] for panel in PANELS}
     brushes = {
         panel: [brush(shape, size, cell_mm) for shape in shapes if shape["panel"] == panel]
         for panel in PANELS
     }
-    trims = cells_over_trims(size, cell_mm)
 
-    def total(column, row):
-        x, y = (column + 0.5) * cell_mm, (row + 0.5) * cell_mm
-        panel = next((panel for panel in PANELS if is_inside(outlines[panel], x, y)), None)
-        if panel is None or (column, row) in trims:
-            return None
+    def total(panel, x, y):
         return sum(exposure(x, y) for exposure in brushes[panel])
 
-    corners = [corner for outline in outlines.values() for corner in outline]
-    width, height = (math.ceil(Fraction(max(axis), cell_mm)) for axis in zip(*corners))
-    return [[total(column, row) for column in range(width)] for row in range(height)]
+    return [[total(*cell) if cell else None for cell in row] for row in cloth_cells(design, size)]
 
 
 def levels(design, rows):
@@ -111,6 +119,23 @@ def marking_seconds(design, rows):
             seconds += Fraction(swept_mm, laser["sweep_mm_per_second"])
             seconds += Fraction(laser["row_change_microseconds"] + dwell, 10**6)
     return math.ceil(seconds)
+
+
+def missing_lines(design):
+    """Returns a line for each size in which a shape with some strength, taken alone, marks no cell."""
+    lines = []
+    for size in design["sizes"]:
+        cloth = [cell for row in cloth_cells(design, size) for cell in row if cell]
+        numbers = []
+        for number, shape in enumerate(design["shapes"], 1):
+            exposure = brush(shape, size, design["laser"]["cell_mm"])
+            marks = (exposure(x, y) > 0 for panel, x, y in cloth if panel == shape["panel"])
+            if shape["strength"] > 0 and not any(marks):
+                numbers.append(str(number))
+        if numbers:
+            noun = "shape" if len(numbers) == 1 else "shapes"
+            lines.append(f"{size['name']}: no mark from {noun} {', '.join(numbers)}")
+    return lines
 
 
 def report(design, totals_by_size):
@@ -130,4 +155,5 @@ def report(design, totals_by_size):
         unknown = sum(not min(tested) <= min(total, limit) <= max(tested) for total in cloth)
         minutes, seconds = divmod(marking_seconds(design, rows), 60)
         lines.append(f"{size['name']} {minutes} min {seconds:02} s {held:,} {unknown:,}")
-    return lines
+    missing = missing_lines(design)
+    return lines + [""] + missing if missing else lines
