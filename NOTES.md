@@ -8,6 +8,7 @@
 5. I'm told of every spot where my shapes add up to more than the limit, in every size, before I export.
 6. A shape follows its landmark from size to size.
 7. I don't lose my work, and nobody else's change to the file is overwritten. Its limit: nobody is to edit a design's file while it's open, and a write in the instant between a save's check and its rename is lost.
+8. An export tells me of every shape that's missing from any size, and of no other.
 
 ## Other rules
 - A shape marks only its own panel. One that's carried onto another panel is tied to the nearest landmark there.

@@ -33,8 +33,10 @@ In the preview, a red `!` is a spot over the fabric's limit, and a purple `?` is
 ## What's exported
 Each export makes a new folder, `exports/job-1`, `exports/job-2` and so on. To choose another place than `exports`, pass `--out FOLDER`. A job has:
 - A grid for each size, such as `W32.pgm`. It's a binary PGM picture of the bed from its top left corner, with one byte for each cell. **0, which is black, means laser off,** so software that burns black hardest has to be set to invert it. A cell whose shapes add up to more than the limit is held at the limit.
-- `report.txt`, with each size's marking time and its counts of held and unknown cells.
+- `report.txt`, with each size's marking time and its counts of held and unknown cells. It ends with any shapes that are missing.
 - `design.json`, the design that it was made from.
+
+A shape is **missing** from a size if its strength is above 0 and, taken alone and before the limit, it gives no exposure to any cell there. It may be off its panel, on a rivet or a label, or under another panel's outline. One marked cell is enough not to be missing. The export's question and the report have a line for each size that misses any, such as `W30: no mark from shapes 7, 8`, with the sidebar's numbers. The notice after that export points to the report. You still answer with `y`, or `h` over the limit.
 
 ## The design's file
 It's JSON. Nobody is to edit it while it's open, so quit first. Exposures run from 0 to 255. A point is `"x,y"`, in whole millimeters up to 3,000 from the bed's top left corner.

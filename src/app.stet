@@ -6,13 +6,14 @@ import ./design { Design }
 import ./garment { Garment, Landmark }
 import ./grid { Cell, Grid }
 import ./history { Change, History, Version }
+import ./missing
 import ./picture { Look }
 import ./setting { Setting }
 import ./shape { Kind, Shape }
 import ./survey { Survey }
 import ./viewport { Zoom }
 
-pub type Dialog = help | export(surveys: List<Survey>)
+pub type Dialog = help | export(surveys: List<Survey>, missing_lines: List<Text>)
 
 pub type App {
   pub readonly design: Design,
@@ -43,7 +44,7 @@ pub type App {
   }
 
   // The question before an export has a current survey of every size.
-  claim if @dialog is some(:export(surveys)) { is_every_survey(surveys, @design) }
+  claim if @dialog is some(:export(surveys, _)) { is_every_survey(surveys, @design) }
 
   // Only the shapes are edited, so the limit, the cell size and the trims are still the file's.
   claim every method {
@@ -161,7 +162,10 @@ pub fn App.go_to_peak(edit self) {
   if @survey().peak > 0 { @cursor = @survey().peak_at }
 }
 
-pub fn App.ask_to_export(edit self) { @dialog = :export(@survey_every_size()) }
+pub fn App.ask_to_export(edit self) {
+  surveys = @survey_every_size()
+  @dialog = :export(surveys, missing.lines(@design))
+}
 
 pub fn App.show_help(edit self) { @dialog = :help }
 

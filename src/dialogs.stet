@@ -15,7 +15,8 @@ pub fn show(edit state: App, export: fn(App) -> Text) {
   match state.dialog {
     none => {}
     some(:help) => help(edit state)
-    some(:export(surveys)) => confirm_export(edit state, copy surveys, export)
+    some(:export(surveys, missing_lines)) =>
+      confirm_export(edit state, copy surveys, copy missing_lines, export)
   }
 }
 
@@ -31,18 +32,29 @@ fn help(edit state: App) {
   })
 }
 
-fn confirm_export(edit state: App, surveys: [Survey], export: fn(App) -> Text) {
+fn confirm_export(
+  edit state: App,
+  surveys: [Survey],
+  missing_lines: [Text],
+  export: fn(App) -> Text,
+) {
   proved require app.is_every_survey(surveys, state.design)
 
   warning = weak_warning(state.design, surveys)
   (key, meaning) = if warning is none { ('y', "yes") } else { ('h', "yes and hold at the limit") }
   title = "Export every size? {key}: {meaning}, Esc: no"
 
-  // A long name widens the dialog, and then wraps, so that it never pushes a count out of sight.
+  // A long line widens the dialog, and then wraps, so that no number is pushed out of sight.
   lines = job.size_table(state.design, surveys)
-  columns = max(width, lines[0].size + border_width)
+  longest =
+    (missing_lines + lines).map(line => line.size).max() else panic("the table has a heading")
+  columns = max(width, longest + border_width)
   ui.dialog("export", title, width: :at_most(columns), gap: 1, () => {
     if warning is some(text) { ui.text(text, style: Style { color: :red, bold: true }) }
+    if not missing_lines.is_empty() {
+      ui.column(style: Style { bold: true }, () => for line in missing_lines { ui.text(line) })
+    }
+
     ui.column(() => for line in lines { ui.text(line) })
     if ui.is_pressed(:escape) or ui.is_pressed(:char('n')) { state.close_dialog() }
     if ui.is_pressed(:char(key)) {

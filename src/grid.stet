@@ -95,6 +95,20 @@ fn expose_row(
   })
 }
 
+// Says whether a shape, taken alone, gives some exposure to any cell.
+pub fn leaves_mark(jeans: Garment, shape: Shape, cell_mm: CellSize) -> Bool {
+  corner = jeans.far_corner()
+  width = corner.x.ceil_div(cell_mm)
+  stamp = shape.stamp(jeans, cell_mm)
+  for row in 0..corner.y.ceil_div(cell_mm) {
+    if not stamp.reaches_row(middle(row, cell_mm)) { continue }
+    cells = expose_row(jeans, [shape], cell_mm, width, row)
+    if cells.any(cell => cell is :cloth(total) and total > 0) { return true }
+  }
+
+  false
+}
+
 fn middle(index: Mm, cell_mm: CellSize) -> F64 { (F64(index) + 0.5) * F64(cell_mm) }
 
 fn cell_area(column: Mm, row: Mm, cell_mm: CellSize) -> Area {

@@ -6,6 +6,7 @@ import ./bitmap
 import ./design { Design }
 import ./garment { Garment }
 import ./laser
+import ./missing
 import ./storage
 import ./survey { Survey }
 
@@ -66,7 +67,9 @@ fn report(wash: Design) -> Text {
     Each cell is {wash.laser.cell_mm} mm square. 0 (black) is laser off.
     """
 
-  "{heading}\n\n{size_table(wash, surveys).join("\n")}\n"
+  missing_lines = missing.lines(wash)
+  ending = if missing_lines.is_empty() { "" } else { "\n{missing_lines.join("\n")}\n" }
+  "{heading}\n\n{size_table(wash, surveys).join("\n")}\n{ending}"
 }
 
 // Returns a heading, and a line for each size with its time and its counts of cells.

@@ -14,6 +14,7 @@ import ./app { App }
 import ./design { Design }
 import ./dialogs
 import ./job
+import ./missing
 import ./sample
 import ./storage { Saved }
 import ./view
@@ -105,7 +106,9 @@ fn export(places: Places, saved: Saved, wash: Design) -> Text {
       return "Not exported: the design's file has changed. Quit, and open it again."
     }
 
-    "Exported to {job.export(places.out, wash).display()}"
+    done = "Exported to {job.export(places.out, wash).display()}"
+    if missing.lines(wash).is_empty() { return done }
+    "{done}. Some shapes mark nothing: see report.txt."
   } catch e {
     "Not exported: {e}"
   }
