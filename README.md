@@ -70,6 +70,10 @@ These hold for every design. They don't say that the program never panics.
 - Proved: a design is exported only from the export's question, after a `y` if every size is within the limit. Otherwise the question has its warning, and the answer has to be `h`. Typing `e` and `h` at once can still export before the question is drawn.
 - These proofs end at the calls to the terminal library. Only tested: the screen's layout and words, the flags on the tabs, the numbers as the sidebar and the question print them, and which key does what outside the question, `!` included.
 
+**Missing shapes**
+- Proved: the numbers that are found for a size are those of every shape that's missing from it and of no other, in rising order. A size gets a line exactly when it has any. The question's lines are never out of date, and are all passed to the terminal library before an answer is taken.
+- Only tested: the lines' words and their order, that they can be read on the screen, and that the report and the notice have them.
+
 **Saving**
 - Proved: the only call that replaces a file is the design's save, which tells the file library to go ahead only if the file has what this run last read or wrote. Work counts as saved only once a save has succeeded. When the screen ends, the program saves the design as you left it and, if you changed its shapes, finds them in the file. Or else it tries to rescue that design, and returns 1.
 - Only tested: reading the design, saving as you go or after a signal, that a rescue succeeds, and undo. Saves and exports are tested against crashes, a failing disk and other copies of the program.

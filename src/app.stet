@@ -43,8 +43,10 @@ pub type App {
     if found is some(known) { known == @design.survey_size(size) }
   }
 
-  // The question before an export has a current survey of every size.
-  claim if @dialog is some(:export(surveys, _)) { is_every_survey(surveys, @design) }
+  // The question before an export has a current survey of every size, and knows what's missing now.
+  claim if @dialog is some(:export(surveys, missing_lines)) {
+    is_every_survey(surveys, @design) and missing_lines == missing.lines(@design)
+  }
 
   // Only the shapes are edited, so the limit, the cell size and the trims are still the file's.
   claim every method {

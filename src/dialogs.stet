@@ -5,6 +5,7 @@ import ./app { App }
 import ./design { Design }
 import ./job
 import ./keyboard
+import ./missing
 import ./survey { Survey }
 
 const width = 64
@@ -39,6 +40,12 @@ fn confirm_export(
   export: fn(App) -> Text,
 ) {
   proved require app.is_every_survey(surveys, state.design)
+  proved require missing_lines == missing.lines(state.design)
+
+  // No answer is taken until every line about a missing shape is in the question.
+  claim before ui.is_pressed(_, _, _) {
+    every line in missing_lines { ui.text(line) called }
+  }
 
   warning = weak_warning(state.design, surveys)
   (key, meaning) = if warning is none { ('y', "yes") } else { ('h', "yes and hold at the limit") }

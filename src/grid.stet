@@ -32,6 +32,12 @@ pub fn Grid.middle_of(self, column: Int, row: Int) -> Point {
   bed.nearest_point(column * @cell_mm + @cell_mm / 2, row * @cell_mm + @cell_mm / 2)
 }
 
+pub spec fn Grid.has_exposure(self) -> Bool {
+  any row in @rows {
+    any cell in row { cell is :cloth(total) and total > 0 }
+  }
+}
+
 pub fn expose(jeans: Garment, shapes: [Shape], cell_mm: CellSize) -> Grid {
   claim result.cell_mm == cell_mm
   claim result.width == jeans.far_corner().x.ceil_div(cell_mm)
@@ -97,6 +103,8 @@ fn expose_row(
 
 // Says whether a shape, taken alone, gives some exposure to any cell.
 pub fn leaves_mark(jeans: Garment, shape: Shape, cell_mm: CellSize) -> Bool {
+  claim result == expose(jeans, [shape], cell_mm).has_exposure()
+
   corner = jeans.far_corner()
   width = corner.x.ceil_div(cell_mm)
   stamp = shape.stamp(jeans, cell_mm)

@@ -3,14 +3,35 @@
 import ./design { Design }
 import ./garment { Garment }
 import ./grid
+import ./shape { Shape }
+
+spec fn is_missing(wash: Design, jeans: Garment, shape: Shape) -> Bool {
+  shape.strength > 0 and not grid.expose(jeans, [shape], wash.laser.cell_mm).has_exposure()
+}
 
 // Returns a line for each size that any shape is missing from.
 pub fn lines(wash: Design) -> List<Text> {
+  claim every jeans in wash.sizes {
+    if line(jeans.name, numbers(wash, jeans)) is some(text) { result.has(text) }
+  }
+
+  claim every text in result {
+    any jeans in wash.sizes { line(jeans.name, numbers(wash, jeans)) == some(text) }
+  }
+
   wash.sizes.filter_map(jeans => line(jeans.name, numbers(wash, jeans)))
 }
 
 // Shapes are numbered from 1, as in the sidebar.
 fn numbers(wash: Design, jeans: Garment) -> List<Int> {
+  // **Missing shapes.** It has every one and no other, in rising order.
+  claim every index, shape in wash.shapes {
+    result.has(index + 1) == is_missing(wash, jeans, shape)
+  }
+
+  claim every number in result { 1 <= number <= wash.shapes.size }
+  claim every at in 1..result.size { result[at - 1] < result[at] }
+
   var found = List<Int>()
   for index, shape in wash.shapes {
     if shape.strength > 0 and not grid.leaves_mark(jeans, shape, wash.laser.cell_mm) {
@@ -22,6 +43,8 @@ fn numbers(wash: Design, jeans: Garment) -> List<Int> {
 }
 
 fn line(size_name: Str, missing: [Int]) -> Text? {
+  claim (result is none) == missing.is_empty()
+
   if missing.is_empty() { return none }
   noun = if missing.size == 1 { "shape" } else { "shapes" }
   "{size_name}: no mark from {noun} {missing.map(number => "{number}").join(", ")}"
