@@ -1,8 +1,8 @@
 // These tests run the real main on a simulated machine, where waiting takes no time.
 import extra/tui
 import server/scenarios {
-  HostProcess, becomes_true, power_loss, read_file, read_file_bytes, remove_file, run_command,
-  set_disk_fault, start_command, wait, write_file,
+  HostProcess, becomes_true, main_host, power_loss, read_file, read_file_bytes, remove_file,
+  run_command, set_disk_fault, start_command, wait, write_file,
 }
 import ./bitmap
 import ./fixtures { doll_design, flood, sample_with, waistband_crease }
@@ -365,5 +365,44 @@ test "it says so if there's no terminal" with scenarios {
   with_design([], () => {
     result = run_command("doll.json")
     expect result.exit_code == 1 and result.stderr.contains("can't use the terminal")
+  })
+}
+
+// Exports doll.json to exports/job-1, and quits.
+fn export_job() {
+  program = launch()
+  press(program, "ey", "Exported to exports/job-1")
+  expect quit(program) == 0
+}
+
+fn every_file() -> Map<Text, List<u8>> { main_host().edit_disk(disk => copy disk.files) }
+
+// Tries to open the file, strengthen a patch and quit.
+fn expect_refused_as_record(path: Str) {
+  before = every_file()
+  program = start_command(path, has_terminal: true)
+  program.type_text("\tsq")
+  expect program.wait_for_exit(1m) == 1 and every_file() == before
+  expect program.terminal_output().contains("is a job's record. Copy it elsewhere to work on it.")
+  expect not program.terminal_output().contains("Marking time")
+}
+
+test "a job's design is refused, and the job stays as it was" with scenarios {
+  with_design([flood(:front_left, 80)], () => {
+    export_job()
+    expect_refused_as_record("exports/job-1/design.json")
+  })
+}
+
+test "a copy of a job's design opens, saves and exports" with scenarios {
+  with_design([flood(:front_left, 80)], () => {
+    export_job()
+    record = read_file("exports/job-1/design.json") else panic("a job has its design")
+    path = each("repeat.json", "empty/design.json", "exports/job-1/repeat.json")
+    write_file(path, record)
+    program = launch(path)
+    press(program, "cey", "Exported to exports/job-2")
+    expect quit(program) == 0 and saved_kinds(path) == [:patch, :crease]
+    expect read_file("exports/job-1/design.json") == record
   })
 }
