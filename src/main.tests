@@ -1,4 +1,5 @@
 // These tests run the real main on a simulated machine, where waiting takes no time.
+import file_details
 import extra/tui
 import server/scenarios {
   HostProcess, becomes_true, main_host, power_loss, read_file, read_file_bytes, remove_file,
@@ -404,5 +405,48 @@ test "a copy of a job's design opens, saves and exports" with scenarios {
     press(program, "cey", "Exported to exports/job-2")
     expect quit(program) == 0 and saved_kinds(path) == [:patch, :crease]
     expect read_file("exports/job-1/design.json") == record
+  })
+}
+
+test "no path that leads to a job's design opens it, or makes it again" with scenarios {
+  with_design([flood(:front_left, 80)], () => {
+    export_job()
+    main_host().edit_disk(disk => disk.ignores_case = true)
+    main_host().run_function(() => {
+      io.rename("exports/job-1", "order-17")
+      file_details.make_symlink("order-17", "latest")
+      file_details.make_symlink("order-17/design.json", "linked.json")
+      file_details.make_symlink("../linked.json", "exports/design.json")
+    })
+
+    if each(false, true) { remove_file("order-17/design.json") }
+    expect_refused_as_record(
+      each(
+        "order-17/design.json",
+        "/here/order-17/design.json",
+        "./exports/../order-17/.//design.json --blank",
+        "ORDER-17/Design.JSON",
+        "latest/design.json",
+        "linked.json",
+        "exports/design.json",
+      )
+    )
+  })
+}
+
+test "a record is known only by its two names" with scenarios {
+  with_design([], () => {
+    (path, other) = each(
+      ("work/design.json", "report.txt"),
+      ("work/design.json", "work/old/report.txt"),
+      ("work/design.json", "work/doll.pgm"),
+      ("work/my-design.json", "work/report.txt"),
+      ("work/Design.json", "work/report.txt"),
+    )
+    write_file(other, "")
+    write_file(path, doll_design([]).to_json())
+    program = launch(path)
+    press(program, "c", "1/1 crease")
+    expect quit(program) == 0 and saved_kinds(path) == [:crease]
   })
 }

@@ -1,11 +1,14 @@
 #!/usr/bin/env python3
 """Exports from the built program, and checks the grids against the design's file alone."""
+import contextlib
 import fcntl
 import json
 import os
+import pathlib
 import pty
 import random
 import select
+import shutil
 import struct
 import subprocess
 import termios
@@ -41,6 +44,10 @@ def run(name, steps, *options):
 def load(name):
     with open(f"{name}.json") as file:
         return json.load(file)
+
+
+def files_in(folder):
+    return {path.name: path.read_bytes() for path in pathlib.Path(folder).iterdir()}
 
 
 def export(name, design, key="h"):
@@ -117,6 +124,26 @@ assert export("shuffled", design) == grids
 # The sample as it comes, in the size that's stretched most.
 plain = load("sample")
 check_against_model("plain", {**plain, "sizes": plain["sizes"][-1:]}, key="y")
+
+# A job's design is refused from inside the job and from anywhere else, and a copy of it isn't.
+os.rename("plain/job-1", "order-17")
+os.symlink("order-17/design.json", "linked.json")
+job = files_in("order-17")
+for folder, path in [
+    (".", "order-17/design.json"),
+    ("order-17", "design.json"),
+    ("plain", "../order-17/design.json"),
+    ("plain", "../linked.json"),
+]:
+    command = [os.environ["PROGRAM"], path]
+    ended = subprocess.run(command, cwd=folder, input="", capture_output=True, text=True, timeout=30)
+    assert (ended.returncode, ended.stdout) == (1, "") and "job's record" in ended.stderr, ended
+os.mkdir("repeat")
+shutil.copy("order-17/design.json", "repeat")
+with contextlib.chdir("plain"):
+    run("../repeat/design", [("Marking time", "\tsey"), ("Exported to", "q")])
+assert load("repeat/design") == load("repeat/design/job-1/design") != load("order-17/design")
+assert files_in("order-17") == job
 
 # No number of the fabric or the laser is the sample's, the sizes and swatches are out of order,
 # shades are unknown at both ends, two outlines overlap, and a large rivet hangs off the bed.
