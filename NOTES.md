@@ -9,6 +9,7 @@
 6. A shape follows its landmark from size to size.
 7. I don't lose my work, and nobody else's change to the file is overwritten. Its limit: nobody is to edit a design's file while it's open, and a write in the instant between a save's check and its rename is lost.
 8. An export tells me of every shape that's missing from any size, and of no other.
+9. Opening a job's `design.json` never changes that job.
 
 ## Other rules
 - A shape marks only its own panel. One that's carried onto another panel is tied to the nearest landmark there.
@@ -24,6 +25,7 @@
 - The marking time counts a row change for each row that has a mark, a sweep from its first mark to its last, and the dwell. It leaves out loading the garment, and is rounded up to a second.
 - A size's name is also its file's name, so it may have only A to Z, a to z, digits, `-` and `_`, and two can't differ only in case.
 - A design's file with an unknown or repeated name, or a number out of range, is refused and left alone.
+- A link that leads to a job's record is refused as the record is, and so is `Design.json` on a disk that ignores case.
 - If another program changes the design's file while it's open, nothing more is saved there or exported. Work that can't be saved by the end, or that was saved in this session and is no longer in the file, goes to `unsaved-N.json` in the export folder, or failing that is printed, and the exit code is 1.
 - If a save fails and the file can't be read back either, the work counts as unsaved, even after an undo. If that save did reach the file, it's then taken for another program's change.
 - After a signal or a closed terminal, the program has 10 minutes to finish the keys that it has read and any export, and then to save.

@@ -36,6 +36,8 @@ Each export makes a new folder, `exports/job-1`, `exports/job-2` and so on. To c
 - `report.txt`, with each size's marking time and its counts of held and unknown cells. It ends with any shapes that are missing.
 - `design.json`, the design that it was made from.
 
+That `design.json` is the job's **record**. The program refuses to open or create a file named `design.json` in a folder that has a `report.txt`: it says so, writes nothing and exits with 1. For a repeat order, copy the file elsewhere and work on the copy. A record is known only by those two names, so it's still refused after its folder is renamed or moved, but not once either file is renamed or the report is removed.
+
 A shape is **missing** from a size if its strength is above 0 and, taken alone and before the limit, it gives no exposure to any cell there. It may be off its panel, on a rivet or a label, or under another panel's outline. One marked cell is enough not to be missing. The export's question and the report have a line for each size that misses any, such as `W30: no mark from shapes 7, 8`, with the sidebar's numbers. The notice after that export points to the report. You still answer with `y`, or `h` over the limit.
 
 ## The design's file
@@ -76,6 +78,7 @@ These hold for every design. They don't say that the program never panics.
 
 **Saving**
 - Proved: the only call that replaces a file is the design's save, which tells the file library to go ahead only if the file has what this run last read or wrote. Work counts as saved only once a save has succeeded. When the screen ends, the program saves the design as you left it and, if you changed its shapes, finds them in the file. Or else it tries to rescue that design, and returns 1.
+- Proved: a design's file is opened or made only after the check for a job's record has passed for that path. The check itself is only tested, and so is that saves go to the same path. It's made once, at the start.
 - Only tested: reading the design, saving as you go or after a signal, that a rescue succeeds, and undo. Saves and exports are tested against crashes, a failing disk and other copies of the program.
 - Neither: the file is compared just before it's replaced. If another program, such as an editor, writes in that instant, its change may be lost.
 

@@ -1,4 +1,5 @@
 // Exports a design as a job for the laser: a folder with a grid for each size, and a report.
+import file_details
 import file_trees
 import io
 import system
@@ -47,6 +48,22 @@ pub fn export(out: Path, wash: Design) -> Path {
   })
 
   folder
+}
+
+// Says whether a path is a job's design.json, or is a link to one, which a save would follow. The
+// file needn't be there.
+pub fn is_record(path: Path) -> Bool {
+  has_record_names(path) or has_record_names(file_details.resolve_link(path))
+}
+
+fn has_record_names(path: Path) -> Bool {
+  name = path.name() else return false
+  if not name.bytes.equals_no_case_ascii("design.json") { return false }
+  folder: Path = path.parent() else "."
+  if name.bytes == "design.json".bytes { return io.exists("{folder}/report.txt") }
+
+  // Design.json is that same file only on a disk that ignores case.
+  io.is_same_file("{folder}/report.txt", "{folder}/REPORT.TXT")
 }
 
 fn grid_name(jeans: Garment) -> Text { "{jeans.name}.pgm" }

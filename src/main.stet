@@ -71,6 +71,9 @@ claim never uses files except [
 
 claim never uses Snapshot.replace_if_unchanged except [Saved.catch_up]
 
+// **A job's record.** A design's file is only opened or made once it's known not to be one.
+claim before storage.open(path, _) { job.is_record(path) returned false }
+
 fn describe(problem: io.Error) -> Text {
   if problem.reason is :changed {
     "another program has changed the design's file"
@@ -165,6 +168,14 @@ fn main() -> u8 {
   places = Places {
     design: options.design.path(),
     out: if options.out is some(folder) { folder.path() } else { "exports" },
+  }
+
+  is_record = job.is_record(places.design) catch e { return io.report(1, "denimfade: {e}") }
+  if is_record {
+    return io.report(
+      1,
+      "denimfade: {places.design} is a job's record. Copy it elsewhere to work on it.",
+    )
   }
 
   (opened, saved) = storage.open(places.design, () => {

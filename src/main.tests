@@ -416,7 +416,7 @@ test "no path that leads to a job's design opens it, or makes it again" with sce
       io.rename("exports/job-1", "order-17")
       file_details.make_symlink("order-17", "latest")
       file_details.make_symlink("order-17/design.json", "linked.json")
-      file_details.make_symlink("../linked.json", "exports/design.json")
+      file_details.make_symlink("linked.json", "design.json")
     })
 
     if each(false, true) { remove_file("order-17/design.json") }
@@ -428,9 +428,24 @@ test "no path that leads to a job's design opens it, or makes it again" with sce
         "ORDER-17/Design.JSON",
         "latest/design.json",
         "linked.json",
-        "exports/design.json",
+        "design.json",
       )
     )
+  })
+}
+
+// The limits in package.stet don't let a link lead out of the export folder.
+test "a link from the export folder to a job that has been moved is denied" with scenarios {
+  with_design([], () => {
+    export_job()
+    main_host().run_function(() => {
+      io.rename("exports/job-1", "order-17")
+      file_details.make_symlink("../order-17/design.json", "exports/design.json")
+    })
+
+    before = every_file()
+    result = run_command("exports/design.json")
+    expect result.exit_code == 1 and result.stderr.contains("denied") and every_file() == before
   })
 }
 
