@@ -413,3 +413,17 @@ test "the question names a shape just if it has strength, and a size would be th
   words = dialog_words(question_for(wash))
   expect (words.cut_text("and then !. ").1 else words).starts_with("{expected}Size ")
 }
+
+test "the warning before an export names the fabric's own limit" {
+  var wash = sample.wash()
+  wash.fabric.exposure_limit = 110
+  var tester = Tester { state: App.new(wash), session: ui.Session.new((80, 24)) }
+  expect tester.press("").contains("Peak 123, limit 110")
+  expect dialog_words(tester.press("e")).contains("Those cells will be held at 110.")
+}
+
+test "the warning names the level that the export holds cells at, whatever the limit" (limit: u8) {
+  var wash = doll_design([flood(:back_left, 255), flood(:back_left, 1)])
+  wash.fabric.exposure_limit = limit
+  expect dialog_words(question_for(wash)).contains("Those cells will be held at {limit}.")
+}
