@@ -1,5 +1,5 @@
 import ./fixtures { doll_design, flood }
-import ./garment { Grade }
+import ./garment { Grade, Panel }
 
 // A generated shape is seldom in view, so this also tries it near its landmark.
 fn holding(shape: Shape, grade: Grade) -> App {
@@ -38,6 +38,34 @@ test "wherever a shape is, an arrow moves it only that way, and by a step at mos
   after = state.held_center()
   expect is_along_step(before.0, after.0, right * (10 * grade.across).ceil_div(100))
   expect is_along_step(before.1, after.1, down * (10 * grade.down).ceil_div(100))
+}
+
+type DollDepth = Int where 0 <= it < 60
+
+test "a shape that's carried onto another panel is tied to the nearest landmark there" (
+  landmark: Landmark,
+  y: DollDepth,
+) {
+  // In this size the front left's knee is lower than its neighbors', so the panel matters.
+  (panel, x, right, reached) = each(
+    (Panel.front_right, 35, 1, Panel.front_left),
+    (Panel.front_left, 45, -1, Panel.front_right),
+    (Panel.back_left, 125, 2, Panel.back_right),
+  )
+  var wash = doll_design([])
+  wash.sizes.truncate(1)
+  jeans = copy wash.sizes[0]
+  wash.shapes.push(flood(panel, 9).tied(jeans, panel, landmark, (x, y)) else panic("it's near"))
+  var state = App.new(wash)
+  state.step_held(1)
+  state.move(right, 0)
+
+  // A panel's landmarks are all on one upright line.
+  carried = state.design.shapes[0]
+  expect carried.panel == reached and state.held_center() == (x + 10 * right, y)
+  expect Landmark.all.all(
+    other => carried.down.abs() <= (jeans.landmark(reached, other).y - y).abs()
+  )
 }
 
 test "a landmark that's too far for an offset is refused" {

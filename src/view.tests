@@ -175,6 +175,25 @@ test "a held shape moves with the arrows, and changes panel when it's carried to
   expect tester.shapes()[0].across == -10
 }
 
+test "a crease that's carried to the other leg leaves the hem for the nearest landmark" {
+  crease = Shape {
+    kind: :crease,
+    panel: :front_left,
+    landmark: :hem,
+    across: -60,
+    down: -900,
+    length: 160,
+    width: 14,
+    strength: 80,
+  }
+
+  wash = design.Design { ..sample.wash(), shapes: [crease] }
+  var tester = Tester { state: App.new(wash), session: ui.Session.new((80, 24)) }
+  _ = tester.press("\t" + left.repeat(12))
+  expect tester.held()
+    == Shape { ..crease, panel: :front_right, landmark: :crotch, across: 2, down: -97 }
+}
+
 test "tying a shape to another landmark leaves it in place here, and moves it in other sizes" {
   var tester = Tester.new([])
   expect tester.press("cn").contains("At 60,40 mm")
