@@ -84,4 +84,4 @@ These hold for every design. They don't say that the program never panics.
 
 **Checked as it runs:** the ranges of the design's numbers, and that no two swatches share an exposure and no two sizes a name, when the file is read. Before an export, the file is checked for other people's changes.
 
-`test/export.py` runs the built program. It compares every cell and every line of the report of two designs with `test/model.py`, which works them out separately, and checks the limit and the trims on the largest grid.
+`test/export.py` runs the built program. It compares every cell and every line of the report of two designs with `test/model.py`, which works them out separately, and checks the limit and the trims on the largest grid. It also tries to open a job's record from several folders.
