@@ -446,3 +446,12 @@ test "the warning names the level that the export holds cells at, whatever the l
   wash.fabric.exposure_limit = limit
   expect dialog_words(question_for(wash)).contains("Those cells will be held at {limit}.")
 }
+
+test "a line of missing shapes that's taller than the screen can be read by scrolling" {
+  off_bed = Shape { ..flood(:front_left, 9), down: -1000 }
+  var tester = Tester.new(List.filled(400, off_bed))
+  var words = dialog_words(tester.press("e"))
+  for _ in 0..4 { words.add(" {dialog_words(tester.press(page_down))}") }
+  for number in 1..400 { expect words.count(" {number}, ") >= 2 }
+  expect words.contains(" 400 doll: no mark") and words.contains(" 400 Size ")
+}
