@@ -10,6 +10,9 @@
 7. I don't lose my work, and nobody else's change to the file is overwritten. Its limit: nobody is to edit a design's file while it's open, and a write in the instant between a save's check and its rename is lost.
 8. An export tells me of every shape that's missing from any size, and of no other.
 9. Opening a job's `design.json` never changes that job.
+10. On another fabric, every exported cell has the least exposure that reaches its aim, or was counted as held or unmatched before I answered.
+11. Every rule here holds on every fabric, with that fabric's own limit and swatches, and with matches in place of totals. Missing shapes are judged on the master.
+12. The master's grids and report are the same, byte for byte, whatever other fabrics there are.
 
 ## Other rules
 - A shape marks only its own panel. One that's carried onto another panel is tied to the nearest landmark there.
@@ -20,13 +23,18 @@
 - A cell that only touches the edge of a rivet or a label is 0 too.
 - Left and right are the wearer's. Mirroring takes the two legs to lie as mirror images on the bed.
 - The shade of a cell that's held at the limit is that of the limit. Between two swatches, red, green and blue are each interpolated in a straight line.
-- With no swatch at exposure 0, even unmarked cloth has an unknown shade. Two swatches with one exposure are refused.
+- With no swatch at exposure 0, even unmarked cloth has an unknown shade, and a design that has other fabrics is refused. Two swatches with one exposure are refused.
+- A cell's aim on another fabric is the master's fade at the level that the master's export gives it, times depth / 100. So a cell that's held on the master is matched as it's held, and the other fabric gives no warning for that.
+- Where the master is no lighter than its unmarked cloth, the match is 0. A shape that marks nothing on another fabric for that reason isn't missing.
+- The scale under a fabric's name is of that fabric's own exposures, so its `?` means beyond the swatches on any fabric.
 - One cell is enough for a `!` or a `?` at any zoom, and `!` wins where there are both.
 - The marking time counts a row change for each row that has a mark, a sweep from its first mark to its last, and the dwell. It leaves out loading the garment, and is rounded up to a second.
-- A size's name is also its file's name, so it may have only A to Z, a to z, digits, `-` and `_`, and two can't differ only in case.
+- A size's name is also its file's name, so it may have only A to Z, a to z, digits, `-` and `_`, and two can't differ only in case. The same goes for the other fabrics' names, but not for the master's, which one of them may share.
 - A design's file with an unknown or repeated name, or a number out of range, is refused and left alone.
+- A design with no other fabrics is saved without `other_fabrics`.
+- The program may read anywhere, to find a job's report.
 - A link that leads to a job's record is refused as the record is, and so is `Design.json` on a disk that ignores case.
 - If another program changes the design's file while it's open, nothing more is saved there or exported. Work that can't be saved by the end, or that was saved in this session and is no longer in the file, goes to `unsaved-N.json` in the export folder, or failing that is printed, and the exit code is 1.
 - If a save fails and the file can't be read back either, the work counts as unsaved, even after an undo. If that save did reach the file, it's then taken for another program's change.
 - After a signal or a closed terminal, the program has 10 minutes to finish the keys that it has read and any export, and then to save.
-- A run of moves, or of steps of one setting, is undone at once. Undo doesn't outlast the session.
+- A run of moves, or of steps of one setting, is undone at once. Each fabric's depth is a setting of its own, and `=` is always a step by itself. Undoing a depth leaves the held shape held, and undoing a change to the shapes leaves the fabric shown. Undo doesn't outlast the session.
