@@ -1,13 +1,26 @@
 // Everything that goes into one wash: the cloth, the machine, the shapes and the sizes.
 import json { Json }
-import ./fabric { Fabric }
+import ./fabric { Fabric, OtherFabric }
 import ./garment { Garment }
 import ./grid { Grid }
 import ./laser { Laser }
 import ./shape { Shape }
 import ./survey { Survey }
 
-pub data Design { fabric: Fabric, laser: Laser, shapes: List<Shape>, sizes: Sizes }
+pub data Design {
+  // This is the master, in whose numbers the shapes' strengths are.
+  fabric: Fabric,
+  other_fabrics: OtherFabrics = [],
+  laser: Laser,
+  shapes: List<Shape>,
+  sizes: Sizes,
+}
+  where other_fabrics.is_empty() or fabric.has_unmarked_swatch(),
+    "must have a swatch at exposure 0 in fabric, since it has other_fabrics"
+
+pub type OtherFabrics = List<OtherFabric>
+  where Set.of(it.map(other => other.fabric.value.name.lower_ascii())).size == it.size,
+    "has two fabrics with the same name"
 
 // Some disks ignore case, and there one size's exported file would replace the other's.
 pub type Sizes = List<Garment>
@@ -15,7 +28,10 @@ pub type Sizes = List<Garment>
     Set.of(it.map(jeans => jeans.name.lower_ascii())).size == it.size,
     "has two sizes with the same name"
 
-pub Design is Json { is_saved = true }
+pub Design is Json {
+  is_saved = true
+  omits_defaults = true
+}
 
 pub fn Design.to_json(self) -> Text { json.pretty(json.encode(self)) + "\n" }
 

@@ -1,4 +1,4 @@
-import ./fixtures { doll_design, flood }
+import ./fixtures { doll_design, flood, with_others }
 
 test "a design reads back as it was saved" (shapes: List<Shape>) {
   expect Design.from_json(doll_design(shapes).to_json()) == doll_design(shapes)
@@ -36,4 +36,30 @@ test "a byte-order mark and Turkish names are fine" {
   var named = doll_design([])
   named.fabric.name = "Çiğ indigo, 12 ons"
   expect Design.from_json("\u{feff}" + named.to_json()) == named
+}
+
+test "other fabrics read back as they were saved" (depth: fabric.Depth) {
+  var wash = with_others(doll_design([]))
+  wash.other_fabrics[1].depth = depth
+  expect Design.from_json(wash.to_json()) == wash
+}
+
+test "another fabric has the master's form, and its depth is 100 unless it's given" {
+  others = `
+    "other_fabrics": [
+      {"name": "a", "exposure_limit": 9, "swatches": [{"exposure": 0, "color": "#010203"}]},
+      {"name": "b", "exposure_limit": 9, "swatches": [{"exposure": 0, "color": "#010203"}], "depth": 10}
+    ],
+    "laser"
+    `
+
+  wash = Design.from_json(doll_design([]).to_json().replace(`"laser"`, others))
+  expect wash.other_fabrics[0] == fixtures.other_fabric("a", 9, [(0, "#010203")])
+  expect wash.other_fabrics.map(other => other.depth) == [100, 10]
+}
+
+test "a design with no other fabrics is saved as it was before there were any" {
+  saved = doll_design([flood(:front_left, 77)]).to_json()
+  expect not saved.contains("other_fabrics") and saved.contains(`"angle": 0`)
+  expect doll_design([]).to_json().contains(`"shapes": []`)
 }

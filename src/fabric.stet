@@ -1,5 +1,7 @@
 // What a denim can take, and how it looks after the laser and the wash.
+import format
 import ./color { Color }
+import ./garment
 
 // How hard the laser marks one cell, where 0 is off.
 pub type Level = u8
@@ -20,6 +22,22 @@ fn has_distinct_exposures(swatches: [Swatch]) -> Bool {
     every j in 0..i { swatches[i].exposure != swatches[j].exposure }
   }
 }
+
+pub fn Fabric.has_unmarked_swatch(self) -> Bool { @swatches.any(swatch => swatch.exposure == 0) }
+
+pub const min_depth = 10
+pub const max_depth = 200
+pub const full_depth = 100
+
+// How much of the master's fade another fabric is to get, in percent.
+pub type Depth = Int where min_depth <= it <= max_depth
+
+// A denim that's marked to match the design's own fabric, the master. Its name is in the names of
+// its exported files.
+pub data OtherFabric { fabric: format.Flat<Fabric>, depth: Depth = full_depth }
+  where garment.is_size_name(fabric.value.name),
+    "must have a name made of A to Z, a to z, digits, - and _",
+    fabric.value.has_unmarked_swatch(), "must have a swatch at exposure 0"
 
 // Predicts the washed shade from the nearest swatch on each side. It's none, for unknown, if there
 // isn't one on each side.

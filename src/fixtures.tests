@@ -1,7 +1,9 @@
 // Small jeans that tests can reason about by hand.
+import format
 import ./bed { Mm, Point }
+import ./color { Color }
 import ./design { Design }
-import ./fabric { Level }
+import ./fabric { Fabric, Level, OtherFabric, Swatch }
 import ./garment { Garment, Label, Landmarks, Piece, Rivet }
 import ./laser { Laser }
 import ./sample
@@ -69,6 +71,39 @@ pub const waistband_crease = Shape {
 pub fn sample_with(added: [Shape]) -> Design {
   wash = sample.wash()
   Design { ..wash, shapes: wash.shapes + added }
+}
+
+pub fn other_fabric(name: Str, exposure_limit: Level, tested: [(Level, Str)]) -> OtherFabric {
+  swatches = tested.map(((exposure, color)) => {
+    Swatch { exposure, color: Color.read(color) else panic("{color} isn't a color") }
+  })
+
+  OtherFabric { fabric: format.Flat(Fabric { name, exposure_limit, swatches }) }
+}
+
+pub const raw = other_fabric("raw", 220, [
+  (0, "#141c33"),
+  (60, "#22304f"),
+  (120, "#4a6288"),
+  (180, "#86a0bf"),
+  (240, "#bccbd9"),
+])
+
+// This scorches darker above 90.
+pub const stretch = other_fabric("stretch", 70, [
+  (0, "#2a3d63"),
+  (30, "#56749f"),
+  (60, "#8aa5c4"),
+  (90, "#b9c9d9"),
+  (120, "#9a9480"),
+])
+
+// This never fades as far as the sample's thighs do.
+pub const black =
+  other_fabric("black", 200, [(0, "#18181a"), (80, "#3c3c40"), (160, "#66666a"), (200, "#5a5650")])
+
+pub fn with_others(wash: Design) -> Design {
+  Design { ..wash, other_fabrics: [raw, stretch, black] }
 }
 
 type Near = Int where -30 <= it <= 30

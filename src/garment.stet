@@ -59,7 +59,7 @@ pub type Stretch = Int where 50 <= it <= 200
 // This also names the size's exported file.
 pub type SizeName = Text where is_size_name(it), "must be made of A to Z, a to z, digits, - and _"
 
-fn is_size_name(name: Str) -> Bool {
+pub fn is_size_name(name: Str) -> Bool {
   not name.is_empty() and name.bytes.all(b => b.is_letter() or b.is_digit() or b is '-' | '_')
 }
 

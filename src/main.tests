@@ -6,7 +6,7 @@ import server/scenarios {
   run_command, set_disk_fault, start_command, wait, write_file,
 }
 import ./bitmap
-import ./fixtures { doll_design, flood, sample_with, waistband_crease }
+import ./fixtures { doll_design, flood, sample_with, waistband_crease, with_others }
 import ./shape { Shape }
 
 fn with_design(shapes: [Shape], scene: fn()) {
@@ -463,5 +463,40 @@ test "a record is known only by its two names" with scenarios {
     program = launch(path)
     press(program, "c", "1/1 crease")
     expect quit(program) == 0 and saved_kinds(path) == [:crease]
+  })
+}
+
+test "a file with a mistake in its fabrics is refused, and left alone" with scenarios {
+  (good, bad, message) = each(
+    (`0,"color":"#141c33"`, `1,"color":"#141c33"`, "must have a swatch at exposure 0"),
+    (`0,"color":"#1c2b4d"`, `1,"color":"#1c2b4d"`, "must have a swatch at exposure 0 in fabric"),
+    (`"black"`, `"RAW"`, "two fabrics with the same name"),
+    (`"black"`, `"black 12oz"`, "must have a name made of"),
+    (`"black"`, `""`, "must have a name made of"),
+    (`"depth":100`, `"depth":9`, "other_fabrics[0].depth"),
+    (`"depth":100`, `"depth":201`, "other_fabrics[0].depth"),
+    (`"depth":100`, `"depth":99.5`, "other_fabrics[0].depth"),
+    (`(untested)"`, `(untested)","depth":100`, `"fabric": line 1: the name at column 46 isn't`),
+    (`"depth"`, `"dept"`, "dept isn't allowed here"),
+    (`"name":"raw"`, `"name":"raw","name":"raw"`, "name"),
+    (`"exposure_limit":70`, `"exposure_limit":256`, "other_fabrics[1].exposure_limit"),
+    (`"exposure":240`, `"exposure":180`, "two swatches with the same exposure"),
+  )
+
+  with_design([], () => {
+    text = json.encode(with_others(sample.wash())).replace(good, bad)
+    write_file("jeans.json", text)
+    result = run_command("jeans.json")
+    expect result.exit_code == 1 and read_file("jeans.json") == text
+    expect result.stderr.contains("isn't a valid design") and result.stderr.contains(message)
+  })
+}
+
+test "with no other fabrics, the master needs no swatch at 0" with scenarios {
+  with_design([], () => {
+    var wash = sample.wash()
+    wash.fabric.swatches.remove(0)
+    write_file("jeans.json", wash.to_json())
+    expect quit(launch("jeans.json")) == 0
   })
 }
