@@ -40,7 +40,7 @@ pub type App {
   claim @grid.value == grid.expose(@design.sizes[@size], @design.shapes, @design.laser.cell_mm)
   claim @surveys[@size] is some(shown) and survey.is_peak(@grid.value, shown.peak, shown.peak_at)
   claim every size, found in @surveys {
-    if found is some(known) { known == @design.survey_size(size) }
+    if found is some(known) { known == @design.survey_size(size, :master) }
   }
 
   // The question before an export has a current survey of every size, and knows what's missing now.
@@ -57,7 +57,7 @@ pub type App {
 
 pub spec fn is_every_survey(surveys: [Survey], wash: Design) -> Bool {
   surveys.size == wash.sizes.size
-    and every size, found in surveys { found == wash.survey_size(size) }
+    and every size, found in surveys { found == wash.survey_size(size, :master) }
 }
 
 pub fn App.new(take design: Design) -> App {
@@ -100,7 +100,7 @@ pub fn App.has_unsurveyed_size(self) -> Bool { @surveys.has(none) }
 
 pub fn App.survey_next_size(edit self) {
   size = @surveys.find(none) else return
-  @surveys[size] = @design.survey_size(size)
+  @surveys[size] = @design.survey_size(size, :master)
 }
 
 fn App.survey_every_size(edit self) -> List<Survey> {
@@ -138,8 +138,8 @@ fn App.show_size(edit self, size: Size) {
 }
 
 fn look_at(wash: Design, size: Size) -> (Frozen<Grid>, Survey) {
-  grid = Frozen.of(wash.expose(wash.sizes[size]))
-  found = wash.survey(grid.value)
+  grid = Frozen.of(wash.expose(wash.sizes[size], :master))
+  found = wash.survey(grid.value, :master)
   (grid, found)
 }
 
@@ -154,7 +154,10 @@ pub fn App.switch_look(edit self) {
 // Goes to the cell with the most exposure, in whichever size has it.
 pub fn App.go_to_peak(edit self) {
   claim @design == old @design
-  claim every size in 0..@design.sizes.size { @design.survey_size(size).peak <= @survey().peak }
+  claim every size in 0..@design.sizes.size {
+    @design.survey_size(size, :master).peak <= @survey().peak
+  }
+
   claim survey.is_peak(@grid.value, @survey().peak, @cursor)
 
   @let_go()

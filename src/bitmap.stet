@@ -4,17 +4,25 @@ import ./bed { CellSize }
 import ./fabric { Level }
 import ./garment { Garment }
 import ./grid { Cell, Grid }
+import ./matching { Matches }
 import ./shape { Shape }
 
 // Returns what the laser gives to a cell.
 pub fn intensity(cell: Cell, limit: Level) -> Level {
   match cell {
     :bare | :trim => 0
-    :cloth(total) => Level(min(total, limit))
+    :cloth(total, _) => Level(min(total, limit))
   }
 }
 
-pub fn encode(jeans: Garment, shapes: [Shape], cell_mm: CellSize, limit: Level) -> List<u8> {
+// For another fabric, pass its limit and its matches.
+pub fn encode(
+  jeans: Garment,
+  shapes: [Shape],
+  cell_mm: CellSize,
+  limit: Level,
+  matches: Matches? = none,
+) -> List<u8> {
   spec width = jeans.far_corner().x.ceil_div(cell_mm)
   spec height = jeans.far_corner().y.ceil_div(cell_mm)
   spec start = header(width, height, cell_mm).size
@@ -38,13 +46,14 @@ pub fn encode(jeans: Garment, shapes: [Shape], cell_mm: CellSize, limit: Level) 
     every column in 0..width {
       result[start + row * width + column]
         == match grid.expose(jeans, shapes, cell_mm).rows[row][column] {
-          :cloth(total) => min(total, limit)
+          :cloth(total, _) =>
+            min(if matches is some(lookup) { lookup.of(total).exposure } else { total }, limit)
           else => 0
         }
     }
   }
 
-  exposed = grid.expose(jeans, shapes, cell_mm)
+  exposed = grid.expose(jeans, shapes, cell_mm).matched(matches)
   concat([header(exposed.width, exposed.rows.size, cell_mm), intensities(exposed, limit)])
 }
 

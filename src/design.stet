@@ -4,6 +4,7 @@ import ./fabric { Fabric, OtherFabric }
 import ./garment { Garment }
 import ./grid { Grid }
 import ./laser { Laser }
+import ./matching { Matches }
 import ./shape { Shape }
 import ./survey { Survey }
 
@@ -38,23 +39,42 @@ pub fn Design.to_json(self) -> Text { json.pretty(json.encode(self)) + "\n" }
 // The file is edited by hand too, so a misspelled or repeated name is refused.
 pub fn Design.from_json(bytes: [u8]) -> Design { json.decode_strict<Design>(bytes) }
 
-pub fn Design.expose(self, jeans: Garment) -> Grid { grid.expose(jeans, @shapes, @laser.cell_mm) }
+// One of a design's fabrics: the master, or the one at this position in `other_fabrics`.
+pub type Denim = master | other(Size)
 
-pub fn Design.survey_size(self, size: Size) -> Survey {
-  // It's of the very grid that an export encodes, with the design's own fabric and laser.
-  spec exported = grid.expose(@sizes[size], @shapes, @laser.cell_mm)
-  claim result == survey.of(exported, @fabric, @laser)
+pub fn Design.fabric_of(self, denim: Denim) -> read Fabric {
+  match denim {
+    :master => @fabric
+    :other(index) => @other_fabrics[index].fabric.value
+  }
+}
+
+pub fn Design.matches(self, denim: Denim) -> Matches? {
+  :other(index) = denim else return none
+  matching.between(@fabric, @other_fabrics[index])
+}
+
+pub fn Design.expose(self, jeans: Garment, denim: Denim) -> Grid {
+  grid.expose(jeans, @shapes, @laser.cell_mm).matched(@matches(denim))
+}
+
+pub fn Design.survey_size(self, size: Size, denim: Denim) -> Survey {
+  // It's of the very grid that an export encodes, with that fabric and the design's own laser.
+  spec exported = grid.expose(@sizes[size], @shapes, @laser.cell_mm).matched(@matches(denim))
+  claim result == survey.of(exported, @fabric_of(denim), @laser)
 
   // **No surprise.** If a size isn't flagged, its export holds back nothing that was painted.
   claim if result.weak_cells == 0 {
     every row in exported.rows {
       every cell in row {
-        if cell is :cloth(total) { total <= @fabric.exposure_limit }
+        if cell is :cloth(total, _) { total <= @fabric_of(denim).exposure_limit }
       }
     }
   }
 
-  @survey(@expose(@sizes[size]))
+  @survey(@expose(@sizes[size], denim), denim)
 }
 
-pub fn Design.survey(self, exposed: Grid) -> Survey { survey.of(exposed, @fabric, @laser) }
+pub fn Design.survey(self, exposed: Grid, denim: Denim) -> Survey {
+  survey.of(exposed, @fabric_of(denim), @laser)
+}

@@ -52,7 +52,7 @@ fn confirm_export(
   title = "Export every size? {key}: {meaning}, Esc: no"
 
   // A long line widens the dialog, and then wraps, so that no number is pushed out of sight.
-  lines = job.size_table(state.design, surveys)
+  lines = job.size_table(state.design, :master, surveys)
   longest =
     (missing_lines + lines).map(line => line.size).max() else panic("the table has a heading")
   columns = max(width, longest + border_width)
@@ -75,7 +75,7 @@ fn weak_warning(wash: Design, surveys: [Survey]) -> Text? {
   proved require app.is_every_survey(surveys, wash)
 
   claim (result is none)
-    == every size in 0..wash.sizes.size { wash.survey_size(size).weak_cells == 0 }
+    == every size in 0..wash.sizes.size { wash.survey_size(size, :master).weak_cells == 0 }
 
   weak_sizes = surveys.count(found => found.weak_cells > 0)
   if weak_sizes == 0 { return none }

@@ -1,12 +1,14 @@
 // Adds up the exposure that a design's shapes give to each cell of the bed, in one size.
 import ./bed { Area, CellSize, Mm, Point }
 import ./garment { Garment }
+import ./matching { Matches }
 import ./shape { Shape }
 
 pub type Cell =
-  | bare                // There's no cloth at the cell's center.
-  | trim                // Some part of the cell is over a rivet or a label.
-  | cloth(total: Size)  // The total may be over the fabric's limit.
+  | bare  // There's no cloth at the cell's center.
+  | trim  // Some part of the cell is over a rivet or a label.
+  // The total may be over the fabric's limit. On another fabric, the match takes its place.
+  | cloth(total: Size, is_unmatched: Bool)
 
 // The first cell is at the bed's top left corner.
 pub type Grid {
@@ -32,9 +34,22 @@ pub fn Grid.middle_of(self, column: Int, row: Int) -> Point {
   bed.nearest_point(column * @cell_mm + @cell_mm / 2, row * @cell_mm + @cell_mm / 2)
 }
 
+// Turns the master's grid into another fabric's. With no matches, it stays the master's.
+pub fn Grid.matched(take self, matches: Matches?) -> Grid {
+  lookup = matches else return self
+  rows = @rows.map(row => row.map(cell => matched_cell(cell, lookup)))
+  Grid { cell_mm: @cell_mm, width: @width, rows }
+}
+
+fn matched_cell(cell: Cell, matches: Matches) -> Cell {
+  :cloth(total, _) = cell else return cell
+  found = matches.of(total)
+  :cloth(found.exposure, found.is_unmatched)
+}
+
 pub spec fn Grid.has_exposure(self) -> Bool {
   any row in @rows {
-    any cell in row { cell is :cloth(total) and total > 0 }
+    any cell in row { cell is :cloth(total, _) and total > 0 }
   }
 }
 
@@ -97,7 +112,7 @@ fn expose_row(
     x = middle(column, cell_mm)
     if near_trims.any(trim => trim.touches(cell_area(column, row, cell_mm))) { return :trim }
     panel = section.panel_at(x) else return :bare
-    :cloth(near_stamps.sum(stamp => Int(stamp.exposure(panel, x, y))))
+    :cloth(near_stamps.sum(stamp => Int(stamp.exposure(panel, x, y))), false)
   })
 }
 
@@ -111,7 +126,7 @@ pub fn leaves_mark(jeans: Garment, shape: Shape, cell_mm: CellSize) -> Bool {
   for row in 0..corner.y.ceil_div(cell_mm) {
     if not stamp.reaches_row(middle(row, cell_mm)) { continue }
     cells = expose_row(jeans, [shape], cell_mm, width, row)
-    if cells.any(cell => cell is :cloth(total) and total > 0) { return true }
+    if cells.any(cell => cell is :cloth(total, _) and total > 0) { return true }
   }
 
   false
@@ -146,7 +161,7 @@ pub spec fn is_cell_at(
   (x, y) = (middle(column, cell_mm), middle(row, cell_mm))
   if jeans.trims.any(trim => trim.touches(cell_area(column, row, cell_mm))) { return cell is :trim }
   panel = jeans.section(y).panel_at(x) else return cell is :bare
-  cell is :cloth(total)
+  cell is :cloth(total, false)
     and total == shapes.sum(shape => Int(shape.stamp(jeans, cell_mm).exposure(panel, x, y)))
 }
 

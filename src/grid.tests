@@ -10,7 +10,7 @@ fn drawn(grid: Grid, row: Int) -> Text {
     .map(cell => match cell {
       :bare => "."
       :trim => "o"
-      :cloth(total) => "{total}"
+      :cloth(total, _) => "{total}"
     })
     .join("")
 }
@@ -26,7 +26,7 @@ test "overlapping shapes add up, on their own panels and around the trims" {
 
 test "a total goes past 255 and doesn't wrap" {
   grid = expose(doll_jeans(), List.filled(300, flood(:front_left, 255)), 20)
-  expect grid.rows[1][2] == :cloth(76_500)
+  expect grid.rows[1][2] == :cloth(76_500, false)
 }
 
 test "a cell that's larger than the jeans still makes a grid" {
@@ -44,7 +44,7 @@ test "a fine crease is on the knee in every size" {
   crease = Shape { ..flood(:front_left, 80), kind: :crease, length: 160, width: 2, falloff: 100 }
   for jeans in sample.sizes() {
     knee = jeans.landmark(:front_left, :knee)
-    expect expose(jeans, [crease], 2).cell_at(knee) is :cloth(total) and total >= 40
+    expect expose(jeans, [crease], 2).cell_at(knee) is :cloth(total, _) and total >= 40
   }
 }
 
@@ -67,7 +67,8 @@ test "a straight shape of any size marks the cell at its center, wherever the ce
   (across, down) = (sketch.across / 6, sketch.down / 6)  // This keeps that cell on the cloth.
   painted = Shape { ..sketch.shape(), landmark: :knee, across, down, width, bend: 0, strength: 100 }
   (x, y) = painted.center(jeans)
-  expect expose(jeans, [painted], cell_mm).cell_at(Point { x, y }) is :cloth(total) and total >= 20
+  expect expose(jeans, [painted], cell_mm).cell_at(Point { x, y }) is :cloth(total, _)
+    and total >= 20
 }
 
 test "a crease that doesn't taper has no gaps, however thin it is and however it's turned" (
@@ -84,6 +85,6 @@ test "a crease that doesn't taper has no gaps, however thin it is and however it
     x = 60.0 + F64(along * grade.across) / 100.0 * radians.cos()
     y = 30.0 + F64(along * grade.down) / 100.0 * radians.sin()
     on_crease = Point { x: x.floor().to_int_clamped(), y: y.floor().to_int_clamped() }
-    expect exposed.cell_at(on_crease) is :cloth(total) and total >= 50
+    expect exposed.cell_at(on_crease) is :cloth(total, _) and total >= 50
   }
 }

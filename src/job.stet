@@ -4,9 +4,10 @@ import file_trees
 import io
 import system
 import ./bitmap
-import ./design { Design }
+import ./design { Denim, Design }
 import ./garment { Garment }
 import ./laser
+import ./matching
 import ./missing
 import ./storage
 import ./survey { Survey }
@@ -16,12 +17,15 @@ const time_for_others = 30s
 
 // Each job gets a new folder, which appears whole or not at all. So an operator never finds grids
 // from two versions of a design side by side. Returns that folder.
-pub fn export(out: Path, wash: Design) -> Path {
-  // **The right grid.** A size's file has that size's grid, made with the design's own shapes, cell
-  // size and limit. The job's only other files are its report and its design.
+pub fn export(out: Path, wash: Design, denim: Denim) -> Path {
+  // **The right grid.** A size's file has that size's grid, made with the design's own shapes and
+  // cell size, and that fabric's limit and matches. The job's only other files are its report and
+  // its design.
   claim before add_file(_, name, bytes) {
-    wash.sizes.any(jeans => name == grid_name(jeans) and is_grid_of(bytes, wash, jeans))
-      or (name == "report.txt" and bytes == report(wash).bytes)
+    wash.sizes.any(
+      jeans => name == grid_name(wash, denim, jeans) and is_grid_of(bytes, wash, denim, jeans)
+    )
+      or (name == "report.txt" and bytes == report(wash, denim).bytes)
       or (name == "design.json" and bytes == wash.to_json().bytes)
   }
 
@@ -30,20 +34,21 @@ pub fn export(out: Path, wash: Design) -> Path {
 
   // No size is left out.
   claim if succeeds {
-    every jeans in wash.sizes { add_file(name: grid_name(jeans)) returned _ }
+    every jeans in wash.sizes { add_file(name: grid_name(wash, denim, jeans)) returned _ }
   }
 
+  (limit, matches) = (wash.fabric_of(denim).exposure_limit, wash.matches(denim))
   io.make_folders(out)
   _lock = io.lock("{out}/", wait: time_for_others)
   folder: Path = "{out}/job-{storage.next_number(out, "job-")}"
   options = system.TreeOptions { max_total_bytes: Size.largest(), mode: 0o666 }
   file_trees.save_tree_with(folder, options, (edit tree) => {
     for jeans in wash.sizes {
-      grid = bitmap.encode(jeans, wash.shapes, wash.laser.cell_mm, wash.fabric.exposure_limit)
-      add_file(edit tree, "{jeans.name}.pgm", grid)
+      grid = bitmap.encode(jeans, wash.shapes, wash.laser.cell_mm, limit, matches)
+      add_file(edit tree, grid_name(wash, denim, jeans), grid)
     }
 
-    add_file(edit tree, "report.txt", report(wash))
+    add_file(edit tree, "report.txt", report(wash, denim))
     add_file(edit tree, "design.json", wash.to_json())
   })
 
@@ -66,37 +71,48 @@ fn has_record_names(path: Path) -> Bool {
   io.is_same_file("{folder}/report.txt", "{folder}/REPORT.TXT")
 }
 
-fn grid_name(jeans: Garment) -> Text { "{jeans.name}.pgm" }
+fn grid_name(wash: Design, denim: Denim, jeans: Garment) -> Text {
+  if denim is :master {
+    "{jeans.name}.pgm"
+  } else {
+    "{wash.fabric_of(denim).name}.{jeans.name}.pgm"
+  }
+}
 
-spec fn is_grid_of(bytes: [u8], wash: Design, jeans: Garment) -> Bool {
-  bytes == bitmap.encode(jeans, wash.shapes, wash.laser.cell_mm, wash.fabric.exposure_limit)
+spec fn is_grid_of(bytes: [u8], wash: Design, denim: Denim, jeans: Garment) -> Bool {
+  (shapes, cell_mm) = (wash.shapes, wash.laser.cell_mm)
+  :other(index) =
+    denim else return bytes == bitmap.encode(jeans, shapes, cell_mm, wash.fabric.exposure_limit)
+  other = wash.other_fabrics[index]
+  matches = matching.between(wash.fabric, other)
+  bytes == bitmap.encode(jeans, shapes, cell_mm, other.fabric.value.exposure_limit, matches)
 }
 
 fn add_file(edit tree: file_trees.TreeWriter, name: Str, bytes: [u8]) {
   tree.add_file(name, add => add(bytes))
 }
 
-fn report(wash: Design) -> Text {
-  surveys = wash.sizes.map(jeans => wash.survey(wash.expose(jeans)))
-  heading = """
-    Fabric: {wash.fabric.name}
-    Exposure limit: {wash.fabric.exposure_limit}
-    Each cell is {wash.laser.cell_mm} mm square. 0 (black) is laser off.
-    """
+fn report(wash: Design, denim: Denim) -> Text {
+  surveys = wash.sizes.map(jeans => wash.survey(wash.expose(jeans, denim), denim))
+  fabric = wash.fabric_of(denim)
+  var heading = "Fabric: {fabric.name}\nExposure limit: {fabric.exposure_limit}\n"
+  if denim is :other(index) {
+    heading.add("Matched to {wash.fabric.name} at depth {wash.other_fabrics[index].depth}%.\n")
+  }
 
+  heading.add("Each cell is {wash.laser.cell_mm} mm square. 0 (black) is laser off.")
   missing_lines = missing.lines(wash)
   ending = if missing_lines.is_empty() { "" } else { "\n{missing_lines.join("\n")}\n" }
-  "{heading}\n\n{size_table(wash, surveys).join("\n")}\n{ending}"
+  "{heading}\n\n{size_table(wash, denim, surveys).join("\n")}\n{ending}"
 }
 
 // Returns a heading, and a line for each size with its time and its counts of cells.
-pub fn size_table(wash: Design, surveys: [Survey]) -> List<Text> {
+pub fn size_table(wash: Design, denim: Denim, surveys: [Survey]) -> List<Text> {
   require surveys.size == wash.sizes.size
 
   width = wash.sizes.map(jeans => jeans.name.size).max() else panic("a design has a size")
-  var lines: List<Text> = [
-    table_line(width, "Size", "Marking time", "Held at limit", "Unknown shade"),
-  ]
+  unknown = if denim is :master { "Unknown shade" } else { "Unmatched" }
+  var lines: List<Text> = [table_line(width, "Size", "Marking time", "Held at limit", unknown)]
   for size, found in surveys {
     lines.push(
       table_line(

@@ -2,7 +2,7 @@ import system { FakeDisk }
 import tasks
 import unix { FakeProcess }
 import ./fabric { Level }
-import ./fixtures { doll_design, flood }
+import ./fixtures { doll_design, flood, waistband_crease, with_others }
 
 with Fs, Disk, FileInfo, FileControl = FakeDisk.new(), Process = FakeProcess.new()
 
@@ -11,7 +11,7 @@ with Fs, Disk, FileInfo, FileControl = FakeDisk.new(), Process = FakeProcess.new
 fn share_folder() {
   designs = List.filled_by(3, n => doll_design([flood(:front_left, Level(n))]))
   rescues = tasks.map(designs, wash => storage.rescue("out", wash))
-  jobs = tasks.map(designs, wash => export("out", wash))
+  jobs = tasks.map(designs, wash => export("out", wash, :master))
   for index, wash in designs {
     expect io.read_text(rescues[index]) == wash.to_json()
     expect io.read_text("{jobs[index]}/design.json") == wash.to_json()
@@ -29,4 +29,51 @@ test "each job and each rescue gets a name of its own, whatever number came befo
   share_folder()
   expect io.read_text("out/unsaved-{number}.json") == "earlier"
   expect io.list_names("out/job-{number}").is_empty()
+}
+
+test "another fabric's job has its own limit, matches and counts, and the whole design" {
+  shapes = [flood(:front_left, 100), flood(:back_left, 110), flood(:back_right, 171)]
+  var wash = with_others(doll_design(shapes))
+  wash.laser.cell_mm = 20
+  folder = export("out", wash, :other(1))
+  expect io.list_names(folder)
+    == ["design.json", "report.txt", "stretch.doll.pgm", "stretch.short.pgm"]
+  expect io.read_text("{folder}/design.json") == wash.to_json()
+
+  cells: List<u8> = [
+    0, 0, 63, 63, 70, 70, 0, 0, 0,
+    0, 0, 63, 63, 70, 70, 0, 70, 70,
+    0, 0, 63, 63, 70, 70, 0, 70, 70,
+  ]
+  expect io.read("{folder}/stretch.doll.pgm")
+    == concat(["P5\n# Cells of 20 mm. 0 is laser off.\n9 3\n255\n", cells])
+  expect io.read_text("{folder}/report.txt") == """
+    Fabric: stretch
+    Exposure limit: 70
+    Matched to Sample indigo (untested) at depth 100%.
+    Each cell is 20 mm square. 0 (black) is laser off.
+
+    Size   Marking time  Held at limit      Unmatched
+    short    0 min 02 s             10              4
+    doll     0 min 02 s             10              4
+
+    """
+}
+
+test "missing shapes are judged on the master" {
+  // The master is darker at 9 than unmarked, so the first shape marks nothing on raw.
+  var wash = with_others(doll_design([flood(:front_left, 9), waistband_crease]))
+  wash.fabric.swatches[0].color.green = 255
+  report_text = report(wash, :other(0))
+  expect report_text.contains("doll     0 min 00 s")
+  expect report_text.ends_with("\n\nshort: no mark from shape 2\ndoll: no mark from shape 2\n")
+}
+
+test "the master's grids and report are the same, whatever other fabrics there are" {
+  plain = doll_design([flood(:front_left, 100), flood(:back_left, 201)])
+  (alone, among) = (export("out", plain, :master), export("out", with_others(plain), :master))
+  expect io.list_names(among) == io.list_names(alone)
+  for name in ["short.pgm", "doll.pgm", "report.txt"] {
+    expect io.read("{among}/{name}") == io.read("{alone}/{name}")
+  }
 }

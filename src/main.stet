@@ -40,7 +40,7 @@ type State { app: App, saved: Saved, save_problem: Text = "" }
 
 // **Told first.** A design is only exported from the question, after a `y`. If a warning is due for
 // that same design, it's only exported after that warning and an `h`.
-claim before job.export(_, wash) inside dialogs.confirm_export {
+claim before job.export(_, wash, _) inside dialogs.confirm_export {
   any dialogs.weak_warning(asked, _) returned warning {
     asked == wash
       and if warning is some(text) {
@@ -53,7 +53,7 @@ claim before job.export(_, wash) inside dialogs.confirm_export {
 
 // Keys that are typed ahead are handled before the question is drawn. So the key that answers it
 // every day never exports a design that's over the limit.
-claim before job.export(_, wash) inside dialogs.confirm_export {
+claim before job.export(_, wash, _) inside dialogs.confirm_export {
   ui.is_pressed(:char('y')) never returned true or dialogs.weak_warning(wash) returned none
 }
 
@@ -99,7 +99,7 @@ fn autosave(places: Places, edit state: State) {
 
 // Returns what to tell the designer.
 fn export(places: Places, saved: Saved, wash: Design) -> Text {
-  claim before job.export(_, exported) {
+  claim before job.export(_, exported, _) {
     exported == wash and last Saved.is_changed_by_others returned false
   }
 
@@ -109,7 +109,7 @@ fn export(places: Places, saved: Saved, wash: Design) -> Text {
       return "Not exported: the design's file has changed. Quit, and open it again."
     }
 
-    done = "Exported to {job.export(places.out, wash).display()}"
+    done = "Exported to {job.export(places.out, wash, :master).display()}"
     if missing.lines(wash).is_empty() { return done }
     "{done}. Some shapes mark nothing: see report.txt."
   } catch e {

@@ -40,7 +40,7 @@ pub type Picture {
 spec type Trouble = weak | unknown
 
 spec fn is_troubled(cell: Cell, fabric: Fabric, trouble: Trouble) -> Bool {
-  :cloth(total) = cell else return false
+  :cloth(total, _) = cell else return false
   match trouble {
     :weak => total > fabric.exposure_limit
     :unknown => fabric.is_beyond_swatches(min(total, fabric.exposure_limit))
@@ -153,7 +153,7 @@ fn summarize(exposed: Grid, area: Area, fabric: Fabric, shades: [Color?]) -> Pix
       match cell {
         :bare => {}
         :trim => (color, pixel.has_trim) = (trim_color, true)
-        :cloth(_) => {
+        :cloth(_, _) => {
           level = bitmap.intensity(cell, limit)
           pixel.peak = max(pixel.peak else 0, level)
           if survey.is_weak(cell, limit) { pixel.is_weak = true }

@@ -68,7 +68,7 @@ fn cursor_facts(state: App) {
   match cell {
     :bare => ui.label("Off the cloth")
     :trim => ui.label("Rivet or label: no laser")
-    :cloth(total) => {
+    :cloth(total, _) => {
       level = bitmap.intensity(cell, fabric.exposure_limit)
       ui.label(if level < total { "Exposure {total}, held at {level}" } else { "Exposure {total}" })
       if fabric.shade(level) is some(shade) {

@@ -307,9 +307,10 @@ test "after any keys, the preview and the surveys are current, and undo leads ba
     tester.session.advance(survey_interval / 2)
 
     current = tester.state.design
-    expect tester.state.grid.value == current.expose(tester.state.jeans())
+    expect tester.state.grid.value == current.expose(tester.state.jeans(), :master)
     for size, found in tester.state.surveys {
-      expect found is none or found == current.survey(current.expose(current.sizes[size]))
+      expect found is none
+        or found == current.survey(current.expose(current.sizes[size], :master), :master)
     }
   }
 
@@ -414,7 +415,7 @@ test "the question names a shape just if it has strength, and a size would be th
     var numbers = List<Text>()
     for index, shape in wash.shapes {
       others = wash.shapes[..index] + wash.shapes[index + 1..]
-      if shape.strength > 0 and grid.expose(jeans, others, cell_mm) == wash.expose(jeans) {
+      if shape.strength > 0 and grid.expose(jeans, others, cell_mm) == wash.expose(jeans, :master) {
         numbers.push("{index + 1}")
       }
     }
