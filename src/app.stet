@@ -2,7 +2,8 @@
 part app_editing
 
 import ./bed { Point }
-import ./design { Design }
+import ./design { Denim, Design }
+import ./fabric { Fabric }
 import ./garment { Garment, Landmark }
 import ./grid { Cell, Grid }
 import ./history { Change, History, Version }
@@ -17,6 +18,8 @@ pub type Dialog = help | export(surveys: List<Survey>, missing_lines: List<Text>
 
 pub type App {
   pub readonly design: Design,
+  // The fabric that's shown. The grid and the surveys are of this one.
+  pub readonly denim: Denim = :master,
   // The position in `design.sizes` of the size that's shown, and that size's grid.
   pub readonly size: Size,
   pub readonly grid: Frozen<Grid>,
@@ -34,39 +37,41 @@ pub type App {
   history: History = History.new(),
 }
   claim @size < @design.sizes.size and @surveys.size == @design.sizes.size
+  claim @design.has(@denim)
 
   // **Never out of date.** The preview's grid and every survey are those of the shapes as they are
-  // now, and the shown size always has a survey.
-  claim @grid.value == grid.expose(@design.sizes[@size], @design.shapes, @design.laser.cell_mm)
+  // now, on the fabric that's shown, and the shown size always has a survey.
+  claim @grid.value
+    == grid.expose(@design.sizes[@size], @design.shapes, @design.laser.cell_mm)
+      .matched(@design.matches(@denim))
   claim @surveys[@size] is some(shown) and survey.is_peak(@grid.value, shown.peak, shown.peak_at)
   claim every size, found in @surveys {
-    if found is some(known) { known == @design.survey_size(size, :master) }
+    if found is some(known) { known == @design.survey_size(size, @denim) }
   }
 
   // The question before an export has a current survey of every size, and knows what's missing now.
   claim if @dialog is some(:export(surveys, missing_lines)) {
-    is_every_survey(surveys, @design) and missing_lines == missing.lines(@design)
+    is_every_survey(surveys, @design, @denim) and missing_lines == missing.lines(@design)
   }
 
   // Only the shapes are edited, so the limit, the cell size and the trims are still the file's.
   claim every method {
     @design.fabric == old @design.fabric
+      and @design.other_fabrics == old @design.other_fabrics
       and @design.laser == old @design.laser
       and @design.sizes == old @design.sizes
   }
 
-pub spec fn is_every_survey(surveys: [Survey], wash: Design) -> Bool {
+pub spec fn is_every_survey(surveys: [Survey], wash: Design, denim: Denim) -> Bool {
   surveys.size == wash.sizes.size
-    and every size, found in surveys { found == wash.survey_size(size, :master) }
+    and every size, found in surveys { found == wash.survey_size(size, denim) }
 }
 
 pub fn App.new(take design: Design) -> App {
   claim result.design == old design
 
   size = design.sizes.size / 2
-  (grid, found) = look_at(design, size)
-  var surveys: List<Survey?> = List.filled(design.sizes.size, none)
-  surveys[size] = found
+  (grid, surveys) = look_afresh(design, :master, size)
   cursor = design.sizes[size].landmark(:front_left, :knee)
   App { design, size, grid, surveys, cursor }
 }
@@ -74,6 +79,8 @@ pub fn App.new(take design: Design) -> App {
 pub fn App.tell(edit self, notice: Str) { @notice = notice }
 
 pub fn App.jeans(self) -> read Garment { @design.sizes[@size] }
+
+pub fn App.fabric(self) -> read Fabric { @design.fabric_of(@denim) }
 
 pub fn App.survey(self) -> Survey {
   @surveys[@size] else panic("the shown size is always surveyed")
@@ -100,11 +107,11 @@ pub fn App.has_unsurveyed_size(self) -> Bool { @surveys.has(none) }
 
 pub fn App.survey_next_size(edit self) {
   size = @surveys.find(none) else return
-  @surveys[size] = @design.survey_size(size, :master)
+  @surveys[size] = @design.survey_size(size, @denim)
 }
 
 fn App.survey_every_size(edit self) -> List<Survey> {
-  claim is_every_survey(result, @design)
+  claim is_every_survey(result, @design, @denim)
   claim @design == old @design
 
   while @has_unsurveyed_size() { @survey_next_size() }
@@ -130,17 +137,35 @@ pub fn App.step_size(edit self, direction: Int) {
 }
 
 fn App.show_size(edit self, size: Size) {
-  (grid, found) = look_at(@design, size)
+  (grid, found) = look_at(@design, @denim, size)
   @size = size
   @grid = grid
   @surveys[size] = found
   @follow_held()
 }
 
-fn look_at(wash: Design, size: Size) -> (Frozen<Grid>, Survey) {
-  grid = Frozen.of(wash.expose(wash.sizes[size], :master))
-  found = wash.survey(grid.value, :master)
+fn look_at(wash: Design, denim: Denim, size: Size) -> (Frozen<Grid>, Survey) {
+  grid = Frozen.of(wash.expose(wash.sizes[size], denim))
+  found = wash.survey(grid.value, denim)
   (grid, found)
+}
+
+// Returns a size's grid, and a list of surveys that has only that size's.
+fn look_afresh(wash: Design, denim: Denim, size: Size) -> (Frozen<Grid>, List<Survey?>) {
+  (grid, found) = look_at(wash, denim, size)
+  var surveys: List<Survey?> = List.filled(wash.sizes.size, none)
+  surveys[size] = found
+  (grid, surveys)
+}
+
+// Shows the next fabric, or with -1 the one before. The master comes first.
+pub fn App.step_denim(edit self, direction: Int) {
+  if @design.other_fabrics.is_empty() { return @tell("This design has no other fabrics.") }
+  from = if @denim is :other(index) { index + 1 } else { 0 }
+  to = (from + direction).floor_mod(@design.other_fabrics.size + 1)
+  @denim = if to == 0 { :master } else { :other(to - 1) }
+  (@grid, @surveys) = look_afresh(@design, @denim, @size)
+  @dialog = none
 }
 
 pub fn App.step_zoom(edit self, direction: Int) {
@@ -155,7 +180,7 @@ pub fn App.switch_look(edit self) {
 pub fn App.go_to_peak(edit self) {
   claim @design == old @design
   claim every size in 0..@design.sizes.size {
-    @design.survey_size(size, :master).peak <= @survey().peak
+    @design.survey_size(size, @denim).peak <= @survey().peak
   }
 
   claim survey.is_peak(@grid.value, @survey().peak, @cursor)

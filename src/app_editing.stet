@@ -108,10 +108,7 @@ fn App.version(self) -> Version { Version { shapes: @design.shapes, held: @held 
 fn App.show_version(edit self, take version: Version) {
   @design.shapes = version.shapes
   @held = version.held
-  (grid, found) = look_at(@design, @size)
-  @grid = grid
-  @surveys.fill(none)
-  @surveys[@size] = found
+  (@grid, @surveys) = look_afresh(@design, @denim, @size)
   @dialog = none
   @follow_held()
 }

@@ -42,6 +42,10 @@ pub fn Design.from_json(bytes: [u8]) -> Design { json.decode_strict<Design>(byte
 // One of a design's fabrics: the master, or the one at this position in `other_fabrics`.
 pub type Denim = master | other(Size)
 
+pub spec fn Design.has(self, denim: Denim) -> Bool {
+  if denim is :other(index) { index < @other_fabrics.size } else { true }
+}
+
 pub fn Design.fabric_of(self, denim: Denim) -> read Fabric {
   match denim {
     :master => @fabric

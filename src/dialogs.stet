@@ -2,7 +2,7 @@
 import extra/term_ui as ui
 import extra/tui { Style }
 import ./app { App }
-import ./design { Design }
+import ./design { Denim, Design }
 import ./job
 import ./keyboard
 import ./missing
@@ -10,6 +10,7 @@ import ./survey { Survey }
 
 const width = 64
 const border_width = 4
+const smallest_screen_width = 80
 
 // `export` does the work, and returns what to tell the designer.
 pub fn show(edit state: App, export: fn(App) -> Text) {
@@ -26,7 +27,7 @@ fn help(edit state: App) {
     ui.column(
       () => for (keys, meaning) in keyboard.guide { ui.label("{keys.pad_end(8)}{meaning}") }
     )
-    ui.text("A capital does the opposite: S L W R B F T O U N Z")
+    ui.text("A capital does the opposite: S L W R B F T O U N G Z")
     if ui.is_pressed(:escape) or ui.is_pressed(:char('?')) or ui.is_pressed(:char('q')) {
       state.close_dialog()
     }
@@ -39,7 +40,7 @@ fn confirm_export(
   missing_lines: [Text],
   export: fn(App) -> Text,
 ) {
-  proved require app.is_every_survey(surveys, state.design)
+  proved require app.is_every_survey(surveys, state.design, state.denim)
   proved require missing_lines == missing.lines(state.design)
 
   // No answer is taken until every line about a missing shape is in the question.
@@ -47,16 +48,19 @@ fn confirm_export(
     every line in missing_lines { ui.text(line) called }
   }
 
-  warning = weak_warning(state.design, surveys)
+  warning = weak_warning(state.design, state.denim, surveys)
   (key, meaning) = if warning is none { ('y', "yes") } else { ('h', "yes and hold at the limit") }
-  title = "Export every size? {key}: {meaning}, Esc: no"
+  on_fabric = if state.denim is :master { "" } else { " on {state.fabric().name}" }
+  title = "Export every size{on_fabric}? {key}: {meaning}, Esc: no"
 
   // A long line widens the dialog, and then wraps, so that no number is pushed out of sight.
-  lines = job.size_table(state.design, :master, surveys)
+  lines = job.size_table(state.design, state.denim, surveys)
   longest =
     (missing_lines + lines).map(line => line.size).max() else panic("the table has a heading")
-  columns = max(width, longest + border_width)
+  columns = max(width, max(longest, title.size) + border_width)
   ui.dialog("export", title, width: :at_most(columns), gap: 1, () => {
+    // A title doesn't wrap, so a fabric's long name would hide the keys.
+    if title.size + border_width > smallest_screen_width { ui.text(title) }
     if warning is some(text) { ui.text(text, style: Style { color: :red, bold: true }) }
     if not missing_lines.is_empty() {
       ui.column(style: Style { bold: true }, () => for line in missing_lines { ui.text(line) })
@@ -71,15 +75,15 @@ fn confirm_export(
   })
 }
 
-fn weak_warning(wash: Design, surveys: [Survey]) -> Text? {
-  proved require app.is_every_survey(surveys, wash)
+fn weak_warning(wash: Design, denim: Denim, surveys: [Survey]) -> Text? {
+  proved require app.is_every_survey(surveys, wash, denim)
 
   claim (result is none)
-    == every size in 0..wash.sizes.size { wash.survey_size(size, :master).weak_cells == 0 }
+    == every size in 0..wash.sizes.size { wash.survey_size(size, denim).weak_cells == 0 }
 
   weak_sizes = surveys.count(found => found.weak_cells > 0)
   if weak_sizes == 0 { return none }
   "Shapes add up to more than the cloth can take in {weak_sizes.with_noun("size", "sizes")}. "
-    + "Those cells will be held at {wash.fabric.exposure_limit}. "
+    + "Those cells will be held at {wash.fabric_of(denim).exposure_limit}. "
     + "To see the worst, press Esc and then !."
 }

@@ -19,6 +19,7 @@ pub const guide: List<(Text, Text)> = [
   ("o", "move it later in the list"),
   ("u", "undo"),
   ("n", "show the next size"),
+  ("g", "show the next fabric"),
   ("z", "zoom in"),
   ("v", "switch between washed shade and exposure"),
   ("!", "go to the highest exposure in any size"),
@@ -75,6 +76,8 @@ fn looking_keys(edit state: App) {
 
   if ui.is_pressed(:char('n'), help: "size") { state.step_size(1) }
   if ui.is_pressed(:char('N')) { state.step_size(-1) }
+  if ui.is_pressed(:char('g')) { state.step_denim(1) }
+  if ui.is_pressed(:char('G')) { state.step_denim(-1) }
   if ui.is_pressed(:char('z'), help: "zoom") { state.step_zoom(1) }
   if ui.is_pressed(:char('Z')) { state.step_zoom(-1) }
   if ui.is_pressed(:char('v')) { state.switch_look() }

@@ -11,7 +11,7 @@ import terminal
 import extra/term_ui as ui
 import extra/tui { Style }
 import ./app { App }
-import ./design { Design }
+import ./design { Denim, Design }
 import ./dialogs
 import ./job
 import ./missing
@@ -39,10 +39,11 @@ type Places { design: Path, out: Path }
 type State { app: App, saved: Saved, save_problem: Text = "" }
 
 // **Told first.** A design is only exported from the question, after a `y`. If a warning is due for
-// that same design, it's only exported after that warning and an `h`.
-claim before job.export(_, wash, _) inside dialogs.confirm_export {
-  any dialogs.weak_warning(asked, _) returned warning {
+// that same design and fabric, it's only exported after that warning and an `h`.
+claim before job.export(_, wash, denim) inside dialogs.confirm_export {
+  any dialogs.weak_warning(asked, asked_denim, _) returned warning {
     asked == wash
+      and asked_denim == denim
       and if warning is some(text) {
         ui.text(text) called and ui.is_pressed(:char('h')) returned true
       } else {
@@ -53,8 +54,8 @@ claim before job.export(_, wash, _) inside dialogs.confirm_export {
 
 // Keys that are typed ahead are handled before the question is drawn. So the key that answers it
 // every day never exports a design that's over the limit.
-claim before job.export(_, wash, _) inside dialogs.confirm_export {
-  ui.is_pressed(:char('y')) never returned true or dialogs.weak_warning(wash) returned none
+claim before job.export(_, wash, denim) inside dialogs.confirm_export {
+  ui.is_pressed(:char('y')) never returned true or dialogs.weak_warning(wash, denim) returned none
 }
 
 // **Nothing is overwritten.** A file is written only under a new name, in a new job, or by the save
@@ -98,9 +99,9 @@ fn autosave(places: Places, edit state: State) {
 }
 
 // Returns what to tell the designer.
-fn export(places: Places, saved: Saved, wash: Design) -> Text {
-  claim before job.export(_, exported, _) {
-    exported == wash and last Saved.is_changed_by_others returned false
+fn export(places: Places, saved: Saved, wash: Design, denim: Denim) -> Text {
+  claim before job.export(_, exported, exported_denim) {
+    exported == wash and exported_denim == denim and last Saved.is_changed_by_others returned false
   }
 
   {
@@ -109,7 +110,7 @@ fn export(places: Places, saved: Saved, wash: Design) -> Text {
       return "Not exported: the design's file has changed. Quit, and open it again."
     }
 
-    done = "Exported to {job.export(places.out, wash, :master).display()}"
+    done = "Exported to {job.export(places.out, wash, denim).display()}"
     if missing.lines(wash).is_empty() { return done }
     "{done}. Some shapes mark nothing: see report.txt."
   } catch e {
@@ -124,7 +125,7 @@ fn run_on_screen(places: Places, edit state: State) -> u8 {
       edit state,
       ui.Options { uses_mouse: false, uses_alt: false },
       (edit draft, edit provider) => with ui.View = edit provider {
-        view.show(edit draft.app, shown => export(places, draft.saved, shown.design))
+        view.show(edit draft.app, shown => export(places, draft.saved, shown.design, shown.denim))
         autosave(places, edit draft)
       },
     )

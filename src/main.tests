@@ -1,11 +1,13 @@
 // These tests run the real main on a simulated machine, where waiting takes no time.
 import file_details
+import format
 import extra/tui
 import server/scenarios {
   HostProcess, becomes_true, main_host, power_loss, read_file, read_file_bytes, remove_file,
   run_command, set_disk_fault, start_command, wait, write_file,
 }
 import ./bitmap
+import ./fabric { Fabric, OtherFabric }
 import ./fixtures { doll_design, flood, sample_with, waistband_crease, with_others }
 import ./shape { Shape }
 
@@ -498,5 +500,84 @@ test "with no other fabrics, the master needs no swatch at 0" with scenarios {
     wash.fabric.swatches.remove(0)
     write_file("jeans.json", wash.to_json())
     expect quit(launch("jeans.json")) == 0
+  })
+}
+
+// Runs a scene in which jeans.json is the sample, with raw, stretch and black.
+fn with_denims(scene: fn()) {
+  text = with_others(sample.wash()).to_json()
+  scenarios.run(main, autostart: false, files: [("jeans.json", text.bytes)], scene)
+}
+
+fn job_file(number: Int, name: Str) -> List<u8> {
+  read_file_bytes("exports/job-{number}/{name}") else panic("job {number} has no {name}")
+}
+
+fn plain_w32() -> List<u8> {
+  bitmap.encode(sample.sizes()[2], sample.wash().shapes, 2, 200)
+}
+
+// Returns what a file has in the cells where the plain sample's W32 has each of these levels.
+fn levels_at(file: [u8], master_levels: [u8]) -> List<u8> {
+  master = plain_w32()
+  start = master.find_bytes("\n255\n") else panic("it has a header")
+  expect file.size == master.size and file[..start + 5] == master[..start + 5]
+  master_levels.flat_map(level => {
+    var found = List<u8>()
+    for at in start + 5..file.size {
+      if master[at] == level { found.push_unique(file[at]) }
+    }
+
+    found
+  })
+}
+
+test "an export on raw has its grids, its report and the record, and nothing else" with scenarios {
+  with_denims(() => {
+    program = launch("jeans.json")
+    press(program, "\tge", "Export every size on raw?")
+    press(program, "y", "Exported to exports/job-1")
+    grids = sample.sizes().map(jeans => "raw.{jeans.name}.pgm")
+    expect main_host().run_function(() => io.list_names("exports/job-1"))
+      == ["design.json"] + grids + ["report.txt"]
+    expect read_file("exports/job-1/design.json") == read_file("jeans.json")
+    expect levels_at(job_file(1, "raw.W32.pgm"), [0, 1, 40, 55, 100, 123])
+      == [0, 3, 79, 101, 158, 187]
+
+    lines = report_of_job(1).lines().map(line => line.words().list().join(" "))
+    expect lines[..3] == [
+      "Fabric: raw",
+      "Exposure limit: 220",
+      "Matched to Sample indigo (untested) at depth 100%.",
+    ]
+    expect lines.count(line => line.ends_with(" s 0 0")) == 5 and lines.has("W32 1 min 29 s 0 0")
+  })
+}
+
+test "an export on stretch takes h, even if y is typed ahead, and is held at 70" with scenarios {
+  with_denims(() => {
+    program = launch("jeans.json")
+    press(program, "ggey", "more than the cloth can take")
+    expect read_file("exports/job-1/report.txt") is none
+
+    press(program, "h", "Exported to exports/job-1")
+    expect levels_at(job_file(1, "stretch.W32.pgm"), [100, 110]) == [63, 70]
+    for jeans in sample.sizes() {
+      cells = job_file(1, "stretch.{jeans.name}.pgm").cut_bytes("\n255\n").1
+      expect cells?.max() == 70
+    }
+  })
+}
+
+test "the master and a fabric that's the same both get the plain sample's grid" with scenarios {
+  with_denims(() => {
+    var wash = with_others(sample.wash())
+    same = Fabric { ..wash.fabric, name: "same" }
+    wash.other_fabrics.push(OtherFabric { fabric: format.Flat(same) })
+    write_file("jeans.json", wash.to_json())
+    program = launch("jeans.json")
+    press(program, "Gey", "Exported to exports/job-1")
+    press(program, "gey", "Exported to exports/job-2")
+    expect job_file(1, "same.W32.pgm") == plain_w32() and job_file(2, "W32.pgm") == plain_w32()
   })
 }

@@ -40,10 +40,10 @@ pub type Picture {
 spec type Trouble = weak | unknown
 
 spec fn is_troubled(cell: Cell, fabric: Fabric, trouble: Trouble) -> Bool {
-  :cloth(total, _) = cell else return false
+  :cloth(total, is_unmatched) = cell else return false
   match trouble {
     :weak => total > fabric.exposure_limit
-    :unknown => fabric.is_beyond_swatches(min(total, fabric.exposure_limit))
+    :unknown => is_unmatched or fabric.is_beyond_swatches(min(total, fabric.exposure_limit))
   }
 }
 
@@ -153,10 +153,11 @@ fn summarize(exposed: Grid, area: Area, fabric: Fabric, shades: [Color?]) -> Pix
       match cell {
         :bare => {}
         :trim => (color, pixel.has_trim) = (trim_color, true)
-        :cloth(_, _) => {
+        :cloth(_, is_unmatched) => {
           level = bitmap.intensity(cell, limit)
           pixel.peak = max(pixel.peak else 0, level)
           if survey.is_weak(cell, limit) { pixel.is_weak = true }
+          if is_unmatched { pixel.is_unknown = true }
           if shades[level] is some(shade) { color = shade } else { pixel.is_unknown = true }
         }
       }

@@ -8,7 +8,6 @@ import ./ink { Glyph }
 import ./laser
 import ./setting { Setting }
 import ./shape { Shape }
-import ./survey { Survey }
 
 const width = 26
 const hint = Style { dim: true }
@@ -17,8 +16,8 @@ const heading = Style { bold: true }
 pub fn show(state: App) {
   ui.column(width: :fixed(width), gap: 1, () => {
     ui.column(() => {
-      shade_scale(state.design.fabric)
-      size_facts(state.survey(), state.design.fabric)
+      shade_scale(state.fabric())
+      size_facts(state)
     })
 
     ui.column(() => cursor_facts(state))
@@ -43,11 +42,18 @@ fn scale_glyph(fabric: Fabric, exposure: Level) -> Glyph {
   Glyph { text: "█", style: Style { color: ink.rgb(shade) } }
 }
 
-fn size_facts(found: Survey, fabric: Fabric) {
+fn size_facts(state: App) {
+  found = state.survey()
   ui.label("Marking time {laser.time_text(found.marking_time)}")
-  ui.label("Peak {found.peak}, limit {fabric.exposure_limit}")
+  ui.label("Peak {found.peak}, limit {state.fabric().exposure_limit}")
   legend(ink.weak, "Over limit: {cells(found.weak_cells)}")
-  legend(ink.unknown, "Unknown: {cells(found.unknown_cells)}")
+  match state.denim {
+    :master => legend(ink.unknown, "Unknown: {cells(found.unknown_cells)}")
+    :other(index) => {
+      legend(ink.unknown, "Unmatched: {cells(found.unknown_cells)}")
+      ui.label("Depth {state.design.other_fabrics[index].depth}%")
+    }
+  }
 }
 
 fn cells(count: Size) -> Text {
@@ -62,7 +68,7 @@ fn legend(glyph: Glyph, meaning: Str) {
 }
 
 fn cursor_facts(state: App) {
-  fabric = state.design.fabric
+  fabric = state.fabric()
   ui.label("At {state.cursor} mm", style: heading)
   cell = state.cell_at_cursor()
   match cell {

@@ -73,7 +73,7 @@ fn draw_preview(edit frame: Frame, state: App) {
 
 fn draw_part(edit frame: Frame, state: App, shown: Viewport) {
   spec exposed = state.grid.value
-  spec fabric = state.design.fabric
+  spec fabric = state.design.fabric_of(state.denim)
 
   // **Warnings.** Each one that's due is drawn, and nothing else is ever drawn in its place.
   claim every row in 0..old frame.rows {
@@ -88,7 +88,7 @@ fn draw_part(edit frame: Frame, state: App, shown: Viewport) {
     if picture.due_warning(exposed, fabric, shown, column, row) is some(sign) { text == sign }
   }
 
-  var preview = picture.of(state.grid.value, state.design.fabric, shown, frame.columns, frame.rows)
+  var preview = picture.of(state.grid.value, state.fabric(), shown, frame.columns, frame.rows)
   preview.add_stitching(Panel.all.flat_map(panel => state.jeans().piece(panel).stitching))
   preview.draw(edit frame, state.look)
   mark_landmarks(edit frame, preview, state)

@@ -6,7 +6,7 @@ import ./fabric { Swatch }
 import ./garment { Rivet }
 import ./grid
 import ./laser
-import ./fixtures { Sketch, doll_design, flood, sample_with, waistband_crease }
+import ./fixtures { Sketch, doll_design, flood, sample_with, waistband_crease, with_others }
 import ./sample
 import ./setting { Setting }
 import ./shape { Shape }
@@ -455,4 +455,143 @@ test "a line of missing shapes that's taller than the screen can be read by scro
   for _ in 0..4 { words.add(" {dialog_words(tester.press(page_down))}") }
   for number in 1..400 { expect words.count(" {number}, ") >= 2 }
   expect words.contains(" 400 doll: no mark") and words.contains(" 400 Size ")
+}
+
+fn Tester.of(wash: design.Design) -> Tester {
+  Tester { state: App.new(wash), session: ui.Session.new((80, 24)) }
+}
+
+// Returns the lines of the sidebar.
+fn sidebar_of(screen: Text) -> List<Text> {
+  screen.lines()[1..23]
+    .map(line => line.pad_end(80).char_list()[54..].map(c => "{c}").join(""))
+    .map(line => Text(line.trim_end()))
+}
+
+// Returns a column of the question's table, counted from its right, for the sample's sizes.
+fn table_column(screen: Text, from_right: Size) -> List<Text> {
+  screen.lines().filter(line => line.contains(" min ") and line.contains(" W")).map(line => {
+    Text(dialog_words(line).words().list().reversed()[from_right])
+  })
+}
+
+test "g and G go round the fabrics, from the master" {
+  var tester = Tester.of(with_others(doll_design([])))
+  master = sample.indigo().name
+  expect ["", "g", "g", "g", "g", "G", "G", "G", "G"].map(key => sidebar_of(tester.press(key))[0])
+    == [master, "raw", "stretch", "black", master, "black", "stretch", "raw", master]
+}
+
+test "with no other fabrics, g and G say so" {
+  var tester = Tester.new([])
+  expect tester.press(each("g", "G")).contains("This design has no other fabrics.")
+}
+
+test "the sidebar is of the fabric shown, and fits with a held shape" {
+  var tester = Tester.of(with_others(sample.wash()))
+  expect not tester.press("\t").contains("Depth")
+  lines = sidebar_of(tester.press("g"))
+  expect lines[..7] == [
+    "raw",
+    "██████████████████████!!!!",
+    "Marking time 1 min 29 s",
+    "Peak 187, limit 220",
+    "! Over limit: 0 cells",
+    "? Unmatched: 0 cells",
+    "Depth 100%",
+  ]
+  expect lines[9..11] == ["Exposure 158", "█ Shade #7089ab"]
+  expect lines.has("s S  strength  100") and lines.has("d copy  m mirror  x remove")
+}
+
+test "a fabric that's over its own limit flags every tab, and its export waits for h" {
+  var tester = Tester.of(with_others(sample.wash()))
+  expect not tester.rest().lines()[0].contains("!")
+  expect tester.press("gg").contains("Peak 85, limit 70")
+  expect tester.rest().lines()[0] == " W28 ! W30 ! W32 ! W34 ! W36 !"
+
+  question = tester.press("ey")
+  expect question.contains("Export every size on stretch? h: yes and hold at the limit, Esc: no")
+  expect dialog_words(question).contains("Those cells will be held at 70.")
+  expect table_column(question, 1) == ["210", "234", "256", "254", "282"]
+  expect table_column(question, 0) == ["0", "0", "0", "0", "0"]
+  expect not question.contains("Sent.") and tester.press("h").contains("Sent.")
+}
+
+test "unmatched cells are counted in the question, which takes y" {
+  var tester = Tester.of(with_others(sample.wash()))
+  screen = tester.press("\tG")
+  expect screen.contains("Exposure 160") and screen.contains("Shade #66666a")
+  expect screen.contains("? Unmatched: 5,282 cells")
+
+  question = tester.press("e")
+  expect question.contains("Export every size on black? y: yes, Esc: no")
+  expect dialog_words(question).starts_with("Size Marking time Held at limit Unmatched W28")
+  expect table_column(question, 0) == ["4,480", "4,834", "5,282", "5,528", "5,944"]
+  expect table_column(question, 1) == ["0", "0", "0", "0", "0"]
+  expect tester.press("y").contains("Sent.")
+}
+
+test "a cell whose shade on the master is unknown is unmatched" {
+  var wash = with_others(sample.wash())
+  wash.fabric.swatches.retain(swatch => swatch.exposure != 170)
+  var tester = Tester.of(wash)
+  expect tester.press("g").contains("Peak 183, limit 220")
+  expect table_column(tester.press("e"), 0) == ["26", "32", "38", "36", "38"]
+}
+
+test "the master's limit gives no warning on another fabric" {
+  var wash = with_others(sample.wash())
+  wash.fabric.exposure_limit = 110
+  var tester = Tester.of(wash)
+  expect tester.press("e").contains("Export every size? h:") and tester.press("h").contains("Sent.")
+  expect tester.press("g").contains("Peak 170, limit 220")
+  expect tester.rest().lines()[0].trim_end() == " W28   W30   W32   W34   W36"
+  expect tester.press("ey").contains("Sent.")
+}
+
+// Returns the middle row of the doll's preview, with each run of one character shown once.
+fn preview_row(screen: Text) -> Text {
+  var row = screen.lines()[13].char_list()
+  row.truncate(53)
+  row.dedup()
+  row.map(c => "{c}").join("").trim()
+}
+
+test "both previews have the shown fabric's levels and warnings" {
+  // The last has no known shade on the master. On raw and stretch it's over the limit as well.
+  shapes = [
+    flood(:front_right, 40),
+    flood(:front_left, 100),
+    flood(:back_left, 116),
+    flood(:back_right, 171),
+  ]
+  var tester = Tester.of(with_others(doll_design(shapes)))
+  expect ["v", "g", "g", "g"].map(key => preview_row(tester.press(key)))
+    == ["-* % ?", "=% # !", "-@ ! !", "=? ? ?"]
+  expect ["v", "G", "G"].map(key => preview_row(tester.press(key))) == ["▀?▀?▀?▀", "▀!▀!▀", "▀!▀"]
+}
+
+test "! goes to the highest match, which needn't be the highest total" {
+  var wash = with_others(doll_design([flood(:front_left, 170), flood(:back_left, 100)]))
+  wash.fabric.swatches[4].color = wash.fabric.swatches[1].color
+  var tester = Tester.of(wash)
+  expect tester.press("!").contains("Exposure 170")
+  expect tester.press("g!").contains("Exposure 158")
+}
+
+test "a shape is edited on any fabric, in the master's numbers" {
+  var tester = Tester.of(with_others(doll_design([flood(:front_left, 95)])))
+  expect tester.press("g\ts").contains("Exposure 158") and tester.held().strength == 100
+  expect sidebar_of(tester.press("gu"))[0] == "stretch" and tester.held().strength == 95
+}
+
+test "the question shows its keys, however long the fabric's name is" {
+  name = "s".repeat(each(1, 15, 16, 17, 18, 50))
+  var wash = doll_design([flood(:front_left, 150)])
+  wash.other_fabrics = [fixtures.other_fabric(name, 9, [(0, "#000000"), (99, "#ffffff")])]
+  var tester = Tester.of(wash)
+  screen = tester.press("ge")
+  title = "Export every size on {name}? h: yes and hold at the limit, Esc: no"
+  expect screen.contains(title) or dialog_words(screen).starts_with(title)
 }
