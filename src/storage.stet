@@ -2,20 +2,20 @@
 import file_changes { Snapshot }
 import io
 import ./design { Design }
-import ./shape { Shape }
+import ./fabric { OtherFabric }
 
 // What this run last read from the file or wrote to it.
 pub type Saved {
   bytes: Frozen<List<u8>>,
-  // The shapes are all that the program edits. They're none after a save that failed part way.
-  shapes: List<Shape>?,
+  // This is none after a save that failed part way.
+  design: Design?,
 }
 
 // If there's no such file, it's made from `starter`.
 pub fn open(path: Path, starter: fn() -> Design) -> (Design, Saved) {
   bytes = file_changes.snapshot(path).bytes else create(path, starter())
   opened = Design.from_json(bytes)
-  saved = Saved { bytes: Frozen.of(bytes), shapes: opened.shapes }
+  saved = Saved { bytes: Frozen.of(bytes), design: opened }
   (opened, saved)
 }
 
@@ -25,7 +25,7 @@ fn create(path: Path, starter: Design) -> List<u8> {
   bytes
 }
 
-pub fn Saved.is_behind(self, current: Design) -> Bool { @shapes != some(current.shapes) }
+pub fn Saved.is_behind(self, current: Design) -> Bool { @design != some(current) }
 
 pub fn Saved.is_changed_by_others(self, path: Path) -> Bool {
   file_changes.snapshot(path).bytes != some(@bytes.value)
@@ -41,27 +41,27 @@ pub fn Saved.catch_up(edit self, path: Path, current: Design) {
   claim @bytes.value == old @bytes.value or @bytes.value == current.to_json().bytes
 
   // Work counts as saved only once a save has succeeded.
-  claim (@shapes == some(current.shapes)) == succeeds
+  claim (@design == some(current)) == succeeds
   claim if succeeds {
-    old @shapes == some(current.shapes) or Snapshot.replace_if_unchanged returned _
+    old @design == some(current) or Snapshot.replace_if_unchanged returned _
   }
 
   if not @is_behind(current) { return }
   bytes = current.to_json().into_bytes()
   Snapshot { bytes: @bytes.value }.replace_if_unchanged(path, bytes) catch e {
     // A save can fail after it has replaced the file. The next mustn't take that for a stranger's.
-    // If this look fails too, the file may have either design, so its shapes stay unknown.
-    earlier = @shapes.take()
+    // If this look fails too, the file may have either design, so which stays unknown.
+    earlier = @design.take()
     if file_changes.snapshot(path).bytes == some(bytes) {
       @bytes = Frozen.of(bytes)
     } else {
-      @shapes = earlier
+      @design = earlier
     }
 
     fail e
   }
 
-  self = Saved { bytes: Frozen.of(bytes), shapes: current.shapes }
+  self = Saved { bytes: Frozen.of(bytes), design: current }
 }
 
 // The last save. It also fails with `changed` if work that was saved earlier is no longer there, as
@@ -69,20 +69,37 @@ pub fn Saved.catch_up(edit self, path: Path, current: Design) {
 pub fn Saved.finish(edit self, path: Path, opened: Design, current: Design) {
   claim if succeeds {
     Saved.catch_up(_, _, current) returned _
-      and (current.shapes == opened.shapes or last read_shapes returned some(current.shapes))
+      and (current == opened or any read_design returned found {
+        found is some(file) and has_work(file, opened, current)
+      })
   }
 
+  claim read_design.calls.size <= 1
+
   @catch_up(path, current)
-  if current.shapes != opened.shapes and read_shapes(path) != some(current.shapes) {
+  if current == opened { return }
+  if not (read_design(path) is some(file) and has_work(file, opened, current)) {
     fail io.error(path, :changed)
   }
 }
 
+// Says whether a file has what was changed in this session: the shapes, and each fabric's depth.
+// Another program may have changed the rest.
+fn has_work(file: Design, opened: Design, current: Design) -> Bool {
+  (current.shapes == opened.shapes or file.shapes == current.shapes)
+    and current.other_fabrics.all(other => has_depth(opened, other) or has_depth(file, other))
+}
+
+fn has_depth(wash: Design, wanted: OtherFabric) -> Bool {
+  wash.other_fabrics.any(
+    other => other.fabric.value.name == wanted.fabric.value.name and other.depth == wanted.depth
+  )
+}
+
 // Returns none if the file is gone, or is no longer a design.
-fn read_shapes(path: Path) -> List<Shape>? {
+fn read_design(path: Path) -> Design? {
   bytes = try file_changes.snapshot(path).bytes
-  found = Design.from_json(bytes) catch _ { return none }
-  found.shapes
+  Design.from_json(bytes) catch _ { return none }
 }
 
 // Saves a design that couldn't go in its own file, and returns where it is. It doesn't wait for the

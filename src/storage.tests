@@ -1,7 +1,7 @@
 import system { FakeDisk }
 import tasks
 import ./fabric { Level }
-import ./fixtures { doll_design, flood }
+import ./fixtures { doll_design, flood, with_others }
 
 with Fs, Disk, FileInfo, FileControl = FakeDisk.new()
 
@@ -48,4 +48,42 @@ test "two rescues at once both succeed" {
   io.make_folders("kept")
   paths = tasks.map(designs, wash => rescue("kept", wash))
   for index, path in paths { expect io.read_text(path) == designs[index].to_json() }
+}
+
+test "a depth is saved, and is missed at the end just if another program has taken it out" {
+  (opened, first) = open("doll.json", () => with_others(doll_design([])))
+  var saved = first, ours = copy opened
+  ours.other_fabrics[1].depth = 85
+  expect saved.is_behind(ours)
+  saved.catch_up("doll.json", ours)
+  expect on_disk() == ours and not saved.is_behind(ours)
+
+  var theirs = copy ours
+  edit_number = each(0..6)
+  match edit_number {
+    0 => theirs.other_fabrics[1].depth = 100
+    1 => _ = theirs.other_fabrics.remove(1)
+    2 => (theirs.other_fabrics[0].depth, theirs.other_fabrics[1].depth) = (85, 100)
+    3 => theirs.other_fabrics.swap(0, 1)
+    4 => theirs.other_fabrics[0].depth = 50
+    else => theirs.shapes.push(flood(:back_left, 1))
+  }
+
+  io.save("doll.json", theirs.to_json())
+  if edit_number < 3 {
+    expect saved.finish("doll.json", opened, ours) fails io.Error { reason: :changed, .. }
+  } else {
+    saved.finish("doll.json", opened, ours)
+  }
+
+  expect on_disk() == theirs
+}
+
+test "saved shapes aren't missed because another program has changed the other fabrics" {
+  (opened, first) = open("doll.json", () => with_others(doll_design([])))
+  var saved = first
+  ours = Design { ..opened, shapes: [flood(:back_left, 1)] }
+  saved.catch_up("doll.json", ours)
+  io.save("doll.json", Design { ..ours, other_fabrics: [] }.to_json())
+  saved.finish("doll.json", opened, ours)
 }
