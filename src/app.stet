@@ -3,7 +3,7 @@ part app_editing
 
 import ./bed { Point }
 import ./design { Denim, Design }
-import ./fabric { Fabric }
+import ./fabric { Depth, Fabric }
 import ./garment { Garment, Landmark }
 import ./grid { Cell, Grid }
 import ./history { Change, History, Version }
@@ -54,10 +54,14 @@ pub type App {
     is_every_survey(surveys, @design, @denim) and missing_lines == missing.lines(@design)
   }
 
-  // Only the shapes are edited, so the limit, the cell size and the trims are still the file's.
+  // Only the shapes and the depths are edited, so the limits, the swatches, the cell size and the
+  // trims are still the file's.
   claim every method {
     @design.fabric == old @design.fabric
-      and @design.other_fabrics == old @design.other_fabrics
+      and @design.other_fabrics.size == old @design.other_fabrics.size
+      and (every index, other in @design.other_fabrics {
+        other.fabric == (old @design.other_fabrics)[index].fabric
+      })
       and @design.laser == old @design.laser
       and @design.sizes == old @design.sizes
   }

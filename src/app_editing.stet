@@ -1,6 +1,9 @@
-// Adding, choosing and changing shapes. While a shape is held, the cursor is at its center, or as
-// near to that as is in view.
+// Adding, choosing and changing shapes, and setting depths. While a shape is held, the cursor is at
+// its center, or as near to that as is in view.
 part of app
+
+const depth_step = 5
+const no_depth_on_master = "Depth is for other fabrics."
 
 pub fn App.held_shape(self) -> Shape? { @design.shapes[try @held] }
 
@@ -86,28 +89,47 @@ fn App.replace_held(edit self, changed: Shape, change: Change) {
 }
 
 fn App.change_shapes(edit self, take shapes: List<Shape>, held: Size?, change: Change = :single) {
-  if shapes != @design.shapes { @history.record(@version(), change) }
-  @show_version(Version { shapes, held })
+  if shapes != @design.shapes { @history.record(:shapes(@design.shapes, @held), change) }
+  @show_version(:shapes(shapes, held))
+}
+
+// Makes the shown fabric's depth a step greater, or with -1 a step less.
+pub fn App.step_depth(edit self, direction: Int) {
+  :other(index) = @denim else return @tell(no_depth_on_master)
+  stepped = @design.other_fabrics[index].depth + depth_step * direction
+  @change_depth(index, stepped.clamp(fabric.min_depth, fabric.max_depth), :step_depth(index))
+}
+
+fn App.change_depth(edit self, index: Size, depth: Depth, change: Change) {
+  before = @design.other_fabrics[index].depth
+  if depth == before { return }
+  @history.record(:depth(index, before), change)
+  @show_version(:depth(index, depth))
 }
 
 pub fn App.undo(edit self) {
-  current = @version()
-  earlier = @history.undo(current) else return @tell("There's nothing to undo.")
+  earlier = @history.undo(@design, @held) else return @tell("There's nothing to undo.")
   @show_version(earlier)
 }
 
 pub fn App.redo(edit self) {
-  current = @version()
-  later = @history.redo(current) else return @tell("There's nothing to redo.")
+  later = @history.redo(@design, @held) else return @tell("There's nothing to redo.")
   @show_version(later)
 }
 
-fn App.version(self) -> Version { Version { shapes: @design.shapes, held: @held } }
-
-// Every change to the shapes comes through here, so no preview or survey is left out of date.
+// Every change to the design comes through here, so no preview or survey is left out of date.
 fn App.show_version(edit self, take version: Version) {
-  @design.shapes = version.shapes
-  @held = version.held
+  match take version {
+    :shapes(shapes, held) => {
+      @design.shapes = shapes
+      @held = held
+    }
+    :depth(index, depth) => {
+      @design.other_fabrics[index].depth = depth
+      @denim = :other(index)
+    }
+  }
+
   (@grid, @surveys) = look_afresh(@design, @denim, @size)
   @dialog = none
   @follow_held()

@@ -27,7 +27,7 @@ fn help(edit state: App) {
     ui.column(
       () => for (keys, meaning) in keyboard.guide { ui.label("{keys.pad_end(8)}{meaning}") }
     )
-    ui.text("A capital does the opposite: S L W R B F T O U N G Z")
+    ui.text("A capital does the opposite: S L W R B F T O U N G K Z")
     if ui.is_pressed(:escape) or ui.is_pressed(:char('?')) or ui.is_pressed(:char('q')) {
       state.close_dialog()
     }

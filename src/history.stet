@@ -1,11 +1,22 @@
-// The versions of a design's shapes that undo and redo go back to.
+// The versions of a design's shapes and depths that undo and redo go back to.
+import ./design { Design }
+import ./fabric { Depth }
 import ./setting { Setting }
 import ./shape { Shape }
 
-pub data Version { shapes: List<Shape>, held: Size? }
+// A version has just the part that its step changed. `index` is a position in `other_fabrics`.
+pub type Version = shapes(shapes: List<Shape>, held: Size?) | depth(index: Size, depth: Depth)
+
+// Returns the same part, as it is now.
+fn Version.current(self, wash: Design, held: Size?) -> Version {
+  match self {
+    :shapes(_, _) => :shapes(wash.shapes, held)
+    :depth(index, _) => :depth(index, wash.other_fabrics[index].depth)
+  }
+}
 
 // A run of moves, or of steps of one setting, is undone all at once.
-pub type Change = single | move | adjust(Setting)
+pub type Change = single | move | adjust(Setting) | step_depth(index: Size)
 
 // The interface copies this at every key, and so the versions are shared.
 pub type History {
@@ -24,16 +35,16 @@ pub fn History.record(edit self, take before: Version, change: Change) {
 
 pub fn History.end_run(edit self) { @latest = :single }
 
-pub fn History.undo(edit self, take current: Version) -> Version? {
+pub fn History.undo(edit self, wash: Design, held: Size?) -> Version? {
   earlier = try @past.pop()
-  @future.push(Frozen.of(current))
+  @future.push(Frozen.of(earlier.value.current(wash, held)))
   @end_run()
   earlier.value
 }
 
-pub fn History.redo(edit self, take current: Version) -> Version? {
+pub fn History.redo(edit self, wash: Design, held: Size?) -> Version? {
   later = try @future.pop()
-  @past.push(Frozen.of(current))
+  @past.push(Frozen.of(later.value.current(wash, held)))
   @end_run()
   later.value
 }

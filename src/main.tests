@@ -581,3 +581,41 @@ test "the master and a fabric that's the same both get the plain sample's grid" 
     expect job_file(1, "same.W32.pgm") == plain_w32() and job_file(2, "W32.pgm") == plain_w32()
   })
 }
+
+fn saved_depths(path: Str = "jeans.json") -> List<Int> {
+  wash = Design.from_json(read_file(path) else panic("there's no {path}"))
+  wash.other_fabrics.map(other => Int(other.depth))
+}
+
+test "a depth survives a power cut a second later" with scenarios {
+  with_denims(() => {
+    press(launch("jeans.json"), "gK", "Depth 95%")
+    wait(1s)
+    power_loss()
+    expect saved_depths() == [95, 100, 100]
+  })
+}
+
+test "two designers who set depths in one file both keep their work" with scenarios {
+  with_denims(() => {
+    (first, second) = (launch("jeans.json"), launch("jeans.json"))
+    press(first, "gk", "Depth 105%")
+    wait(1s)
+    press(second, "\tGK", "Not saved: another program has changed")
+    expect screen(second).contains("Depth 95%") and screen(second).contains("x remove")
+    expect quit(first) == 0 and quit(second) == 1
+    expect saved_depths() == [105, 100, 100]
+    expect saved_depths("exports/unsaved-1.json") == [100, 100, 95]
+  })
+}
+
+test "a saved depth is rescued if an editor then writes its older copy over it" with scenarios {
+  with_denims(() => {
+    program = launch("jeans.json")
+    press(program, "gk", "Depth 105%")
+    wait(1s)
+    write_file("jeans.json", with_others(sample.wash()).to_json())
+    expect quit(program) == 1 and saved_depths() == [100, 100, 100]
+    expect saved_depths("exports/unsaved-1.json") == [105, 100, 100]
+  })
+}

@@ -595,3 +595,76 @@ test "the question shows its keys, however long the fabric's name is" {
   title = "Export every size on {name}? h: yes and hold at the limit, Esc: no"
   expect screen.contains(title) or dialog_words(screen).starts_with(title)
 }
+
+fn Tester.depths(self) -> List<Int> { @state.design.other_fabrics.map(other => Int(other.depth)) }
+
+test "k and K step the shown fabric's depth by 5, and stop at the ends" {
+  var wash = with_others(doll_design([flood(:front_left, 100)]))
+  wash.other_fabrics[1].depth = 88
+  var tester = Tester.of(wash)
+  expect tester.press("ggk").contains("Depth 93%") and tester.depths() == [100, 93, 100]
+  expect tester.press("k".repeat(22)).contains("Depth 200%")
+  expect tester.press("K".repeat(23)).contains("Exposure 53")
+  expect tester.press("K".repeat(30)).contains("Depth 10%") and tester.depths() == [100, 10, 100]
+}
+
+test "on the master, the keys for depth only say that it has none" {
+  plain = doll_design([flood(:front_left, 100)])
+  wash = each(plain, with_others(plain))
+  var tester = Tester.of(wash)
+  expect tester.press(each("k", "K")).contains("Depth is for other fabrics.")
+  expect tester.state.design == wash and tester.press("u").contains("nothing to undo")
+}
+
+test "a run of steps of one depth is undone at once, and that shows its fabric" {
+  var tester = Tester.of(with_others(doll_design([])))
+  _ = tester.press("gkkgKKKgkKg")
+  expect tester.depths() == [110, 85, 100]
+  for (key, name, depths) in [
+    ("u", "black", [110, 85, 100]),
+    ("u", "stretch", [110, 100, 100]),
+    ("u", "raw", [100, 100, 100]),
+    ("GU", "raw", [110, 100, 100]),
+    ("U", "stretch", [110, 85, 100]),
+  ] {
+    expect sidebar_of(tester.press(key))[0] == name and tester.depths() == depths
+  }
+}
+
+test "depths and shapes are undone in turn, and undoing a depth picks up no shape" {
+  var tester = Tester.of(with_others(doll_design([flood(:front_left, 10)])))
+  _ = tester.press("g\tsksk\ru")
+  expect tester.depths()[0] == 105 and tester.shapes()[0].strength == 20
+  expect tester.state.held is none
+  _ = tester.press("uu")
+  expect tester.depths()[0] == 100 and tester.held().strength == 15
+  expect tester.press("KU").contains("nothing to redo")
+}
+
+test "a step that leaves a depth at its end isn't a step to undo" {
+  var wash = with_others(doll_design([]))
+  wash.other_fabrics[0].depth = 200
+  var tester = Tester.of(wash)
+  expect tester.press("gku").contains("nothing to undo")
+}
+
+test "after any keys on any fabric, the preview and the surveys are current, and undo leads back" (
+  choices: Choices,
+) {
+  opened = with_others(doll_design([flood(:back_left, 115)]))
+  var tester = Tester { state: App.new(opened), session: ui.Session.new((40, 8)) }
+  keys = ["g", "G", "k", "K", "u", "U", "\t", "s", "c", "x", "n", "!", "ey", "n"]
+  for choice in choices {
+    _ = tester.press(keys[choice % keys.size])
+    tester.session.advance(survey_interval / 2)
+
+    (current, denim) = (tester.state.design, tester.state.denim)
+    expect tester.state.grid.value == current.expose(tester.state.jeans(), denim)
+    for size, found in tester.state.surveys {
+      expect found is none or found == current.survey_size(size, denim)
+    }
+  }
+
+  for _ in choices { tester.state.undo() }
+  expect tester.state.design == opened
+}
