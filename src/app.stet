@@ -4,6 +4,7 @@ part app_editing
 import ./bed { Point }
 import ./design { Denim, Design }
 import ./fabric { Depth, Fabric }
+import ./fitting
 import ./garment { Garment, Landmark }
 import ./grid { Cell, Grid }
 import ./history { Change, History, Version }

@@ -100,6 +100,12 @@ pub fn App.step_depth(edit self, direction: Int) {
   @change_depth(index, stepped.clamp(fabric.min_depth, fabric.max_depth), :step_depth(index))
 }
 
+pub fn App.fit_depth(edit self) {
+  :other(index) = @denim else return @tell(no_depth_on_master)
+  depth = fitting.deepest(@design, index) else return @tell("No depth fits.")
+  @change_depth(index, depth, :single)
+}
+
 fn App.change_depth(edit self, index: Size, depth: Depth, change: Change) {
   before = @design.other_fabrics[index].depth
   if depth == before { return }

@@ -20,7 +20,7 @@ pub const guide: List<(Text, Text)> = [
   ("u", "undo"),
   ("n", "show the next size"),
   ("g", "show the next fabric"),
-  ("k", "more depth, on another fabric"),
+  ("k =", "more depth on another fabric, the most that fits"),
   ("z", "zoom in"),
   ("v", "switch between washed shade and exposure"),
   ("!", "go to the highest exposure in any size"),
@@ -42,6 +42,7 @@ pub fn handle(edit state: App) {
   if ui.is_pressed(:tab, mods: :shift) { state.step_held(-1) }
   if ui.is_pressed(:char('k')) { state.step_depth(1) }
   if ui.is_pressed(:char('K')) { state.step_depth(-1) }
+  if ui.is_pressed(:char('=')) { state.fit_depth() }
   if ui.is_pressed(:char('u'), help: "undo") { state.undo() }
   if ui.is_pressed(:char('U')) { state.redo() }
   looking_keys(edit state)

@@ -619,3 +619,23 @@ test "a saved depth is rescued if an editor then writes its older copy over it" 
     expect saved_depths("exports/unsaved-1.json") == [105, 100, 100]
   })
 }
+
+test "the depth that fits stretch is exported, undone, redone and saved" with scenarios {
+  with_denims(() => {
+    program = launch("jeans.json")
+    press(program, "gg=", "Depth 85%")
+    expect screen(program).contains("Peak 69, limit 70")
+    press(program, "ey", "Exported to exports/job-1")
+    expect levels_at(job_file(1, "stretch.W32.pgm"), [100]) == [53]
+    expect report_of_job(1).contains("at depth 85%.")
+    expect saved_depths("exports/job-1/design.json") == [100, 85, 100]
+
+    press(program, "g", "black")
+    press(program, "u", "stretch")
+    expect screen(program).contains("Depth 100%")
+    press(program, "U", "Depth 85%")
+    var expected = with_others(sample.wash())
+    expected.other_fabrics[1].depth = 85
+    expect quit(program) == 0 and read_file("jeans.json") == expected.to_json()
+  })
+}

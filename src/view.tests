@@ -612,7 +612,7 @@ test "on the master, the keys for depth only say that it has none" {
   plain = doll_design([flood(:front_left, 100)])
   wash = each(plain, with_others(plain))
   var tester = Tester.of(wash)
-  expect tester.press(each("k", "K")).contains("Depth is for other fabrics.")
+  expect tester.press(each("k", "K", "=")).contains("Depth is for other fabrics.")
   expect tester.state.design == wash and tester.press("u").contains("nothing to undo")
 }
 
@@ -653,7 +653,7 @@ test "after any keys on any fabric, the preview and the surveys are current, and
 ) {
   opened = with_others(doll_design([flood(:back_left, 115)]))
   var tester = Tester { state: App.new(opened), session: ui.Session.new((40, 8)) }
-  keys = ["g", "G", "k", "K", "u", "U", "\t", "s", "c", "x", "n", "!", "ey", "n"]
+  keys = ["g", "G", "k", "K", "=", "u", "U", "\t", "s", "c", "x", "n", "!", "ey", "n"]
   for choice in choices {
     _ = tester.press(keys[choice % keys.size])
     tester.session.advance(survey_interval / 2)
@@ -667,4 +667,36 @@ test "after any keys on any fabric, the preview and the surveys are current, and
 
   for _ in choices { tester.state.undo() }
   expect tester.state.design == opened
+}
+
+test "= finds the depth at which black has no unmatched cell" {
+  var tester = Tester.of(with_others(sample.wash()))
+  screen = tester.press("\tG=")
+  expect screen.contains("Depth 59%") and screen.contains("Exposure 129")
+  expect table_column(tester.press("e"), 0) == ["0", "0", "0", "0", "0"]
+  expect tester.press("nk").contains("Depth 64%")
+  expect tester.press("K".repeat(30)).contains("Depth 10%")
+}
+
+test "one percent past the depth that fits, stretch is over its limit" {
+  var wash = with_others(sample.wash())
+  wash.other_fabrics[1].depth = 86
+  var tester = Tester.of(wash)
+  expect tester.press("gg").contains("Over limit: 12 cells")
+}
+
+test "if no depth fits, = says so and changes nothing" {
+  var wash = with_others(sample.wash())
+  wash.fabric.swatches.retain(swatch => swatch.exposure != 170)
+  var tester = Tester.of(wash)
+  screen = tester.press("g=")
+  expect screen.contains("No depth fits.") and screen.contains("Depth 100%")
+  expect tester.state.design == wash and tester.press("u").contains("nothing to undo")
+}
+
+test "= is a step of its own, unless it changes nothing" {
+  var tester = Tester.of(with_others(doll_design([flood(:front_left, 100)])))
+  expect tester.press("gk==k").contains("Depth 105%")
+  for depth in [100, 105, 100] { expect tester.press("u").contains("Depth {depth}%") }
+  expect tester.press("u").contains("nothing to undo")
 }
