@@ -50,14 +50,22 @@ def files_in(folder):
     return {path.name: path.read_bytes() for path in pathlib.Path(folder).iterdir()}
 
 
-def export(name, design, key="h"):
-    """Returns each size's width, height and cells. The key is y for a design within its limit."""
+def export(name, design, key="h", other=None, first_keys=""):
+    """Returns each size's width, height and cells. The key is y for a design within its limit.
+
+    `other` is the fabric to export, or None for the master. `first_keys` are typed on that fabric.
+    """
     with open(f"{name}.json", "w") as file:
         json.dump(design, file)
-    run(name, [("Marking time", "e"), ("Export every size?", key), ("Exported to", "q")])
+    keys, title, prefix = "e", "Export every size?", ""
+    if other:
+        position = [each["name"] for each in design["other_fabrics"]].index(other["name"])
+        keys = "g" * (position + 1) + first_keys + "e"
+        title, prefix = f"Export every size on {other['name']}?", f"{other['name']}."
+    run(name, [("Marking time", keys), (title, key), ("Exported to", "q")])
     grids = []
     for size in design["sizes"]:
-        with open(f"{name}/job-1/{size['name']}.pgm", "rb") as file:
+        with open(f"{name}/job-1/{prefix}{size['name']}.pgm", "rb") as file:
             magic, _comment, dimensions, most, cells = file.read().split(b"\n", 4)
         width, height = map(int, dimensions.split())
         assert (magic, most, len(cells)) == (b"P5", b"255", width * height)
@@ -65,10 +73,10 @@ def export(name, design, key="h"):
     return grids
 
 
-def check_limit_and_trims(design, grids):
+def check_limit_and_trims(design, grids, other=None):
     cell_mm = design["laser"]["cell_mm"]
     for size, (width, _, cells) in zip(design["sizes"], grids):
-        assert max(cells) == design["fabric"]["exposure_limit"]
+        assert max(cells) == (other or design["fabric"])["exposure_limit"]
         for trim in size["trims"]:
             for x, y in points_of(trim):
                 assert cells[y // cell_mm * width + x // cell_mm] == 0, (size["name"], x, y)
@@ -76,16 +84,20 @@ def check_limit_and_trims(design, grids):
 
 def check_against_model(name, design, key="h"):
     """Exports the design, and compares every cell and every line of the report."""
-    grids = export(name, design, key)
     totals = [model.totals(design, size) for size in design["sizes"]]
+    compare(name, design, export(name, design, key), totals)
+
+
+def compare(name, design, grids, totals, other=None):
     for size, (width, height, cells), rows in zip(design["sizes"], grids, totals):
         assert (width, height) == (len(rows[0]), len(rows)), (name, size["name"])
-        for y, row in enumerate(model.levels(design, rows)):
+        for y, row in enumerate(model.levels(design, rows, other)):
             for x, level in enumerate(row):
                 assert cells[y * width + x] == level, (name, size["name"], x, y, level)
     with open(f"{name}/job-1/report.txt") as file:
         lines = [" ".join(line.split()) for line in file]
-    assert lines == model.report(design, totals), (lines, model.report(design, totals))
+    expected = model.report(design, totals, other)
+    assert lines == expected, (lines, expected)
 
 
 LANDMARKS = ["waist", "pocket", "crotch", "thigh", "knee", "hem"]
@@ -104,6 +116,16 @@ def random_shape(reach):
         "angle": rng.randrange(360),
         "strength": rng.randrange(256),
     }
+
+
+def random_fabric(name):
+    """Its swatches are in no order. They mostly get lighter, but some are darker than the last."""
+    swatches = []
+    for exposure in [0] + rng.sample(range(1, 256), rng.randint(1, 6)):
+        channels = [max(0, min(255, 30 + exposure + rng.randint(-60, 30))) for _ in range(3)]
+        swatches.append({"exposure": exposure, "color": "#" + bytes(channels).hex()})
+    rng.shuffle(swatches)
+    return {"name": name, "exposure_limit": rng.randint(40, 255), "swatches": swatches}
 
 
 run("blank", [("Marking time", "q")], "--blank")
@@ -182,3 +204,32 @@ design["shapes"] += [random_shape(400) for _ in range(200)]
 grids = export("largest", design)
 assert grids[0][:2] == (3000, 3000)
 check_limit_and_trims(design, grids)
+
+# The same on another fabric. No depth fits, so = tries every one and changes nothing.
+other = {**design["fabric"], "name": "other", "exposure_limit": 90}
+design["other_fabrics"] = [other]
+check_limit_and_trims(design, export("largest-other", design, "h", other, "=K"), other)
+assert load("largest-other")["other_fabrics"] == [{**other, "depth": 95}]
+
+# Drawn masters, each with drawn fabrics at a drawn depth, and then at the depth that = finds.
+matched = load("sample")
+matched["laser"]["cell_mm"] = 14
+matched["sizes"] = matched["sizes"][::4]
+matched["shapes"] += [random_shape(100) for _ in range(12)]
+totals = [model.totals(matched, size) for size in matched["sizes"]]
+outcomes = set()
+for number in range(12):
+    matched["fabric"] = random_fabric("Çiğ indigo")
+    matched["other_fabrics"] = [
+        {**random_fabric(name), "depth": rng.randint(10, 200)} for name in ("W28", "b-2", "c_3")
+    ]
+    drawn = matched["other_fabrics"][number % 3]
+    fit = model.deepest_fit(matched, totals, drawn)
+    outcomes.add("no fit" if fit is None else "fit")
+    for first_keys, other in [("", drawn), ("=", {**drawn, "depth": fit or drawn["depth"]})]:
+        held, unmatched = map(any, zip(*(model.counts(matched, rows, other) for rows in totals)))
+        outcomes.add((held, unmatched))
+        name = f"matched-{number}{first_keys}"
+        grids = export(name, matched, "h" if held else "y", other, first_keys)
+        compare(name, matched, grids, totals, other)
+assert len(outcomes) == 6, outcomes

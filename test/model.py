@@ -3,6 +3,7 @@
 It tries every shape on every cell, and uses exact numbers for all but a shape's profile.
 """
 import cmath
+import functools
 import math
 from fractions import Fraction
 
@@ -105,13 +106,75 @@ def totals(design, size):
     return [[total(*cell) if cell else None for cell in row] for row in cloth_cells(design, size)]
 
 
-def levels(design, rows):
-    return [[min(total or 0, design["fabric"]["exposure_limit"]) for total in row] for row in rows]
+@functools.cache
+def lightness(swatches, exposure):
+    """Red, green and blue are each on the line between two swatches, and a half rounds up."""
+    colors = {tested: bytes.fromhex(color[1:]) for tested, color in swatches}
+    below = max(tested for tested in colors if tested <= exposure)
+    above = min(tested for tested in colors if tested >= exposure)
+    part = Fraction(exposure - below, above - below) if above > below else 0
+    red, green, blue = (
+        math.floor(a + (b - a) * part + Fraction(1, 2)) for a, b in zip(colors[below], colors[above])
+    )
+    return 3 * red + 6 * green + blue
 
 
-def marking_seconds(design, rows):
+def fades(fabric):
+    """Returns the fade of every exposure whose shade is known."""
+    swatches = tuple((swatch["exposure"], swatch["color"]) for swatch in fabric["swatches"])
+    known = range(max(swatches)[0] + 1)
+    return {level: lightness(swatches, level) - lightness(swatches, 0) for level in known}
+
+
+def matcher(design, other):
+    """Returns a function that gives a total's match, and whether it's unmatched."""
+    on_master, on_other = fades(design["fabric"]), fades(other)
+
+    @functools.cache
+    def match(total):
+        level = min(total, design["fabric"]["exposure_limit"])
+        is_unknown = level not in on_master
+        fade = on_master[max(on_master) if is_unknown else level]
+        aim = fade * Fraction(other.get("depth", 100), 100)
+        reaching = [exposure for exposure in on_other if on_other[exposure] >= aim]
+        if reaching:
+            return min(reaching), is_unknown
+        return min(on_other, key=lambda exposure: (-on_other[exposure], exposure)), True
+
+    return match
+
+
+def levels(design, rows, other=None):
+    """`other` is the fabric that's exported, or None for the master."""
+    if other:
+        match = matcher(design, other)
+        rows = [[None if total is None else match(total)[0] for total in row] for row in rows]
+    limit = (other or design["fabric"])["exposure_limit"]
+    return [[min(total or 0, limit) for total in row] for row in rows]
+
+
+def counts(design, rows, other):
+    """Returns how many cells are held, and how many are unknown or, on another fabric, unmatched."""
+    cloth = [total for row in rows for total in row if total is not None]
+    if other:
+        matches = list(map(matcher(design, other), cloth))
+        held = sum(exposure > other["exposure_limit"] for exposure, _ in matches)
+        return held, sum(is_unmatched for _, is_unmatched in matches)
+    limit = design["fabric"]["exposure_limit"]
+    tested = [swatch["exposure"] for swatch in design["fabric"]["swatches"]]
+    held = sum(total > limit for total in cloth)
+    return held, sum(not min(tested) <= min(total, limit) <= max(tested) for total in cloth)
+
+
+def deepest_fit(design, totals_by_size, other):
+    rows = [{total for rows in totals_by_size for row in rows for total in row}]
+    fitting = [d for d in range(10, 101) if counts(design, rows, {**other, "depth": d}) == (0, 0)]
+    return max(fitting, default=None)
+
+
+def marking_seconds(design, rows, other):
     laser, seconds = design["laser"], 0
-    for row in levels(design, rows):
+    for row in levels(design, rows, other):
         marked = [column for column, level in enumerate(row) if level]
         if marked:
             swept_mm = (marked[-1] - marked[0] + 1) * laser["cell_mm"]
@@ -138,22 +201,20 @@ def missing_lines(design):
     return lines
 
 
-def report(design, totals_by_size):
+def report(design, totals_by_size, other=None):
     """Returns the report's lines, with one space between words."""
-    limit = design["fabric"]["exposure_limit"]
-    tested = [swatch["exposure"] for swatch in design["fabric"]["swatches"]]
-    lines = [
-        f"Fabric: {design['fabric']['name']}",
-        f"Exposure limit: {limit}",
+    fabric = other or design["fabric"]
+    lines = [f"Fabric: {fabric['name']}", f"Exposure limit: {fabric['exposure_limit']}"]
+    if other:
+        lines.append(f"Matched to {design['fabric']['name']} at depth {other.get('depth', 100)}%.")
+    lines += [
         f"Each cell is {design['laser']['cell_mm']} mm square. 0 (black) is laser off.",
         "",
-        "Size Marking time Held at limit Unknown shade",
+        "Size Marking time Held at limit " + ("Unmatched" if other else "Unknown shade"),
     ]
     for size, rows in zip(design["sizes"], totals_by_size):
-        cloth = [total for row in rows for total in row if total is not None]
-        held = sum(total > limit for total in cloth)
-        unknown = sum(not min(tested) <= min(total, limit) <= max(tested) for total in cloth)
-        minutes, seconds = divmod(marking_seconds(design, rows), 60)
+        held, unknown = counts(design, rows, other)
+        minutes, seconds = divmod(marking_seconds(design, rows, other), 60)
         lines.append(f"{size['name']} {minutes} min {seconds:02} s {held:,} {unknown:,}")
     missing = missing_lines(design)
     return lines + [""] + missing if missing else lines
