@@ -135,8 +135,8 @@ def matcher(design, other):
         level = min(total, design["fabric"]["exposure_limit"])
         is_unknown = level not in on_master
         fade = on_master[max(on_master) if is_unknown else level]
-        aim = fade * Fraction(other.get("depth", 100), 100)
-        reaching = [exposure for exposure in on_other if on_other[exposure] >= aim]
+        hundred_aims = fade * other.get("depth", 100)
+        reaching = [exposure for exposure in on_other if 100 * on_other[exposure] >= hundred_aims]
         if reaching:
             return min(reaching), is_unknown
         return min(on_other, key=lambda exposure: (-on_other[exposure], exposure)), True
