@@ -67,6 +67,17 @@ pub fn Design.survey_size(self, size: Size, denim: Denim) -> Survey {
   spec exported = grid.expose(@sizes[size], @shapes, @laser.cell_mm).matched(@matches(denim))
   claim result == survey.of(exported, @fabric_of(denim), @laser)
 
+  // That's the master's own grid, or the same with another fabric's matches and limit.
+  spec master = grid.expose(@sizes[size], @shapes, @laser.cell_mm)
+  claim match denim {
+    :master => result == survey.of(master, @fabric, @laser)
+    :other(index) => {
+      other = @other_fabrics[index]
+      result
+        == survey.of(master.matched(matching.between(@fabric, other)), other.fabric.value, @laser)
+    }
+  }
+
   // **No surprise.** If a size isn't flagged, its export holds back nothing that was painted.
   claim if result.weak_cells == 0 {
     every row in exported.rows {

@@ -48,6 +48,13 @@ fn confirm_export(
     every line in missing_lines { ui.text(line) called }
   }
 
+  // Nor is one taken until it has the table of every size's counts on that fabric.
+  claim before ui.is_pressed(_, _, _) {
+    every line in job.size_table(old state.design, old state.denim, surveys) {
+      ui.text(line) called
+    }
+  }
+
   warning = weak_warning(state.design, state.denim, surveys)
   (key, meaning) = if warning is none { ('y', "yes") } else { ('h', "yes and hold at the limit") }
   on_fabric = if state.denim is :master { "" } else { " on {state.fabric().name}" }

@@ -1,43 +1,106 @@
 // Finds how deep another fabric can be faded with every cell matched, and none over its limit.
 import ./design { Design }
-import ./fabric { Depth, Fabric, OtherFabric }
-import ./matching
+import ./fabric { Depth, Level, OtherFabric }
+import ./grid { Cell }
+import ./matching { Match, Matches }
 
 // Returns the greatest depth, up to the full one, that fits in every size. `index` is a position in
 // `other_fabrics`.
 pub fn deepest(wash: Design, index: Size) -> Depth? {
-  is_painted = painted_totals(wash)
+  require index < wash.other_fabrics.size
+
+  spec own_limit = wash.other_fabrics[index].fabric.value.exposure_limit
+  claim if result is some(depth) {
+    depth <= 100 and fits(wash, matches_at(wash, index, depth), own_limit)
+  }
+
+  claim every depth in 10..101 {
+    if fits(wash, matches_at(wash, index, depth), own_limit) {
+      result is some(found) and found >= depth
+    }
+  }
+
+  limit = wash.other_fabrics[index].fabric.value.exposure_limit
+  totals = painted_totals(wash)
   for depth in reverse fabric.min_depth..fabric.full_depth + 1 {
-    tried = OtherFabric { ..wash.other_fabrics[index], depth }
-    if takes_totals(wash.fabric, tried, is_painted) { return depth }
+    invariant every deeper in depth..101 { not fits(wash, matches_at(wash, index, deeper), limit) }
+
+    matches = matches_at(wash, index, depth)
+    if totals.all(total => is_within(matches.of(total), limit)) { return depth }
   }
 
   none
 }
 
-// Says of each total whether any size has a cell with it, so that the grids are made only once. The
-// last stands for all that are larger too, as they have the same match.
-fn painted_totals(wash: Design) -> List<Bool> {
-  var is_painted = List.filled(256, false)
-  for jeans in wash.sizes {
-    for row in wash.expose(jeans, :master).rows {
-      for cell in row {
-        if cell is :cloth(total, _) { is_painted[min(total, 255)] = true }
-      }
-    }
-  }
-
-  is_painted
+fn matches_at(wash: Design, index: Size, depth: Depth) -> Matches {
+  matching.between(wash.fabric, OtherFabric { ..wash.other_fabrics[index], depth })
 }
 
-fn takes_totals(master: Fabric, other: OtherFabric, is_painted: [Bool]) -> Bool {
-  matches = matching.between(master, other)
-  for total, is_used in is_painted {
-    found = matches.of(total)
-    if is_used and (found.is_unmatched or found.exposure > other.fabric.value.exposure_limit) {
-      return false
+// Returns every total that any size has, so that the grids are made only once.
+fn painted_totals(wash: Design) -> Set<Size> {
+  claim every total: Size { result.has(total) == is_painted(wash, total) }
+
+  var totals = Set<Size>()
+  for size, jeans in wash.sizes {
+    invariant every total: Size {
+      totals.has(total) == any done in 0..size {
+        has_total(grid.expose(wash.sizes[done], wash.shapes, wash.laser.cell_mm).rows, total)
+      }
     }
+
+    add_totals(edit totals, grid.expose(jeans, wash.shapes, wash.laser.cell_mm).rows)
   }
 
-  true
+  totals
+}
+
+fn add_totals(edit totals: Set<Size>, rows: [List<Cell>]) {
+  claim every total: Size {
+    totals.has(total) == ((old totals).has(total) or has_total(rows, total))
+  }
+
+  for down, row in rows {
+    invariant every total: Size {
+      totals.has(total)
+        == ((old totals).has(total) or any done in 0..down { is_in_row(rows[done], total) })
+    }
+
+    spec before = totals
+    for across, cell in row {
+      invariant every total: Size {
+        totals.has(total)
+          == (before.has(total)
+            or any done in 0..across { row[done] is :cloth(found, _) and found == total })
+      }
+
+      if cell is :cloth(total, _) { totals.add(total) }
+    }
+  }
+}
+
+fn is_within(found: Match, limit: Level) -> Bool {
+  not found.is_unmatched and found.exposure <= limit
+}
+
+// Says whether no size has a cell that's unmatched or over the limit.
+spec fn fits(wash: Design, matches: Matches, limit: Int) -> Bool {
+  every total: Size {
+    if is_painted(wash, total) {
+      not matches.of(total).is_unmatched and matches.of(total).exposure <= limit
+    }
+  }
+}
+
+spec fn is_painted(wash: Design, total: Int) -> Bool {
+  any jeans in wash.sizes {
+    has_total(grid.expose(jeans, wash.shapes, wash.laser.cell_mm).rows, total)
+  }
+}
+
+spec fn has_total(rows: [List<Cell>], total: Int) -> Bool {
+  any row in rows { is_in_row(row, total) }
+}
+
+spec fn is_in_row(row: [Cell], total: Int) -> Bool {
+  any cell in row { cell is :cloth(found, _) and found == total }
 }

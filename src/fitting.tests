@@ -1,5 +1,5 @@
 import format
-import ./fabric { Level, Swatch }
+import ./fabric { Fabric, Swatch }
 import ./color { Color }
 import ./fixtures { doll_design, flood, other_fabric, with_others }
 import ./shape { Shape }

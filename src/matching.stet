@@ -12,6 +12,19 @@ pub type Matches { by_total: List<Match> }
 pub fn Matches.of(self, total: Size) -> Match { @by_total[min(total, 255)] }
 
 pub fn between(master: Fabric, other: OtherFabric) -> Matches {
+  // **Matching.** Every total has the match that the rule gives it.
+  claim every total: Size { is_match(result.of(total), master, other, total) }
+
+  // Cloth that wasn't painted is never marked or flagged.
+  claim result.of(0) == Match { exposure: 0, is_unmatched: false }
+
+  // No match is an exposure whose shade would be a guess, even once it's held at the limit.
+  claim every total: Size {
+    every level in 0..=result.of(total).exposure {
+      not other.fabric.value.is_beyond_swatches(level)
+    }
+  }
+
   (wanted, offered) = (fades(master), fades(other.fabric.value))
   by_total = List.filled_by(256, total => {
     level = min(total, master.exposure_limit)
@@ -27,6 +40,14 @@ pub fn between(master: Fabric, other: OtherFabric) -> Matches {
 // Returns the least exposure whose fade reaches an aim, which is in hundredths. If none does, it
 // returns the least with the greatest fade, and false. More exposure can give less fade.
 fn least_reaching(offered: [Int], aim: Int) -> (Size, Bool) {
+  claim result.0 < offered.size
+  claim if result.1 {
+    100 * offered[result.0] >= aim and every less in 0..result.0 { 100 * offered[less] < aim }
+  } else {
+    (every fade in offered { 100 * fade < aim and fade <= offered[result.0] })
+      and every less in 0..result.0 { offered[less] < offered[result.0] }
+  }
+
   if offered.find_where(fade => 100 * fade >= aim) is some(exposure) { return (exposure, true) }
   greatest = offered.max() else panic("exposure 0 has a fade")
   (offered.find(greatest) else panic("it's one of them"), false)
@@ -34,6 +55,9 @@ fn least_reaching(offered: [Int], aim: Int) -> (Size, Bool) {
 
 // Returns the fade at each exposure from 0 to the highest swatch.
 fn fades(cloth: Fabric) -> List<Int> {
+  claim result.size == highest_swatch(cloth) + 1 and cloth.has_unmarked_swatch()
+  claim every exposure, fade in result { fade == fade_at(cloth, exposure) }
+
   highest = cloth.swatches.max_by(swatch => swatch.exposure) else panic("there's a swatch at 0")
   unmarked = lightness(cloth, 0)
   List.filled_by(
@@ -45,4 +69,46 @@ fn fades(cloth: Fabric) -> List<Int> {
 fn lightness(cloth: Fabric, exposure: Level) -> Int {
   shade = cloth.shade(exposure) else panic("there's a swatch at 0, and one at or above this")
   3 * Int(shade.red) + 6 * Int(shade.green) + Int(shade.blue)
+}
+
+pub spec fn is_match(found: Match, master: Fabric, other: OtherFabric, total: Int) -> Bool {
+  cloth = other.fabric.value
+  level = min(total, master.exposure_limit)
+  is_unknown = master.is_beyond_swatches(level)
+  aim = fade_at(master, if is_unknown { highest_swatch(master) } else { level }) * other.depth
+  if any exposure in 0..=highest_swatch(cloth) { 100 * fade_at(cloth, exposure) >= aim } {
+    is_least_reaching(cloth, found.exposure, aim) and found.is_unmatched == is_unknown
+  } else {
+    is_least_palest(cloth, found.exposure) and found.is_unmatched
+  }
+}
+
+// The aim is in hundredths.
+pub spec fn is_least_reaching(cloth: Fabric, exposure: Int, aim: Int) -> Bool {
+  exposure <= highest_swatch(cloth)
+    and 100 * fade_at(cloth, exposure) >= aim
+    and every less in 0..exposure { 100 * fade_at(cloth, less) < aim }
+}
+
+spec fn is_least_palest(cloth: Fabric, exposure: Int) -> Bool {
+  exposure <= highest_swatch(cloth)
+    and (every tried in 0..=highest_swatch(cloth) {
+      fade_at(cloth, tried) <= fade_at(cloth, exposure)
+    })
+    and every less in 0..exposure { fade_at(cloth, less) < fade_at(cloth, exposure) }
+}
+
+spec fn highest_swatch(cloth: Fabric) -> Int {
+  cloth.swatches.map(swatch => Int(swatch.exposure)).max() else 0
+}
+
+// It's 0 for an exposure whose shade is unknown, which no claim asks about.
+pub spec fn fade_at(cloth: Fabric, exposure: Int) -> Int {
+  level = Level.of(exposure) else return 0
+  marked = cloth.shade(level) else return 0
+  unmarked = cloth.shade(0) else return 0
+  3 * (marked.red - unmarked.red)
+    + 6 * (marked.green - unmarked.green)
+    + marked.blue
+    - unmarked.blue
 }

@@ -1,9 +1,10 @@
 // What a designer has to know about one size before it's marked.
 import ./bed { Point }
 import ./bitmap
-import ./fabric { Fabric, Level }
+import ./fabric { Fabric, Level, OtherFabric }
 import ./grid { Cell, Grid }
 import ./laser { Laser }
+import ./matching { Matches }
 
 pub data Survey {
   // These cells would weaken the cloth if the export didn't hold them at the limit.
@@ -78,4 +79,83 @@ fn find_peak(exposed: Grid) -> (Size, Point) {
   }
 
   (peak, place)
+}
+
+// **Matched or counted.** Another fabric's counts are exactly of the master's cells whose match is
+// over that fabric's limit, and of those that are unmatched.
+pub proof fn counts_matches(
+  master: Fabric,
+  master_grid: Grid,
+  other: OtherFabric,
+  matches: Matches,
+  laser: Laser,
+) {
+  require every total: Size { matching.is_match(matches.of(total), master, other, total) }
+
+  spec fabric = other.fabric.value
+  spec found = of(master_grid.matched(matches), fabric, laser)
+  claim found.weak_cells == master_grid.rows.sum(row => row.count(cell => {
+    cell is :cloth(total, _) and matches.of(total).exposure > fabric.exposure_limit
+  }))
+
+  claim found.unknown_cells == master_grid.rows.sum(row => row.count(cell => {
+    cell is :cloth(total, _) and matches.of(total).is_unmatched
+  }))
+
+  // A cell that's in neither count is given the least exposure that reaches its aim, and that aim
+  // comes from a shade that's known.
+  claim every total: Size {
+    (exposure, level) = (matches.of(total).exposure, min(total, master.exposure_limit))
+    if exposure <= fabric.exposure_limit and not matches.of(total).is_unmatched {
+      not master.is_beyond_swatches(level)
+        and matching.is_least_reaching(
+          fabric,
+          exposure,
+          matching.fade_at(master, level) * other.depth,
+        )
+    }
+  }
+
+  prove every total: Size {
+    not fabric.is_beyond_swatches(min(matches.of(total).exposure, fabric.exposure_limit))
+  }
+
+  spec exported = master_grid.matched(matches)
+  count_alike(
+    exported.rows,
+    master_grid.rows,
+    cell => cell is :cloth(total, _) and total > fabric.exposure_limit,
+    cell => cell is :cloth(total, _) and matches.of(total).exposure > fabric.exposure_limit,
+  )
+  count_alike(
+    exported.rows,
+    master_grid.rows,
+    cell => cell is :cloth(total, is_unmatched)
+      and (is_unmatched or fabric.is_beyond_swatches(min(total, fabric.exposure_limit))),
+    cell => cell is :cloth(total, _) and matches.of(total).is_unmatched,
+  )
+}
+
+// Two grids have the same count if their cells pass in the same places.
+proof fn count_alike(a: [List<Cell>], b: [List<Cell>], f: fn(Cell) -> Bool, g: fn(Cell) -> Bool) {
+  require a.size == b.size
+  require every row in 0..a.size {
+    a[row].size == b[row].size
+      and every column in 0..a[row].size { f(a[row][column]) == g(b[row][column]) }
+  }
+
+  claim a.sum(row => row.count(f)) == b.sum(row => row.count(g))
+
+  if a.size > 0 {
+    count_alike(a[..a.size - 1], b[..a.size - 1], f, g)
+    count_row_alike(a[a.size - 1], b[a.size - 1], f, g)
+  }
+}
+
+proof fn count_row_alike(a: [Cell], b: [Cell], f: fn(Cell) -> Bool, g: fn(Cell) -> Bool) {
+  require a.size == b.size, every column in 0..a.size { f(a[column]) == g(b[column]) }
+
+  claim a.count(f) == b.count(g)
+
+  if a.size > 0 { count_row_alike(a[..a.size - 1], b[..a.size - 1], f, g) }
 }
