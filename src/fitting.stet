@@ -59,12 +59,7 @@ fn add_totals(edit totals: Set<Size>, rows: [List<Cell>]) {
     totals.has(total) == ((old totals).has(total) or has_total(rows, total))
   }
 
-  for down, row in rows {
-    invariant every total: Size {
-      totals.has(total)
-        == ((old totals).has(total) or any done in 0..down { is_in_row(rows[done], total) })
-    }
-
+  for row in rows {
     spec before = totals
     for across, cell in row {
       invariant every total: Size {

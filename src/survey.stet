@@ -146,16 +146,5 @@ proof fn count_alike(a: [List<Cell>], b: [List<Cell>], f: fn(Cell) -> Bool, g: f
 
   claim a.sum(row => row.count(f)) == b.sum(row => row.count(g))
 
-  if a.size > 0 {
-    count_alike(a[..a.size - 1], b[..a.size - 1], f, g)
-    count_row_alike(a[a.size - 1], b[a.size - 1], f, g)
-  }
-}
-
-proof fn count_row_alike(a: [Cell], b: [Cell], f: fn(Cell) -> Bool, g: fn(Cell) -> Bool) {
-  require a.size == b.size, every column in 0..a.size { f(a[column]) == g(b[column]) }
-
-  claim a.count(f) == b.count(g)
-
-  if a.size > 0 { count_row_alike(a[..a.size - 1], b[..a.size - 1], f, g) }
+  if a.size > 0 { count_alike(a[..a.size - 1], b[..a.size - 1], f, g) }
 }
