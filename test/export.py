@@ -1,131 +1,24 @@
 #!/usr/bin/env python3
 """Exports from the built program, and checks the grids against the design's file alone."""
 import contextlib
-import fcntl
-import json
 import os
 import pathlib
-import pty
-import random
-import select
 import shutil
-import struct
 import subprocess
-import termios
-import time
 
 import model
-from model import PANELS, points_of
-
-
-def run(name, steps, *options):
-    """For each step, waits for its text to be drawn and then types its keys."""
-    ours, theirs = pty.openpty()
-    fcntl.ioctl(theirs, termios.TIOCSWINSZ, struct.pack("HHHH", 40, 120, 0, 0))
-    command = [os.environ["PROGRAM"], f"{name}.json", "--out", name, *options]
-    child = subprocess.Popen(command, stdin=theirs, stdout=theirs, stderr=theirs)
-    try:
-        for text, keys in steps:
-            seen, deadline = b"", time.monotonic() + 100
-            while text.encode() not in seen:
-                assert child.poll() is None and time.monotonic() < deadline, (text, seen[-500:])
-                if select.select([ours], [], [], 0.1)[0]:
-                    seen += os.read(ours, 1 << 16)
-            os.write(ours, keys.encode())
-        deadline = time.monotonic() + 30
-        while child.poll() is None and time.monotonic() < deadline:
-            if select.select([ours], [], [], 0.1)[0]:
-                os.read(ours, 1 << 16)
-        assert child.poll() == 0
-    finally:
-        child.kill()
-
-
-def load(name):
-    with open(f"{name}.json") as file:
-        return json.load(file)
+from driver import LANDMARKS, check_limit_and_trims, compare, export, load, random_shape, rng, run
+from model import PANELS
 
 
 def files_in(folder):
     return {path.name: path.read_bytes() for path in pathlib.Path(folder).iterdir()}
 
 
-def export(name, design, key="h", other=None, first_keys=""):
-    """Returns each size's width, height and cells. The key is y for a design within its limit.
-
-    `other` is the fabric to export, or None for the master. `first_keys` are typed on that fabric.
-    """
-    with open(f"{name}.json", "w") as file:
-        json.dump(design, file)
-    keys, title, prefix = "e", "Export every size?", ""
-    if other:
-        position = [each["name"] for each in design["other_fabrics"]].index(other["name"])
-        keys = "g" * (position + 1) + first_keys + "e"
-        title, prefix = f"Export every size on {other['name']}?", f"{other['name']}."
-    run(name, [("Marking time", keys), (title, key), ("Exported to", "q")])
-    grids = []
-    for size in design["sizes"]:
-        with open(f"{name}/job-1/{prefix}{size['name']}.pgm", "rb") as file:
-            magic, _comment, dimensions, most, cells = file.read().split(b"\n", 4)
-        width, height = map(int, dimensions.split())
-        assert (magic, most, len(cells)) == (b"P5", b"255", width * height)
-        grids.append((width, height, cells))
-    return grids
-
-
-def check_limit_and_trims(design, grids, other=None):
-    cell_mm = design["laser"]["cell_mm"]
-    for size, (width, _, cells) in zip(design["sizes"], grids):
-        assert max(cells) == (other or design["fabric"])["exposure_limit"]
-        for trim in size["trims"]:
-            for x, y in points_of(trim):
-                assert cells[y // cell_mm * width + x // cell_mm] == 0, (size["name"], x, y)
-
-
 def check_against_model(name, design, key="h"):
     """Exports the design, and compares every cell and every line of the report."""
     totals = [model.totals(design, size) for size in design["sizes"]]
     compare(name, design, export(name, design, key), totals)
-
-
-def compare(name, design, grids, totals, other=None):
-    for size, (width, height, cells), rows in zip(design["sizes"], grids, totals):
-        assert (width, height) == (len(rows[0]), len(rows)), (name, size["name"])
-        for y, row in enumerate(model.levels(design, rows, other)):
-            for x, level in enumerate(row):
-                assert cells[y * width + x] == level, (name, size["name"], x, y, level)
-    with open(f"{name}/job-1/report.txt") as file:
-        lines = [" ".join(line.split()) for line in file]
-    expected = model.report(design, totals, other)
-    assert lines == expected, (lines, expected)
-
-
-LANDMARKS = ["waist", "pocket", "crotch", "thigh", "knee", "hem"]
-rng = random.Random(1)
-
-
-def random_shape(reach):
-    return {
-        "kind": rng.choice(["crease", "patch"]),
-        "panel": rng.choice(PANELS),
-        "landmark": rng.choice(LANDMARKS),
-        "across": rng.randint(-reach, reach),
-        "down": rng.randint(-reach, reach),
-        "length": rng.randint(1, 500),
-        "width": rng.randint(1, 200),
-        "angle": rng.randrange(360),
-        "strength": rng.randrange(256),
-    }
-
-
-def random_fabric(name):
-    """Its swatches are in no order. They mostly get lighter, but some are darker than the last."""
-    swatches = []
-    for exposure in [0] + rng.sample(range(1, 256), rng.randint(1, 6)):
-        channels = [max(0, min(255, 30 + exposure + rng.randint(-60, 30))) for _ in range(3)]
-        swatches.append({"exposure": exposure, "color": "#" + bytes(channels).hex()})
-    rng.shuffle(swatches)
-    return {"name": name, "exposure_limit": rng.randint(40, 255), "swatches": swatches}
 
 
 run("blank", [("Marking time", "q")], "--blank")
@@ -210,26 +103,3 @@ other = {**design["fabric"], "name": "other", "exposure_limit": 90}
 design["other_fabrics"] = [other]
 check_limit_and_trims(design, export("largest-other", design, "h", other, "=K"), other)
 assert load("largest-other")["other_fabrics"] == [{**other, "depth": 95}]
-
-# Drawn masters, each with drawn fabrics at a drawn depth, and then at the depth that = finds.
-matched = load("sample")
-matched["laser"]["cell_mm"] = 14
-matched["sizes"] = matched["sizes"][::4]
-matched["shapes"] += [random_shape(100) for _ in range(12)]
-totals = [model.totals(matched, size) for size in matched["sizes"]]
-outcomes = set()
-for number in range(12):
-    matched["fabric"] = random_fabric("Çiğ indigo")
-    matched["other_fabrics"] = [
-        {**random_fabric(name), "depth": rng.randint(10, 200)} for name in ("W28", "b-2", "c_3")
-    ]
-    drawn = matched["other_fabrics"][number % 3]
-    fit = model.deepest_fit(matched, totals, drawn)
-    outcomes.add("no fit" if fit is None else "fit")
-    for first_keys, other in [("", drawn), ("=", {**drawn, "depth": fit or drawn["depth"]})]:
-        held, unmatched = map(any, zip(*(model.counts(matched, rows, other) for rows in totals)))
-        outcomes.add((held, unmatched))
-        name = f"matched-{number}{first_keys}"
-        grids = export(name, matched, "h" if held else "y", other, first_keys)
-        compare(name, matched, grids, totals, other)
-assert len(outcomes) == 6, outcomes
