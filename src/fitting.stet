@@ -33,6 +33,13 @@ pub fn deepest(wash: Design, index: Size) -> Depth? {
 }
 
 fn matches_at(wash: Design, index: Size, depth: Depth) -> Matches {
+  require index < wash.other_fabrics.size
+
+  spec tried = OtherFabric { fabric: wash.other_fabrics[index].fabric, depth }
+  claim every total: Size {
+    matching.is_match(result.of(total), wash.fabric, tried, total)
+  }
+
   matching.between(wash.fabric, OtherFabric { ..wash.other_fabrics[index], depth })
 }
 
