@@ -24,7 +24,7 @@
 - Left and right are the wearer's. Mirroring takes the two legs to lie as mirror images on the bed.
 - The shade of a cell that's held at the limit is that of the limit. Between two swatches, red, green and blue are each interpolated in a straight line.
 - With no swatch at exposure 0, even unmarked cloth has an unknown shade, and a design that has other fabrics is refused. Two swatches with one exposure are refused.
-- A cell's aim on another fabric is the master's fade at the level that the master's export gives it, times depth / 100. So a cell that's held on the master is matched as it's held, and the other fabric gives no warning for that.
+- A cell that's held on the master is matched as it's held, and the other fabric gives no warning for that.
 - Where the master is no lighter than its unmarked cloth, the match is 0. A shape that marks nothing on another fabric for that reason isn't missing.
 - The scale under a fabric's name is of that fabric's own exposures, so its `?` means beyond the swatches on any fabric.
 - One cell is enough for a `!` or a `?` at any zoom, and `!` wins where there are both.
@@ -35,6 +35,7 @@
 - The program may read anywhere, to find a job's report.
 - A link that leads to a job's record is refused as the record is, and so is `Design.json` on a disk that ignores case.
 - If another program changes the design's file while it's open, nothing more is saved there or exported. Work that can't be saved by the end, or that was saved in this session and is no longer in the file, goes to `unsaved-N.json` in the export folder, or failing that is printed, and the exit code is 1.
+- The work that's looked for in the file at the end is the shapes, if they were changed, and each depth that was changed, under its fabric's name.
 - If a save fails and the file can't be read back either, the work counts as unsaved, even after an undo. If that save did reach the file, it's then taken for another program's change.
 - After a signal or a closed terminal, the program has 10 minutes to finish the keys that it has read and any export, and then to save.
 - A run of moves, or of steps of one setting, is undone at once. Each fabric's depth is a setting of its own, and `=` is always a step by itself. Undoing a depth leaves the held shape held, and undoing a change to the shapes leaves the fabric shown. Undo doesn't outlast the session.

@@ -19,9 +19,11 @@ If `jeans.json` isn't there, it's made with sample jeans in five sizes and a sam
 | `t` | Tie the shape to the next landmark: waist, pocket, crotch, thigh, knee or hem |
 | `d` `m` `x` `o` | Copy the shape, mirror it to the other leg, remove it, or move it later in the list |
 | `u` | Undo |
+| `g` | Show the next fabric |
+| `k` `=` | On another fabric, add 5 to its depth, or set the greatest depth up to 100 at which no size has a cell over the limit or unmatched |
 | `n` `z` `v` | Show the next size, zoom in, or switch between the washed shade and the exposure, which needs no color |
 | `!` | Go to the highest exposure in any size |
-| `e` | Export, and `y` to confirm. If a size is over the limit it takes `h`, to hold those cells at the limit. Page Down scrolls a long list of sizes |
+| `e` | Export every size on the fabric shown, and `y` to confirm. If a size is over the limit it takes `h`, to hold those cells at the limit. Page Down scrolls a long list of sizes |
 | `?` `q` | List the keys, and quit |
 
 A capital does the opposite, so `S` is less strength and `U` is redo.
@@ -30,15 +32,24 @@ A shape is marked at least two cells long and wide, which is about 4 mm in the s
 
 In the preview, a red `!` is a spot over the fabric's limit, and a purple `?` is a shade beyond your swatches. A size with a spot over the limit has a `!` on its tab. Rivets and labels are copper, and landmarks are green.
 
+## Other fabrics
+To run one look on several denims, list them in the file's `other_fabrics`. The design's own `fabric` is the **master**. The program opens on it, and strengths stay in its numbers whichever fabric you edit on.
+
+A shade's lightness is 3 × red + 6 × green + blue, and a fabric's **fade** at an exposure is its lightness there, minus that at 0. A cell's **aim** is the master's fade at the level that the master's export gives it, times the other fabric's **depth** in percent. Its **match** is the least exposure, up to that fabric's highest swatch, whose fade is at least the aim. A match over that fabric's own limit is held there.
+
+A cell is **unmatched** if its shade on the master is unknown, and then the master's highest swatch stands in for its level. It's also unmatched if no exposure reaches its aim, and then it gets the least exposure with the greatest fade.
+
+The previews, the sidebar, the tabs' flags and `!` are of the fabric shown, with matches in place of totals. On another fabric, `?` marks the unmatched cells. They're counted in the export's question, but only cells over the limit make it take `h`. A depth is saved and undone like a shape's setting, and undoing or redoing it shows its fabric.
+
 ## What's exported
 Each export makes a new folder, `exports/job-1`, `exports/job-2` and so on. To choose another place than `exports`, pass `--out FOLDER`. A job has:
-- A grid for each size, such as `W32.pgm`. It's a binary PGM picture of the bed from its top left corner, with one byte for each cell. **0, which is black, means laser off,** so software that burns black hardest has to be set to invert it. A cell whose shapes add up to more than the limit is held at the limit.
-- `report.txt`, with each size's marking time and its counts of held and unknown cells. It ends with any shapes that are missing.
-- `design.json`, the design that it was made from.
+- A grid for each size, such as `W32.pgm`, or `raw.W32.pgm` on another fabric that's named `raw`. It's a binary PGM picture of the bed from its top left corner, with one byte for each cell. **0, which is black, means laser off,** so software that burns black hardest has to be set to invert it. A cell whose shapes add up to more than the limit is held at the limit.
+- `report.txt`, with each size's marking time and its counts of held and unknown cells. For another fabric, it also names the master and the depth, and counts unmatched cells in place of unknown ones. It ends with any shapes that are missing.
+- `design.json`, the whole design that it was made from, with all of its fabrics.
 
 That `design.json` is the job's **record**. The program refuses to open or create a file named `design.json` in a folder that has a `report.txt`: it says so, writes nothing and exits with 1. For a repeat order, copy the file elsewhere and work on the copy. A record is known only by those two names, so it's still refused after its folder is renamed or moved, but not once either file is renamed or the report is removed.
 
-A shape is **missing** from a size if its strength is above 0 and, taken alone and before the limit, it gives no exposure to any cell there. It may be off its panel, on a rivet or a label, or under another panel's outline. One marked cell is enough not to be missing. The export's question and the report have a line for each size that misses any, such as `W30: no mark from shapes 7, 8`, with the sidebar's numbers. The notice after that export points to the report. You still answer with `y`, or `h` over the limit.
+A shape is **missing** from a size if its strength is above 0 and, taken alone and before the limit, it gives no exposure to any cell there. It may be off its panel, on a rivet or a label, or under another panel's outline. One marked cell is enough not to be missing, and that's judged on the master, whichever fabric is exported. The export's question and the report have a line for each size that misses any, such as `W30: no mark from shapes 7, 8`, with the sidebar's numbers. The notice after that export points to the report. You still answer with `y`, or `h` over the limit.
 
 ## The design's file
 It's JSON. Nobody is to edit it while it's open, so quit first. Exposures run from 0 to 255. A point is `"x,y"`, in whole millimeters up to 3,000 from the bed's top left corner.
@@ -46,17 +57,18 @@ It's JSON. Nobody is to edit it while it's open, so quit first. Exposures run fr
 | Part | What it holds |
 |-|-|
 | `fabric` | The `exposure_limit`, and the washed `swatches`, each with its `exposure` and its `color` |
+| `other_fabrics` | This may be left out. Each is in the form of `fabric`, and may have a `depth` from 10 to 200, by default 100. Their names follow the rules for sizes' names. If there are any, every fabric needs a swatch at 0, the master too |
 | `laser` | `cell_mm`, the side of a cell. For the marking time: `sweep_mm_per_second`, `row_change_microseconds`, and `dwell_microseconds`, which is the time to give one level of exposure to a square millimeter |
 | `shapes` | What you paint |
 | `sizes` | Each has a `name`, a `grade` that stretches shapes `across` and `down` by 50 to 200 percent, its `trims`, and four panels. A panel has an `outline`, six `landmarks`, and any `stitching` to draw |
 | `trims` | `{"kind": "rivet", "center": "180,68", "radius": 6}` or `{"kind": "label", "corner": "830,22", "opposite": "910,72"}` |
 
 ## What's proved, and where each proof stops
-These hold for every design. They don't say that the program never panics.
+These hold for every design, on each of its fabrics. They don't say that the program never panics.
 
 **The export**
-- Proved: a job has a grid for every size, under that size's name, made with the design's own shapes, cell size and limit. No cell in a grid's bytes is over the limit, and a cell is 0 if any part of a rivet or a label is in it. Every other cell on the cloth has its total exposure, held at the limit. A grid reaches as far as every outline. No edit changes the fabric, the laser or the sizes.
-- Only tested: which cells are on the cloth and on which panel, the header's text, that the bytes reach the disk, the marking time and the report's text.
+- Proved: a job has a grid for every size, under that size's name, made with the design's own shapes and cell size, and the exported fabric's own limit. No cell in a grid's bytes is over the limit, and a cell is 0 if any part of a rivet or a label is in it. Every other cell on the cloth has its total exposure, or on another fabric its match, held at the limit. The master's grids are made without the other fabrics. A grid reaches as far as every outline. No edit changes the laser, the sizes, or anything of a fabric but its depth.
+- Only tested: which cells are on the cloth and on which panel, the header's text, how the files' names are spelled, that the bytes reach the disk, the marking time and the report's text.
 
 **Shapes**
 - Proved: a cell's total is the sum of what each shape gives it, and reordering the shapes changes no cell. A shape changes no cell of another panel. In every size, its center is at its stretched offset from that size's landmark, to within a millimeter. It has its whole strength at that point, and no more anywhere. A cell is measured at its own center, so even the nearest one may get less. In two sizes with the same stretch, it gives the same exposure at the same offset from its center.
@@ -66,10 +78,16 @@ These hold for every design. They don't say that the program never panics.
 - Proved: a shade is unknown exactly when it's beyond the swatches. A tested exposure has its swatch's color, and any other known shade is on the straight line between the nearest swatch on each side.
 - Only tested: the colors in the preview, and the shades in the sidebar.
 
+**Matching**
+- Proved: every total's match, and whether it's unmatched, are as "Other fabrics" says. Cloth that wasn't painted gets 0 and isn't unmatched, and no match is beyond that fabric's swatches.
+- Proved: a size's counts on another fabric are exactly of the cells that are held and of those that are unmatched. A cell that's in neither count has the least exposure that reaches its aim. The table that's made from every size's counts is passed to the terminal library before an answer is taken.
+- Proved: the search behind `=` finds the greatest depth from 10 to 100 that fits every size, and finds none only if none fits.
+- Only tested: the table's text, that `=` sets the depth that was found, what `g`, `G`, `k` and `K` do, and that the master's report doesn't depend on the other fabrics.
+
 **Warnings**
-- Proved: a size's counts of cells over the limit and of unknown cells are exact, and so is its peak. They and the preview's grid are never out of date, and are of the grid that an export would encode. Going to the peak finds the highest total of any size, if anything is marked.
-- Proved: the preview draws a `!` on every character that has a cell over the limit under it, and otherwise a `?` if it has an unknown one. No marker or stitching hides them, and with no zoom the whole size is in view.
-- Proved: a design is exported only from the export's question, after a `y` if every size is within the limit. Otherwise the question has its warning, and the answer has to be `h`. Typing `e` and `h` at once can still export before the question is drawn.
+- Proved: a size's counts of cells over the limit and of unknown or unmatched cells are exact, and so is its peak. They and the preview's grid are never out of date, and are of the grid that an export would encode. Going to the peak finds the highest total or match of any size, if anything is marked.
+- Proved: the preview draws a `!` on every character that has a cell over the limit under it, and otherwise a `?` if it has an unknown or unmatched one. No marker or stitching hides them, and with no zoom the whole size is in view.
+- Proved: a design is exported only from the export's question, after a `y` if every size is within the limit of the fabric that's exported. Otherwise the question has its warning, and the answer has to be `h`. Typing `e` and `h` at once can still export before the question is drawn.
 - These proofs end at the calls to the terminal library. Only tested: the screen's layout and words, the flags on the tabs, the numbers as the sidebar and the question print them, and which key does what outside the question, `!` included.
 
 **Missing shapes**
@@ -77,11 +95,11 @@ These hold for every design. They don't say that the program never panics.
 - Only tested: the lines' words and their order, that they can be read on the screen, and that the report and the notice have them.
 
 **Saving**
-- Proved: the only call that replaces a file is the design's save, which tells the file library to go ahead only if the file has what this run last read or wrote. Work counts as saved only once a save has succeeded. When the screen ends, the program saves the design as you left it and, if you changed its shapes, finds them in the file. Or else it tries to rescue that design, and returns 1.
+- Proved: the only call that replaces a file is the design's save, which tells the file library to go ahead only if the file has what this run last read or wrote. Work counts as saved only once a save has succeeded. When the screen ends, the program saves the design as you left it and, if you changed it, reads the file back and checks it for your work. Or else it tries to rescue that design, and returns 1.
 - Proved: a design's file is opened or made only after the check for a job's record has passed for that path. The check itself is only tested, and so is that saves go to the same path. It's made once, at the start.
-- Only tested: reading the design, saving as you go or after a signal, that a rescue succeeds, and undo. Saves and exports are tested against crashes, a failing disk and other copies of the program.
+- Only tested: reading the design, saving as you go or after a signal, that the last check looks for just the shapes and depths that you changed, that a rescue succeeds, and undo. Saves and exports are tested against crashes, a failing disk and other copies of the program.
 - Neither: the file is compared just before it's replaced. If another program, such as an editor, writes in that instant, its change may be lost.
 
-**Checked as it runs:** the ranges of the design's numbers, and that no two swatches share an exposure and no two sizes a name, when the file is read. Before an export, the file is checked for other people's changes.
+**Checked as it runs:** the ranges of the design's numbers, that no two swatches share an exposure and no two sizes or other fabrics a name, and that matching has its swatches at 0, when the file is read. Before an export, the file is checked for other people's changes.
 
-`test/export.py` runs the built program. It compares every cell and every line of the report of two designs with `test/model.py`, which works them out separately, and checks the limit and the trims on the largest grid. It also tries to open a job's record from several folders.
+`test/export.py` runs the built program. It compares every cell and every line of the report of two designs with `test/model.py`, which works them out separately, and checks the limit and the trims on the largest grid, on the master and on another fabric. It also tries to open a job's record from several folders. `test/other_fabrics.py` makes the same comparison for 24 jobs on drawn fabrics, half of them after `=`.
