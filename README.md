@@ -95,9 +95,9 @@ These hold for every design, on each of its fabrics. They don't say that the pro
 - Only tested: the lines' words and their order, that they can be read on the screen, and that the report and the notice have them.
 
 **Saving**
-- Proved: the only call that replaces a file is the design's save, which tells the file library to go ahead only if the file has what this run last read or wrote. Work counts as saved only once a save has succeeded. When the screen ends, the program saves the design as you left it and, if you changed it, reads the file back and checks it for your work. Or else it tries to rescue that design, and returns 1.
+- Proved: the only call that replaces a file is the design's save, which tells the file library to go ahead only if the file has what this run last read or wrote. Work counts as saved only once a save has succeeded. When the screen ends, the program saves the design as you left it and, if you changed its shapes or a depth, finds them in the file. Or else it tries to rescue that design, and returns 1.
 - Proved: a design's file is opened or made only after the check for a job's record has passed for that path. The check itself is only tested, and so is that saves go to the same path. It's made once, at the start.
-- Only tested: reading the design, saving as you go or after a signal, that the last check looks for just the shapes and depths that you changed, that a rescue succeeds, and undo. Saves and exports are tested against crashes, a failing disk and other copies of the program.
+- Only tested: reading the design, saving as you go or after a signal, that a rescue succeeds and isn't made without need, and undo. Saves and exports are tested against crashes, a failing disk and other copies of the program.
 - Neither: the file is compared just before it's replaced. If another program, such as an editor, writes in that instant, its change may be lost.
 
 **Checked as it runs:** the ranges of the design's numbers, that no two swatches share an exposure and no two sizes or other fabrics a name, and that matching has its swatches at 0, when the file is read. Before an export, the file is checked for other people's changes.

@@ -86,6 +86,20 @@ pub fn Saved.finish(edit self, path: Path, opened: Design, current: Design) {
 // Says whether a file has what was changed in this session: the shapes, and each fabric's depth.
 // Another program may have changed the rest.
 fn has_work(file: Design, opened: Design, current: Design) -> Bool {
+  claim if result and current.shapes != opened.shapes { file.shapes == current.shapes }
+  claim every ours in current.other_fabrics {
+    name = ours.fabric.value.name
+    is_changed = every first in opened.other_fabrics {
+      first.fabric.value.name != name or first.depth != ours.depth
+    }
+
+    if result and is_changed {
+      any found in file.other_fabrics {
+        found.fabric.value.name == name and found.depth == ours.depth
+      }
+    }
+  }
+
   (current.shapes == opened.shapes or file.shapes == current.shapes)
     and current.other_fabrics.all(other => has_depth(opened, other) or has_depth(file, other))
 }
