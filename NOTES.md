@@ -1,18 +1,23 @@
 # Notes
 
+## Open question
+- **What should a test strip do with a swatch that's over the fabric's limit?** Its ticket marks each square at its swatch's exposure, but rule 1 lets no exported cell exceed the limit. Rule 1 is kept: that square is held at the limit, as a job's cells are, and the notice and the report say so. So it can't be compared with its swatch. Would you rather have it left out, or make strips an exception to rule 1?
+
 ## Rules that must always hold
-1. No exported cell exceeds my fabric's exposure limit.
+1. No exported cell exceeds my fabric's exposure limit, in a job or in a test strip.
 2. The laser never fires on a rivet or a label, even on a cell that only partly covers one.
 3. Reordering my shapes never changes the exposure of any cell.
 4. I'm never shown a guessed shade: one beyond my tested swatches is marked as unknown.
-5. I'm told of every spot where my shapes add up to more than the limit, in every size, before I export.
+5. I'm told of every spot where my shapes add up to more than the limit, in every size, before I export a job.
 6. A shape follows its landmark from size to size.
 7. I don't lose my work, and nobody else's change to the file is overwritten. Its limit: nobody is to edit a design's file while it's open, and a write in the instant between a save's check and its rename is lost.
-8. An export tells me of every shape that's missing from any size, and of no other.
+8. A job's export tells me of every shape that's missing from any size, and of no other.
 9. Opening a job's `design.json` never changes that job.
-10. On another fabric, every exported cell has the least exposure that reaches its aim, or was counted as held or unmatched before I answered.
+10. On another fabric, every cell of a job has the least exposure that reaches its aim, or was counted as held or unmatched before I answered.
 11. Every rule here holds on every fabric, with that fabric's own limit and swatches, and with matches in place of totals. Missing shapes are judged on the master.
 12. The master's grids and report are the same, byte for byte, whatever other fabrics there are.
+13. Every cell of a test strip's square has the exposure that the report gives for it, and every other cell is 0.
+14. Exporting a strip never changes my design, or an earlier job or strip.
 
 ## Other rules
 - A shape marks only its own panel. One that's carried onto another panel is tied to the nearest landmark there.
@@ -29,6 +34,8 @@
 - The scale under a fabric's name is of that fabric's own exposures, so its `?` means beyond the swatches on any fabric.
 - One cell is enough for a `!` or a `?` at any zoom, and `!` wins where there are both.
 - The marking time counts a row change for each row that has a mark, a sweep from its first mark to its last, and the dwell. It leaves out loading the garment, and is rounded up to a second.
+- A strip's square that's held at the limit keeps its place. Its line in the report has the limit and the limit's shade, which is `unknown` if every swatch is over the limit.
+- If the design's file has changed and the fabric has no swatches, a strip's notice gives the first reason.
 - A size's name is also its file's name, so it may have only A to Z, a to z, digits, `-` and `_`, and two can't differ only in case. The same goes for the other fabrics' names, but not for the master's, which one of them may share.
 - A design's file with an unknown or repeated name, or a number out of range, is refused and left alone.
 - A design with no other fabrics is saved without `other_fabrics`.
