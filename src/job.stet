@@ -2,18 +2,15 @@
 import file_details
 import file_trees
 import io
-import system
 import ./bitmap
 import ./design { Denim, Design }
+import ./export_folder { add_file }
 import ./garment { Garment }
 import ./laser
 import ./matching
 import ./missing
 import ./storage
 import ./survey { Survey }
-
-// How long to wait for another designer's export to the same folder.
-const time_for_others = 30s
 
 // Each job gets a new folder, which appears whole or not at all. So an operator never finds grids
 // from two versions of a design side by side. Returns that folder.
@@ -29,7 +26,6 @@ pub fn export(out: Path, wash: Design, denim: Denim) -> Path {
       or (name == "design.json" and bytes == wash.to_json().bytes)
   }
 
-  claim before file_trees.save_tree_with(_, options, _) { not options.replace_target }
   claim never uses file_trees.TreeWriter.add_file except [add_file]
 
   // No size is left out.
@@ -38,11 +34,9 @@ pub fn export(out: Path, wash: Design, denim: Denim) -> Path {
   }
 
   (limit, matches) = (wash.fabric_of(denim).exposure_limit, wash.matches(denim))
-  io.make_folders(out)
-  _lock = io.lock("{out}/", wait: time_for_others)
+  _turn = export_folder.take_turn(out)
   folder: Path = "{out}/job-{storage.next_number(out, "job-")}"
-  options = system.TreeOptions { max_total_bytes: Size.largest(), mode: 0o666 }
-  file_trees.save_tree_with(folder, options, (edit tree) => {
+  export_folder.save_new(folder, (edit tree) => {
     for jeans in wash.sizes {
       grid = bitmap.encode(jeans, wash.shapes, wash.laser.cell_mm, limit, matches)
       add_file(edit tree, grid_name(wash, denim, jeans), grid)
@@ -86,10 +80,6 @@ spec fn is_grid_of(bytes: [u8], wash: Design, denim: Denim, jeans: Garment) -> B
   other = wash.other_fabrics[index]
   matches = matching.between(wash.fabric, other)
   bytes == bitmap.encode(jeans, shapes, cell_mm, other.fabric.value.exposure_limit, matches)
-}
-
-fn add_file(edit tree: file_trees.TreeWriter, name: Str, bytes: [u8]) {
-  tree.add_file(name, add => add(bytes))
 }
 
 fn report(wash: Design, denim: Denim) -> Text {

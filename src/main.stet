@@ -13,6 +13,7 @@ import extra/tui { Style }
 import ./app { App }
 import ./design { Denim, Design }
 import ./dialogs
+import ./export_folder
 import ./job
 import ./missing
 import ./sample
@@ -66,10 +67,11 @@ claim never uses files except [
   io.lock,
   io.save_new,
   file_trees.save_tree_with,
-  job.add_file,
+  export_folder.add_file,
   Snapshot.replace_if_unchanged,
 ]
 
+claim before file_trees.save_tree_with(_, options, _) { not options.replace_target }
 claim never uses Snapshot.replace_if_unchanged except [Saved.catch_up]
 
 // **A job's record.** A design's file is only opened or made once it's known not to be one.
