@@ -57,7 +57,7 @@ pub fn encode(
   concat([header(exposed.width, exposed.rows.size, cell_mm), intensities(exposed, limit)])
 }
 
-fn header(width: Int, height: Int, cell_mm: CellSize) -> Text {
+pub fn header(width: Int, height: Int, cell_mm: CellSize) -> Text {
   "P5\n# Cells of {cell_mm} mm. 0 is laser off.\n{width} {height}\n255\n"
 }
 
