@@ -1,8 +1,11 @@
 // A test strip for a new roll: a square for each swatch, to mark on a plain offcut.
+import io
 import ./bed { CellSize }
 import ./bitmap
 import ./color { Color }
+import ./export_folder { add_file }
 import ./fabric { Fabric, Level }
+import ./storage
 
 const side_mm = 40
 const gap_mm = 10
@@ -16,6 +19,29 @@ pub data Square {
   shade: Color?,
 }
 
+pub fn Square.is_held(self) -> Bool { @exposure < @swatch_exposure }
+
+// A strip that isn't durable is whole, but may not outlast a power cut.
+pub data Exported { folder: Path, is_durable: Bool }
+
+// Each strip gets a new folder, which appears whole or not at all.
+pub fn export(out: Path, fabric: Fabric, cell_mm: CellSize) -> Exported {
+  require not fabric.swatches.is_empty()
+
+  _turn = export_folder.take_turn(out)
+  folder: Path = "{out}/strip-{storage.next_number(out, "strip-")}"
+  export_folder.save_new(folder, (edit tree) => {
+    add_file(edit tree, "strip.pgm", encode(squares(fabric), cell_mm))
+    add_file(edit tree, "report.txt", report(fabric, cell_mm))
+  }) catch e {
+    // The disk can fail after the folder is in place, and then the strip has been exported.
+    if e.had_no_effect() or not io.exists(folder) { fail e }
+    return Exported { folder, is_durable: false }
+  }
+
+  Exported { folder, is_durable: true }
+}
+
 pub fn squares(fabric: Fabric) -> List<Square> {
   fabric.swatches.sorted_by(swatch => swatch.exposure).map(swatch => {
     exposure = min(swatch.exposure, fabric.exposure_limit)
@@ -24,7 +50,7 @@ pub fn squares(fabric: Fabric) -> List<Square> {
 }
 
 // Returns the strip's grid, in the form of a size's.
-pub fn encode(squares: [Square], cell_mm: CellSize) -> List<u8> {
+fn encode(squares: [Square], cell_mm: CellSize) -> List<u8> {
   require not squares.is_empty()
 
   (side, gap) = (side_mm.ceil_div(cell_mm), gap_mm.ceil_div(cell_mm))
@@ -44,4 +70,21 @@ fn level_at(squares: [Square], side: Size, gap: Size, column: Size, row: Size) -
   // The last row of squares may not be full.
   square = squares.get(row / pitch * squares_per_row + column / pitch) else return 0
   square.exposure
+}
+
+fn report(fabric: Fabric, cell_mm: CellSize) -> Text {
+  var held_lines = "", square_lines = ""
+  for index, square in squares(fabric) {
+    shade = if square.shade is some(color) { "{color}" } else { "unknown" }
+    square_lines.add("Square {index + 1}: exposure {square.exposure}, shade {shade}\n")
+    if square.is_held() {
+      held_lines.add(
+        "Held at the limit: square {index + 1}, so don't compare it with the swatch at {square.swatch_exposure}.\n"
+      )
+    }
+  }
+
+  "Fabric: {fabric.name}\nExposure limit: {fabric.exposure_limit}\n"
+    + "Each cell is {cell_mm} mm square. 0 (black) is laser off.\n"
+    + "{held_lines}\n{square_lines}"
 }

@@ -1,6 +1,11 @@
+import system { FakeDisk }
+import tasks
+import unix { FakeProcess }
 import ./fabric { Swatch }
 import ./fixtures { other_fabric, stretch }
 import ./sample
+
+with Fs, Disk, FileInfo, FileControl = FakeDisk.new(), Process = FakeProcess.new()
 
 // Returns a grid's file that's 0 but for these squares, each of which is (left, top, exposure).
 fn drawn(cell_mm: Int, width: Int, height: Int, side: Int, marks: [(Int, Int, u8)]) -> List<u8> {
@@ -60,4 +65,69 @@ test "one square fills its grid" {
 test "a swatch over the limit has its square held at the limit" {
   expect encode(squares(stretch.fabric.value), 2)
     == drawn(2, 120, 20, 20, [(25, 0, 30), (50, 0, 60), (75, 0, 70), (100, 0, 70)])
+}
+
+test "the report names the fabric, and ends with a line for each square" {
+  expect report(black(), 3) == """
+    Fabric: black
+    Exposure limit: 200
+    Each cell is 3 mm square. 0 (black) is laser off.
+
+    Square 1: exposure 0, shade #18181a
+    Square 2: exposure 80, shade #3c3c40
+    Square 3: exposure 160, shade #66666a
+    Square 4: exposure 190, shade #5a5650
+
+    """
+}
+
+test "the report names the squares that are held, and gives them the limit and its shade" {
+  expect report(stretch.fabric.value, 2) == """
+    Fabric: stretch
+    Exposure limit: 70
+    Each cell is 2 mm square. 0 (black) is laser off.
+    Held at the limit: square 4, so don't compare it with the swatch at 90.
+    Held at the limit: square 5, so don't compare it with the swatch at 120.
+
+    Square 1: exposure 0, shade #2a3d63
+    Square 2: exposure 30, shade #56749f
+    Square 3: exposure 60, shade #8aa5c4
+    Square 4: exposure 70, shade #9ab1cb
+    Square 5: exposure 70, shade #9ab1cb
+
+    """
+}
+
+test "a swatch that's just at the limit isn't held" {
+  expect not report(gray_fabric(90, [0, 90]), 2).contains("Held")
+}
+
+test "a held square's shade is unknown if every swatch is over the limit" {
+  expect report(gray_fabric(89, [90]), 2).ends_with("\nSquare 1: exposure 89, shade unknown\n")
+}
+
+test "each strip gets a folder of its own, in whatever order they're exported" {
+  fabrics = List.filled_by(3, n => gray_fabric(200, [Level(n)]))
+  simulate(only: [], () => {
+    folders = tasks.map(fabrics, fabric => export("out", fabric, 40).folder)
+    expect io.list_names("out") == ["strip-1", "strip-2", "strip-3"]
+    for index, folder in folders {
+      expect io.list_names(folder) == ["report.txt", "strip.pgm"]
+      expect io.read("{folder}/strip.pgm") == drawn(40, 1, 1, 1, [(0, 0, u8(index))])
+      expect io.read_text("{folder}/report.txt") == report(fabrics[index], 40)
+    }
+  })
+}
+
+test "whichever call to the disk fails, a whole strip is there just if its export succeeded" {
+  Fs.failing_calls = [each(0..80)]
+  exported: Exported? = export("out", black(), 40) catch _ { none }
+  Fs.failing_calls = []
+  expect io.exists("out/strip-1") == (exported is not none)
+
+  if exported?.is_durable == true { Disk.restart(0) }
+  if exported is not none {
+    expect io.read("out/strip-1/strip.pgm") == encode(squares(black()), 40)
+    expect io.read_text("out/strip-1/report.txt") == report(black(), 40)
+  }
 }
