@@ -36,6 +36,7 @@
 - The marking time counts a row change for each row that has a mark, a sweep from its first mark to its last, and the dwell. It leaves out loading the garment, and is rounded up to a second.
 - A strip's square that's held at the limit keeps its place. Its line in the report has the limit and the limit's shade, which is `unknown` if every swatch is over the limit.
 - If the design's file has changed and the fabric has no swatches, a strip's notice gives the first reason.
+- If the disk fails once a strip's folder is in place, the strip stays, and the notice says that a power cut may lose it. It says `Not exported:` only if the disk can't then be asked whether the strip is there.
 - A size's name is also its file's name, so it may have only A to Z, a to z, digits, `-` and `_`, and two can't differ only in case. The same goes for the other fabrics' names, but not for the master's, which one of them may share.
 - A design's file with an unknown or repeated name, or a number out of range, is refused and left alone.
 - A design with no other fabrics is saved without `other_fabrics`.

@@ -25,10 +25,12 @@ pub const guide: List<(Text, Text)> = [
   ("v", "switch between washed shade and exposure"),
   ("!", "go to the highest exposure in any size"),
   ("e", "export every size"),
+  ("a", "export a test strip of this fabric's swatches"),
   ("q", "quit; your work is saved as you go"),
 ]
 
-pub fn handle(edit state: App) {
+// `export_strip` does the work, and returns what to tell the designer.
+pub fn handle(edit state: App, export_strip: fn(App) -> Text) {
   ui.intercept_keys(_ => {
     state.tell("")
     false
@@ -47,6 +49,7 @@ pub fn handle(edit state: App) {
   if ui.is_pressed(:char('U')) { state.redo() }
   looking_keys(edit state)
   if ui.is_pressed(:char('e'), help: "export") { state.ask_to_export() }
+  if ui.is_pressed(:char('a')) { state.tell(export_strip(state)) }
   if ui.is_pressed(:char('q'), help: "quit") { ui.quit() }
 }
 

@@ -18,6 +18,7 @@ import ./job
 import ./missing
 import ./sample
 import ./storage { Saved }
+import ./strip
 import ./view
 
 // Designs laser fades for jeans. If there's no file DESIGN, it's made from a sample.
@@ -33,6 +34,7 @@ Options is cli.Cli { design as "DESIGN", out as "--out FOLDER" }
 // keys that are waiting and any export, which can take minutes on a large grid.
 const time_to_stop = 10m
 const save_interval = 500ms
+const changed_file_notice = "Not exported: the design's file has changed. Quit, and open it again."
 
 type Places { design: Path, out: Path }
 
@@ -59,8 +61,8 @@ claim before job.export(_, wash, denim) inside dialogs.confirm_export {
   ui.is_pressed(:char('y')) never returned true or dialogs.weak_warning(wash, denim) returned none
 }
 
-// **Nothing is overwritten.** A file is written only under a new name, in a new job, or by the save
-// that first checks for other people's changes.
+// **Nothing is overwritten.** A file is written only under a new name, in a new job or strip, or by
+// the save that first checks for other people's changes.
 claim never uses files except [
   files.read,
   io.make_folders,
@@ -108,13 +110,33 @@ fn export(places: Places, saved: Saved, wash: Design, denim: Denim) -> Text {
 
   {
     // Someone may have lowered the limit, or moved a rivet.
-    if saved.is_changed_by_others(places.design) {
-      return "Not exported: the design's file has changed. Quit, and open it again."
-    }
+    if saved.is_changed_by_others(places.design) { return changed_file_notice }
 
     done = "Exported to {job.export(places.out, wash, denim).display()}"
     if missing.lines(wash).is_empty() { return done }
     "{done}. Some shapes mark nothing: see report.txt."
+  } catch e {
+    "Not exported: {e}"
+  }
+}
+
+// Returns what to tell the designer.
+fn export_strip(places: Places, saved: Saved, shown: App) -> Text {
+  fabric = shown.fabric()
+  {
+    // Someone may have lowered the limit, or changed a swatch.
+    if saved.is_changed_by_others(places.design) { return changed_file_notice }
+    if fabric.swatches.is_empty() { return "Not exported: this fabric has no swatches." }
+
+    exported = strip.export(places.out, fabric, shown.design.laser.cell_mm)
+    done = if exported.is_durable {
+      "Exported to {exported.folder.display()}"
+    } else {
+      "The disk failed after writing {exported.folder.display()}, so a power cut may lose it"
+    }
+
+    if not strip.squares(fabric).any(square => square.is_held()) { return done }
+    "{done}. Some squares are held at the limit: see report.txt."
   } catch e {
     "Not exported: {e}"
   }
@@ -127,7 +149,11 @@ fn run_on_screen(places: Places, edit state: State) -> u8 {
       edit state,
       ui.Options { uses_mouse: false, uses_alt: false },
       (edit draft, edit provider) => with ui.View = edit provider {
-        view.show(edit draft.app, shown => export(places, draft.saved, shown.design, shown.denim))
+        view.show(
+          edit draft.app,
+          shown => export(places, draft.saved, shown.design, shown.denim),
+          shown => export_strip(places, draft.saved, shown),
+        )
         autosave(places, edit draft)
       },
     )

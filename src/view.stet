@@ -17,15 +17,15 @@ const anchor_mark = Glyph { ..landmark_mark, text: "◆" }
 const tip_mark = Glyph { ..cursor_mark, text: "•" }
 
 // This runs again after every key or timer, so it changes the state only inside a handler. `export`
-// exports the design, and returns what to tell the designer.
-pub fn show(edit state: App, export: fn(App) -> Text) {
+// exports a job, and `export_strip` a test strip. Each returns what to tell the designer.
+pub fn show(edit state: App, export: fn(App) -> Text, export_strip: fn(App) -> Text) {
   size_tabs(state)
   ui.row(height: :fill, gap: 1, () => {
     ui.canvas((edit frame) => draw_preview(edit frame, state))
     sidebar.show(state)
   })
 
-  keyboard.handle(edit state)
+  keyboard.handle(edit state, export_strip)
   if state.notice.is_empty() {
     ui.key_help()
   } else {

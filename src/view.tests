@@ -27,7 +27,9 @@ fn Tester.new(shapes: [Shape], size: (Int, Int) = (80, 24)) -> Tester {
 fn Tester.press(edit self, keys: Str) -> Text {
   @session.send_keys(keys)
   @session
-    .render((edit provider) => with ui.View = edit provider { show(edit @state, _ => "Sent.") })
+    .render((edit provider) => with ui.View = edit provider {
+      show(edit @state, _ => "Sent.", shown => "A strip of {shown.fabric().name}.")
+    })
     .text()
 }
 
@@ -283,6 +285,7 @@ test "the whole list of keys fits on a small terminal, and Esc closes it" {
   var tester = Tester.new([])
   screen = tester.press("?")
   expect keyboard.guide.all(((_, meaning)) => screen.contains(meaning))
+  expect screen.contains("a       export a test strip")
   expect screen.contains("A capital does the opposite")
   expect not tester.press("\x1b").contains("A capital")
 }
@@ -699,4 +702,17 @@ test "= is a step of its own, unless it changes nothing" {
   expect tester.press("gk==k").contains("Depth 105%")
   for depth in [100, 105, 100] { expect tester.press("u").contains("Depth {depth}%") }
   expect tester.press("u").contains("nothing to undo")
+}
+
+test "a exports a strip of the fabric shown at once, and leaves a held shape held" {
+  var tester = Tester.of(with_others(doll_design([flood(:front_left, 255)])))
+  expect tester.press("a").contains("A strip of Sample indigo")
+  expect tester.press("\tga").contains("A strip of raw.")
+  expect tester.state.held == 0 and tester.state.dialog is none
+}
+
+test "a does nothing while the list of keys or the export's question is open" {
+  var tester = Tester.new([])
+  _ = tester.press(each("?a", "ea"))
+  expect tester.state.notice.is_empty() and tester.state.dialog is not none
 }
