@@ -1,4 +1,4 @@
-"""Works out a job's grids and report from a design's file, slowly and without the program.
+"""Works out a job's or a strip's files from a design's file, slowly and without the program.
 
 It tries every shape on every cell, and uses exact numbers for all but a shape's profile.
 """
@@ -106,16 +106,20 @@ def totals(design, size):
     return [[total(*cell) if cell else None for cell in row] for row in cloth_cells(design, size)]
 
 
-@functools.cache
-def lightness(swatches, exposure):
+def shade(swatches, exposure):
     """Red, green and blue are each on the line between two swatches, and a half rounds up."""
     colors = {tested: bytes.fromhex(color[1:]) for tested, color in swatches}
     below = max(tested for tested in colors if tested <= exposure)
     above = min(tested for tested in colors if tested >= exposure)
     part = Fraction(exposure - below, above - below) if above > below else 0
-    red, green, blue = (
+    return bytes(
         math.floor(a + (b - a) * part + Fraction(1, 2)) for a, b in zip(colors[below], colors[above])
     )
+
+
+@functools.cache
+def lightness(swatches, exposure):
+    red, green, blue = shade(swatches, exposure)
     return 3 * red + 6 * green + blue
 
 
@@ -218,3 +222,30 @@ def report(design, totals_by_size, other=None):
         lines.append(f"{size['name']} {minutes} min {seconds:02} s {held:,} {unknown:,}")
     missing = missing_lines(design)
     return lines + [""] + missing if missing else lines
+
+
+def strip(fabric, cell_mm):
+    """Returns a test strip's grid as a file, and its report's lines. It paints square by square."""
+    side, gap = math.ceil(40 / cell_mm), math.ceil(10 / cell_mm)
+    limit = fabric["exposure_limit"]
+    swatches = sorted((swatch["exposure"], swatch["color"]) for swatch in fabric["swatches"])
+    painted, held, lines = {}, [], []
+    left = top = 0
+    for number, (tested, _) in enumerate(swatches, 1):
+        exposure = min(tested, limit)
+        painted.update({(left + x, top + y): exposure for x in range(side) for y in range(side)})
+        left, top = (left + side + gap, top) if number % 10 else (0, top + side + gap)
+        color = "#" + shade(swatches, exposure).hex() if exposure >= swatches[0][0] else "unknown"
+        lines.append(f"Square {number}: exposure {exposure}, shade {color}")
+        if tested > limit:
+            advice = f"so don't compare it with the swatch at {tested}"
+            held.append(f"Held at the limit: square {number}, {advice}.")
+    width, height = (max(axis) + 1 for axis in zip(*painted))
+    header = f"P5\n# Cells of {cell_mm} mm. 0 is laser off.\n{width} {height}\n255\n"
+    cells = bytes(painted.get((x, y), 0) for y in range(height) for x in range(width))
+    heading = [
+        f"Fabric: {fabric['name']}",
+        f"Exposure limit: {limit}",
+        f"Each cell is {cell_mm} mm square. 0 (black) is laser off.",
+    ]
+    return header.encode() + cells, heading + held + [""] + lines
