@@ -122,6 +122,21 @@ fn export(places: Places, saved: Saved, wash: Design, denim: Denim) -> Text {
 
 // Returns what to tell the designer.
 fn export_strip(places: Places, saved: Saved, shown: App) -> Text {
+  claim before strip.export(_, exported, cell_mm) {
+    exported == shown.design.fabric_of(shown.denim)
+      and cell_mm == shown.design.laser.cell_mm
+      and last Saved.is_changed_by_others returned false
+  }
+
+  // **A strip changes nothing else.** All that it writes is a new folder.
+  claim never uses files except [
+    files.read,
+    io.make_folders,
+    io.lock,
+    file_trees.save_tree_with,
+    export_folder.add_file,
+  ]
+
   fabric = shown.fabric()
   {
     // Someone may have lowered the limit, or changed a swatch.

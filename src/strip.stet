@@ -1,4 +1,5 @@
 // A test strip for a new roll: a square for each swatch, to mark on a plain offcut.
+import file_trees
 import io
 import ./bed { CellSize }
 import ./bitmap
@@ -28,6 +29,17 @@ pub data Exported { folder: Path, is_durable: Bool }
 pub fn export(out: Path, fabric: Fabric, cell_mm: CellSize) -> Exported {
   require not fabric.swatches.is_empty()
 
+  // A strip has that fabric's grid and report, and no other file.
+  claim before add_file(_, name, bytes) {
+    (name == "strip.pgm" and bytes == encode(squares(fabric), cell_mm))
+      or (name == "report.txt" and bytes == report(fabric, cell_mm).bytes)
+  }
+
+  claim never uses file_trees.TreeWriter.add_file except [add_file]
+  claim if succeeds and result.is_durable {
+    add_file(name: "strip.pgm") returned _ and add_file(name: "report.txt") returned _
+  }
+
   _turn = export_folder.take_turn(out)
   folder: Path = "{out}/strip-{storage.next_number(out, "strip-")}"
   export_folder.save_new(folder, (edit tree) => {
@@ -43,6 +55,27 @@ pub fn export(out: Path, fabric: Fabric, cell_mm: CellSize) -> Exported {
 }
 
 pub fn squares(fabric: Fabric) -> List<Square> {
+  // There's one for each swatch, in rising order.
+  claim result.size == fabric.swatches.size
+  claim every swatch in fabric.swatches {
+    any square in result { square.swatch_exposure == swatch.exposure }
+  }
+
+  claim every index in 1..result.size {
+    result[index - 1].swatch_exposure < result[index].swatch_exposure
+  }
+
+  // Each has its swatch's exposure unless that's over the limit, and the shade of what it has.
+  claim every square in result {
+    is_over = square.swatch_exposure > fabric.exposure_limit
+    square.is_held() == is_over
+      and square.exposure == (if is_over { fabric.exposure_limit } else { square.swatch_exposure })
+      and square.shade == fabric.shade(square.exposure)
+  }
+
+  // **The limit.** No square weakens the cloth.
+  claim every square in result { square.exposure <= fabric.exposure_limit }
+
   fabric.swatches.sorted_by(swatch => swatch.exposure).map(swatch => {
     exposure = min(swatch.exposure, fabric.exposure_limit)
     Square { swatch_exposure: swatch.exposure, exposure, shade: fabric.shade(exposure) }
@@ -53,23 +86,100 @@ pub fn squares(fabric: Fabric) -> List<Square> {
 fn encode(squares: [Square], cell_mm: CellSize) -> List<u8> {
   require not squares.is_empty()
 
+  // The grid ends where the rightmost square and the lowest do.
+  spec columns = place_of(min(squares.size, 10) - 1, cell_mm).right + 1
+  spec rows = place_of(squares.size - 1, cell_mm).bottom + 1
+  spec start = bitmap.header(columns, rows, cell_mm).size
+  claim result.size == start + columns * rows
+    and result[..start] == bitmap.header(columns, rows, cell_mm).bytes
+
+  // **Even squares.** Every cell of a square has its exposure, and every other cell is 0.
+  claim every row in 0..rows {
+    every column in 0..columns {
+      is_level_at(result[start + row * columns + column], squares, cell_mm, column, row)
+    }
+  }
+
+  // So no cell is stronger than the strongest square.
+  claim every byte in result[start..] { squares.any(square => byte <= square.exposure) }
+
   (side, gap) = (side_mm.ceil_div(cell_mm), gap_mm.ceil_div(cell_mm))
   width = min(squares.size, squares_per_row) * (side + gap) - gap
   height = squares.size.ceil_div(squares_per_row) * (side + gap) - gap
-  cells = List.filled_by(width * height, index => {
-    level_at(squares, side, gap, index % width, index / width)
-  })
-
-  concat([bitmap.header(width, height, cell_mm), cells])
+  prove (min(squares.size, 10) - 1) % 10 + 1 == min(squares.size, 10)
+  prove (squares.size - 1) / 10 + 1 == squares.size.ceil_div(10)
+  prove width == columns
+  prove height == rows
+  concat([bitmap.header(width, height, cell_mm), levels(squares, cell_mm, width, height)])
 }
 
-fn level_at(squares: [Square], side: Size, gap: Size, column: Size, row: Size) -> Level {
-  pitch = side + gap
+fn levels(squares: [Square], cell_mm: CellSize, width: Size, height: Size) -> List<Level> {
+  claim result.size == width * height
+  claim every row in 0..height {
+    every column in 0..width {
+      result[row * width + column] == level_at(squares, cell_mm, column, row)
+    }
+  }
+
+  List.filled_by(width * height, index => level_at(squares, cell_mm, index % width, index / width))
+}
+
+fn level_at(squares: [Square], cell_mm: CellSize, column: Size, row: Size) -> Level {
+  claim if column <= place_of(9, cell_mm).right {
+    is_level_at(result, squares, cell_mm, column, row)
+  }
+
+  side = side_mm.ceil_div(cell_mm)
+  pitch = side + gap_mm.ceil_div(cell_mm)
+  prove every index in 0..squares.size {
+    place_of(index, cell_mm).has(column, row)
+      == (column / pitch == index % 10
+        and column % pitch < side
+        and row / pitch == index / 10
+        and row % pitch < side)
+  } by {
+    is_in_run(column, index % 10, side, pitch)
+    is_in_run(row, index / 10, side, pitch)
+  }
+
   if column % pitch >= side or row % pitch >= side { return 0 }
 
   // The last row of squares may not be full.
-  square = squares.get(row / pitch * squares_per_row + column / pitch) else return 0
+  position = row / pitch * squares_per_row + column / pitch
+  square = squares.get(position) else return 0
+  prove if column / pitch < 10 { place_of(position, cell_mm).has(column, row) }
   square.exposure
+}
+
+// The first and last columns and rows of a square.
+spec data Place { left: Int, top: Int, right: Int, bottom: Int }
+
+spec fn place_of(index: Int, cell_mm: CellSize) -> Place {
+  (side, gap) = (40.ceil_div(cell_mm), 10.ceil_div(cell_mm))
+  (left, top) = (index % 10 * (side + gap), index / 10 * (side + gap))
+  Place { left, top, right: left + side - 1, bottom: top + side - 1 }
+}
+
+spec fn Place.has(self, column: Int, row: Int) -> Bool {
+  @left <= column <= @right and @top <= row <= @bottom
+}
+
+spec fn is_level_at(
+  level: Level,
+  squares: [Square],
+  cell_mm: CellSize,
+  column: Int,
+  row: Int,
+) -> Bool {
+  (every index, square in squares {
+    if place_of(index, cell_mm).has(column, row) { level == square.exposure }
+  }) and (level == 0 or any index in 0..squares.size { place_of(index, cell_mm).has(column, row) })
+}
+
+proof fn is_in_run(at: Int, run: Int, side: Int, pitch: Int) {
+  require at >= 0, 0 < side <= pitch
+
+  claim (run * pitch <= at < run * pitch + side) == (at / pitch == run and at % pitch < side)
 }
 
 fn report(fabric: Fabric, cell_mm: CellSize) -> Text {
