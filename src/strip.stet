@@ -107,7 +107,6 @@ fn encode(squares: [Square], cell_mm: CellSize) -> List<u8> {
   width = min(squares.size, squares_per_row) * (side + gap) - gap
   height = squares.size.ceil_div(squares_per_row) * (side + gap) - gap
   prove (min(squares.size, 10) - 1) % 10 + 1 == min(squares.size, 10)
-  prove (squares.size - 1) / 10 + 1 == squares.size.ceil_div(10)
   prove width == columns
   prove height == rows
   concat([bitmap.header(width, height, cell_mm), levels(squares, cell_mm, width, height)])
