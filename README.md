@@ -24,6 +24,7 @@ If `jeans.json` isn't there, it's made with sample jeans in five sizes and a sam
 | `n` `z` `v` | Show the next size, zoom in, or switch between the washed shade and the exposure, which needs no color |
 | `!` | Go to the highest exposure in any size |
 | `e` | Export every size on the fabric shown, and `y` to confirm. If a size is over the limit it takes `h`, to hold those cells at the limit. Page Down scrolls a long list of sizes |
+| `a` | Export a test strip for the fabric shown, at once |
 | `?` `q` | List the keys, and quit |
 
 A capital does the opposite, so `S` is less strength and `U` is redo.
@@ -42,7 +43,7 @@ A cell is **unmatched** if its shade on the master is unknown, and then the mast
 The previews, the sidebar, the tabs' flags and `!` are of the fabric shown, with matches in place of totals. On another fabric, `?` marks the unmatched cells. They're counted in the export's question, but only cells over the limit make it take `h`. A depth is saved and undone like a shape's setting, and undoing or redoing it shows its fabric.
 
 ## What's exported
-Each export makes a new folder, `exports/job-1`, `exports/job-2` and so on. To choose another place than `exports`, pass `--out FOLDER`. A job has:
+Each export with `e` makes a new folder, `exports/job-1`, `exports/job-2` and so on. To choose another place than `exports`, pass `--out FOLDER`. A job has:
 - A grid for each size, such as `W32.pgm`, or `raw.W32.pgm` on another fabric that's named `raw`. It's a binary PGM picture of the bed from its top left corner, with one byte for each cell. **0, which is black, means laser off,** so software that burns black hardest has to be set to invert it. A cell whose shapes add up to more than the limit is held at the limit.
 - `report.txt`, with each size's marking time and its counts of held and unknown cells. For another fabric, it also names the master and the depth, and counts unmatched cells in place of unknown ones. It ends with any shapes that are missing.
 - `design.json`, the whole design that it was made from, with all of its fabrics.
@@ -50,6 +51,15 @@ Each export makes a new folder, `exports/job-1`, `exports/job-2` and so on. To c
 That `design.json` is the job's **record**. The program refuses to open or create a file named `design.json` in a folder that has a `report.txt`: it says so, writes nothing and exits with 1. For a repeat order, copy the file elsewhere and work on the copy. A record is known only by those two names, so it's still refused after its folder is renamed or moved, but not once either file is renamed or the report is removed.
 
 A shape is **missing** from a size if its strength is above 0 and, taken alone and before the limit, it gives no exposure to any cell there. It may be off its panel, on a rivet or a label, or under another panel's outline. One marked cell is enough not to be missing, and that's judged on the master, whichever fabric is exported. The export's question and the report have a line for each size that misses any, such as `W30: no mark from shapes 7, 8`, with the sidebar's numbers. The notice after that export points to the report. You still answer with `y`, or `h` over the limit.
+
+## Test strips
+To check a new roll, press `a`, mark the strip on an offcut, wash it, and compare it with your swatches. It has an even square for each swatch of the fabric shown, at that swatch's exposure. Shapes, sizes, trims, matching and depth play no part.
+
+The squares go in rising order from the top left corner, ten to a row. A side is 40 mm and a gap is 10 mm, each rounded up to whole cells. Each strip gets a new folder beside the jobs, `exports/strip-1` and so on, which has:
+- `strip.pgm`, in the form of a size's grid, and just large enough for the squares.
+- `report.txt`, which names the fabric, and ends with each square's exposure and shade.
+
+**A swatch that's over the fabric's limit has its square held at the limit,** so that square can't be compared with it. The notice says so, and the report names the square. Whatever stops a job stops a strip too, and so does a fabric with no swatches.
 
 ## The design's file
 It's JSON. Nobody is to edit it while it's open, so quit first. Exposures run from 0 to 255. A point is `"x,y"`, in whole millimeters up to 3,000 from the bed's top left corner.
@@ -66,9 +76,14 @@ It's JSON. Nobody is to edit it while it's open, so quit first. Exposures run fr
 ## What's proved, and where each proof stops
 These hold for every design, on each of its fabrics. They don't say that the program never panics.
 
-**The export**
+**A job**
 - Proved: a job has a grid for every size, under that size's name, made with the design's own shapes and cell size, and the exported fabric's own limit. No cell in a grid's bytes is over the limit, and a cell is 0 if any part of a rivet or a label is in it. Every other cell on the cloth has its total exposure, or on another fabric its match, held at the limit. The master's grids are made without the other fabrics. A grid reaches as far as every outline. No edit changes the laser, the sizes, or anything of a fabric but its depth.
 - Only tested: which cells are on the cloth and on which panel, the header's text, how the files' names are spelled, that the bytes reach the disk, the marking time and the report's text.
+
+**Test strips**
+- Proved: a strip has one square for each swatch, in rising order, at that swatch's exposure or else held at the limit. In its grid's bytes, every cell of a square has that exposure, every other cell is 0, and none is over the limit. The squares' sizes and places, and the grid's size, are as "Test strips" says.
+- Proved: a strip is made with the fabric shown and the design's cell size, after a check has found the design's file unchanged. Its only files are its grid and its report. Exporting it writes nothing but the export folder and a new folder, which the file library is told not to put in the place of another.
+- Only tested: the text of the header, the report and the notice, that the report's numbers are the grid's, the folder's name, that it appears whole or not at all, and that `a` leaves the design, the held shape and undo as they were.
 
 **Shapes**
 - Proved: a cell's total is the sum of what each shape gives it, and reordering the shapes changes no cell. A shape changes no cell of another panel. In every size, its center is at its stretched offset from that size's landmark, to within a millimeter. It has its whole strength at that point, and no more anywhere. A cell is measured at its own center, so even the nearest one may get less. In two sizes with the same stretch, it gives the same exposure at the same offset from its center.
@@ -87,7 +102,7 @@ These hold for every design, on each of its fabrics. They don't say that the pro
 **Warnings**
 - Proved: a size's counts of cells over the limit and of unknown or unmatched cells are exact, and so is its peak. They and the preview's grid are never out of date, and are of the grid that an export would encode. Going to the peak finds the highest total or match of any size, if anything is marked.
 - Proved: the preview draws a `!` on every character that has a cell over the limit under it, and otherwise a `?` if it has an unknown or unmatched one. No marker or stitching hides them, and with no zoom the whole size is in view.
-- Proved: a design is exported only from the export's question, after a `y` if every size is within the limit of the fabric that's exported. Otherwise the question has its warning, and the answer has to be `h`. Typing `e` and `h` at once can still export before the question is drawn.
+- Proved: a job is exported only from the export's question, after a `y` if every size is within the limit of the fabric that's exported. Otherwise the question has its warning, and the answer has to be `h`. Typing `e` and `h` at once can still export before the question is drawn.
 - These proofs end at the calls to the terminal library. Only tested: the screen's layout and words, the flags on the tabs, the numbers as the sidebar and the question print them, and which key does what outside the question, `!` included.
 
 **Missing shapes**
@@ -102,4 +117,4 @@ These hold for every design, on each of its fabrics. They don't say that the pro
 
 **Checked as it runs:** the ranges of the design's numbers, that no two swatches share an exposure and no two sizes or other fabrics a name, and that matching has its swatches at 0, when the file is read. Before an export, the file is checked for other people's changes.
 
-`test/export.py` runs the built program. It compares every cell and every line of the report of two designs with `test/model.py`, which works them out separately, and checks the limit and the trims on the largest grid, on the master and on another fabric. It also tries to open a job's record from several folders. `test/other_fabrics.py` makes the same comparison for 24 jobs on drawn fabrics, half of them after `=`.
+`test/export.py` runs the built program. It compares every cell and every line of the report of two designs with `test/model.py`, which works them out separately, and checks the limit and the trims on the largest grid, on the master and on another fabric. It also tries to open a job's record from several folders. `test/other_fabrics.py` makes the same comparison for 24 jobs on drawn fabrics, half of them after `=`, and `test/strips.py` for 19 strips, up to the largest.
