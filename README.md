@@ -74,16 +74,23 @@ It's JSON. Nobody is to edit it while it's open, so quit first. Exposures run fr
 | `trims` | `{"kind": "rivet", "center": "180,68", "radius": 6}` or `{"kind": "label", "corner": "830,22", "opposite": "910,72"}` |
 
 ## What's proved, and where each proof stops
-These hold for every design, on each of its fabrics. They don't say that the program never panics.
+These hold for every design, on each of its fabrics. They share these gaps:
+- They don't say that the program never panics.
+- They say what an export has if it's made. That it's made when you ask, and reaches the disk with just those files and bytes, whole or not at all, is only tested.
+- They say what's handed to the terminal library to draw, and not that you see it. If you type `e` and its answer at once, the job can be exported before the question shows its warning, its counts or its missing shapes.
+
+**Every export**
+- Proved: a job or a strip is exported only after a check for other people's changes to the design's file has passed.
+- Only tested: the check itself. It's made once, before any wait for another designer's export, which can last 30 seconds. A change after it, even to the limit, doesn't stop the export.
 
 **A job**
 - Proved: a job has a grid for every size, under that size's name, made with the design's own shapes and cell size, and the exported fabric's own limit. No cell in a grid's bytes is over the limit, and a cell is 0 if any part of a rivet or a label is in it. Every other cell on the cloth has its total exposure, or on another fabric its match, held at the limit. The master's grids are made without the other fabrics. A grid reaches as far as every outline. No edit changes the laser, the sizes, or anything of a fabric but its depth.
-- Only tested: which cells are on the cloth and on which panel, the header's text, how the files' names are spelled, that the bytes reach the disk, the marking time and the report's text.
+- Only tested: which cells are on the cloth and on which panel, the header's text, how the files' names are spelled, the marking time and the report's text.
 
 **Test strips**
 - Proved: a strip has one square for each swatch, in rising order, at that swatch's exposure or else held at the limit. In its grid's bytes, every cell of a square has that exposure, every other cell is 0, and none is over the limit. The squares' sizes and places, and the grid's size, are as "Test strips" says.
-- Proved: a strip is made with the fabric shown and the design's cell size, after a check has found the design's file unchanged. Its only files are its grid and its report. Exporting it writes nothing but the export folder and a new folder, which the file library is told not to put in the place of another.
-- Only tested: the text of the header, the report and the notice, that the report's numbers are the grid's, the folder's name, that it appears whole or not at all, and that `a` leaves the design, the held shape and undo as they were.
+- Proved: a strip is made with the fabric shown and the design's cell size. Exporting it never replaces or removes a file or a folder.
+- Only tested: the text of the header, the report and the notice, that the report's numbers are the grid's, that it adds just one folder, that folder's name and place, and that `a` leaves the design, the held shape and undo as they were.
 
 **Shapes**
 - Proved: a cell's total is the sum of what each shape gives it, and reordering the shapes changes no cell. A shape changes no cell of another panel. In every size, its center is at its stretched offset from that size's landmark, to within a millimeter. It has its whole strength at that point, and no more anywhere. A cell is measured at its own center, so even the nearest one may get less. In two sizes with the same stretch, it gives the same exposure at the same offset from its center.
@@ -95,24 +102,24 @@ These hold for every design, on each of its fabrics. They don't say that the pro
 
 **Matching**
 - Proved: every total's match, and whether it's unmatched, are as "Other fabrics" says. Cloth that wasn't painted gets 0 and isn't unmatched, and no match is beyond that fabric's swatches.
-- Proved: a size's counts on another fabric are exactly of the cells that are held and of those that are unmatched. A cell that's in neither count has the least exposure that reaches its aim. The table that's made from every size's counts is passed to the terminal library before an answer is taken.
+- Proved: a size's counts on another fabric are exactly of the cells that are held and of those that are unmatched. A cell that's in neither count has the least exposure that reaches its aim. The export's question has a table that's made from every size's counts.
 - Proved: the search behind `=` finds the greatest depth from 10 to 100 that fits every size, and finds none only if none fits.
 - Only tested: the table's text, that `=` sets the depth that was found, what `g`, `G`, `k` and `K` do, and that the master's report doesn't depend on the other fabrics.
 
 **Warnings**
 - Proved: a size's counts of cells over the limit and of unknown or unmatched cells are exact, and so is its peak. They and the preview's grid are never out of date, and are of the grid that an export would encode. Going to the peak finds the highest total or match of any size, if anything is marked.
 - Proved: the preview draws a `!` on every character that has a cell over the limit under it, and otherwise a `?` if it has an unknown or unmatched one. No marker or stitching hides them, and with no zoom the whole size is in view.
-- Proved: a job is exported only from the export's question, after a `y` if every size is within the limit of the fabric that's exported. Otherwise the question has its warning, and the answer has to be `h`. Typing `e` and `h` at once can still export before the question is drawn.
-- These proofs end at the calls to the terminal library. Only tested: the screen's layout and words, the flags on the tabs, the numbers as the sidebar and the question print them, and which key does what outside the question, `!` included.
+- Proved: a job is exported only from the export's question, after a `y` if every size is within the limit of the fabric that's exported. Otherwise the question has its warning, and the answer has to be `h`.
+- Only tested: the screen's layout and words, the flags on the tabs, the numbers as the sidebar and the question print them, and which key does what outside the question, `!` included.
 
 **Missing shapes**
-- Proved: the numbers that are found for a size are those of every shape that's missing from it and of no other, in rising order. A size gets a line exactly when it has any. The question's lines are never out of date, and are all passed to the terminal library before an answer is taken.
-- Only tested: the lines' words and their order, that they can be read on the screen, and that the report and the notice have them.
+- Proved: every shape that's missing from a size is found, in rising order, and no other is. The export's question has a line for each size that misses any, and those lines are never out of date.
+- Only tested: that a line prints the shapes that were found, the lines' order, that they can be read on the screen, and that the report and the notice have them.
 
 **Saving**
-- Proved: the only call that replaces a file is the design's save, which tells the file library to go ahead only if the file has what this run last read or wrote. Work counts as saved only once a save has succeeded. When the screen ends, the program saves the design as you left it and, if you changed its shapes or a depth, finds them in the file. Or else it tries to rescue that design, and returns 1.
+- Proved: only the design's save replaces a file, and only after a check that the file has what this run last read or wrote. Work counts as saved only once a save has succeeded. When the screen ends, the program saves the design as you left it and checks that any shapes or depths that you changed are in the file. If either fails, it tries to rescue the design, by saving a copy or else printing it, and exits with 1.
 - Proved: a design's file is opened or made only after the check for a job's record has passed for that path. The check itself is only tested, and so is that saves go to the same path. It's made once, at the start.
-- Only tested: reading the design, saving as you go or after a signal, that a rescue succeeds and isn't made without need, and undo. Saves and exports are tested against crashes, a failing disk and other copies of the program.
+- Only tested: writing the design as JSON and reading it back, saving as you go or after a signal, that a rescue succeeds and isn't made without need, and undo. Saves and exports are tested against crashes, a failing disk and other copies of the program.
 - Neither: the file is compared just before it's replaced. If another program, such as an editor, writes in that instant, its change may be lost.
 
 **Checked as it runs:** the ranges of the design's numbers, that no two swatches share an exposure and no two sizes or other fabrics a name, and that matching has its swatches at 0, when the file is read. Before an export, the file is checked for other people's changes.
