@@ -38,3 +38,33 @@ I saw each of these. They follow from a gap or a rule that README.md or NOTES.md
 - **A strip's number can be used twice.** Move `strip-2` out of the export folder, and the next is `strip-2` again. No report has a date or a roll to tell them apart.
 - **A job isn't always safe from change.** With its `report.txt` renamed, its `design.json` opens and is saved over. With `--out exports/job-1`, a strip goes inside that job.
 - **A strip can be wider than the bed,** but only with huge cells: the sample's is 3,600 mm with `cell_mm` at 400.
+
+## 2027-01-08, second review, at d956d9a
+I ran the built program in a terminal, looking where the review above didn't, and found two more bugs. Neither loses work, or gives a wrong grid for the design as it's saved. The code hasn't changed since that review, so its four bugs stand.
+
+**What I tried**
+- The screen, against `test/model.py`. At 72 points in 12 sessions of 480 random keys, the sidebar's counts, time, exposure and shade agreed, and so did the tabs' flags. So did the preview's cloth colors, on the master and three other fabrics, at two window sizes.
+- Undoing and redoing each of those sessions whole, which gave back the first design and the last. A copy of each one's job record exported the same job, byte for byte.
+- Keys under both dialogs, scrolling and reopening the question, a paste, Turkish and function keys, a held key, Ctrl-Z, and windows from 1 by 1 to 500 by 200.
+- 1,050 files, each with one value changed, dropped, added or repeated, and 25 odd command lines, many of them ways to reach a job's record. Nothing panicked, and the record never changed.
+- Two copies editing one design, a file moved away and back, and a rescue after the terminal closed.
+- 30 sizes with 3,300 points in each outline. Opening, the question and the export each took under a second.
+
+### Bugs, worst first
+1. **`m` doesn't mirror a shape if the jeans lie sideways on the bed.**
+   - Input: make a design with `--blank`, and quit. Swap x and y in every point, by `sed -E -i 's/"([0-9]+),([0-9]+)"/"\2,\1"/g' d.json`, so that the waist is at the left. Open it, and press Shift-Right, Shift-Down, `c` and `m`.
+   - Right: the crease is at 678,492, and W32's front legs are mirror images about y = 288, so its twin is at 678,84. NOTES.md asks only that the legs "lie as mirror images on the bed", as these do. Nothing says that the waist must be at the top.
+   - Seen: the twin is at 578,184. One crease is 50 mm below the knee and toward the outer seam, and the other is 50 mm above it and toward the inner seam. `e` and `y` export them so, with no warning. On the upright sample, the two legs' grids are exact mirror images.
+2. **A key that's pressed during an export wipes out the notice that it failed.**
+   - Input: in the sample, stand in for another designer's long export by `mkdir exports; flock exports sleep 60 &`. Press `e`, and then `y`. The question stays on the screen with no sign of work, so press `y` again after 3 s.
+   - Right: once the wait ends, `Not exported:` and the reason can be read, as they can without the second `y`. A key that was pressed 27 s before a notice appeared doesn't mean that it was read.
+   - Seen: `Not exported: "exports/": it's busy` shows for 3 ms. Then the question is gone, the screen is as usual, and there's no job. A strip does the same, with `a` and then Down. With `q` as the second key, the program prints nothing and exits with 0.
+   - It needs no lock to lose a notice. With 30 sizes in 1 mm cells, a second `y` after 0.4 s leaves `Exported to exports/job-1` up for 13 ms.
+
+### For the owner to decide
+I saw each of these. They follow from a rule that README.md or NOTES.md gives, or no rule covers them.
+- **A rivet that's nowhere near the cloth is accepted.** I mistyped W28's `344,68` as `344,1680`, which is 630 mm beyond the hem, and painted a patch at the waist. The job had no warning, and gave 96 to the rivet's real place.
+- **A shape that's carried within its panel keeps its first landmark.** A crease that's added at the knee and carried up to the pocket is 8 mm below the pocket's landmark in W32, but 1 mm below it in W28 and 20 mm in W36. The sidebar does say `tied to knee`.
+- **Mirroring a shape that has a twin adds a second twin.** In the sample, Tab, Tab and `m` put two knee patches on the right leg and one on the left. So changing one leg and mirroring it again doubles the other.
+- **Without true color, shades are wrong, and the screen doesn't say so.** With `TERM=xterm-256color` and no `COLORTERM`, the scale's four darkest indigos are drawn as plain grays.
+- **One `u` can go back past an export.** I moved a shape, changed size, moved it, exported and moved it again. One `u` undid all of the moves, so undo can't reach the design that was exported. The job's record has it.
