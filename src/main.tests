@@ -797,3 +797,36 @@ test "two strips and a job at once take turns, and each gets a folder of its own
     expect files_in_strip(1) == 2 and files_in_strip(2) == 2 and files_in_job(1) == 4
   })
 }
+
+// Returns the sample's file, with W28's rivet at 344,68 moved to this center.
+fn with_rivet(center: Str) -> Text { sample.wash().to_json().replace(`"344,68"`, "\"{center}\"") }
+
+// Returns the sample's file, with these corners for W32's label.
+fn with_label(corner: Str, opposite: Str) -> Text {
+  sample.wash().to_json().replace(`"957,22"`, "\"{corner}\"").replace(`"1037,72"`, "\"{opposite}\"")
+}
+
+test "a file with a trim that's off the cloth is refused, and left alone" with scenarios {
+  (text, size, place) = each(
+    (with_rivet("344,1680"), "W28", "344,1680"),
+    (with_rivet("344,13"), "W28", "344,13"),
+    (with_label("957,0", "1037,19"), "W32", "957,0"),
+  )
+
+  with_design([], () => {
+    write_file("jeans.json", text)
+    before = every_file()
+    result = run_command("jeans.json")
+    expect result.exit_code == 1 and every_file() == before
+    for part in ["isn't a valid design", size, place] { expect result.stderr.contains(part) }
+  })
+}
+
+test "a file opens if a trim only touches an outline, or has no corner on the cloth"
+    with scenarios {
+  text = each(with_rivet("344,14"), with_label("957,0", "1037,20"), with_label("0,700", "1200,710"))
+  with_design([], () => {
+    write_file("jeans.json", text)
+    expect text != sample.wash().to_json() and quit(launch("jeans.json")) == 0
+  })
+}
