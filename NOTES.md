@@ -18,6 +18,7 @@
 12. The master's grids and report are the same, byte for byte, whatever other fabrics there are.
 13. Every cell of a test strip's square has the exposure that the report gives for it, and every other cell is 0.
 14. Exporting a strip never changes my design, or an earlier job or strip.
+15. No design opens with a rivet or a label that's wholly off the cloth.
 
 ## Other rules
 - A shape marks only its own panel. One that's carried onto another panel is tied to the nearest landmark there.

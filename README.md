@@ -73,6 +73,8 @@ It's JSON. Nobody is to edit it while it's open, so quit first. Exposures run fr
 | `sizes` | Each has a `name`, a `grade` that stretches shapes `across` and `down` by 50 to 200 percent, its `trims`, and four panels. A panel has an `outline`, six `landmarks`, and any `stitching` to draw |
 | `trims` | `{"kind": "rivet", "center": "180,68", "radius": 6}` or `{"kind": "label", "corner": "830,22", "opposite": "910,72"}` |
 
+The file is refused if a rivet or a label has no part on any panel of its size, and the message says which it is. Touching an outline is enough. **A trim that's mistyped onto other cloth isn't caught,** and then the laser can fire on its real place.
+
 ## What's proved, and where each proof stops
 These hold for every design, on each of its fabrics. They share these gaps:
 - They don't say that the program never panics.
@@ -122,6 +124,6 @@ These hold for every design, on each of its fabrics. They share these gaps:
 - Only tested: writing the design as JSON and reading it back, saving as you go or after a signal, that a rescue succeeds and isn't made without need, and undo. Saves and exports are tested against crashes, a failing disk and other copies of the program.
 - Neither: the file is compared just before it's replaced. If another program, such as an editor, writes in that instant, its change may be lost.
 
-**Checked as it runs:** the ranges of the design's numbers, that no two swatches share an exposure and no two sizes or other fabrics a name, and that matching has its swatches at 0, when the file is read. Before an export, the file is checked for other people's changes.
+**Checked as it runs:** the ranges of the design's numbers, that no two swatches share an exposure and no two sizes or other fabrics a name, that matching has its swatches at 0, and that no trim is wholly off the cloth, when the file is read. Working out whether a trim is on the cloth is only tested. Before an export, the file is checked for other people's changes.
 
 `test/export.py` runs the built program. It compares every cell and every line of the report of two designs with `test/model.py`, which works them out separately, and checks the limit and the trims on the largest grid, on the master and on another fabric. It also tries to open a job's record from several folders. `test/other_fabrics.py` makes the same comparison for 24 jobs on drawn fabrics, half of them after `=`, and `test/strips.py` for 19 strips, up to the largest.

@@ -57,3 +57,52 @@ pub fn stretches_inside(outline: [Point], y: F64) -> List<(F64, F64)> {
   crossings.sort_by(x => x)
   List.filled_by(crossings.size / 2, pair => (crossings[2 * pair], crossings[2 * pair + 1]))
 }
+
+fn is_inside(outline: [Point], point: Point) -> Bool {
+  stretches_inside(outline, F64(point.y)).any(((from, to)) => from <= F64(point.x) < to)
+}
+
+fn edges(outline: [Point]) -> List<(Point, Point)> {
+  List.filled_by(outline.size, index => (outline[index], outline[(index + 1) % outline.size]))
+}
+
+// This is 0 for a point that's inside the closed outline, or on it. It's rounded only once, so
+// distances that are equal come out equal.
+pub fn Point.squared_distance_outside(self, outline: [Point]) -> F64 {
+  if is_inside(outline, self) { return 0.0 }
+  var least = F64.infinity()
+  for (a, b) in edges(outline) { least = min(least, @squared_distance_to_edge(a, b)) }
+  least
+}
+
+fn Point.squared_distance_to_edge(self, a: Point, b: Point) -> F64 {
+  along = (@x - a.x) * (b.x - a.x) + (@y - a.y) * (b.y - a.y)
+  if along <= 0 { return F64(@squared_distance(a)) }
+  if along >= a.squared_distance(b) { return F64(@squared_distance(b)) }
+  F64(@side_of(a, b) * @side_of(a, b)) / F64(a.squared_distance(b))
+}
+
+// Returns the point's distance from the line through `a` and `b`, times the distance between those.
+// Its sign says which side of the line the point is on.
+fn Point.side_of(self, a: Point, b: Point) -> Int {
+  (b.x - a.x) * (@y - a.y) - (b.y - a.y) * (@x - a.x)
+}
+
+// Says whether any part of a rectangle is inside a closed outline, or on it.
+pub fn rectangle_meets(outline: [Point], corner: Point, opposite: Point) -> Bool {
+  corners = [corner, opposite, Point { ..corner, x: opposite.x }, Point { ..corner, y: opposite.y }]
+
+  // An edge misses it only if they're apart across or down, or all of it is on one side of the
+  // edge.
+  is_inside(outline, corner) or edges(outline).any(((a, b)) => {
+    spans_meet((a.x, b.x), (corner.x, opposite.x))
+      and spans_meet((a.y, b.y), (corner.y, opposite.y))
+      and corners.any(point => point.side_of(a, b) <= 0)
+      and corners.any(point => point.side_of(a, b) >= 0)
+  })
+}
+
+// A span's ends may be in either order.
+fn spans_meet(a: (Mm, Mm), b: (Mm, Mm)) -> Bool {
+  min(a.0, a.1) <= max(b.0, b.1) and min(b.0, b.1) <= max(a.0, a.1)
+}

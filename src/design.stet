@@ -1,7 +1,7 @@
 // Everything that goes into one wash: the cloth, the machine, the shapes and the sizes.
 import json { Json }
 import ./fabric { Fabric, OtherFabric }
-import ./garment { Garment }
+import ./garment { Garment, SizeName, Trim }
 import ./grid { Grid }
 import ./laser { Laser }
 import ./matching { Matches }
@@ -36,8 +36,31 @@ pub Design is Json {
 
 pub fn Design.to_json(self) -> Text { json.pretty(json.encode(self)) + "\n" }
 
-// The file is edited by hand too, so a misspelled or repeated name is refused.
-pub fn Design.from_json(bytes: [u8]) -> Design { json.decode_strict<Design>(bytes) }
+// A trim that's wholly off the cloth was mistyped, and the laser would fire on its real place.
+pub type StrayTrim { size: SizeName, trim: Trim }
+
+pub StrayTrim is Shown {
+  fn text(self) -> LogLine {
+    match @trim {
+      :rivet(rivet) => "in {@size}, the rivet at {rivet.center} is off the cloth"
+      :label(label) =>
+        "in {@size}, the label from {label.corner} to {label.opposite} is off the cloth"
+    }
+  }
+}
+
+// The file is edited by hand too, so a misspelled or repeated name is refused, and so is a stray
+// trim. That isn't left to a `where`, whose message couldn't name the trim.
+pub fn Design.from_json(bytes: [u8]) -> Design {
+  wash = json.decode_strict<Design>(bytes)
+  for jeans in wash.sizes {
+    for trim in jeans.trims {
+      if not jeans.has_cloth_under(trim) { fail StrayTrim { size: jeans.name, trim } }
+    }
+  }
+
+  wash
+}
 
 // One of a design's fabrics: the master, or the one at this position in `other_fabrics`.
 pub type Denim = master | other(Size)

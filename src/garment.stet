@@ -135,6 +135,18 @@ pub fn Garment.panel_at(self, point: Point) -> Panel? {
   @section(F64(point.y)).panel_at(F64(point.x))
 }
 
+// Says whether any part of the trim is on a panel, or on its edge.
+pub fn Garment.has_cloth_under(self, trim: Trim) -> Bool {
+  Panel.all.any(panel => {
+    outline = @piece(panel).outline
+    match trim {
+      :rivet(Rivet { center, radius }) =>
+        center.squared_distance_outside(outline) <= F64(radius * radius)
+      :label(Label { corner, opposite }) => bed.rectangle_meets(outline, corner, opposite)
+    }
+  })
+}
+
 pub spec fn Trim.covers(self, point: Point) -> Bool {
   match self {
     :rivet(Rivet { center, radius }) => (point.x - center.x) * (point.x - center.x)

@@ -229,6 +229,8 @@ fn main() -> u8 {
       io.Error(problem) => io.report(1, "denimfade: {problem}")
       json.Error(problem) =>
         io.report(1, "denimfade: {places.design} isn't a valid design: {problem}")
+      design.StrayTrim(problem) =>
+        io.report(1, "denimfade: {places.design} isn't a valid design: {problem}")
     }
   }
 
