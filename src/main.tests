@@ -6,10 +6,14 @@ import server/scenarios {
   HostProcess, becomes_true, main_host, power_loss, read_file, read_file_bytes, remove_file,
   run_command, set_disk_fault, start_command, wait, write_file,
 }
+import ./bed { Point }
 import ./bitmap
 import ./fabric { Fabric, OtherFabric }
 import ./fixtures { doll_design, flood, other_fabric, sample_with, waistband_crease, with_others }
 import ./shape { Shape }
+
+const shift_down = "\x1b[1;2B"
+const shift_right = "\x1b[1;2C"
 
 fn with_design(shapes: [Shape], scene: fn()) {
   text = doll_design(shapes).to_json()
@@ -828,5 +832,31 @@ test "a file opens if a trim only touches an outline, or has no corner on the cl
   with_design([], () => {
     write_file("jeans.json", text)
     expect text != sample.wash().to_json() and quit(launch("jeans.json")) == 0
+  })
+}
+
+// Swaps x and y in every point of a design's file.
+fn laid_sideways(file: Str) -> Text {
+  parts = file.split('"').map(part => {
+    if Point.read(part) is some(point) { "{point.y},{point.x}" } else { Text(part) }
+  })
+
+  parts.join("\"")
+}
+
+test "on jeans that lie sideways, m gives the other leg a mirror image" with scenarios {
+  with_design([], () => {
+    write_file("jeans.json", laid_sideways(Design { ..sample.wash(), shapes: [] }.to_json()))
+    program = launch("jeans.json")
+    press(program, "{shift_right}{shift_down}crrrbbb", "1/1 crease, front left")
+    expect screen(program).contains("At 678,492 mm")
+    press(program, "m", "2/2 crease, front right")
+    expect screen(program).contains("At 678,84 mm")
+
+    press(program, "ey", "Exported to exports/job-1")
+    file = job_file(1, "W32.pgm")
+    cells = file.cut_bytes("\n545 564\n255\n").1 else panic("it's 545 cells wide")
+    rows = cells.chunks(545).list()
+    expect rows[..288] == rows[..288].reversed() and rows[42].max() != 0
   })
 }
