@@ -1,4 +1,4 @@
-import ./fixtures { doll_design, flood }
+import ./fixtures { Sketch, doll_design, flood }
 import ./garment { Grade, Panel }
 
 // A generated shape is seldom in view, so this also tries it near its landmark.
@@ -74,4 +74,52 @@ test "a landmark that's too far for an offset is refused" {
   state.step_held(1)
   state.step_landmark(-1)
   expect state.design.shapes == [distant] and state.notice.contains("thigh is too far")
+}
+
+// These are few, so that there are many ties.
+type Reach = Int where -3 <= it <= 3
+
+test "a twin is flipped top to bottom if its leg lies across the bed, and else left to right" (
+  sketch: Sketch,
+  grade: Grade,
+  across: Reach,
+  down: Reach,
+) {
+  shape = sketch.shape()
+  var wash = doll_design([shape])
+  wash.laser.cell_mm = 30
+
+  // Only the held shape's panel is turned, and only in the size that's shown.
+  edit shown = wash.sizes[1]
+  shown.grade = grade
+  edit turned = match shape.panel {
+    :front_right => shown.front_right
+    :front_left => shown.front_left
+    :back_left => shown.back_left
+    :back_right => shown.back_right
+  }
+
+  turned.landmarks.waist = Point { x: 30, y: 30 }
+  turned.landmarks.hem = Point { x: 30 + across, y: 30 + down }
+  var state = App.new(wash)
+  state.step_held(1)
+  state.mirror()
+  [first, twin] = state.design.shapes else panic("m adds one shape")
+  expect first == shape and twin.panel == garment.twin(shape.panel)
+
+  (flip_x, flip_y) = if across.abs() > down.abs() { (1.0, -1.0) } else { (-1.0, 1.0) }
+  for column in -60..=60 by 3 {
+    for row in -60..=60 by 3 {
+      // On a hard edge itself, rounding decides which side a place is on, so these are off it.
+      (x, y) = (F64(column) + 0.31831, F64(row) + 0.57722)
+      difference = state.exposure_from_landmark(shape, x, y)
+        - state.exposure_from_landmark(twin, flip_x * x, flip_y * y)
+      expect difference.abs() <= 1  // The sines may round differently.
+    }
+  }
+}
+
+fn App.exposure_from_landmark(self, shape: Shape, right: F64, down: F64) -> Int {
+  anchor = @jeans().landmark(shape.panel, shape.landmark)
+  shape.stamp(@jeans(), 1).exposure(shape.panel, F64(anchor.x) + right, F64(anchor.y) + down)
 }
