@@ -27,7 +27,7 @@
 - A cell gets the exposure at its center. A shape's length and width are each raised, if need be, to two cells at the size's lesser stretch, and it keeps its full strength. The file keeps the numbers as they were painted.
 - Exposures add in a straight line: two shapes of 60 give the shade of a swatch at 120.
 - A cell that only touches the edge of a rivet or a label is 0 too.
-- Left and right are the wearer's. Mirroring takes the two legs to lie as mirror images on the bed.
+- Left and right are the wearer's. Mirroring takes the two legs to lie as mirror images on the bed. A twin's rotation is the opposite of its shape's, and so is its bend if it was flipped top to bottom.
 - The shade of a cell that's held at the limit is that of the limit. Between two swatches, red, green and blue are each interpolated in a straight line.
 - With no swatch at exposure 0, even unmarked cloth has an unknown shade, and a design that has other fabrics is refused. Two swatches with one exposure are refused.
 - A cell that's held on the master is matched as it's held, and the other fabric gives no warning for that.

@@ -29,6 +29,8 @@ If `jeans.json` isn't there, it's made with sample jeans in five sizes and a sam
 
 A capital does the opposite, so `S` is less strength and `U` is redo.
 
+`m` flips a shape left to right about its landmark. If the waist and hem landmarks of its panel are farther apart across than down in the size shown, it flips it top to bottom instead. **Legs that are laid at a slant aren't mirrored truly.**
+
 A shape is marked at least two cells long and wide, which is about 4 mm in the sample. For finer creases, lower `cell_mm`.
 
 In the preview, a red `!` is a spot over the fabric's limit, and a purple `?` is a shade beyond your swatches. A size with a spot over the limit has a `!` on its tab. Rivets and labels are copper, and landmarks are green.

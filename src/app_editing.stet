@@ -25,7 +25,7 @@ pub fn App.duplicate(edit self) {
 }
 
 pub fn App.mirror(edit self) {
-  if @held_shape() is some(held) { @append(held.mirrored()) }
+  if @held_shape() is some(held) { @append(held.mirrored(@jeans().orientation(held.panel))) }
 }
 
 fn App.append(edit self, added: Shape) {

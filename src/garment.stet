@@ -99,6 +99,14 @@ pub fn Garment.nearest_landmark(self, panel: Panel, point: Point) -> Landmark {
     else panic("there are landmarks")
 }
 
+// Which way a leg lies on the bed. An upright one may have its waist at the top or the bottom.
+pub type Orientation = upright | sideways
+
+pub fn Garment.orientation(self, panel: Panel) -> Orientation {
+  (waist, hem) = (@landmark(panel, :waist), @landmark(panel, :hem))
+  if (hem.x - waist.x).abs() > (hem.y - waist.y).abs() { :sideways } else { :upright }
+}
+
 // Returns the bottom right corner of the part of the bed that the garment takes up.
 pub fn Garment.far_corner(self) -> Point {
   // No outline goes beyond it, so a grid leaves out no cloth.

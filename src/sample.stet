@@ -11,7 +11,7 @@ import ./shape { Shape }
 
 pub fn wash() -> Design {
   left_leg = front_fades() + back_fades()
-  shapes = left_leg + left_leg.map(shape => shape.mirrored())
+  shapes = left_leg + left_leg.map(shape => shape.mirrored(:upright))
   Design { fabric: indigo(), laser: machine(), shapes, sizes: sizes() }
 }
 

@@ -1,7 +1,7 @@
 // The creases and patches that a designer paints, and where they land in each size.
 import ./bed { CellSize, Point }
 import ./fabric { Level }
-import ./garment { Garment, Grade, Landmark, Panel }
+import ./garment { Garment, Grade, Landmark, Orientation, Panel }
 
 pub type Kind = crease | patch
 
@@ -73,8 +73,12 @@ fn unstretched(distance: Int, stretch: garment.Stretch) -> Offset? {
 }
 
 // Returns the shape's mirror image on the other leg.
-pub fn Shape.mirrored(self) -> Shape {
-  Shape { ..self, panel: garment.twin(@panel), across: -@across, angle: (360 - @angle) % 360 }
+pub fn Shape.mirrored(self, legs: Orientation) -> Shape {
+  twin = Shape { ..self, panel: garment.twin(@panel), angle: (360 - @angle) % 360 }
+  match legs {
+    :upright => Shape { ..twin, across: -@across }
+    :sideways => Shape { ..twin, down: -@down, bend: -@bend }
+  }
 }
 
 // A shape as it lands on the bed in one size.

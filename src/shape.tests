@@ -103,12 +103,12 @@ test "a mirror image lies the other way on the other leg" (angle: Degrees, acros
   shape = Shape { ..patch, angle, across, bend: 15 }
   jeans = sample.sizes()[2]
   fly = jeans.front_left.outline[0].x
-  expect shape.center(jeans).0 - fly == fly - shape.mirrored().center(jeans).0
+  expect shape.center(jeans).0 - fly == fly - shape.mirrored(:upright).center(jeans).0
   for (right, down) in [(20, 10), (-30, 5), (10, -25)] {
     difference =
-      Int(exposure_near(shape, right, down)) - exposure_near(shape.mirrored(), -right, down)
+      Int(exposure_near(shape, right, down)) - exposure_near(shape.mirrored(:upright), -right, down)
     expect difference.abs() <= 1  // The sines may round differently.
   }
 
-  expect shape.mirrored().mirrored() == shape
+  expect shape.mirrored(:upright).mirrored(:upright) == shape
 }
