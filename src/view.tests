@@ -15,6 +15,7 @@ const left = "\x1b[D"
 const right = "\x1b[C"
 const shift_left = "\x1b[1;2D"
 const up = "\x1b[A"
+const down = "\x1b[B"
 const page_down = "\x1b[6~"
 
 type Tester { state: App, session: ui.Session }
@@ -715,4 +716,33 @@ test "a does nothing while the list of keys or the export's question is open" {
   var tester = Tester.new([])
   _ = tester.press(each("?a", "ea"))
   expect tester.state.notice.is_empty() and tester.state.dialog is not none
+}
+
+fn Tester.blank() -> Tester { Tester.of(design.Design { ..sample.wash(), shapes: [] }) }
+
+fn Tester.at_fly() -> Tester {
+  var tester = Tester.blank()
+  expect tester.press(up.repeat(48) + left.repeat(15) + "zz" + left.repeat(2))
+    .contains("At 288,148")
+  tester
+}
+
+test "a patch that's moved down the fly stays on its leg, until it's moved across" {
+  var tester = Tester.at_fly()
+  screen = tester.press("pm" + down)
+  expect screen.contains("At 288,150 mm") and screen.contains("2/2 patch, front right")
+  expect screen.contains("Peak 60,")
+  expect tester.press(right).contains("At 290,150 mm") and tester.held().panel is :front_left
+}
+
+test "a patch that's stretched over the fly stays on its leg, until it's moved farther over" {
+  var tester = Tester.at_fly()
+  expect tester.press("pnn" + down).contains("At 312,163 mm") and tester.held().panel is :front_left
+  expect tester.press(left).contains("1/1 patch, front right")
+}
+
+test "a crease that's carried above the waist and down onto the other leg is tied there" {
+  var tester = Tester.blank()
+  expect tester.press("c" + up.repeat(61) + left.repeat(30) + down).contains("At 142,28 mm")
+  expect tester.held().panel is :front_right and tester.held().landmark is :waist
 }
