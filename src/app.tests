@@ -123,3 +123,62 @@ fn App.exposure_from_landmark(self, shape: Shape, right: F64, down: F64) -> Int 
   anchor = @jeans().landmark(shape.panel, shape.landmark)
   shape.stamp(@jeans(), 1).exposure(shape.panel, F64(anchor.x) + right, F64(anchor.y) + down)
 }
+
+// Panels that are drawn from these often share a seam, overlap, or have a narrow gap between them.
+type Start = Int where 10 <= it <= 16
+type Length = Int where 1 <= it <= 5
+data Scrap { left: Start, top: Start, width: Length, height: Length }
+
+fn Scrap.outline(self) -> garment.Outline {
+  corners: List<(Int, Int)> = [(0, 0), (@width, 0), (@width, @height), (0, @height)]
+  corners.map(((x, y)) => Point { x: @left + x, y: @top + y })
+}
+
+// As with a cell's center, a place on the right or bottom edge belongs to what lies beyond.
+fn Scrap.has(self, place: (Int, Int)) -> Bool {
+  0 <= place.0 - @left < @width and 0 <= place.1 - @top < @height
+}
+
+fn Scrap.squared_distance(self, place: (Int, Int)) -> Int {
+  (x, y) = (place.0 - @left, place.1 - @top)
+  (x - x.clamp(0, @width)).pow(2) + (y - y.clamp(0, @height)).pow(2)
+}
+
+test "a step changes a shape's panel just if it takes it onto another, or farther over one" (
+  scraps: [Scrap; 4],
+  own: Panel,
+  grade: Grade,
+  step_mm: Length,
+) {
+  var wash = doll_design([])
+  wash.laser.cell_mm = 30
+  edit shown = wash.sizes[1]
+  shown.grade = each(Grade {}, grade)
+  shown.front_right.outline = scraps[0].outline()
+  shown.front_left.outline = scraps[1].outline()
+  shown.back_left.outline = scraps[2].outline()
+  shown.back_right.outline = scraps[3].outline()
+  (jeans, home) = (copy wash.sizes[1], scraps[Int(own)])
+  for x in 11..=20 {
+    for y in 11..=20 {
+      shape = flood(own, 9).tied(jeans, own, :hem, (x, y)) else panic("it's near")
+      for (right, down) in [(-step_mm, 0), (step_mm, 0), (0, -step_mm), (0, step_mm)] {
+        var state = App.new(Design { ..wash, shapes: [shape] })
+        state.step_zoom(3)
+        state.step_held(1)
+        state.move(right, down)
+
+        kept = Shape { ..shape, across: shape.across + right, down: shape.down + down }
+        (from, to) = (shape.center(jeans), kept.center(jeans))
+        under = scraps.find_where(scrap => scrap.has(to))
+        is_no_farther_over = under == scraps.find_where(scrap => scrap.has(from))
+          and home.squared_distance(to) <= home.squared_distance(from)
+        if under is some(index) and home.squared_distance(to) > 0 and not is_no_farther_over {
+          expect state.design.shapes[0].panel == Panel.all[index]
+        } else {
+          expect state.design.shapes == [kept]
+        }
+      }
+    }
+  }
+}
