@@ -19,9 +19,11 @@
 13. Every cell of a test strip's square has the exposure that the report gives for it, and every other cell is 0.
 14. Exporting a strip never changes my design, or an earlier job or strip.
 15. No design opens with a rivet or a label that's wholly off the cloth.
+16. Moving a shape along a seam never changes its panel.
 
 ## Other rules
-- A shape marks only its own panel. One that's carried onto another panel is tied to the nearest landmark there.
+- A shape marks only its own panel. One that's carried onto another panel is tied to the nearest landmark there. But it keeps its panel and landmark after a step that leaves its center on its own panel or that panel's edge, or that begins and ends on one other panel and takes the center no farther from its own.
+- A center is on another panel if a cell with that center would be, which leaves out that panel's right and bottom edges on the bed. Its distance from its own panel is to the nearest place on that outline.
 - A shape that's carried stops at the edge of the view. One whose center is already beyond it can be moved along or back, but no farther out. `t` refuses a landmark that's over 6,000 mm across or down from the shape, before the stretch. It may shift a shape by a millimeter in a stretched size.
 - A cell belongs to the panel that its center is on. Where outlines overlap, the first of front right, front left, back left and back right has it.
 - A cell gets the exposure at its center. A shape's length and width are each raised, if need be, to two cells at the size's lesser stretch, and it keeps its full strength. The file keeps the numbers as they were painted.

@@ -72,7 +72,7 @@ fn App.move_shape(edit self, held: Shape, right_mm: Int, down_mm: Int) {
   (x, y) = moved.center(jeans)
   ((from_x, from_y), far) = (held.center(jeans), @far_corner())
   place = (x.clamp(min(from_x, 0), max(from_x, far.x)), y.clamp(min(from_y, 0), max(from_y, far.y)))
-  if jeans.section(F64(place.1)).panel_at(F64(place.0)) is some(panel) and panel != held.panel {
+  if jeans.panel_entered(held.panel, (from_x, from_y), place) is some(panel) {
     landmark = jeans.nearest_landmark(panel, Point { x: place.0, y: place.1 })
     moved = held.tied(jeans, panel, landmark, place) else panic("a panel is on the bed")
   } else if place != (x, y) {
