@@ -12,6 +12,8 @@ import ./fabric { Fabric, OtherFabric }
 import ./fixtures { doll_design, flood, other_fabric, sample_with, waistband_crease, with_others }
 import ./shape { Shape }
 
+const down = "\x1b[B"
+const ctrl_c = "\x03"
 const shift_down = "\x1b[1;2B"
 const shift_right = "\x1b[1;2C"
 
@@ -858,5 +860,62 @@ test "on jeans that lie sideways, m gives the other leg a mirror image" with sce
     cells = file.cut_bytes("\n545 564\n255\n").1 else panic("it's 545 cells wide")
     rows = cells.chunks(545).list()
     expect rows[..288] == rows[..288].reversed() and rows[42].max() != 0
+  })
+}
+
+const busy_notice = `Not exported: "exports/": it's busy`
+const plain_file_notice = `Not exported: "exports": it isn't a folder`
+
+// Runs a scene during another designer's export.
+fn while_busy(scene: fn()) {
+  main_host().run_function(() => {
+    _turn = export_folder.take_turn("exports")
+    scene()
+  })
+}
+
+// Returns what the program printed after it had put the terminal back.
+fn last_words(program: HostProcess) -> Text {
+  program.terminal_output().cut_text("\x1b[?1049l").1 else panic("it's still on the screen")
+}
+
+test "a second y doesn't wipe out the notice that an export failed" with scenarios {
+  with_design([], () => {
+    program = launch("jeans.json")
+    while_busy(() => {
+      program.type_text("ey")
+      wait(3s)
+      program.type_text("y")
+      wait(33s)
+    })
+
+    expect notice(program) == busy_notice
+    press(program, down, "q quit")
+  })
+}
+
+test "a key that's typed with an export does its work, and leaves the notice" with scenarios {
+  with_design([], () => {
+    write_file("exports", "")
+    program = launch("jeans.json")
+    press(program, "a" + down, "At 442,638 mm")
+    wait(5s)
+    expect notice(program) == plain_file_notice
+  })
+}
+
+test "a q that's typed with an export prints the notice and exits with 1, if it failed"
+    with scenarios {
+  with_design([], () => {
+    write_file("exports", "")
+    failing = launch("jeans.json")
+    failing.type_text("eyq")
+    expect failing.wait_for_exit(1m) == 1 and last_words(failing).count(plain_file_notice) == 1
+
+    remove_file("exports")
+    program = launch("jeans.json")
+    program.type_text("eyq")
+    expect program.wait_for_exit(1m) == 0 and names_in("exports/job-1").size == 7
+    expect not last_words(program).contains("xported")
   })
 }
