@@ -919,3 +919,73 @@ test "a q that's typed with an export prints the notice and exits with 1, if it 
     expect not last_words(program).contains("xported")
   })
 }
+
+// `k` has a notice of its own, and the paste is more than the terminal library reads at once.
+type EarlyKey = job | strip | arrow | depth | escape | paste | pause
+type EarlyKeys = List<EarlyKey> where it.size <= 5
+
+fn type_early(program: HostProcess, key: EarlyKey) {
+  match key {
+    :job => program.type_text("ey")
+    :strip => program.type_text("a")
+    :arrow => program.type_text(down)
+    :depth => program.type_text("k")
+    :escape => program.type_text("\x1b")
+    :paste => program.type_text("\x1b[200~{"-".repeat(5000)}\x1b[201~")
+    :pause => wait(2s)
+  }
+}
+
+test "whatever is pressed during an export, a failure is told of, and only a later key clears it" (
+  drawn: EarlyKeys,
+  is_job: Bool,
+) with scenarios {
+  keys = [if is_job { EarlyKey.job } else { EarlyKey.strip }] + drawn
+  ending = each("", "q", ctrl_c)
+
+  // An export waits 30 s for its turn, so none fails, or the first does, or the first two do.
+  time_busy = each(20s, 40s, 70s)
+  with_design([], () => {
+    program = launch()
+    while_busy(() => {
+      for key in keys { type_early(program, key) }
+      program.type_text(ending)
+      wait(time_busy - 2s * keys.count(key => key is :pause))
+    })
+
+    code = program.wait_for_exit(10s)
+    has_failed = names_in("exports").size < keys.count(key => key is :job | :strip)
+    expect has_failed == (time_busy > 30s)
+    if ending.is_empty() {
+      expect screen(program).count(busy_notice) == if has_failed { 1 } else { 0 }
+      expect screen(program).count("Exported to") == min(names_in("exports").size, 1)
+      expect screen(program).contains("Depth is for")
+        == (keys.last_where(key => key is not :pause) == :depth)
+      press(program, down, "q quit")
+      expect not screen(program).contains("xported") and quit(program) == 0
+    } else {
+      expect last_words(program).contains(busy_notice) == has_failed
+      expect code == if ending == ctrl_c { 130 } else if has_failed { 1 } else { 0 }
+    }
+  })
+}
+
+test "a key clears an export's notice a second after it appeared, whatever came between"
+    with scenarios {
+  with_design([], () => {
+    if each(false, true) { write_file("exports", "") }
+    program = launch()
+    for _ in 0..2 {
+      program.type_text("a")
+      between = each("", down)
+      for _ in 0..=20 {
+        wait(50ms)
+        program.type_text(between)
+      }
+    }
+
+    (key, code) = each(("q", 0), (ctrl_c, 130))
+    program.type_text(key)
+    expect program.wait_for_exit(1m) == code and not last_words(program).contains("xported")
+  })
+}
