@@ -20,6 +20,7 @@
 14. Exporting a strip never changes my design, or an earlier job or strip.
 15. No design opens with a rivet or a label that's wholly off the cloth.
 16. Moving a shape along a seam never changes its panel.
+17. An export that I've begun is finished, or I'm told that it wasn't, whatever I press meanwhile.
 
 ## Other rules
 - A shape marks only its own panel. One that's carried onto another panel is tied to the nearest landmark there. But it keeps its panel and landmark after a step that leaves its center on its own panel or that panel's edge, or that begins and ends on one other panel and takes the center no farther from its own.
@@ -39,7 +40,9 @@
 - The marking time counts a row change for each row that has a mark, a sweep from its first mark to its last, and the dwell. It leaves out loading the garment, and is rounded up to a second.
 - A strip's square that's held at the limit keeps its place. Its line in the report has the limit and the limit's shade, which is `unknown` if every swatch is over the limit.
 - If the design's file has changed and the fabric has no swatches, a strip's notice gives the first reason.
-- If the disk fails once a strip's folder is in place, the strip stays, and the notice says that a power cut may lose it. It says `Not exported:` only if the disk can't then be asked whether the strip is there.
+- If the disk fails once a strip's folder is in place, the strip stays, and the notice says that a power cut may lose it. It says `Not exported:` only if the disk can't then be asked whether the strip is there. Either notice counts as a failure's.
+- A key that comes within 0.75 s of an export's notice counts as pressed before it, even a `q`.
+- Notices that show together each get a line: a key's own first, and then the exports', oldest first. Failures with the same words are shown once.
 - A size's name is also its file's name, so it may have only A to Z, a to z, digits, `-` and `_`, and two can't differ only in case. The same goes for the other fabrics' names, but not for the master's, which one of them may share.
 - A design's file with an unknown or repeated name, or a number out of range, is refused and left alone.
 - A design with no other fabrics is saved without `other_fabrics`.

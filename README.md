@@ -63,6 +63,11 @@ The squares go in rising order from the top left corner, ten to a row. A side is
 
 **A swatch that's over the fabric's limit has its square held at the limit,** so that square can't be compared with it. The notice says so, and the report names the square. Whatever stops a job stops a strip too, and so does a fabric with no swatches.
 
+## While it exports
+Keys that you press before a job's or a strip's notice appears wait for the export. They then do their work, but don't remove the notice. If they export again, the new notice replaces a success, and goes below a failure. A key that you press a second or more after a notice appeared clears it.
+
+If the program ends before a key has cleared a failure's notice, that's printed on standard error. After `q` the exit code is then 1, and Ctrl-C and signals exit as usual.
+
 ## The design's file
 It's JSON. Nobody is to edit it while it's open, so quit first. Exposures run from 0 to 255. A point is `"x,y"`, in whole millimeters up to 3,000 from the bed's top left corner.
 

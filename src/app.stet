@@ -3,6 +3,7 @@ part app_editing
 
 import ./bed { Point }
 import ./design { Denim, Design }
+import ./export_notices { ExportNotices, Notice }
 import ./fabric { Depth, Fabric }
 import ./fitting
 import ./garment { Garment, Landmark }
@@ -34,6 +35,7 @@ pub type App {
   pub readonly look: Look = :washed,
   // This shows until the next key.
   pub readonly notice: Text = "",
+  pub readonly export_notices: ExportNotices = ExportNotices.new(),
   pub readonly dialog: Dialog? = none,
   history: History = History.new(),
 }
@@ -82,6 +84,13 @@ pub fn App.new(take design: Design) -> App {
 }
 
 pub fn App.tell(edit self, notice: Str) { @notice = notice }
+
+pub fn App.tell_of_export(edit self, notice: Notice) { @export_notices.add(notice) }
+
+pub fn App.clear_notices(edit self, frames_seen: Size) {
+  @notice = ""
+  @export_notices.clear_seen(frames_seen)
+}
 
 pub fn App.jeans(self) -> read Garment { @design.sizes[@size] }
 

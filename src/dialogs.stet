@@ -3,6 +3,7 @@ import extra/term_ui as ui
 import extra/tui { Style }
 import ./app { App }
 import ./design { Denim, Design }
+import ./export_notices { Notice }
 import ./job
 import ./keyboard
 import ./missing
@@ -13,7 +14,7 @@ const border_width = 4
 const smallest_screen_width = 80
 
 // `export` does the work, and returns what to tell the designer.
-pub fn show(edit state: App, export: fn(App) -> Text) {
+pub fn show(edit state: App, export: fn(App) -> Notice) {
   match state.dialog {
     none => {}
     some(:help) => help(edit state)
@@ -38,7 +39,7 @@ fn confirm_export(
   edit state: App,
   surveys: [Survey],
   missing_lines: [Text],
-  export: fn(App) -> Text,
+  export: fn(App) -> Notice,
 ) {
   proved require app.is_every_survey(surveys, state.design, state.denim)
   proved require missing_lines == missing.lines(state.design)
@@ -77,7 +78,7 @@ fn confirm_export(
     if ui.is_pressed(:escape) or ui.is_pressed(:char('n')) { state.close_dialog() }
     if ui.is_pressed(:char(key)) {
       state.close_dialog()
-      state.tell(export(state))
+      state.tell_of_export(export(state))
     }
   })
 }

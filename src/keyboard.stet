@@ -2,6 +2,7 @@
 import extra/term_ui as ui
 import extra/tui { Key }
 import ./app { App }
+import ./export_notices { Notice }
 import ./setting { Setting }
 
 const arrows: [(Key, Int, Int); 4] = [(:left, -1, 0), (:right, 1, 0), (:up, 0, -1), (:down, 0, 1)]
@@ -30,9 +31,9 @@ pub const guide: List<(Text, Text)> = [
 ]
 
 // `export_strip` does the work, and returns what to tell the designer.
-pub fn handle(edit state: App, export_strip: fn(App) -> Text) {
+pub fn handle(edit state: App, frames_seen: Size, export_strip: fn(App) -> Notice) {
   ui.intercept_keys(_ => {
-    state.tell("")
+    state.clear_notices(frames_seen)
     false
   })
 
@@ -49,7 +50,7 @@ pub fn handle(edit state: App, export_strip: fn(App) -> Text) {
   if ui.is_pressed(:char('U')) { state.redo() }
   looking_keys(edit state)
   if ui.is_pressed(:char('e'), help: "export") { state.ask_to_export() }
-  if ui.is_pressed(:char('a')) { state.tell(export_strip(state)) }
+  if ui.is_pressed(:char('a')) { state.tell_of_export(export_strip(state)) }
   if ui.is_pressed(:char('q'), help: "quit") { ui.quit() }
 }
 

@@ -14,11 +14,13 @@ import ./app { App }
 import ./design { Denim, Design }
 import ./dialogs
 import ./export_folder
+import ./export_notices { Notice, Outcome }
 import ./job
 import ./missing
 import ./sample
 import ./storage { Saved }
 import ./strip
+import ./typing { TimedScreen, Timeline, Typing }
 import ./view
 
 // Designs laser fades for jeans. If there's no file DESIGN, it's made from a sample.
@@ -34,7 +36,7 @@ Options is cli.Cli { design as "DESIGN", out as "--out FOLDER" }
 // keys that are waiting and any export, which can take minutes on a large grid.
 const time_to_stop = 10m
 const save_interval = 500ms
-const changed_file_notice = "Not exported: the design's file has changed. Quit, and open it again."
+const changed_file = "the design's file has changed. Quit, and open it again."
 
 type Places { design: Path, out: Path }
 
@@ -102,26 +104,33 @@ fn autosave(places: Places, edit state: State) {
   }
 }
 
+fn not_exported(reason: Str) -> Outcome {
+  Outcome { text: "Not exported: {reason}", is_failure: true }
+}
+
 // Returns what to tell the designer.
-fn export(places: Places, saved: Saved, wash: Design, denim: Denim) -> Text {
+fn export(places: Places, saved: Saved, wash: Design, denim: Denim) -> Outcome {
   claim before job.export(_, exported, exported_denim) {
     exported == wash and exported_denim == denim and last Saved.is_changed_by_others returned false
   }
 
   {
     // Someone may have lowered the limit, or moved a rivet.
-    if saved.is_changed_by_others(places.design) { return changed_file_notice }
+    if saved.is_changed_by_others(places.design) { return not_exported(changed_file) }
 
-    done = "Exported to {job.export(places.out, wash, denim).display()}"
-    if missing.lines(wash).is_empty() { return done }
-    "{done}. Some shapes mark nothing: see report.txt."
+    var text = "Exported to {job.export(places.out, wash, denim).display()}"
+    if not missing.lines(wash).is_empty() {
+      text.add(". Some shapes mark nothing: see report.txt.")
+    }
+
+    Outcome { text, is_failure: false }
   } catch e {
-    "Not exported: {e}"
+    not_exported("{e}")
   }
 }
 
 // Returns what to tell the designer.
-fn export_strip(places: Places, saved: Saved, shown: App) -> Text {
+fn export_strip(places: Places, saved: Saved, shown: App) -> Outcome {
   claim before strip.export(_, exported, cell_mm) {
     exported == shown.design.fabric_of(shown.denim)
       and cell_mm == shown.design.laser.cell_mm
@@ -140,46 +149,62 @@ fn export_strip(places: Places, saved: Saved, shown: App) -> Text {
   fabric = shown.fabric()
   {
     // Someone may have lowered the limit, or changed a swatch.
-    if saved.is_changed_by_others(places.design) { return changed_file_notice }
-    if fabric.swatches.is_empty() { return "Not exported: this fabric has no swatches." }
+    if saved.is_changed_by_others(places.design) { return not_exported(changed_file) }
+    if fabric.swatches.is_empty() { return not_exported("this fabric has no swatches.") }
 
     exported = strip.export(places.out, fabric, shown.design.laser.cell_mm)
-    done = if exported.is_durable {
+    var text = if exported.is_durable {
       "Exported to {exported.folder.display()}"
     } else {
       "The disk failed after writing {exported.folder.display()}, so a power cut may lose it"
     }
 
-    if not strip.squares(fabric).any(square => square.is_held()) { return done }
-    "{done}. Some squares are held at the limit: see report.txt."
+    if strip.squares(fabric).any(square => square.is_held()) {
+      text.add(". Some squares are held at the limit: see report.txt.")
+    }
+
+    Outcome { text, is_failure: not exported.is_durable }
   } catch e {
-    "Not exported: {e}"
+    not_exported("{e}")
   }
+}
+
+fn carry_out(work: fn() -> Outcome) -> Notice {
+  Notice { outcome: work(), frame: Typing.frames_drawn() }
+}
+
+fn show(places: Places, edit state: State) {
+  view.show(
+    edit state.app,
+    Typing.frames_seen(),
+    shown => carry_out(() => export(places, state.saved, shown.design, shown.denim)),
+    shown => carry_out(() => export_strip(places, state.saved, shown)),
+  )
+  autosave(places, edit state)
 }
 
 // Takes over the terminal, runs the view until it ends, and then puts the terminal back.
 fn run_on_screen(places: Places, edit state: State) -> u8 {
-  (ending, received) = terminal.full_screen(time_to_stop, screen => with ScreenIo = screen.io() {
-    ui.run(
-      edit state,
-      ui.Options { uses_mouse: false, uses_alt: false },
-      (edit draft, edit provider) => with ui.View = edit provider {
-        view.show(
-          edit draft.app,
-          shown => export(places, draft.saved, shown.design, shown.denim),
-          shown => export_strip(places, draft.saved, shown),
-        )
-        autosave(places, edit draft)
-      },
-    )
+  (ending, received) = terminal.full_screen(time_to_stop, screen => {
+    with Typing = Timeline.new(), ScreenIo = screen.io(), ScreenIo = TimedScreen {} {
+      ui.run(
+        edit state,
+        ui.Options { uses_mouse: false, uses_alt: false },
+        (edit draft, edit provider) => with ui.View = edit provider { show(places, edit draft) },
+      )
+    }
   }) catch e {
     return io.report(1, "denimfade: can't use the terminal: {e}")
   }
 
+  // No key has cleared these, so the designer may not have seen them.
+  failures = state.app.export_notices.failures()
+  for failure in failures { io.print_error(failure) }
+
   // If a signal stopped the program, it exits by that signal once main has returned.
   if received is some(signal) { Signals.exit_with_signal(signal) }
   match ending {
-    :quit => 0
+    :quit => if failures.is_empty() { 0 } else { 1 }
     :interrupted => 130  // as a shell reports Ctrl-C
   }
 }

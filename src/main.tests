@@ -268,6 +268,7 @@ test "nothing is exported once someone has lowered the limit in the file" with s
     careful.fabric.exposure_limit = 100
     write_file("doll.json", careful.to_json())
     press(program, "ey", "Not exported: the design's file has changed")
+    wait(1s)
     expect read_file("exports/job-1/doll.pgm") is none and quit(program) == 0
   })
 }

@@ -3,6 +3,7 @@ import extra/term_ui as ui
 import extra/tui { Frame, Run, Style }
 import ./app { App }
 import ./dialogs
+import ./export_notices { Notice }
 import ./garment { Landmark, Panel }
 import ./ink { Glyph }
 import ./keyboard
@@ -17,25 +18,35 @@ const anchor_mark = Glyph { ..landmark_mark, text: "◆" }
 const tip_mark = Glyph { ..cursor_mark, text: "•" }
 
 // This runs again after every key or timer, so it changes the state only inside a handler. `export`
-// exports a job, and `export_strip` a test strip. Each returns what to tell the designer.
-pub fn show(edit state: App, export: fn(App) -> Text, export_strip: fn(App) -> Text) {
+// exports a job, and `export_strip` a test strip. Each returns what to tell the designer, who had
+// seen `frames_seen` frames before pressing the key.
+pub fn show(
+  edit state: App,
+  frames_seen: Size,
+  export: fn(App) -> Notice,
+  export_strip: fn(App) -> Notice,
+) {
   size_tabs(state)
   ui.row(height: :fill, gap: 1, () => {
     ui.canvas((edit frame) => draw_preview(edit frame, state))
     sidebar.show(state)
   })
 
-  keyboard.handle(edit state, export_strip)
-  if state.notice.is_empty() {
-    ui.key_help()
-  } else {
-    ui.text(state.notice, style: Style { bold: true })
-  }
-
+  keyboard.handle(edit state, frames_seen, export_strip)
+  notices_or_keys(state)
   dialogs.show(edit state, export)
   if state.has_unsurveyed_size() and ui.every("survey", survey_interval) {
     state.survey_next_size()
   }
+}
+
+fn notices_or_keys(state: App) {
+  claim every notice in state.export_notices.shown { ui.text(notice.outcome.text) called }
+
+  if state.notice.is_empty() and state.export_notices.shown.is_empty() { return ui.key_help() }
+  style = Style { bold: true }
+  if not state.notice.is_empty() { ui.text(state.notice, style: style) }
+  for notice in state.export_notices.shown { ui.text(notice.outcome.text, style: style) }
 }
 
 // A size that has a weak spot is flagged, whichever size is shown.

@@ -24,12 +24,17 @@ fn Tester.new(shapes: [Shape], size: (Int, Int) = (80, 24)) -> Tester {
   Tester { state: App.new(doll_design(shapes)), session: ui.Session.new(size) }
 }
 
+// Returns a notice that the next key clears. main.tests has the keys that come too soon for that.
+fn seen(text: Str) -> Notice {
+  Notice { outcome: export_notices.Outcome { text, is_failure: false }, frame: 0 }
+}
+
 // Returns the text on the screen after these keys.
 fn Tester.press(edit self, keys: Str) -> Text {
   @session.send_keys(keys)
   @session
     .render((edit provider) => with ui.View = edit provider {
-      show(edit @state, _ => "Sent.", shown => "A strip of {shown.fabric().name}.")
+      show(edit @state, 1, _ => seen("Sent."), shown => seen("A strip of {shown.fabric().name}."))
     })
     .text()
 }
@@ -715,7 +720,8 @@ test "a exports a strip of the fabric shown at once, and leaves a held shape hel
 test "a does nothing while the list of keys or the export's question is open" {
   var tester = Tester.new([])
   _ = tester.press(each("?a", "ea"))
-  expect tester.state.notice.is_empty() and tester.state.dialog is not none
+  expect tester.state.notice.is_empty() and tester.state.export_notices.shown.is_empty()
+  expect tester.state.dialog is not none
 }
 
 fn Tester.blank() -> Tester { Tester.of(design.Design { ..sample.wash(), shapes: [] }) }
