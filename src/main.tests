@@ -990,3 +990,23 @@ test "a key clears an export's notice a second after it appeared, whatever came 
     expect program.wait_for_exit(1m) == code and not last_words(program).contains("xported")
   })
 }
+
+test "a signal lets the export that's under way finish, and the edits are saved" with scenarios {
+  (keys, folder, file_count) = each(("ey", "job-1", 7), ("a", "strip-1", 2))
+  with_design([], () => {
+    program = launch("jeans.json")
+    while_busy(() => {
+      program.type_text("\ts{keys}")
+      wait(1s)
+      program.signal(each(:term, :hup))
+      wait(1s)
+    })
+
+    expect program.wait_for_exit(1m) is not none and names_in("exports") == [folder]
+    expect names_in("exports/{folder}").size == file_count
+
+    var stronger = sample.wash()
+    stronger.shapes[0].strength = 105
+    expect read_file("jeans.json") == stronger.to_json()
+  })
+}
