@@ -1,6 +1,7 @@
 // These tests run the real main on a simulated machine, where waiting takes no time.
 import file_details
 import format
+import unix
 import extra/tui
 import server/scenarios {
   HostProcess, becomes_true, main_host, power_loss, read_file, read_file_bytes, remove_file,
@@ -1008,5 +1009,49 @@ test "a signal lets the export that's under way finish, and the edits are saved"
     var stronger = sample.wash()
     stronger.shapes[0].strength = 105
     expect read_file("jeans.json") == stronger.to_json()
+  })
+}
+
+type Delay = Int where 0 <= it <= 6000
+
+test "whenever a signal comes, each export and edit that was typed before it is carried out" (
+  drawn: EarlyKeys,
+  delay_ms: Delay,
+) with scenarios {
+  keys = [each(EarlyKey.job, EarlyKey.strip)] + drawn
+  (signal, code) =
+    each((unix.SignalKind.term, 143), (unix.SignalKind.hup, 129), (unix.SignalKind.int, 130))
+  with_design([], () => {
+    program = launch()
+    set_disk_fault(:slow(500ms))
+    for key in keys { type_early(program, key) }
+    program.type_text("c")
+    wait(Duration.from_ms(delay_ms))
+    program.signal(signal)
+    expect program.wait_for_exit(10m) == code and not last_words(program).contains("xported")
+
+    for number in 1..=keys.count(key => key is :job) { expect files_in_job(number) == 4 }
+    for number in 1..=keys.count(key => key is :strip) { expect files_in_strip(number) == 2 }
+
+    // Three steps down take the cursor off the cloth.
+    expect saved_kinds().size == if keys.count(key => key is :arrow) < 3 { 1 } else { 0 }
+  })
+}
+
+test "an export that fails after a signal is told of, even if the next succeeds" with scenarios {
+  with_design([], () => {
+    program = launch()
+    while_busy(() => {
+      for keys in ["cey", each("", "a", "q")] {
+        program.type_text(keys)
+        wait(1s)
+      }
+
+      program.signal(:term)
+      wait(40s)
+    })
+
+    expect program.wait_for_exit(1m) == 143 and last_words(program).contains(busy_notice)
+    expect files_in_job(1) == 0 and saved_kinds() == [:crease]
   })
 }
