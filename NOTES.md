@@ -51,5 +51,5 @@
 - If another program changes the design's file while it's open, nothing more is saved there or exported. Work that can't be saved by the end, or that was saved in this session and is no longer in the file, goes to `unsaved-N.json` in the export folder, or failing that is printed, and the exit code is 1.
 - The work that's looked for in the file at the end is the shapes, if they were changed, and each depth that was changed, under its fabric's name.
 - If a save fails and the file can't be read back either, the work counts as unsaved, even after an undo. If that save did reach the file, it's then taken for another program's change.
-- After a signal or a closed terminal, the program has 10 minutes to finish the keys that it has read and any export, and then to save.
+- After a signal or a closed terminal, the program has 10 minutes to finish any export and the keys that were pressed before, and then to save. A terminal that's closed loses the keys that the program hadn't read, such as those pressed during an export. A second SIGINT ends the program at once, without saving.
 - A run of moves, or of steps of one setting, is undone at once. Each fabric's depth is a setting of its own, and `=` is always a step by itself. Undoing a depth leaves the held shape held, and undoing a change to the shapes leaves the fabric shown. Undo doesn't outlast the session.

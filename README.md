@@ -66,6 +66,8 @@ The squares go in rising order from the top left corner, ten to a row. A side is
 ## While it exports
 Keys that you press before a job's or a strip's notice appears wait for the export. They then do their work, but don't remove the notice. If they export again, the new notice replaces a success, and goes below a failure. A key that you press a second or more after a notice appeared clears it.
 
+After a signal or a closed terminal, the program has 10 minutes to finish the export and save your edits.
+
 If the program ends before a key has cleared a failure's notice, that's printed on standard error. After `q` the exit code is then 1, and Ctrl-C and signals exit as usual.
 
 ## The design's file

@@ -187,10 +187,12 @@ fn show(places: Places, edit state: State) {
 fn run_on_screen(places: Places, edit state: State) -> u8 {
   (ending, received) = terminal.full_screen(time_to_stop, screen => {
     with Typing = Timeline.new(), ScreenIo = screen.io(), ScreenIo = TimedScreen {} {
-      ui.run(
-        edit state,
-        ui.Options { uses_mouse: false, uses_alt: false },
-        (edit draft, edit provider) => with ui.View = edit provider { show(places, edit draft) },
+      typing.end_at_signal(
+        () => ui.run(
+          edit state,
+          ui.Options { uses_mouse: false, uses_alt: false },
+          (edit draft, edit provider) => with ui.View = edit provider { show(places, edit draft) },
+        )
       )
     }
   }) catch e {

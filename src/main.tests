@@ -1055,3 +1055,20 @@ test "an export that fails after a signal is told of, even if the next succeeds"
     expect files_in_job(1) == 0 and saved_kinds() == [:crease]
   })
 }
+
+test "a slow save after an export doesn't make a key that was pressed during it seem late"
+    with scenarios {
+  with_design([], () => {
+    program = launch()
+    while_busy(() => {
+      press(program, "c", "1/1 crease")
+      set_disk_fault(:slow(2s))
+      program.type_text("a")
+      wait(3s)
+      program.type_text(down)
+      wait(2m)
+    })
+
+    expect screen(program).contains("At 60,40 mm") and notice(program) == busy_notice
+  })
+}

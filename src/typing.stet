@@ -1,12 +1,27 @@
-// Works out what the designer had seen when each key was pressed. That can be long before the key
-// is handled, since keys wait behind an export and behind each other.
+// A key can be handled long after it's pressed, since it waits behind exports and other keys. This
+// works out what the designer had seen when pressing it, and keeps a signal from overtaking it.
 import screen_io { ScreenIo }
 import tasks
 
 // A key that comes sooner than this after a frame was on its way before that could be read.
 const time_to_see = 750ms
 
-pub shared port Typing = Timeline { frames_drawn, frames_seen, add_frame, add_keys, next_keys }
+// A read that takes longer than this, or gets fewer bytes than any terminal holds, leaves no key
+// there.
+const time_to_read = 20ms
+const smallest_buffer = 255
+
+const ended = tasks.Notify.new()
+
+pub shared port Typing = Timeline {
+  frames_drawn,
+  frames_seen,
+  add_frame,
+  add_keys,
+  next_keys,
+  end,
+  has_ended,
+}
 
 pub type Timeline {
   drawn_at: List<MonotonicTime> = [],
@@ -14,6 +29,7 @@ pub type Timeline {
   waiting: Deque<(List<u8>, MonotonicTime)> = Deque(),
   // When the keys that the view is handling were read.
   read_at: MonotonicTime = MonotonicTime.distant_past(),
+  is_ended: Bool = false,
 }
 
 pub fn Timeline.new() -> Timeline { Timeline {} }
@@ -37,6 +53,23 @@ fn Timeline.next_keys(edit self) -> List<u8>? {
   keys
 }
 
+fn Timeline.end(edit self) { @is_ended = true }
+
+fn Timeline.has_ended(self) -> Bool { @is_ended }
+
+// A signal would cancel `run`, and any export in it. Here it only ends a TimedScreen's input, after
+// the keys that are waiting.
+pub fn end_at_signal<R>(run: fn() -> R) -> R {
+  tasks.cancel_when(
+    () => tasks.uncanceled(forever, run),
+    () => {
+      _ = tasks.sleep(forever)
+      Typing.end()
+      ended.wake_all()
+    },
+  )
+}
+
 // This goes between the terminal and its library, and keeps the timeline.
 pub data TimedScreen {}
 
@@ -47,15 +80,17 @@ pub TimedScreen is ScreenIo {
     // The library reads after every frame, but doesn't draw one that's the same as the last.
     Typing.add_frame(Clock.monotonic())
 
-    // Every key that's been pressed is read now, or slow ones would make those behind them seem
-    // late.
-    while tasks.limit_waits(1ms, () => ScreenIo.read(max_bytes)) is :bytes(keys) {
+    // Every key that's been pressed is read now, even if a timer is due. One that was only read
+    // after some slow work would seem to be later than the frame.
+    while tasks.uncanceled(time_to_read, () => ScreenIo.read(max_bytes)) is :bytes(keys) {
       Typing.add_keys(keys, Clock.monotonic())
+      if keys.size < smallest_buffer { break }
     }
 
     loop {
       if Typing.next_keys() is some(keys) { return :bytes(keys) }
-      arrived = ScreenIo.read(max_bytes)
+      if Typing.has_ended() { return :closed }
+      arrived = tasks.cancel_on_wake(ended, () => ScreenIo.read(max_bytes))
       :bytes(keys) = arrived else return arrived
       Typing.add_keys(keys, Clock.monotonic())
     }
