@@ -94,6 +94,10 @@ These hold for every design, on each of its fabrics. They share these gaps:
 - Proved: a job or a strip is exported only after a check for other people's changes to the design's file has passed.
 - Only tested: the check itself. It's made once, before any wait for another designer's export, which can last 30 seconds. A change after it, even to the limit, doesn't stop the export.
 
+**An export's notice**
+- Proved: a new notice removes a failure's only if it says the same. Every export's notice that hasn't been cleared is drawn. If a failure's notice is still there when the screen closes, it's printed, and the exit code isn't 0.
+- Only tested: which notices are failures, which keys came before a notice and that those don't clear it, and that an export is finished after a signal or a closed terminal.
+
 **A job**
 - Proved: a job has a grid for every size, under that size's name, made with the design's own shapes and cell size, and the exported fabric's own limit. No cell in a grid's bytes is over the limit, and a cell is 0 if any part of a rivet or a label is in it. Every other cell on the cloth has its total exposure, or on another fabric its match, held at the limit. The master's grids are made without the other fabrics. A grid reaches as far as every outline. No edit changes the laser, the sizes, or anything of a fabric but its depth.
 - Only tested: which cells are on the cloth and on which panel, the header's text, how the files' names are spelled, the marking time and the report's text.
@@ -105,7 +109,8 @@ These hold for every design, on each of its fabrics. They share these gaps:
 
 **Shapes**
 - Proved: a cell's total is the sum of what each shape gives it, and reordering the shapes changes no cell. A shape changes no cell of another panel. In every size, its center is at its stretched offset from that size's landmark, to within a millimeter. It has its whole strength at that point, and no more anywhere. A cell is measured at its own center, so even the nearest one may get less. In two sizes with the same stretch, it gives the same exposure at the same offset from its center.
-- Only tested: how a crease or a patch fades around its center, how it's turned, bent and stretched, that a thin one doesn't fall between the cells, and looking up a landmark by its name.
+- Proved: the twin that `m` adds is on the other leg and tied to the same landmark, with its offset flipped as "Keys" says.
+- Only tested: a twin's rotation and bend, when a move changes a shape's panel, how a crease or a patch fades around its center, how it's turned, bent and stretched, that a thin one doesn't fall between the cells, and looking up a landmark by its name.
 
 **Shades**
 - Proved: a shade is unknown exactly when it's beyond the swatches. A tested exposure has its swatch's color, and any other known shade is on the straight line between the nearest swatch on each side.
@@ -133,6 +138,6 @@ These hold for every design, on each of its fabrics. They share these gaps:
 - Only tested: writing the design as JSON and reading it back, saving as you go or after a signal, that a rescue succeeds and isn't made without need, and undo. Saves and exports are tested against crashes, a failing disk and other copies of the program.
 - Neither: the file is compared just before it's replaced. If another program, such as an editor, writes in that instant, its change may be lost.
 
-**Checked as it runs:** the ranges of the design's numbers, that no two swatches share an exposure and no two sizes or other fabrics a name, that matching has its swatches at 0, and that no trim is wholly off the cloth, when the file is read. Working out whether a trim is on the cloth is only tested. Before an export, the file is checked for other people's changes.
+**Checked as it runs:** the ranges of the design's numbers, that no two swatches share an exposure and no two sizes or other fabrics a name, that matching has its swatches at 0, and that no trim is wholly off the cloth, when the file is read. It's proved that every trim of a design that opens has passed that check, but the check's geometry is only tested. Before an export, the file is checked for other people's changes.
 
-`test/export.py` runs the built program. It compares every cell and every line of the report of two designs with `test/model.py`, which works them out separately, and checks the limit and the trims on the largest grid, on the master and on another fabric. It also tries to open a job's record from several folders. `test/other_fabrics.py` makes the same comparison for 24 jobs on drawn fabrics, half of them after `=`, and `test/strips.py` for 19 strips, up to the largest.
+`test/export.py` runs the built program. It compares every cell and every line of the report of two designs with `test/model.py`, which works them out separately, and checks the limit and the trims on the largest grid, on the master and on another fabric. It also tries to open a job's record from several folders. `test/other_fabrics.py` makes the same comparison for 24 jobs on drawn fabrics, half of them after `=`, and `test/strips.py` for 19 strips, up to the largest. `test/endings.py` ends it during an export, by keys, by signals and by closing its terminal.

@@ -25,6 +25,19 @@ pub fn App.duplicate(edit self) {
 }
 
 pub fn App.mirror(edit self) {
+  // The twin is as far along its leg from the landmark as the held shape is, and on the other side.
+  claim if old @held_shape() is some(held) {
+    twin = @design.shapes[@design.shapes.size - 1]
+    (waist, hem) = (@jeans().landmark(held.panel, :waist), @jeans().landmark(held.panel, :hem))
+    twin.panel == garment.twin(held.panel)
+      and twin.landmark == held.landmark
+      and if (hem.x - waist.x).abs() > (hem.y - waist.y).abs() {
+        twin.across == held.across and twin.down == -held.down
+      } else {
+        twin.down == held.down and twin.across == -held.across
+      }
+  }
+
   if @held_shape() is some(held) { @append(held.mirrored(@jeans().orientation(held.panel))) }
 }
 
@@ -89,6 +102,8 @@ fn App.replace_held(edit self, changed: Shape, change: Change) {
 }
 
 fn App.change_shapes(edit self, take shapes: List<Shape>, held: Size?, change: Change = :single) {
+  claim @design.shapes == old shapes and @size == old @size
+
   if shapes != @design.shapes { @history.record(:shapes(@design.shapes, @held), change) }
   @show_version(:shapes(shapes, held))
 }

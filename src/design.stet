@@ -52,6 +52,12 @@ pub StrayTrim is Shown {
 // The file is edited by hand too, so a misspelled or repeated name is refused, and so is a stray
 // trim. That isn't left to a `where`, whose message couldn't name the trim.
 pub fn Design.from_json(bytes: [u8]) -> Design {
+  claim if succeeds {
+    every jeans in result.sizes {
+      every trim in jeans.trims { jeans.has_cloth_under(trim) }
+    }
+  }
+
   wash = json.decode_strict<Design>(bytes)
   for jeans in wash.sizes {
     for trim in jeans.trims {

@@ -25,7 +25,3 @@ pub fn ExportNotices.clear_seen(edit self, frames_seen: Size) {
 
   @shown.retain(notice => notice.frame >= frames_seen)
 }
-
-pub fn ExportNotices.failures(self) -> List<Text> {
-  @shown.filter(notice => notice.outcome.is_failure).map(notice => notice.outcome.text)
-}

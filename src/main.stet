@@ -14,7 +14,7 @@ import ./app { App }
 import ./design { Denim, Design }
 import ./dialogs
 import ./export_folder
-import ./export_notices { Notice, Outcome }
+import ./export_notices { ExportNotices, Notice, Outcome }
 import ./job
 import ./missing
 import ./sample
@@ -169,22 +169,38 @@ fn export_strip(places: Places, saved: Saved, shown: App) -> Outcome {
   }
 }
 
-fn carry_out(work: fn() -> Outcome) -> Notice {
-  Notice { outcome: work(), frame: Typing.frames_drawn() }
-}
+fn in_next_frame(outcome: Outcome) -> Notice { Notice { outcome, frame: Typing.frames_drawn() } }
 
 fn show(places: Places, edit state: State) {
   view.show(
     edit state.app,
     Typing.frames_seen(),
-    shown => carry_out(() => export(places, state.saved, shown.design, shown.denim)),
-    shown => carry_out(() => export_strip(places, state.saved, shown)),
+    shown => in_next_frame(export(places, state.saved, shown.design, shown.denim)),
+    shown => in_next_frame(export_strip(places, state.saved, shown)),
   )
   autosave(places, edit state)
 }
 
+// Returns whether there were any.
+fn print_failures(notices: ExportNotices) -> Bool {
+  claim every notice in notices.shown {
+    if notice.outcome.is_failure { io.print_error(notice.outcome.text) called and result }
+  }
+
+  for notice in notices.shown {
+    if notice.outcome.is_failure { io.print_error(notice.outcome.text) }
+  }
+
+  notices.shown.any(notice => notice.outcome.is_failure)
+}
+
 // Takes over the terminal, runs the view until it ends, and then puts the terminal back.
 fn run_on_screen(places: Places, edit state: State) -> u8 {
+  claim after terminal.full_screen(_) returned _ {
+    print_failures(state.app.export_notices) returned false
+      or (print_failures(state.app.export_notices) returned true and result != 0)
+  }
+
   (ending, received) = terminal.full_screen(time_to_stop, screen => {
     with Typing = Timeline.new(), ScreenIo = screen.io(), ScreenIo = TimedScreen {} {
       typing.end_at_signal(
@@ -200,13 +216,12 @@ fn run_on_screen(places: Places, edit state: State) -> u8 {
   }
 
   // No key has cleared these, so the designer may not have seen them.
-  failures = state.app.export_notices.failures()
-  for failure in failures { io.print_error(failure) }
+  has_failed = print_failures(state.app.export_notices)
 
   // If a signal stopped the program, it exits by that signal once main has returned.
   if received is some(signal) { Signals.exit_with_signal(signal) }
   match ending {
-    :quit => if failures.is_empty() { 0 } else { 1 }
+    :quit => if has_failed { 1 } else { 0 }
     :interrupted => 130  // as a shell reports Ctrl-C
   }
 }
@@ -231,6 +246,7 @@ fn main() -> u8 {
       or (rescue(unsaved: ended.app.design) called and result == 1)
   }
 
+  claim after run_on_screen(_, _) returned code { code == 0 or result != 0 }
   claim before Saved.finish(_, _, first, _) {
     any storage.open returned found { found.0 == first }
   }

@@ -13,6 +13,12 @@ pub type Saved {
 
 // If there's no such file, it's made from `starter`.
 pub fn open(path: Path, starter: fn() -> Design) -> (Design, Saved) {
+  claim if succeeds {
+    every jeans in result.0.sizes {
+      every trim in jeans.trims { jeans.has_cloth_under(trim) }
+    }
+  }
+
   bytes = file_changes.snapshot(path).bytes else create(path, starter())
   opened = Design.from_json(bytes)
   saved = Saved { bytes: Frozen.of(bytes), design: opened }

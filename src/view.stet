@@ -26,6 +26,8 @@ pub fn show(
   export: fn(App) -> Notice,
   export_strip: fn(App) -> Notice,
 ) {
+  claim notices_or_keys called
+
   size_tabs(state)
   ui.row(height: :fill, gap: 1, () => {
     ui.canvas((edit frame) => draw_preview(edit frame, state))
