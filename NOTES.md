@@ -1,7 +1,7 @@
 # Notes
 
 ## Open question
-- **What should a test strip do with a swatch that's over the fabric's limit?** Its ticket marks each square at its swatch's exposure, but rule 1 lets no exported cell exceed the limit. Rule 1 is kept: that square is held at the limit, as a job's cells are, and the notice and the report say so. So it can't be compared with its swatch. Would you rather have it left out, or make strips an exception to rule 1?
+- **Should a shape that a size's stretch has left over a seam keep its panel past that seam's end?** It keeps it along the seam, by rule 16. But where the legs part below the crotch, a step down can take its center farther from its own panel, and that ties it to the other leg. So does a step back onto the cloth from above the waist.
 
 ## Rules that must always hold
 1. No exported cell exceeds my fabric's exposure limit, in a job or in a test strip.
