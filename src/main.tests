@@ -925,6 +925,7 @@ test "a q that's typed with an export prints the notice and exits with 1, if it 
 // `k` has a notice of its own, and the paste is more than the terminal library reads at once.
 type EarlyKey = job | strip | arrow | depth | escape | paste | pause
 type EarlyKeys = List<EarlyKey> where it.size <= 5
+type Timeouts = Int where 0 <= it <= 2
 
 fn type_early(program: HostProcess, key: EarlyKey) {
   match key {
@@ -941,12 +942,14 @@ fn type_early(program: HostProcess, key: EarlyKey) {
 test "whatever is pressed during an export, a failure is told of, and only a later key clears it" (
   drawn: EarlyKeys,
   is_job: Bool,
+  timeouts: Timeouts,
 ) with scenarios {
+  set_time_limit(120s)
   keys = [if is_job { EarlyKey.job } else { EarlyKey.strip }] + drawn
   ending = each("", "q", ctrl_c)
 
   // An export waits 30 s for its turn, so none fails, or the first does, or the first two do.
-  time_busy = each(20s, 40s, 70s)
+  time_busy = [20s, 40s, 70s][timeouts]
   with_design([], () => {
     program = launch()
     while_busy(() => {
