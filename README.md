@@ -31,7 +31,9 @@ A capital does the opposite, so `S` is less strength and `U` is redo.
 
 `m` flips a shape left to right about its landmark. If the waist and hem landmarks of its panel are farther apart across than down in the size shown, it flips it top to bottom instead. **Legs that are laid at a slant aren't mirrored truly.**
 
-A shape is marked at least two cells long and wide, which is about 4 mm in the sample. For finer creases, lower `cell_mm`.
+A shape is marked at least two cells long and wide, which is about 4 mm in the sample. For finer creases, lower `cell_mm`. **A patch that's two cells wide can peak at half of its strength in some sizes.**
+
+A shape that's carried within its panel keeps its landmark, however near it comes to another, so press `t` to change that. `m` always adds a shape, even if the other leg already has a twin.
 
 In the preview, a red `!` is a spot over the fabric's limit, and a purple `?` is a shade beyond your swatches. A size with a spot over the limit has a `!` on its tab. Rivets and labels are copper, and landmarks are green.
 
@@ -50,6 +52,8 @@ Each export with `e` makes a new folder, `exports/job-1`, `exports/job-2` and so
 - `report.txt`, with each size's marking time and its counts of held and unknown cells. For another fabric, it also names the master and the depth, and counts unmatched cells in place of unknown ones. It ends with any shapes that are missing.
 - `design.json`, the whole design that it was made from, with all of its fabrics.
 
+**After a disk error, "Not exported: it may or may not have been done" can mean that a whole job is there.** Look in the export folder before you try again.
+
 That `design.json` is the job's **record**. The program refuses to open or create a file named `design.json` in a folder that has a `report.txt`: it says so, writes nothing and exits with 1. For a repeat order, copy the file elsewhere and work on the copy. A record is known only by those two names, so it's still refused after its folder is renamed or moved, but not once either file is renamed or the report is removed.
 
 A shape is **missing** from a size if its strength is above 0 and, taken alone and before the limit, it gives no exposure to any cell there. It may be off its panel, on a rivet or a label, or under another panel's outline. One marked cell is enough not to be missing, and that's judged on the master, whichever fabric is exported. The export's question and the report have a line for each size that misses any, such as `W30: no mark from shapes 7, 8`, with the sidebar's numbers. The notice after that export points to the report. You still answer with `y`, or `h` over the limit.
@@ -62,6 +66,8 @@ The squares go in rising order from the top left corner, ten to a row. A side is
 - `report.txt`, which names the fabric, and ends with each square's exposure and shade.
 
 **A swatch that's over the fabric's limit has its square held at the limit,** so that square can't be compared with it. The notice says so, and the report names the square. Whatever stops a job stops a strip too, and so does a fabric with no swatches.
+
+A strip's number can be used again once its folder is moved, and its report has no date or roll to tell the two apart.
 
 ## While it exports
 Keys that you press before a job's or a strip's notice appears wait for the export. They then do their work, but don't remove the notice. If they export again, the new notice replaces a success, and goes below a failure. A key that you press a second or more after a notice appeared clears it.
