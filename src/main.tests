@@ -1075,3 +1075,137 @@ test "a slow save after an export doesn't make a key that was pressed during it 
     expect screen(program).contains("At 60,40 mm") and notice(program) == busy_notice
   })
 }
+
+test "a new sample is strengthened and exported, as in README.md" with scenarios {
+  with_design([], () => {
+    program = launch("jeans.json")
+    press(program, "\ts", "strength  105")
+    expect screen(program).contains("1/24 patch, front left")
+    expect screen(program).contains("Peak 125")
+    press(program, "ey", "Exported to")
+    expect notice(program) == "Exported to exports/job-1"
+    expect report_of_job(1) == """
+      Fabric: Sample indigo (untested)
+      Exposure limit: 200
+      Each cell is 2 mm square. 0 (black) is laser off.
+
+      Size  Marking time  Held at limit  Unknown shade
+      W28     0 min 50 s              0              0
+      W30     0 min 54 s              0              0
+      W32     0 min 58 s              0              0
+      W34     1 min 01 s              0              0
+      W36     1 min 05 s              0              0
+
+      """
+  })
+}
+
+test "a shape that's tied anew and then deleted is gone from the file" with scenarios {
+  with_design([], () => {
+    program = launch("jeans.json")
+    press(program, "\x1b[Z", "24/24 crease, back right")
+    expect screen(program).contains("tied to   knee") and screen(program).contains("At 1018,683")
+    press(program, "T", "tied to   thigh")
+    expect screen(program).contains("At 1018,683")
+    press(program, "\x1b[3~\t", "1/23 patch, front left")
+    press(program, "\x1b", "grab")
+    expect not screen(program).contains("1/23")
+    expect quit(program) == 0 and saved_kinds("jeans.json").size == 23
+  })
+}
+
+test "a strip that a power cut may lose is a failure, which is printed at a quit" with scenarios {
+  with_design([], () => {
+    for good_syncs in 0..20 {
+      program = launch("jeans.json")
+      set_disk_fault(:error_after(good_syncs))
+      program.type_text("aq")
+      expect program.wait_for_exit(1m) == 1
+      set_disk_fault(:ok)
+      if files_in_strip(1) > 0 {
+        expect last_words(program)
+          .contains("The disk failed after writing exports/strip-1, so a power cut may lose it")
+        break
+      }
+    }
+
+    expect files_in_strip(1) == 2
+  })
+}
+
+test "a key's own notice is shown above an export's" with scenarios {
+  with_design([], () => {
+    write_file("exports", "")
+    program = launch("jeans.json")
+    press(program, "ak", "Depth is for")
+    expect screen(program).lines()[22..].map(line => Text(line.trim_end()))
+      == ["Depth is for other fabrics.", plain_file_notice]
+  })
+}
+
+test "a changed file is the only reason that's given, even with no swatches" with scenarios {
+  with_design([], () => {
+    var wash = sample.wash()
+    wash.fabric.swatches = []
+    write_file("jeans.json", wash.to_json())
+    program = launch("jeans.json")
+    write_file("jeans.json", wash.to_json() + "\n")
+    press(program, "a", "Not exported")
+    expect notice(program)
+      == "Not exported: the design's file has changed. Quit, and open it again."
+    expect screen(program).count("Not exported") == 1 and not names_in(".").has("exports")
+  })
+}
+
+test "a strip and a job are each numbered after the highest of their kind" with scenarios {
+  with_design([], () => {
+    ending = each("", ".json")
+    main_host().run_function(() => {
+      for name in ["strip-7{ending}", "job-3{ending}"] { io.make_folders("exports/{name}") }
+    })
+
+    program = launch("jeans.json")
+    press(program, "a", "Exported to exports/strip-8")
+    press(program, "ey", "Exported to exports/job-4")
+    expect files_in_strip(8) == 2 and names_in("exports/job-4").size == 7
+  })
+}
+
+test "a job is called not exported if the disk fails once its folder is in place" with scenarios {
+  with_design([], () => {
+    program = launch()
+    for good_syncs in 0..20 {
+      set_disk_fault(:error_after(good_syncs))
+      program.type_text("ey")
+      wait(1s)
+      if files_in_job(1) > 0 { break }
+    }
+
+    expect files_in_job(1) == 4
+    expect notice(program) == "Not exported: it may or may not have been done"
+  })
+}
+
+test "q closes the list of keys, does nothing in the question, and otherwise quits" with scenarios {
+  with_design([], () => {
+    program = launch("jeans.json")
+    press(program, "?", "Keys. Esc: close")
+    press(program, "q", "Marking time")
+    expect not screen(program).contains("Keys. Esc: close")
+    press(program, "eq", "Export every size?")
+    wait(1s)
+    expect screen(program).contains("Export every size?")
+    program.type_text("n")
+    expect quit(program) == 0
+  })
+}
+
+test "--blank leaves a design that's already there as it is" with scenarios {
+  with_design([], () => {
+    expect quit(launch("jeans.json")) == 0
+    made = read_file("jeans.json")
+    program = launch("jeans.json --blank")
+    press(program, "\t", "1/24 patch")
+    expect quit(program) == 0 and read_file("jeans.json") == made
+  })
+}

@@ -752,3 +752,12 @@ test "a crease that's carried above the waist and down onto the other leg is tie
   expect tester.press("c" + up.repeat(61) + left.repeat(30) + down).contains("At 142,28 mm")
   expect tester.held().panel is :front_right and tester.held().landmark is :waist
 }
+
+test "a patch that's stretched over the fly changes legs past the seam's end, until that's undone" {
+  var tester = Tester.at_fly()
+  expect tester.press("pnn").contains("At 312,161 mm") and tester.state.jeans().name == "W36"
+  expect tester.press(down.repeat(66)).contains("At 312,296 mm")
+  expect tester.held().panel is :front_left
+  expect tester.press(down).contains("At 312,298 mm") and tester.held().panel is :front_right
+  expect tester.press("u").contains("At 312,161 mm") and tester.held().panel is :front_left
+}
