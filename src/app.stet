@@ -3,17 +3,18 @@ part app_editing
 
 import ./bed { Point }
 import ./design { Denim, Design }
-import ./export_notices { ExportNotices, Notice }
 import ./fabric { Depth, Fabric }
 import ./fitting
 import ./garment { Garment, Landmark }
 import ./grid { Cell, Grid }
 import ./history { Change, History, Version }
 import ./missing
+import ./notices { Notice, Notices }
 import ./picture { Look }
 import ./setting { Setting }
 import ./shape { Kind, Shape }
 import ./survey { Survey }
+import ./typing { FrameNumber }
 import ./viewport { Zoom }
 
 pub type Dialog = help | export(surveys: List<Survey>, missing_lines: List<Text>)
@@ -33,9 +34,7 @@ pub type App {
   pub readonly held: Size? = none,
   pub readonly zoom: Zoom = :whole,
   pub readonly look: Look = :washed,
-  // This shows until the next key.
-  pub readonly notice: Text = "",
-  pub readonly export_notices: ExportNotices = ExportNotices.new(),
+  pub readonly notices: Notices = Notices.new(),
   pub readonly dialog: Dialog? = none,
   history: History = History.new(),
 }
@@ -83,14 +82,11 @@ pub fn App.new(take design: Design) -> App {
   App { design, size, grid, surveys, cursor }
 }
 
-pub fn App.tell(edit self, notice: Str) { @notice = notice }
+pub fn App.tell(edit self, notice: Notice) { @notices.add(notice) }
 
-pub fn App.tell_of_export(edit self, notice: Notice) { @export_notices.add(notice) }
+fn App.reply(edit self, text: Str) { @tell(notices.reply(text)) }
 
-pub fn App.clear_notices(edit self, frames_seen: Size) {
-  @notice = ""
-  @export_notices.clear_seen(frames_seen)
-}
+pub fn App.clear_notices(edit self, first_unseen: FrameNumber) { @notices.clear_seen(first_unseen) }
 
 pub fn App.jeans(self) -> read Garment { @design.sizes[@size] }
 
@@ -174,7 +170,7 @@ fn look_afresh(wash: Design, denim: Denim, size: Size) -> (Frozen<Grid>, List<Su
 
 // Shows the next fabric, or with -1 the one before. The master comes first.
 pub fn App.step_denim(edit self, direction: Int) {
-  if @design.other_fabrics.is_empty() { return @tell("This design has no other fabrics.") }
+  if @design.other_fabrics.is_empty() { return @reply("This design has no other fabrics.") }
   from = if @denim is :other(index) { index + 1 } else { 0 }
   to = (from + direction).floor_mod(@design.other_fabrics.size + 1)
   @denim = if to == 0 { :master } else { :other(to - 1) }

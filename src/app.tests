@@ -73,7 +73,8 @@ test "a landmark that's too far for an offset is refused" {
   var state = App.new(doll_design([distant]))
   state.step_held(1)
   state.step_landmark(-1)
-  expect state.design.shapes == [distant] and state.notice.contains("thigh is too far")
+  expect state.design.shapes == [distant]
+    and state.notices.shown[0].text.contains("thigh is too far")
 }
 
 // These are few, so that there are many ties.

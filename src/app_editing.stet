@@ -9,7 +9,7 @@ pub fn App.held_shape(self) -> Shape? { @design.shapes[try @held] }
 
 // Adds a shape at the cursor, tied to the nearest landmark, and holds it.
 pub fn App.add_shape(edit self, kind: Kind) {
-  panel = @jeans().panel_at(@cursor) else return @tell("Move the cursor onto the cloth first.")
+  panel = @jeans().panel_at(@cursor) else return @reply("Move the cursor onto the cloth first.")
   landmark = @jeans().nearest_landmark(panel, @cursor)
   added = match kind {
     :crease => Shape { kind, panel, landmark, length: 160, width: 14, strength: 80 }
@@ -71,7 +71,7 @@ pub fn App.step_landmark(edit self, direction: Int) {
   held = @held_shape() else return
   landmark = Landmark.all[(Int(held.landmark) + direction).floor_mod(Landmark.all.size)]
   tied = held.tied(@jeans(), held.panel, landmark, held.center(@jeans()))
-    else return @tell("The {landmark.name} is too far from this shape.")
+    else return @reply("The {landmark.name} is too far from this shape.")
   @replace_held(tied, :single)
 }
 
@@ -110,14 +110,14 @@ fn App.change_shapes(edit self, take shapes: List<Shape>, held: Size?, change: C
 
 // Makes the shown fabric's depth a step greater, or with -1 a step less.
 pub fn App.step_depth(edit self, direction: Int) {
-  :other(index) = @denim else return @tell(no_depth_on_master)
+  :other(index) = @denim else return @reply(no_depth_on_master)
   stepped = @design.other_fabrics[index].depth + depth_step * direction
   @change_depth(index, stepped.clamp(fabric.min_depth, fabric.max_depth), :step_depth(index))
 }
 
 pub fn App.fit_depth(edit self) {
-  :other(index) = @denim else return @tell(no_depth_on_master)
-  depth = fitting.deepest(@design, index) else return @tell("No depth fits.")
+  :other(index) = @denim else return @reply(no_depth_on_master)
+  depth = fitting.deepest(@design, index) else return @reply("No depth fits.")
   @change_depth(index, depth, :single)
 }
 
@@ -129,12 +129,12 @@ fn App.change_depth(edit self, index: Size, depth: Depth, change: Change) {
 }
 
 pub fn App.undo(edit self) {
-  earlier = @history.undo(@design, @held) else return @tell("There's nothing to undo.")
+  earlier = @history.undo(@design, @held) else return @reply("There's nothing to undo.")
   @show_version(earlier)
 }
 
 pub fn App.redo(edit self) {
-  later = @history.redo(@design, @held) else return @tell("There's nothing to redo.")
+  later = @history.redo(@design, @held) else return @reply("There's nothing to redo.")
   @show_version(later)
 }
 

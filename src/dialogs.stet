@@ -3,7 +3,7 @@ import extra/term_ui as ui
 import extra/tui { Style }
 import ./app { App }
 import ./design { Denim, Design }
-import ./export_notices { Notice }
+import ./notices { Notice }
 import ./job
 import ./keyboard
 import ./missing
@@ -78,7 +78,7 @@ fn confirm_export(
     if ui.is_pressed(:escape) or ui.is_pressed(:char('n')) { state.close_dialog() }
     if ui.is_pressed(:char(key)) {
       state.close_dialog()
-      state.tell_of_export(export(state))
+      state.tell(export(state))
     }
   })
 }

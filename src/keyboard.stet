@@ -2,8 +2,9 @@
 import extra/term_ui as ui
 import extra/tui { Key }
 import ./app { App }
-import ./export_notices { Notice }
+import ./notices { Notice }
 import ./setting { Setting }
+import ./typing { Typing }
 
 const arrows: [(Key, Int, Int); 4] = [(:left, -1, 0), (:right, 1, 0), (:up, 0, -1), (:down, 0, 1)]
 const steps_with_shift = 5
@@ -31,9 +32,9 @@ pub const guide: List<(Text, Text)> = [
 ]
 
 // `export_strip` does the work, and returns what to tell the designer.
-pub fn handle(edit state: App, frames_seen: Size, export_strip: fn(App) -> Notice) {
+pub fn handle(edit state: App, export_strip: fn(App) -> Notice) {
   ui.intercept_keys(_ => {
-    state.clear_notices(frames_seen)
+    state.clear_notices(Typing.first_unseen_frame())
     false
   })
 
@@ -50,7 +51,7 @@ pub fn handle(edit state: App, frames_seen: Size, export_strip: fn(App) -> Notic
   if ui.is_pressed(:char('U')) { state.redo() }
   looking_keys(edit state)
   if ui.is_pressed(:char('e'), help: "export") { state.ask_to_export() }
-  if ui.is_pressed(:char('a')) { state.tell_of_export(export_strip(state)) }
+  if ui.is_pressed(:char('a')) { state.tell(export_strip(state)) }
   if ui.is_pressed(:char('q'), help: "quit") { ui.quit() }
 }
 

@@ -14,9 +14,9 @@ import ./app { App }
 import ./design { Denim, Design }
 import ./dialogs
 import ./export_folder
-import ./export_notices { ExportNotices, Notice, Outcome }
 import ./job
 import ./missing
+import ./notices { Notice, Notices }
 import ./sample
 import ./storage { Saved }
 import ./strip
@@ -104,12 +104,10 @@ fn autosave(places: Places, edit state: State) {
   }
 }
 
-fn not_exported(reason: Str) -> Outcome {
-  Outcome { text: "Not exported: {reason}", is_failure: true }
-}
+fn not_exported(reason: Str) -> Notice { notices.failure("Not exported: {reason}") }
 
 // Returns what to tell the designer.
-fn export(places: Places, saved: Saved, wash: Design, denim: Denim) -> Outcome {
+fn export(places: Places, saved: Saved, wash: Design, denim: Denim) -> Notice {
   claim before job.export(_, exported, exported_denim) {
     exported == wash and exported_denim == denim and last Saved.is_changed_by_others returned false
   }
@@ -123,14 +121,14 @@ fn export(places: Places, saved: Saved, wash: Design, denim: Denim) -> Outcome {
       text.add(". Some shapes mark nothing: see report.txt.")
     }
 
-    Outcome { text, is_failure: false }
+    notices.success(text)
   } catch e {
     not_exported("{e}")
   }
 }
 
 // Returns what to tell the designer.
-fn export_strip(places: Places, saved: Saved, shown: App) -> Outcome {
+fn export_strip(places: Places, saved: Saved, shown: App) -> Notice {
   claim before strip.export(_, exported, cell_mm) {
     exported == shown.design.fabric_of(shown.denim)
       and cell_mm == shown.design.laser.cell_mm
@@ -163,42 +161,39 @@ fn export_strip(places: Places, saved: Saved, shown: App) -> Outcome {
       text.add(". Some squares are held at the limit: see report.txt.")
     }
 
-    Outcome { text, is_failure: not exported.is_durable }
+    if exported.is_durable { notices.success(text) } else { notices.failure(text) }
   } catch e {
     not_exported("{e}")
   }
 }
 
-fn in_next_frame(outcome: Outcome) -> Notice { Notice { outcome, frame: Typing.frames_drawn() } }
-
 fn show(places: Places, edit state: State) {
   view.show(
     edit state.app,
-    Typing.frames_seen(),
-    shown => in_next_frame(export(places, state.saved, shown.design, shown.denim)),
-    shown => in_next_frame(export_strip(places, state.saved, shown)),
+    shown => export(places, state.saved, shown.design, shown.denim),
+    shown => export_strip(places, state.saved, shown),
   )
   autosave(places, edit state)
 }
 
 // Returns whether there were any.
-fn print_failures(notices: ExportNotices) -> Bool {
-  claim every notice in notices.shown {
-    if notice.outcome.is_failure { io.print_error(notice.outcome.text) called and result }
+fn print_failures(uncleared: Notices) -> Bool {
+  claim every notice in uncleared.shown {
+    if notice.is_failure() { io.print_error(notice.text) called and result }
   }
 
-  for notice in notices.shown {
-    if notice.outcome.is_failure { io.print_error(notice.outcome.text) }
+  for notice in uncleared.shown {
+    if notice.is_failure() { io.print_error(notice.text) }
   }
 
-  notices.shown.any(notice => notice.outcome.is_failure)
+  uncleared.shown.any(notice => notice.is_failure())
 }
 
 // Takes over the terminal, runs the view until it ends, and then puts the terminal back.
 fn run_on_screen(places: Places, edit state: State) -> u8 {
   claim after terminal.full_screen(_) returned _ {
-    print_failures(state.app.export_notices) returned false
-      or (print_failures(state.app.export_notices) returned true and result != 0)
+    print_failures(state.app.notices) returned false
+      or (print_failures(state.app.notices) returned true and result != 0)
   }
 
   (ending, received) = terminal.full_screen(time_to_stop, screen => {
@@ -216,7 +211,7 @@ fn run_on_screen(places: Places, edit state: State) -> u8 {
   }
 
   // No key has cleared these, so the designer may not have seen them.
-  has_failed = print_failures(state.app.export_notices)
+  has_failed = print_failures(state.app.notices)
 
   // If a signal stopped the program, it exits by that signal once main has returned.
   if received is some(signal) { Signals.exit_with_signal(signal) }

@@ -13,9 +13,12 @@ const smallest_buffer = 255
 
 const ended = tasks.Notify.new()
 
+// Frames are numbered from 0, in the order that they're drawn.
+pub type FrameNumber = Size
+
 pub shared port Typing = Timeline {
-  frames_drawn,
-  frames_seen,
+  next_frame,
+  first_unseen_frame,
   add_frame,
   add_keys,
   next_keys,
@@ -34,10 +37,10 @@ pub type Timeline {
 
 pub fn Timeline.new() -> Timeline { Timeline {} }
 
-fn Timeline.frames_drawn(self) -> Size { @drawn_at.size }
+fn Timeline.next_frame(self) -> FrameNumber { @drawn_at.size }
 
-// Returns how many frames the designer had seen before pressing the key that's being handled.
-fn Timeline.frames_seen(self) -> Size {
+// Returns the first frame that the designer hadn't seen when pressing the key that's being handled.
+fn Timeline.first_unseen_frame(self) -> FrameNumber {
   @drawn_at.partition_point(drawn => drawn + time_to_see <= @read_at)
 }
 

@@ -3,7 +3,7 @@ import extra/term_ui as ui
 import extra/tui { Frame, Run, Style }
 import ./app { App }
 import ./dialogs
-import ./export_notices { Notice }
+import ./notices { Notice }
 import ./garment { Landmark, Panel }
 import ./ink { Glyph }
 import ./keyboard
@@ -18,14 +18,8 @@ const anchor_mark = Glyph { ..landmark_mark, text: "◆" }
 const tip_mark = Glyph { ..cursor_mark, text: "•" }
 
 // This runs again after every key or timer, so it changes the state only inside a handler. `export`
-// exports a job, and `export_strip` a test strip. Each returns what to tell the designer, who had
-// seen `frames_seen` frames before pressing the key.
-pub fn show(
-  edit state: App,
-  frames_seen: Size,
-  export: fn(App) -> Notice,
-  export_strip: fn(App) -> Notice,
-) {
+// exports a job, and `export_strip` a test strip. Each returns what to tell the designer.
+pub fn show(edit state: App, export: fn(App) -> Notice, export_strip: fn(App) -> Notice) {
   claim notices_or_keys called
 
   size_tabs(state)
@@ -34,7 +28,7 @@ pub fn show(
     sidebar.show(state)
   })
 
-  keyboard.handle(edit state, frames_seen, export_strip)
+  keyboard.handle(edit state, export_strip)
   notices_or_keys(state)
   dialogs.show(edit state, export)
   if state.has_unsurveyed_size() and ui.every("survey", survey_interval) {
@@ -43,12 +37,10 @@ pub fn show(
 }
 
 fn notices_or_keys(state: App) {
-  claim every notice in state.export_notices.shown { ui.text(notice.outcome.text) called }
+  claim every notice in state.notices.shown { ui.text(notice.text) called }
 
-  if state.notice.is_empty() and state.export_notices.shown.is_empty() { return ui.key_help() }
-  style = Style { bold: true }
-  if not state.notice.is_empty() { ui.text(state.notice, style: style) }
-  for notice in state.export_notices.shown { ui.text(notice.outcome.text, style: style) }
+  if state.notices.shown.is_empty() { return ui.key_help() }
+  for notice in state.notices.shown { ui.text(notice.text, style: Style { bold: true }) }
 }
 
 // A size that has a weak spot is flagged, whichever size is shown.

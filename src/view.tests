@@ -1,4 +1,5 @@
 // A Session runs the view with no terminal.
+import tasks
 import ./bed { Point }
 import ./color { Color }
 import ./design
@@ -10,6 +11,7 @@ import ./fixtures { Sketch, doll_design, flood, sample_with, waistband_crease, w
 import ./sample
 import ./setting { Setting }
 import ./shape { Shape }
+import ./typing { Timeline, Typing }
 
 const left = "\x1b[D"
 const right = "\x1b[C"
@@ -24,19 +26,25 @@ fn Tester.new(shapes: [Shape], size: (Int, Int) = (80, 24)) -> Tester {
   Tester { state: App.new(doll_design(shapes)), session: ui.Session.new(size) }
 }
 
-// Returns a notice that the next key clears. main.tests has the keys that come too soon for that.
-fn seen(text: Str) -> Notice {
-  Notice { outcome: export_notices.Outcome { text, is_failure: false }, frame: 0 }
-}
+with Typing = Timeline.new()
 
-// Returns the text on the screen after these keys.
+// Returns the text on the screen after these keys. They're all pressed at once, and long enough
+// after the last screen for that to have been seen.
 fn Tester.press(edit self, keys: Str) -> Text {
+  _ = tasks.sleep(1s)
+  Typing.add_keys(copy keys.bytes, Clock.monotonic())
+  expect Typing.next_keys() == keys.bytes
   @session.send_keys(keys)
-  @session
-    .render((edit provider) => with ui.View = edit provider {
-      show(edit @state, 1, _ => seen("Sent."), shown => seen("A strip of {shown.fabric().name}."))
-    })
-    .text()
+  frame = @session.render((edit provider) => with ui.View = edit provider {
+    show(
+      edit @state,
+      _ => notices.success("Sent."),
+      shown => notices.success("A strip of {shown.fabric().name}."),
+    )
+  })
+
+  Typing.add_frame(Clock.monotonic())
+  frame.text()
 }
 
 // Lets the other sizes be surveyed.
@@ -720,7 +728,7 @@ test "a exports a strip of the fabric shown at once, and leaves a held shape hel
 test "a does nothing while the list of keys or the export's question is open" {
   var tester = Tester.new([])
   _ = tester.press(each("?a", "ea"))
-  expect tester.state.notice.is_empty() and tester.state.export_notices.shown.is_empty()
+  expect tester.state.notices.shown.is_empty()
   expect tester.state.dialog is not none
 }
 
