@@ -18,6 +18,7 @@ import ./job
 import ./missing
 import ./notices { Notice, Notices }
 import ./sample
+import ./stopping { StopFlag, StopRequest }
 import ./storage { Saved }
 import ./strip
 import ./typing { TimedScreen, Timeline, Typing }
@@ -189,6 +190,19 @@ fn print_failures(uncleared: Notices) -> Bool {
   uncleared.shown.any(notice => notice.is_failure())
 }
 
+// Runs the view on the caller's terminal, until a key or a request to stop ends it.
+fn run_view(places: Places, edit state: State) -> ui.Ending {
+  with StopRequest = StopFlag.new(), Typing = Timeline.new(), ScreenIo = TimedScreen {} {
+    stopping.shield_from_signals(
+      () => ui.run(
+        edit state,
+        ui.Options { uses_mouse: false, uses_alt: false },
+        (edit draft, edit provider) => with ui.View = edit provider { show(places, edit draft) },
+      )
+    )
+  }
+}
+
 // Takes over the terminal, runs the view until it ends, and then puts the terminal back.
 fn run_on_screen(places: Places, edit state: State) -> u8 {
   claim after terminal.full_screen(_) returned _ {
@@ -197,15 +211,7 @@ fn run_on_screen(places: Places, edit state: State) -> u8 {
   }
 
   (ending, received) = terminal.full_screen(time_to_stop, screen => {
-    with Typing = Timeline.new(), ScreenIo = screen.io(), ScreenIo = TimedScreen {} {
-      typing.end_at_signal(
-        () => ui.run(
-          edit state,
-          ui.Options { uses_mouse: false, uses_alt: false },
-          (edit draft, edit provider) => with ui.View = edit provider { show(places, edit draft) },
-        )
-      )
-    }
+    with ScreenIo = screen.io() { run_view(places, edit state) }
   }) catch e {
     return io.report(1, "denimfade: can't use the terminal: {e}")
   }

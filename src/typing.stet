@@ -1,30 +1,22 @@
 // A key can be handled long after it's pressed, since it waits behind exports and other keys. This
-// works out what the designer had seen when pressing it, and keeps a signal from overtaking it.
+// works out what the designer had seen when pressing it.
 import screen_io { ScreenIo }
 import tasks
+import ./stopping { StopRequest }
 
 // A key that comes sooner than this after a frame was on its way before that could be read.
 const time_to_see = 750ms
 
-// A read that takes longer than this, or gets fewer bytes than any terminal holds, leaves no key
-// there.
+// A key that's already in the terminal is read well within this time.
 const time_to_read = 20ms
-const smallest_buffer = 255
 
-const ended = tasks.Notify.new()
+// Every terminal hands over at least this many bytes at once, if it has them.
+const full_read_bytes = 255
 
 // Frames are numbered from 0, in the order that they're drawn.
 pub type FrameNumber = Size
 
-pub shared port Typing = Timeline {
-  next_frame,
-  first_unseen_frame,
-  add_frame,
-  add_keys,
-  next_keys,
-  end,
-  has_ended,
-}
+pub shared port Typing = Timeline { next_frame, first_unseen_frame, add_frame, add_keys, next_keys }
 
 pub type Timeline {
   drawn_at: List<MonotonicTime> = [],
@@ -32,7 +24,6 @@ pub type Timeline {
   waiting: Deque<(List<u8>, MonotonicTime)> = Deque(),
   // When the keys that the view is handling were read.
   read_at: MonotonicTime = MonotonicTime.distant_past(),
-  is_ended: Bool = false,
 }
 
 pub fn Timeline.new() -> Timeline { Timeline {} }
@@ -56,24 +47,8 @@ fn Timeline.next_keys(edit self) -> List<u8>? {
   keys
 }
 
-fn Timeline.end(edit self) { @is_ended = true }
-
-fn Timeline.has_ended(self) -> Bool { @is_ended }
-
-// A signal would cancel `run`, and any export in it. Here it only ends a TimedScreen's input, after
-// the keys that are waiting.
-pub fn end_at_signal<R>(run: fn() -> R) -> R {
-  tasks.cancel_when(
-    () => tasks.uncanceled(forever, run),
-    () => {
-      _ = tasks.sleep(forever)
-      Typing.end()
-      ended.wake_all()
-    },
-  )
-}
-
-// This goes between the terminal and its library, and keeps the timeline.
+// This wraps the terminal's own provider of ScreenIo, to keep the timeline. After a request to
+// stop, it ends the input once the keys that were pressed before have been handed over.
 pub data TimedScreen {}
 
 pub TimedScreen is ScreenIo {
@@ -82,20 +57,24 @@ pub TimedScreen is ScreenIo {
   fn read(self, max_bytes: Size) -> ScreenIo.read {
     // The library reads after every frame, but doesn't draw one that's the same as the last.
     Typing.add_frame(Clock.monotonic())
-
-    // Every key that's been pressed is read now, even if a timer is due. One that was only read
-    // after some slow work would seem to be later than the frame.
-    while tasks.uncanceled(time_to_read, () => ScreenIo.read(max_bytes)) is :bytes(keys) {
-      Typing.add_keys(keys, Clock.monotonic())
-      if keys.size < smallest_buffer { break }
-    }
-
+    collect_pressed_keys(max_bytes)
     loop {
       if Typing.next_keys() is some(keys) { return :bytes(keys) }
-      if Typing.has_ended() { return :closed }
-      arrived = tasks.cancel_on_wake(ended, () => ScreenIo.read(max_bytes))
+      if StopRequest.is_made() { return :closed }
+      arrived = stopping.until_requested(() => ScreenIo.read(max_bytes))
       :bytes(keys) = arrived else return arrived
       Typing.add_keys(keys, Clock.monotonic())
     }
+  }
+}
+
+// Reads every key that's been pressed so far, even if a timer is due. One that was only read after
+// some slow work would seem to be later than the frame.
+fn collect_pressed_keys(max_bytes: Size) {
+  while tasks.uncanceled(time_to_read, () => ScreenIo.read(max_bytes)) is :bytes(keys) {
+    Typing.add_keys(keys, Clock.monotonic())
+
+    // A short read has emptied the terminal, so another would only delay these keys.
+    if keys.size < full_read_bytes { break }
   }
 }
