@@ -4,17 +4,16 @@ import file_trees
 import io
 import ./bitmap
 import ./design { Denim, Design }
-import ./export_folder { add_file }
+import ./export_folder { Exported, add_file }
 import ./garment { Garment }
 import ./laser
 import ./matching
 import ./missing
-import ./storage
 import ./survey { Survey }
 
 // Each job gets a new folder, which appears whole or not at all. So an operator never finds grids
-// from two versions of a design side by side. Returns that folder.
-pub fn export(out: Path, wash: Design, denim: Denim) -> Path {
+// from two versions of a design side by side.
+pub fn export(out: Path, wash: Design, denim: Denim) -> Exported {
   // **The right grid.** A size's file has that size's grid, made with the design's own shapes and
   // cell size, and that fabric's limit and matches. The job's only other files are its report and
   // its design.
@@ -34,9 +33,7 @@ pub fn export(out: Path, wash: Design, denim: Denim) -> Path {
   }
 
   (limit, matches) = (wash.fabric_of(denim).exposure_limit, wash.matches(denim))
-  _turn = export_folder.take_turn(out)
-  folder: Path = "{out}/job-{storage.next_number(out, "job-")}"
-  export_folder.save_new(folder, (edit tree) => {
+  export_folder.add_folder(out, "job-", :fail_export, (edit tree) => {
     for jeans in wash.sizes {
       grid = bitmap.encode(jeans, wash.shapes, wash.laser.cell_mm, limit, matches)
       add_file(edit tree, grid_name(wash, denim, jeans), grid)
@@ -45,8 +42,6 @@ pub fn export(out: Path, wash: Design, denim: Denim) -> Path {
     add_file(edit tree, "report.txt", report(wash, denim))
     add_file(edit tree, "design.json", wash.to_json())
   })
-
-  folder
 }
 
 // Says whether a path is a job's design.json, or is a link to one, which a save would follow. The
@@ -84,16 +79,16 @@ spec fn is_grid_of(bytes: [u8], wash: Design, denim: Denim, jeans: Garment) -> B
 
 fn report(wash: Design, denim: Denim) -> Text {
   surveys = wash.sizes.map(jeans => wash.survey(wash.expose(jeans, denim), denim))
-  fabric = wash.fabric_of(denim)
-  var heading = "Fabric: {fabric.name}\nExposure limit: {fabric.exposure_limit}\n"
-  if denim is :other(index) {
-    heading.add("Matched to {wash.fabric.name} at depth {wash.other_fabrics[index].depth}%.\n")
+  matching_line = if denim is :other(index) {
+    "Matched to {wash.fabric.name} at depth {wash.other_fabrics[index].depth}%.\n"
+  } else {
+    ""
   }
 
-  heading.add("Each cell is {wash.laser.cell_mm} mm square. 0 (black) is laser off.")
+  heading = export_folder.report_heading(wash.fabric_of(denim), wash.laser.cell_mm, matching_line)
   missing_lines = missing.lines(wash)
   ending = if missing_lines.is_empty() { "" } else { "\n{missing_lines.join("\n")}\n" }
-  "{heading}\n\n{size_table(wash, denim, surveys).join("\n")}\n{ending}"
+  "{heading}\n{size_table(wash, denim, surveys).join("\n")}\n{ending}"
 }
 
 // Returns a heading, and a line for each size with its time and its counts of cells.

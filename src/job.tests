@@ -3,6 +3,7 @@ import tasks
 import unix { FakeProcess }
 import ./fabric { Level }
 import ./fixtures { doll_design, flood, waistband_crease, with_others }
+import ./storage
 
 with Fs, Disk, FileInfo, FileControl = FakeDisk.new(), Process = FakeProcess.new()
 
@@ -11,7 +12,7 @@ with Fs, Disk, FileInfo, FileControl = FakeDisk.new(), Process = FakeProcess.new
 fn share_folder() {
   designs = List.filled_by(3, n => doll_design([flood(:front_left, Level(n))]))
   rescues = tasks.map(designs, wash => storage.rescue("out", wash))
-  jobs = tasks.map(designs, wash => export("out", wash, :master))
+  jobs = tasks.map(designs, wash => export("out", wash, :master).folder)
   for index, wash in designs {
     expect io.read_text(rescues[index]) == wash.to_json()
     expect io.read_text("{jobs[index]}/design.json") == wash.to_json()
@@ -35,7 +36,7 @@ test "another fabric's job has its own limit, matches and counts, and the whole 
   shapes = [flood(:front_left, 100), flood(:back_left, 110), flood(:back_right, 171)]
   var wash = with_others(doll_design(shapes))
   wash.laser.cell_mm = 20
-  folder = export("out", wash, :other(1))
+  folder = export("out", wash, :other(1)).folder
   expect io.list_names(folder)
     == ["design.json", "report.txt", "stretch.doll.pgm", "stretch.short.pgm"]
   expect io.read_text("{folder}/design.json") == wash.to_json()
@@ -71,7 +72,8 @@ test "missing shapes are judged on the master" {
 
 test "the master's grids and report are the same, whatever other fabrics there are" {
   plain = doll_design([flood(:front_left, 100), flood(:back_left, 201)])
-  (alone, among) = (export("out", plain, :master), export("out", with_others(plain), :master))
+  alone = export("out", plain, :master).folder
+  among = export("out", with_others(plain), :master).folder
   expect io.list_names(among) == io.list_names(alone)
   for name in ["short.pgm", "doll.pgm", "report.txt"] {
     expect io.read("{among}/{name}") == io.read("{alone}/{name}")

@@ -117,7 +117,7 @@ fn export(places: Places, saved: Saved, wash: Design, denim: Denim) -> Notice {
     // Someone may have lowered the limit, or moved a rivet.
     if saved.is_changed_by_others(places.design) { return not_exported(changed_file) }
 
-    var text = "Exported to {job.export(places.out, wash, denim).display()}"
+    var text = "Exported to {job.export(places.out, wash, denim).folder.display()}"
     if not missing.lines(wash).is_empty() {
       text.add(". Some shapes mark nothing: see report.txt.")
     }

@@ -2,6 +2,7 @@
 import file_changes { Snapshot }
 import io
 import ./design { Design }
+import ./export_folder
 import ./fabric { OtherFabric }
 
 // What this run last read from the file or wrote to it.
@@ -128,7 +129,7 @@ pub fn rescue(folder: Path, current: Design) -> Path {
   claim if succeeds { io.save_new(result, current.to_json().bytes) returned _ }
 
   io.make_folders(folder)
-  var number = next_number(folder, "unsaved-")
+  var number = export_folder.next_number(folder, "unsaved-")
   loop {
     path: Path = "{folder}/unsaved-{number}.json"
     io.save_new(path, current.to_json()) catch io.Error { reason: :exists, .. } {
@@ -138,16 +139,4 @@ pub fn rescue(folder: Path, current: Design) -> Path {
 
     return path
   }
-}
-
-// Returns the first free number after the highest that follows `prefix` in a name in the folder.
-// One that's too large for a u32 doesn't count as the highest, so there's always one after it.
-pub fn next_number(folder: Path, prefix: Str) -> Int {
-  numbers = io.list_names(folder).filter_map(name => {
-    (try name.strip_prefix(prefix)).trim_suffix(".json").to_int()
-  })
-
-  var next = Int(numbers.filter_map(number => u32.of(number)).max() else 0) + 1
-  while numbers.has(next) { next += 1 }
-  next
 }

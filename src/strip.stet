@@ -1,12 +1,10 @@
 // A test strip for a new roll: a square for each swatch, to mark on a plain offcut.
 import file_trees
-import io
 import ./bed { CellSize }
 import ./bitmap
 import ./color { Color }
-import ./export_folder { add_file }
+import ./export_folder { Exported, add_file }
 import ./fabric { Fabric, Level }
-import ./storage
 
 const side_mm = 40
 const gap_mm = 10
@@ -21,9 +19,6 @@ pub data Square {
 }
 
 pub fn Square.is_held(self) -> Bool { @exposure < @swatch_exposure }
-
-// A strip that isn't durable is whole, but may not outlast a power cut.
-pub data Exported { folder: Path, is_durable: Bool }
 
 // Each strip gets a new folder, which appears whole or not at all.
 pub fn export(out: Path, fabric: Fabric, cell_mm: CellSize) -> Exported {
@@ -40,18 +35,10 @@ pub fn export(out: Path, fabric: Fabric, cell_mm: CellSize) -> Exported {
     add_file(name: "strip.pgm") returned _ and add_file(name: "report.txt") returned _
   }
 
-  _turn = export_folder.take_turn(out)
-  folder: Path = "{out}/strip-{storage.next_number(out, "strip-")}"
-  export_folder.save_new(folder, (edit tree) => {
+  export_folder.add_folder(out, "strip-", :not_durable, (edit tree) => {
     add_file(edit tree, "strip.pgm", encode(squares(fabric), cell_mm))
     add_file(edit tree, "report.txt", report(fabric, cell_mm))
-  }) catch e {
-    // The disk can fail after the folder is in place, and then the strip has been exported.
-    if e.had_no_effect() or not io.exists(folder) { fail e }
-    return Exported { folder, is_durable: false }
-  }
-
-  Exported { folder, is_durable: true }
+  })
 }
 
 pub fn squares(fabric: Fabric) -> List<Square> {
@@ -193,7 +180,5 @@ fn report(fabric: Fabric, cell_mm: CellSize) -> Text {
     }
   }
 
-  "Fabric: {fabric.name}\nExposure limit: {fabric.exposure_limit}\n"
-    + "Each cell is {cell_mm} mm square. 0 (black) is laser off.\n"
-    + "{held_lines}\n{square_lines}"
+  "{export_folder.report_heading(fabric, cell_mm)}{held_lines}\n{square_lines}"
 }

@@ -1,3 +1,4 @@
+import io
 import system { FakeDisk }
 import tasks
 import unix { FakeProcess }
