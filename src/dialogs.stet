@@ -3,7 +3,7 @@ import extra/term_ui as ui
 import extra/tui { Style }
 import ./app { App }
 import ./design { Denim, Design }
-import ./notices { Notice }
+import ./exporting
 import ./job
 import ./keyboard
 import ./missing
@@ -13,13 +13,12 @@ const width = 64
 const border_width = 4
 const smallest_screen_width = 80
 
-// `export` does the work, and returns what to tell the designer.
-pub fn show(edit state: App, export: fn(App) -> Notice) {
+pub fn show(edit state: App) {
   match state.dialog {
     none => {}
     some(:help) => help(edit state)
     some(:export(surveys, missing_lines)) =>
-      confirm_export(edit state, copy surveys, copy missing_lines, export)
+      confirm_export(edit state, copy surveys, copy missing_lines)
   }
 }
 
@@ -35,12 +34,7 @@ fn help(edit state: App) {
   })
 }
 
-fn confirm_export(
-  edit state: App,
-  surveys: [Survey],
-  missing_lines: [Text],
-  export: fn(App) -> Notice,
-) {
+fn confirm_export(edit state: App, surveys: [Survey], missing_lines: [Text]) {
   proved require app.is_every_survey(surveys, state.design, state.denim)
   proved require missing_lines == missing.lines(state.design)
 
@@ -78,7 +72,7 @@ fn confirm_export(
     if ui.is_pressed(:escape) or ui.is_pressed(:char('n')) { state.close_dialog() }
     if ui.is_pressed(:char(key)) {
       state.close_dialog()
-      state.tell(export(state))
+      state.tell(exporting.request_job(state.design, state.denim))
     }
   })
 }

@@ -2,7 +2,7 @@
 import extra/term_ui as ui
 import extra/tui { Key }
 import ./app { App }
-import ./notices { Notice }
+import ./exporting
 import ./setting { Setting }
 import ./typing { Typing }
 
@@ -31,8 +31,7 @@ pub const guide: List<(Text, Text)> = [
   ("q", "quit; your work is saved as you go"),
 ]
 
-// `export_strip` does the work, and returns what to tell the designer.
-pub fn handle(edit state: App, export_strip: fn(App) -> Notice) {
+pub fn handle(edit state: App) {
   ui.intercept_keys(_ => {
     state.clear_notices(Typing.first_unseen_frame())
     false
@@ -51,7 +50,10 @@ pub fn handle(edit state: App, export_strip: fn(App) -> Notice) {
   if ui.is_pressed(:char('U')) { state.redo() }
   looking_keys(edit state)
   if ui.is_pressed(:char('e'), help: "export") { state.ask_to_export() }
-  if ui.is_pressed(:char('a')) { state.tell(export_strip(state)) }
+  if ui.is_pressed(:char('a')) {
+    state.tell(exporting.request_strip(state.design, state.denim))
+  }
+
   if ui.is_pressed(:char('q'), help: "quit") { ui.quit() }
 }
 

@@ -11,16 +11,15 @@ import terminal
 import extra/term_ui as ui
 import extra/tui { Style }
 import ./app { App }
-import ./design { Denim, Design }
+import ./design { Design }
 import ./dialogs
 import ./export_folder
+import ./exporting { DiskExporter, Exporter }
 import ./job
-import ./missing
-import ./notices { Notice, Notices }
+import ./notices { Notices }
 import ./sample
 import ./stopping { StopFlag, StopRequest }
-import ./storage { Saved }
-import ./strip
+import ./storage { Paths, Saved }
 import ./typing { TimedScreen, Timeline, Typing }
 import ./view
 
@@ -37,9 +36,6 @@ Options is cli.Cli { design as "DESIGN", out as "--out FOLDER" }
 // keys that are waiting and any export, which can take minutes on a large grid.
 const time_to_stop = 10m
 const save_interval = 500ms
-const changed_file = "the design's file has changed. Quit, and open it again."
-
-type Places { design: Path, out: Path }
 
 // `save_problem` is empty unless the latest save failed.
 type State { app: App, saved: Saved, save_problem: Text = "" }
@@ -91,11 +87,11 @@ fn describe(problem: io.Error) -> Text {
 }
 
 // The designer can go on working after a failure, and the save is tried again.
-fn autosave(places: Places, edit state: State) {
+fn autosave(paths: Paths, edit state: State) {
   if not state.saved.is_behind(state.app.design) { return }
   if ui.every("save", save_interval) {
     state.save_problem.clear()
-    state.saved.catch_up(places.design, state.app.design) catch e {
+    state.saved.catch_up(paths.design, state.app.design) catch e {
       state.save_problem = describe(e)
     }
   }
@@ -105,76 +101,9 @@ fn autosave(places: Places, edit state: State) {
   }
 }
 
-fn not_exported(reason: Str) -> Notice { notices.failure("Not exported: {reason}") }
-
-// Returns what to tell the designer.
-fn export(places: Places, saved: Saved, wash: Design, denim: Denim) -> Notice {
-  claim before job.export(_, exported, exported_denim) {
-    exported == wash and exported_denim == denim and last Saved.is_changed_by_others returned false
-  }
-
-  {
-    // Someone may have lowered the limit, or moved a rivet.
-    if saved.is_changed_by_others(places.design) { return not_exported(changed_file) }
-
-    var text = "Exported to {job.export(places.out, wash, denim).folder.display()}"
-    if not missing.lines(wash).is_empty() {
-      text.add(". Some shapes mark nothing: see report.txt.")
-    }
-
-    notices.success(text)
-  } catch e {
-    not_exported("{e}")
-  }
-}
-
-// Returns what to tell the designer.
-fn export_strip(places: Places, saved: Saved, shown: App) -> Notice {
-  claim before strip.export(_, exported, cell_mm) {
-    exported == shown.design.fabric_of(shown.denim)
-      and cell_mm == shown.design.laser.cell_mm
-      and last Saved.is_changed_by_others returned false
-  }
-
-  // **A strip changes nothing else.** All that it writes is a new folder.
-  claim never uses files except [
-    files.read,
-    io.make_folders,
-    io.lock,
-    file_trees.save_tree_with,
-    export_folder.add_file,
-  ]
-
-  fabric = shown.fabric()
-  {
-    // Someone may have lowered the limit, or changed a swatch.
-    if saved.is_changed_by_others(places.design) { return not_exported(changed_file) }
-    if fabric.swatches.is_empty() { return not_exported("this fabric has no swatches.") }
-
-    exported = strip.export(places.out, fabric, shown.design.laser.cell_mm)
-    var text = if exported.is_durable {
-      "Exported to {exported.folder.display()}"
-    } else {
-      "The disk failed after writing {exported.folder.display()}, so a power cut may lose it"
-    }
-
-    if strip.squares(fabric).any(square => square.is_held()) {
-      text.add(". Some squares are held at the limit: see report.txt.")
-    }
-
-    if exported.is_durable { notices.success(text) } else { notices.failure(text) }
-  } catch e {
-    not_exported("{e}")
-  }
-}
-
-fn show(places: Places, edit state: State) {
-  view.show(
-    edit state.app,
-    shown => export(places, state.saved, shown.design, shown.denim),
-    shown => export_strip(places, state.saved, shown),
-  )
-  autosave(places, edit state)
+fn show(paths: Paths, edit state: State) {
+  with Exporter = DiskExporter { paths, saved: state.saved } { view.show(edit state.app) }
+  autosave(paths, edit state)
 }
 
 // Returns whether there were any.
@@ -191,27 +120,27 @@ fn print_failures(uncleared: Notices) -> Bool {
 }
 
 // Runs the view on the caller's terminal, until a key or a request to stop ends it.
-fn run_view(places: Places, edit state: State) -> ui.Ending {
+fn run_view(paths: Paths, edit state: State) -> ui.Ending {
   with StopRequest = StopFlag.new(), Typing = Timeline.new(), ScreenIo = TimedScreen {} {
     stopping.shield_from_signals(
       () => ui.run(
         edit state,
         ui.Options { uses_mouse: false, uses_alt: false },
-        (edit draft, edit provider) => with ui.View = edit provider { show(places, edit draft) },
+        (edit draft, edit provider) => with ui.View = edit provider { show(paths, edit draft) },
       )
     )
   }
 }
 
 // Takes over the terminal, runs the view until it ends, and then puts the terminal back.
-fn run_on_screen(places: Places, edit state: State) -> u8 {
+fn run_on_screen(paths: Paths, edit state: State) -> u8 {
   claim after terminal.full_screen(_) returned _ {
     print_failures(state.app.notices) returned false
       or (print_failures(state.app.notices) returned true and result != 0)
   }
 
   (ending, received) = terminal.full_screen(time_to_stop, screen => {
-    with ScreenIo = screen.io() { run_view(places, edit state) }
+    with ScreenIo = screen.io() { run_view(paths, edit state) }
   }) catch e {
     return io.report(1, "denimfade: can't use the terminal: {e}")
   }
@@ -227,12 +156,12 @@ fn run_on_screen(places: Places, edit state: State) -> u8 {
   }
 }
 
-fn rescue(places: Places, unsaved: Design, problem: io.Error) -> u8 {
+fn rescue(paths: Paths, unsaved: Design, problem: io.Error) -> u8 {
   claim result == 1
   claim storage.rescue(current: unsaved) returned _ or Console.print(unsaved.to_json()) called
 
   io.print_error("denimfade: can't save: {describe(problem)}")
-  path = storage.rescue(places.out, unsaved) catch e {
+  path = storage.rescue(paths.out, unsaved) catch e {
     Console.print(unsaved.to_json())
     return io.report(1, "denimfade: can't save a copy either, so the design is printed: {e}")
   }
@@ -253,37 +182,37 @@ fn main() -> u8 {
   }
 
   options = cli.read<Options>("denimfade") catch e { return cli.report(e) }
-  places = Places {
+  paths = Paths {
     design: options.design.path(),
     out: if options.out is some(folder) { folder.path() } else { "exports" },
   }
 
-  is_record = job.is_record(places.design) catch e { return io.report(1, "denimfade: {e}") }
+  is_record = job.is_record(paths.design) catch e { return io.report(1, "denimfade: {e}") }
   if is_record {
     return io.report(
       1,
-      "denimfade: {places.design} is a job's record. Copy it elsewhere to work on it.",
+      "denimfade: {paths.design} is a job's record. Copy it elsewhere to work on it.",
     )
   }
 
-  (opened, saved) = storage.open(places.design, () => {
+  (opened, saved) = storage.open(paths.design, () => {
     if options.blank { Design { ..sample.wash(), shapes: [] } } else { sample.wash() }
   }) catch e {
     return match e {
       io.Error(problem) => io.report(1, "denimfade: {problem}")
       json.Error(problem) =>
-        io.report(1, "denimfade: {places.design} isn't a valid design: {problem}")
+        io.report(1, "denimfade: {paths.design} isn't a valid design: {problem}")
       design.StrayTrim(problem) =>
-        io.report(1, "denimfade: {places.design} isn't a valid design: {problem}")
+        io.report(1, "denimfade: {paths.design} isn't a valid design: {problem}")
     }
   }
 
   var state = State { app: App.new(opened), saved }
-  exit_code = run_on_screen(places, edit state)
+  exit_code = run_on_screen(paths, edit state)
 
   // The work is saved however the screen ended.
-  state.saved.finish(places.design, opened, state.app.design) catch e {
-    return rescue(places, state.app.design, e)
+  state.saved.finish(paths.design, opened, state.app.design) catch e {
+    return rescue(paths, state.app.design, e)
   }
 
   exit_code

@@ -5,6 +5,9 @@ import ./design { Design }
 import ./export_folder
 import ./fabric { OtherFabric }
 
+// The design's file, and the export folder, which also takes a design that has to be rescued.
+pub data Paths { design: Path, out: Path }
+
 // What this run last read from the file or wrote to it.
 pub type Saved {
   bytes: Frozen<List<u8>>,

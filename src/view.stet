@@ -3,7 +3,6 @@ import extra/term_ui as ui
 import extra/tui { Frame, Run, Style }
 import ./app { App }
 import ./dialogs
-import ./notices { Notice }
 import ./garment { Landmark, Panel }
 import ./ink { Glyph }
 import ./keyboard
@@ -17,9 +16,8 @@ const landmark_mark = Glyph { text: "·", style: Style { color: :rgb(120, 255, 1
 const anchor_mark = Glyph { ..landmark_mark, text: "◆" }
 const tip_mark = Glyph { ..cursor_mark, text: "•" }
 
-// This runs again after every key or timer, so it changes the state only inside a handler. `export`
-// exports a job, and `export_strip` a test strip. Each returns what to tell the designer.
-pub fn show(edit state: App, export: fn(App) -> Notice, export_strip: fn(App) -> Notice) {
+// This runs again after every key or timer, so it changes the state only inside a handler.
+pub fn show(edit state: App) {
   claim notices_or_keys called
 
   size_tabs(state)
@@ -28,9 +26,9 @@ pub fn show(edit state: App, export: fn(App) -> Notice, export_strip: fn(App) ->
     sidebar.show(state)
   })
 
-  keyboard.handle(edit state, export_strip)
+  keyboard.handle(edit state)
   notices_or_keys(state)
-  dialogs.show(edit state, export)
+  dialogs.show(edit state)
   if state.has_unsurveyed_size() and ui.every("survey", survey_interval) {
     state.survey_next_size()
   }

@@ -3,11 +3,13 @@ import tasks
 import ./bed { Point }
 import ./color { Color }
 import ./design
+import ./exporting { Exporter }
 import ./fabric { Swatch }
 import ./garment { Rivet }
 import ./grid
 import ./laser
 import ./fixtures { Sketch, doll_design, flood, sample_with, waistband_crease, with_others }
+import ./notices
 import ./sample
 import ./setting { Setting }
 import ./shape { Shape }
@@ -26,7 +28,19 @@ fn Tester.new(shapes: [Shape], size: (Int, Int) = (80, 24)) -> Tester {
   Tester { state: App.new(doll_design(shapes)), session: ui.Session.new(size) }
 }
 
-with Typing = Timeline.new()
+type FakeExporter {}
+
+FakeExporter is Exporter {
+  fn export_job(self, _wash: design.Design, _denim: design.Denim) -> Exporter.export_job {
+    :ok(notices.success("Sent."))
+  }
+
+  fn export_strip(self, wash: design.Design, denim: design.Denim) -> Exporter.export_strip {
+    :ok(notices.success("A strip of {wash.fabric_of(denim).name}."))
+  }
+}
+
+with Typing = Timeline.new(), Exporter = FakeExporter {}
 
 // Returns the text on the screen after these keys. They're all pressed at once, and long enough
 // after the last screen for that to have been seen.
@@ -35,14 +49,7 @@ fn Tester.press(edit self, keys: Str) -> Text {
   Typing.add_keys(copy keys.bytes, Clock.monotonic())
   expect Typing.next_keys() == keys.bytes
   @session.send_keys(keys)
-  frame = @session.render((edit provider) => with ui.View = edit provider {
-    show(
-      edit @state,
-      _ => notices.success("Sent."),
-      shown => notices.success("A strip of {shown.fabric().name}."),
-    )
-  })
-
+  frame = @session.render((edit provider) => with ui.View = edit provider { show(edit @state) })
   Typing.add_frame(Clock.monotonic())
   frame.text()
 }
