@@ -5,23 +5,15 @@ import cli
 import file_changes { Snapshot }
 import file_trees
 import io
-import json
-import screen_io { ScreenIo }
-import terminal
 import extra/term_ui as ui
-import extra/tui { Style }
 import ./app { App }
 import ./design { Design }
 import ./dialogs
 import ./export_folder
-import ./exporting { DiskExporter, Exporter }
 import ./job
-import ./notices { Notices }
 import ./sample
-import ./stopping { StopFlag, StopRequest }
+import ./session
 import ./storage { Paths, Saved }
-import ./typing { TimedScreen, Timeline, Typing }
-import ./view
 
 // Designs laser fades for jeans. If there's no file DESIGN, it's made from a sample.
 data Options {
@@ -31,14 +23,6 @@ data Options {
 }
 
 Options is cli.Cli { design as "DESIGN", out as "--out FOLDER" }
-
-// How long the program has to finish after a signal such as SIGTERM. The last save comes after the
-// keys that are waiting and any export, which can take minutes on a large grid.
-const time_to_stop = 10m
-const save_interval = 500ms
-
-// `save_problem` is empty unless the latest save failed.
-type State { app: App, saved: Saved, save_problem: Text = "" }
 
 // **Told first.** A design is only exported from the question, after a `y`. If a warning is due for
 // that same design and fabric, it's only exported after that warning and an `h`.
@@ -78,105 +62,14 @@ claim never uses Snapshot.replace_if_unchanged except [Saved.catch_up]
 // **A job's record.** A design's file is only opened or made once it's known not to be one.
 claim before storage.open(path, _) { job.is_record(path) returned false }
 
-fn describe(problem: io.Error) -> Text {
-  if problem.reason is :changed {
-    "another program has changed the design's file"
-  } else {
-    "{problem}"
-  }
-}
-
-// The designer can go on working after a failure, and the save is tried again.
-fn autosave(paths: Paths, edit state: State) {
-  if not state.saved.is_behind(state.app.design) { return }
-  if ui.every("save", save_interval) {
-    state.save_problem.clear()
-    state.saved.catch_up(paths.design, state.app.design) catch e {
-      state.save_problem = describe(e)
-    }
-  }
-
-  if not state.save_problem.is_empty() {
-    ui.text("Not saved: {state.save_problem}", style: Style { color: :red, bold: true })
-  }
-}
-
-fn show(paths: Paths, edit state: State) {
-  with Exporter = DiskExporter { paths, saved: state.saved } { view.show(edit state.app) }
-  autosave(paths, edit state)
-}
-
-// Returns whether there were any.
-fn print_failures(uncleared: Notices) -> Bool {
-  claim every notice in uncleared.shown {
-    if notice.is_failure() { io.print_error(notice.text) called and result }
-  }
-
-  for notice in uncleared.shown {
-    if notice.is_failure() { io.print_error(notice.text) }
-  }
-
-  uncleared.shown.any(notice => notice.is_failure())
-}
-
-// Runs the view on the caller's terminal, until a key or a request to stop ends it.
-fn run_view(paths: Paths, edit state: State) -> ui.Ending {
-  with StopRequest = StopFlag.new(), Typing = Timeline.new(), ScreenIo = TimedScreen {} {
-    stopping.shield_from_signals(
-      () => ui.run(
-        edit state,
-        ui.Options { uses_mouse: false, uses_alt: false },
-        (edit draft, edit provider) => with ui.View = edit provider { show(paths, edit draft) },
-      )
-    )
-  }
-}
-
-// Takes over the terminal, runs the view until it ends, and then puts the terminal back.
-fn run_on_screen(paths: Paths, edit state: State) -> u8 {
-  claim after terminal.full_screen(_) returned _ {
-    print_failures(state.app.notices) returned false
-      or (print_failures(state.app.notices) returned true and result != 0)
-  }
-
-  (ending, received) = terminal.full_screen(time_to_stop, screen => {
-    with ScreenIo = screen.io() { run_view(paths, edit state) }
-  }) catch e {
-    return io.report(1, "denimfade: can't use the terminal: {e}")
-  }
-
-  // No key has cleared these, so the designer may not have seen them.
-  has_failed = print_failures(state.app.notices)
-
-  // If a signal stopped the program, it exits by that signal once main has returned.
-  if received is some(signal) { Signals.exit_with_signal(signal) }
-  match ending {
-    :quit => if has_failed { 1 } else { 0 }
-    :interrupted => 130  // as a shell reports Ctrl-C
-  }
-}
-
-fn rescue(paths: Paths, unsaved: Design, problem: io.Error) -> u8 {
-  claim result == 1
-  claim storage.rescue(current: unsaved) returned _ or Console.print(unsaved.to_json()) called
-
-  io.print_error("denimfade: can't save: {describe(problem)}")
-  path = storage.rescue(paths.out, unsaved) catch e {
-    Console.print(unsaved.to_json())
-    return io.report(1, "denimfade: can't save a copy either, so the design is printed: {e}")
-  }
-
-  io.report(1, "denimfade: your design is in {path} instead")
-}
-
 fn main() -> u8 {
   // However the screen ends, the design as it was left there is then saved or rescued.
-  claim after run_on_screen(_, ended) returned _ {
+  claim after session.run(_, ended) returned _ {
     Saved.finish(current: ended.app.design) returned _
       or (rescue(unsaved: ended.app.design) called and result == 1)
   }
 
-  claim after run_on_screen(_, _) returned code { code == 0 or result != 0 }
+  claim after session.run(_, _) returned code { code == 0 or result != 0 }
   claim before Saved.finish(_, _, first, _) {
     any storage.open returned found { found.0 == first }
   }
@@ -198,17 +91,12 @@ fn main() -> u8 {
   (opened, saved) = storage.open(paths.design, () => {
     if options.blank { Design { ..sample.wash(), shapes: [] } } else { sample.wash() }
   }) catch e {
-    return match e {
-      io.Error(problem) => io.report(1, "denimfade: {problem}")
-      json.Error(problem) =>
-        io.report(1, "denimfade: {paths.design} isn't a valid design: {problem}")
-      design.StrayTrim(problem) =>
-        io.report(1, "denimfade: {paths.design} isn't a valid design: {problem}")
-    }
+    if e is io.Error(problem) { return io.report(1, "denimfade: {problem}") }
+    return io.report(1, "denimfade: {paths.design} isn't a valid design: {e}")
   }
 
-  var state = State { app: App.new(opened), saved }
-  exit_code = run_on_screen(paths, edit state)
+  var state = session.State { app: App.new(opened), saved }
+  exit_code = session.run(paths, edit state)
 
   // The work is saved however the screen ended.
   state.saved.finish(paths.design, opened, state.app.design) catch e {
@@ -216,4 +104,17 @@ fn main() -> u8 {
   }
 
   exit_code
+}
+
+fn rescue(paths: Paths, unsaved: Design, problem: io.Error) -> u8 {
+  claim result == 1
+  claim storage.rescue(current: unsaved) returned _ or Console.print(unsaved.to_json()) called
+
+  io.print_error("denimfade: can't save: {storage.describe(problem)}")
+  path = storage.rescue(paths.out, unsaved) catch e {
+    Console.print(unsaved.to_json())
+    return io.report(1, "denimfade: can't save a copy either, so the design is printed: {e}")
+  }
+
+  io.report(1, "denimfade: your design is in {path} instead")
 }

@@ -1,6 +1,7 @@
 // These tests run the real main on a simulated machine, where waiting takes no time.
 import file_details
 import format
+import json
 import unix
 import extra/tui
 import server/scenarios {

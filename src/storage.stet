@@ -143,3 +143,12 @@ pub fn rescue(folder: Path, current: Design) -> Path {
     return path
   }
 }
+
+// Says why a save failed, in the designer's words.
+pub fn describe(problem: io.Error) -> Text {
+  if problem.reason is :changed {
+    "another program has changed the design's file"
+  } else {
+    "{problem}"
+  }
+}
