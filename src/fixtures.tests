@@ -102,9 +102,16 @@ pub const stretch = other_fabric("stretch", 70, [
 pub const black =
   other_fabric("black", 200, [(0, "#18181a"), (80, "#3c3c40"), (160, "#66666a"), (200, "#5a5650")])
 
+// This is the black that strips are tested on. Its swatches are out of order, and all of them are
+// under its limit.
+pub const shuffled_black =
+  other_fabric("black", 200, [(160, "#66666a"), (0, "#18181a"), (190, "#5a5650"), (80, "#3c3c40")])
+
 pub fn with_others(wash: Design) -> Design {
   Design { ..wash, other_fabrics: [raw, stretch, black] }
 }
+
+pub fn depths_of(wash: Design) -> List<Int> { wash.other_fabrics.map(other => Int(other.depth)) }
 
 type Near = Int where -30 <= it <= 30
 type Small = Int where 1 <= it <= 120

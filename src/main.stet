@@ -62,7 +62,7 @@ claim never uses Snapshot.replace_if_unchanged except [Saved.catch_up]
 // **A job's record.** A design's file is only opened or made once it's known not to be one.
 claim before storage.open(path, _) { job.is_record(path) returned false }
 
-fn main() -> u8 {
+pub fn main() -> u8 {
   // However the screen ends, the design as it was left there is then saved or rescued.
   claim after session.run(_, ended) returned _ {
     Saved.finish(current: ended.app.design) returned _

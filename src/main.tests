@@ -3,7 +3,6 @@ import file_details
 import format
 import json
 import unix
-import extra/tui
 import server/scenarios {
   HostProcess, becomes_true, main_host, power_loss, read_file, read_file_bytes, remove_file,
   run_command, set_disk_fault, start_command, wait, write_file,
@@ -11,48 +10,18 @@ import server/scenarios {
 import ./bed { Point }
 import ./bitmap
 import ./fabric { Fabric, OtherFabric }
-import ./fixtures { doll_design, flood, other_fabric, sample_with, waistband_crease, with_others }
+import ./fixtures {
+  depths_of, doll_design, flood, shuffled_black, sample_with, waistband_crease, with_others,
+}
+import ./keys { ctrl_c, delete, down, shift_down, shift_right, shift_tab }
+import ./machine {
+  design_in, every_file, files_in, job_file, last_line, last_words, launch, names_in, press, quit,
+  report_of_job, saved_kinds, screen, while_busy, with_doll, with_file, with_jeans, with_no_files,
+}
 import ./shape { Shape }
 
-const down = "\x1b[B"
-const ctrl_c = "\x03"
-const shift_down = "\x1b[1;2B"
-const shift_right = "\x1b[1;2C"
-
-fn with_design(shapes: [Shape], scene: fn()) {
-  text = doll_design(shapes).to_json()
-  scenarios.run(main, autostart: false, files: [("doll.json", text.bytes)], scene)
-}
-
-fn screen(program: HostProcess) -> Text {
-  var pane = tui.Pane.new(80, 24, 0)
-  _ = pane.push(program.terminal_output().bytes)
-  pane.frame(0).text()
-}
-
-// Types the keys, and waits for the screen to show the text.
-fn press(program: HostProcess, keys: Str, expected: Str) {
-  program.type_text(keys)
-  expect becomes_true(2s, () => screen(program).contains(expected))
-}
-
-fn launch(arguments: Str = "doll.json") -> HostProcess {
-  program = start_command(arguments, has_terminal: true)
-  press(program, "", "Marking time")
-  program
-}
-
-fn quit(program: HostProcess) -> Int? {
-  program.type_text("q")
-  program.wait_for_exit(1m)
-}
-
-fn saved_kinds(path: Str = "doll.json") -> List<shape.Kind> {
-  Design.from_json(read_file(path) else panic("there's no {path}")).shapes.map(shape => shape.kind)
-}
-
 test "work is saved at a quit, and is there the next time" with scenarios {
-  with_design([], () => {
+  with_doll([], () => {
     first = launch()
     press(first, "cp", "2/2 patch")
     expect quit(first) == 0 and saved_kinds() == [:crease, :patch]
@@ -64,11 +33,11 @@ test "work is saved at a quit, and is there the next time" with scenarios {
 }
 
 test "work is saved at Ctrl-C or a signal" with scenarios {
-  with_design([], () => {
+  with_doll([], () => {
     program = launch()
     press(program, "c", "1/1 crease")
     match each(0..3) {
-      0 => program.type_text("\x03")
+      0 => program.type_text(ctrl_c)
       1 => program.signal(:term)
       else => program.signal(:hup)
     }
@@ -79,7 +48,7 @@ test "work is saved at Ctrl-C or a signal" with scenarios {
 }
 
 test "any signal leaves time to save or rescue, even if the program is held up" with scenarios {
-  with_design([], () => {
+  with_doll([], () => {
     program = launch()
     kept_in = each("doll.json", "exports/unsaved-1.json")
     if kept_in != "doll.json" { write_file("doll.json", "theirs") }
@@ -94,7 +63,7 @@ test "any signal leaves time to save or rescue, even if the program is held up" 
 }
 
 test "work survives a power cut a second later" with scenarios {
-  with_design([], () => {
+  with_doll([], () => {
     press(launch(), "c", "1/1 crease")
     wait(1s)
     power_loss()
@@ -104,7 +73,7 @@ test "work survives a power cut a second later" with scenarios {
 
 test "whatever fails, the file has the old design or the new, and the new after a clean exit"
     with scenarios {
-  with_design([flood(:back_left, 9)], () => {
+  with_doll([flood(:back_left, 9)], () => {
     program = launch()
     var code: Int? = none
     simulate(() => {
@@ -118,7 +87,7 @@ test "whatever fails, the file has the old design or the new, and the new after 
 }
 
 test "two designers on one file both keep their work" with scenarios {
-  with_design([], () => {
+  with_doll([], () => {
     (first, second) = (launch(), launch("doll.json --out kept"))
     press(first, "c", "1/1 crease")
     wait(1s)
@@ -131,7 +100,7 @@ test "two designers on one file both keep their work" with scenarios {
 }
 
 test "saved work is rescued if an editor then writes its older copy over it" with scenarios {
-  with_design([], () => {
+  with_doll([], () => {
     program = launch()
     press(program, "c", "1/1 crease")
     wait(1s)
@@ -156,7 +125,7 @@ fn shape_count(file: Text?) -> Int? {
 test "whatever others do to the file, no work is lost, and it's rescued only if it has to be" (
   steps: Steps,
 ) with scenarios {
-  with_design([], () => {
+  with_doll([], () => {
     program = launch()
     var painted = 0, theirs: Text? = none, is_changed = false
     for step in [Step.paint] + steps {
@@ -196,7 +165,7 @@ test "whatever others do to the file, no work is lost, and it's rescued only if 
 }
 
 test "an undo that can't be saved is rescued, even if the file has those shapes" with scenarios {
-  with_design([], () => {
+  with_doll([], () => {
     program = launch()
     press(program, "c", "1/1 crease")
     wait(1s)
@@ -207,7 +176,7 @@ test "an undo that can't be saved is rescued, even if the file has those shapes"
 }
 
 test "a full disk is reported, and the work is saved once there's room" with scenarios {
-  with_design([], () => {
+  with_doll([], () => {
     program = launch()
     set_disk_fault(:full)
     press(program, "c", "Not saved")
@@ -218,7 +187,7 @@ test "a full disk is reported, and the work is saved once there's room" with sce
 }
 
 test "work that can't be saved anywhere is printed" with scenarios {
-  with_design([], () => {
+  with_doll([], () => {
     program = launch()
     set_disk_fault(:full)
     press(program, "c", "Not saved")
@@ -228,7 +197,7 @@ test "work that can't be saved anywhere is printed" with scenarios {
 
 test "an export has a grid for each size, a report and the design" with scenarios {
   shapes = [flood(:front_left, 150), flood(:front_left, 150), flood(:back_right, 50)]
-  with_design(shapes, () => {
+  with_doll(shapes, () => {
     program = launch()
     press(program, "eh", "Exported to exports/job-1")
     for jeans in doll_design(shapes).sizes {
@@ -256,7 +225,7 @@ test "an export has a grid for each size, a report and the design" with scenario
 }
 
 test "a y that's typed ahead doesn't skip the warning" with scenarios {
-  with_design([flood(:front_left, 201)], () => {
+  with_doll([flood(:front_left, 201)], () => {
     program = launch()
     press(program, "ey", "more than the cloth can take")
     expect read_file("exports/job-1/report.txt") is none
@@ -264,7 +233,7 @@ test "a y that's typed ahead doesn't skip the warning" with scenarios {
 }
 
 test "nothing is exported once someone has lowered the limit in the file" with scenarios {
-  with_design([flood(:front_left, 150)], () => {
+  with_doll([flood(:front_left, 150)], () => {
     program = launch()
     var careful = doll_design([flood(:front_left, 150)])
     careful.fabric.exposure_limit = 100
@@ -276,7 +245,7 @@ test "nothing is exported once someone has lowered the limit in the file" with s
 }
 
 test "a long path hides neither the job's number nor why something failed" with scenarios {
-  with_design([], () => {
+  with_no_files(() => {
     name = "spring-collection-".repeat(5)
     write_file("{name}.json", doll_design([]).to_json())
     program = launch("{name}.json --out {name}")
@@ -287,16 +256,9 @@ test "a long path hides neither the job's number nor why something failed" with 
   })
 }
 
-fn notice(program: HostProcess) -> Text { screen(program).lines()[23].trim_end() }
-
-fn report_of_job(number: Int) -> Text {
-  read_file("exports/job-{number}/report.txt") else panic("job {number} has no report")
-}
-
 test "a crease that's missing from W28 is named in the report, and the notice says so"
     with scenarios {
-  with_design([], () => {
-    write_file("jeans.json", sample_with([waistband_crease]).to_json())
+  with_jeans(sample_with([waistband_crease]), () => {
     program = launch("jeans.json")
     if each(true, false) {
       press(program, "e", "W28: no mark from shape 25")
@@ -306,47 +268,42 @@ test "a crease that's missing from W28 is named in the report, and the notice sa
       press(program, "ey", "Exported to")
     }
 
-    expect notice(program) == "Exported to exports/job-1. Some shapes mark nothing: see report.txt."
+    expect last_line(program)
+      == "Exported to exports/job-1. Some shapes mark nothing: see report.txt."
     expect report_of_job(1).ends_with(" 0\n\nW28: no mark from shape 25\n")
   })
 }
 
 test "a shape with no strength isn't missing" with scenarios {
-  with_design([], () => {
+  with_no_files(() => {
     for index, added in [List<Shape>(), [Shape { ..waistband_crease, strength: 0 }]] {
       write_file("jeans.json", sample_with(added).to_json())
       program = launch("jeans.json")
       press(program, "e", "Export every size?")
       expect not screen(program).contains("no mark")
       press(program, "y", "Exported to")
-      expect notice(program) == "Exported to exports/job-{index + 1}" and quit(program) == 0
+      expect last_line(program) == "Exported to exports/job-{index + 1}" and quit(program) == 0
     }
 
     expect report_of_job(2) == report_of_job(1)
   })
 }
 
-fn files_in_job(number: Int) -> Int {
-  ["short.pgm", "doll.pgm", "report.txt", "design.json"].count(name => {
-    read_file_bytes("exports/job-{number}/{name}") is some(bytes) and not bytes.is_empty()
-  })
-}
-
 test "whatever fails, a job is whole or isn't there" with scenarios {
-  with_design([flood(:front_left, 150)], () => {
+  with_doll([flood(:front_left, 150)], () => {
     program = launch()
     simulate(() => {
       program.type_text("ey")
       wait(1s)
     })
 
-    expect files_in_job(1) is 0 | 4
-    expect files_in_job(1) == 4 or not screen(program).contains("Exported to")
+    expect files_in("job-1") is 0 | 4
+    expect files_in("job-1") == 4 or not screen(program).contains("Exported to")
   })
 }
 
 test "two exports at once take turns, and each gets a job of its own" with scenarios {
-  with_design([], () => {
+  with_doll([], () => {
     programs = [launch(), launch()]
     simulate(only: [], () => {
       for program in programs { program.type_text("ey") }
@@ -354,27 +311,26 @@ test "two exports at once take turns, and each gets a job of its own" with scena
     })
 
     expect programs.all(program => screen(program).contains("Exported to"))
-    expect files_in_job(1) == 4 and files_in_job(2) == 4
+    expect files_in("job-1") == 4 and files_in("job-2") == 4
   })
 }
 
 test "a file that isn't a design is left alone" with scenarios {
-  with_design([], () => {
-    write_file("list.txt", "eggs")
+  with_file("list.txt", "eggs", () => {
     result = run_command("list.txt", has_terminal: true)
     expect result.exit_code == 1 and read_file("list.txt") == "eggs"
   })
 }
 
 test "it says so if the design's file can't be made" with scenarios {
-  with_design([], () => {
+  with_no_files(() => {
     result = run_command("nowhere/new.json")
     expect result.exit_code == 1 and result.stderr.contains("no such file or folder")
   })
 }
 
 test "it says so if there's no terminal" with scenarios {
-  with_design([], () => {
+  with_doll([], () => {
     result = run_command("doll.json")
     expect result.exit_code == 1 and result.stderr.contains("can't use the terminal")
   })
@@ -387,8 +343,6 @@ fn export_job() {
   expect quit(program) == 0
 }
 
-fn every_file() -> Map<Text, List<u8>> { main_host().edit_disk(disk => copy disk.files) }
-
 // Tries to open the file, strengthen a patch and quit.
 fn expect_refused_as_record(path: Str) {
   before = every_file()
@@ -400,14 +354,14 @@ fn expect_refused_as_record(path: Str) {
 }
 
 test "a job's design is refused, and the job stays as it was" with scenarios {
-  with_design([flood(:front_left, 80)], () => {
+  with_doll([flood(:front_left, 80)], () => {
     export_job()
     expect_refused_as_record("exports/job-1/design.json")
   })
 }
 
 test "a copy of a job's design opens, saves and exports" with scenarios {
-  with_design([flood(:front_left, 80)], () => {
+  with_doll([flood(:front_left, 80)], () => {
     export_job()
     record = read_file("exports/job-1/design.json") else panic("a job has its design")
     path = each("repeat.json", "empty/design.json", "exports/job-1/repeat.json")
@@ -420,7 +374,7 @@ test "a copy of a job's design opens, saves and exports" with scenarios {
 }
 
 test "no path that leads to a job's design opens it, or makes it again" with scenarios {
-  with_design([flood(:front_left, 80)], () => {
+  with_doll([flood(:front_left, 80)], () => {
     export_job()
     main_host().edit_disk(disk => disk.ignores_case = true)
     main_host().run_function(() => {
@@ -447,7 +401,7 @@ test "no path that leads to a job's design opens it, or makes it again" with sce
 
 // The limits in package.stet don't let a link lead out of the export folder.
 test "a link from the export folder to a job that has been moved is denied" with scenarios {
-  with_design([], () => {
+  with_doll([], () => {
     export_job()
     main_host().run_function(() => {
       io.rename("exports/job-1", "order-17")
@@ -461,7 +415,7 @@ test "a link from the export folder to a job that has been moved is denied" with
 }
 
 test "a record is known only by its two names" with scenarios {
-  with_design([], () => {
+  with_no_files(() => {
     (path, other) = each(
       ("work/design.json", "report.txt"),
       ("work/design.json", "work/old/report.txt"),
@@ -494,7 +448,7 @@ test "a file with a mistake in its fabrics is refused, and left alone" with scen
     (`"exposure":240`, `"exposure":180`, "two swatches with the same exposure"),
   )
 
-  with_design([], () => {
+  with_no_files(() => {
     text = json.encode(with_others(sample.wash())).replace(good, bad)
     write_file("jeans.json", text)
     result = run_command("jeans.json")
@@ -504,22 +458,9 @@ test "a file with a mistake in its fabrics is refused, and left alone" with scen
 }
 
 test "with no other fabrics, the master needs no swatch at 0" with scenarios {
-  with_design([], () => {
-    var wash = sample.wash()
-    wash.fabric.swatches.remove(0)
-    write_file("jeans.json", wash.to_json())
-    expect quit(launch("jeans.json")) == 0
-  })
-}
-
-// Runs a scene in which jeans.json is the sample, with raw, stretch and black.
-fn with_denims(scene: fn()) {
-  text = with_others(sample.wash()).to_json()
-  scenarios.run(main, autostart: false, files: [("jeans.json", text.bytes)], scene)
-}
-
-fn job_file(number: Int, name: Str) -> List<u8> {
-  read_file_bytes("exports/job-{number}/{name}") else panic("job {number} has no {name}")
+  var wash = sample.wash()
+  wash.fabric.swatches.remove(0)
+  with_jeans(wash, () => { expect quit(launch("jeans.json")) == 0 })
 }
 
 fn plain_w32() -> List<u8> {
@@ -542,7 +483,7 @@ fn levels_at(file: [u8], master_levels: [u8]) -> List<u8> {
 }
 
 test "an export on raw has its grids, its report and the record, and nothing else" with scenarios {
-  with_denims(() => {
+  with_jeans(with_others(sample.wash()), () => {
     program = launch("jeans.json")
     press(program, "\tge", "Export every size on raw?")
     press(program, "y", "Exported to exports/job-1")
@@ -564,7 +505,7 @@ test "an export on raw has its grids, its report and the record, and nothing els
 }
 
 test "an export on stretch takes h, even if y is typed ahead, and is held at 70" with scenarios {
-  with_denims(() => {
+  with_jeans(with_others(sample.wash()), () => {
     program = launch("jeans.json")
     press(program, "ggey", "more than the cloth can take")
     expect read_file("exports/job-1/report.txt") is none
@@ -579,11 +520,10 @@ test "an export on stretch takes h, even if y is typed ahead, and is held at 70"
 }
 
 test "the master and a fabric that's the same both get the plain sample's grid" with scenarios {
-  with_denims(() => {
-    var wash = with_others(sample.wash())
-    same = Fabric { ..wash.fabric, name: "same" }
-    wash.other_fabrics.push(OtherFabric { fabric: format.Flat(same) })
-    write_file("jeans.json", wash.to_json())
+  var wash = with_others(sample.wash())
+  same = Fabric { ..wash.fabric, name: "same" }
+  wash.other_fabrics.push(OtherFabric { fabric: format.Flat(same) })
+  with_jeans(wash, () => {
     program = launch("jeans.json")
     press(program, "Gey", "Exported to exports/job-1")
     press(program, "gey", "Exported to exports/job-2")
@@ -591,53 +531,48 @@ test "the master and a fabric that's the same both get the plain sample's grid" 
   })
 }
 
-fn saved_depths(path: Str = "jeans.json") -> List<Int> {
-  wash = Design.from_json(read_file(path) else panic("there's no {path}"))
-  wash.other_fabrics.map(other => Int(other.depth))
-}
-
 test "a depth survives a power cut a second later" with scenarios {
-  with_denims(() => {
+  with_jeans(with_others(sample.wash()), () => {
     press(launch("jeans.json"), "gK", "Depth 95%")
     wait(1s)
     power_loss()
-    expect saved_depths() == [95, 100, 100]
+    expect depths_of(design_in("jeans.json")) == [95, 100, 100]
   })
 }
 
 test "two designers who set depths in one file both keep their work" with scenarios {
-  with_denims(() => {
+  with_jeans(with_others(sample.wash()), () => {
     (first, second) = (launch("jeans.json"), launch("jeans.json"))
     press(first, "gk", "Depth 105%")
     wait(1s)
     press(second, "\tGK", "Not saved: another program has changed")
     expect screen(second).contains("Depth 95%") and screen(second).contains("x remove")
     expect quit(first) == 0 and quit(second) == 1
-    expect saved_depths() == [105, 100, 100]
-    expect saved_depths("exports/unsaved-1.json") == [100, 100, 95]
+    expect depths_of(design_in("jeans.json")) == [105, 100, 100]
+    expect depths_of(design_in("exports/unsaved-1.json")) == [100, 100, 95]
   })
 }
 
 test "a saved depth is rescued if an editor then writes its older copy over it" with scenarios {
-  with_denims(() => {
+  with_jeans(with_others(sample.wash()), () => {
     program = launch("jeans.json")
     press(program, "gk", "Depth 105%")
     wait(1s)
     write_file("jeans.json", with_others(sample.wash()).to_json())
-    expect quit(program) == 1 and saved_depths() == [100, 100, 100]
-    expect saved_depths("exports/unsaved-1.json") == [105, 100, 100]
+    expect quit(program) == 1 and depths_of(design_in("jeans.json")) == [100, 100, 100]
+    expect depths_of(design_in("exports/unsaved-1.json")) == [105, 100, 100]
   })
 }
 
 test "the depth that fits stretch is exported, undone, redone and saved" with scenarios {
-  with_denims(() => {
+  with_jeans(with_others(sample.wash()), () => {
     program = launch("jeans.json")
     press(program, "gg=", "Depth 85%")
     expect screen(program).contains("Peak 69, limit 70")
     press(program, "ey", "Exported to exports/job-1")
     expect levels_at(job_file(1, "stretch.W32.pgm"), [100]) == [53]
     expect report_of_job(1).contains("at depth 85%.")
-    expect saved_depths("exports/job-1/design.json") == [100, 85, 100]
+    expect depths_of(design_in("exports/job-1/design.json")) == [100, 85, 100]
 
     press(program, "g", "black")
     press(program, "u", "stretch")
@@ -648,8 +583,6 @@ test "the depth that fits stretch is exported, undone, redone and saved" with sc
     expect quit(program) == 0 and read_file("jeans.json") == expected.to_json()
   })
 }
-
-fn names_in(folder: Path) -> List<Text> { main_host().run_function(() => io.list_names(folder)) }
 
 // Returns the two files of the strip in a folder.
 fn strip_in(folder: Str) -> (List<u8>?, Text?) {
@@ -664,10 +597,10 @@ fn row_of_squares(exposures: [u8]) -> List<u8> {
 }
 
 test "a exports the sample's strip, with its report and nothing else" with scenarios {
-  with_design([], () => {
+  with_no_files(() => {
     program = launch("jeans.json")
     press(program, "a", "Exported to")
-    expect notice(program) == "Exported to exports/strip-1"
+    expect last_line(program) == "Exported to exports/strip-1"
     expect names_in("exports/strip-1") == ["report.txt", "strip.pgm"]
     expect read_file_bytes("exports/strip-1/strip.pgm") == row_of_squares([0, 40, 80, 120, 170])
     expect read_file("exports/strip-1/report.txt") == """
@@ -686,15 +619,8 @@ test "a exports the sample's strip, with its report and nothing else" with scena
 }
 
 test "a strip is of the fabric shown, and its depth plays no part" with scenarios {
-  with_design([], () => {
-    var black = other_fabric("black", 200, [
-      (160, "#66666a"),
-      (0, "#18181a"),
-      (190, "#5a5650"),
-      (80, "#3c3c40"),
-    ])
-    black.depth = 60
-    write_file("jeans.json", Design { ..sample.wash(), other_fabrics: [black] }.to_json())
+  black = OtherFabric { ..shuffled_black, depth: 60 }
+  with_jeans(Design { ..sample.wash(), other_fabrics: [black] }, () => {
     press(launch("jeans.json"), "ga", "Exported to exports/strip-1")
     (grid, some(report)) = strip_in("exports/strip-1") else panic("it has a report")
     expect grid == row_of_squares([0, 80, 160, 190])
@@ -704,17 +630,17 @@ test "a strip is of the fabric shown, and its depth plays no part" with scenario
 }
 
 test "a strip is held at its own fabric's limit, and the notice says so" with scenarios {
-  with_denims(() => {
+  with_jeans(with_others(sample.wash()), () => {
     program = launch("jeans.json")
     press(program, "ga", "Exported to")
-    expect notice(program)
+    expect last_line(program)
       == "Exported to exports/strip-1. Some squares are held at the limit: see report.txt."
     expect read_file_bytes("exports/strip-1/strip.pgm") == row_of_squares([0, 60, 120, 180, 220])
   })
 }
 
 test "strips are numbered apart from jobs, and change nothing else" with scenarios {
-  with_design([], () => {
+  with_no_files(() => {
     program = launch("jeans.json")
     opened = read_file("jeans.json")
     press(program, "a", "Exported to exports/strip-1")
@@ -736,74 +662,67 @@ test "strips are numbered apart from jobs, and change nothing else" with scenari
 }
 
 test "a fabric with no swatches has no strip" with scenarios {
-  with_design([], () => {
-    var wash = sample.wash()
-    wash.fabric.swatches = []
-    write_file("jeans.json", wash.to_json())
+  var wash = sample.wash()
+  wash.fabric.swatches = []
+  with_jeans(wash, () => {
     program = launch("jeans.json")
     press(program, "a", "Not exported")
-    expect notice(program) == "Not exported: this fabric has no swatches."
+    expect last_line(program) == "Not exported: this fabric has no swatches."
     expect not names_in(".").has("exports")
   })
 }
 
 test "no strip is exported once someone has changed a swatch in the file" with scenarios {
-  with_design([], () => {
+  with_no_files(() => {
     program = launch("jeans.json")
     write_file("jeans.json", sample.wash().to_json().replace("#364f7a", "#364f7b"))
     press(program, "a", "Not exported")
-    expect notice(program)
+    expect last_line(program)
       == "Not exported: the design's file has changed. Quit, and open it again."
     expect not names_in(".").has("exports")
   })
 }
 
-fn files_in_strip(number: Int) -> Int {
-  ["strip.pgm", "report.txt"].count(name => {
-    read_file_bytes("exports/strip-{number}/{name}") is some(bytes) and not bytes.is_empty()
-  })
-}
-
 test "whatever fails, a strip is whole or isn't there" with scenarios {
-  with_design([], () => {
+  with_doll([], () => {
     program = launch()
     simulate(() => {
       program.type_text("a")
       wait(1s)
     })
 
-    expect files_in_strip(1) is 0 | 2
-    expect files_in_strip(1) == 2 or not screen(program).contains("Exported to")
-    expect files_in_strip(1) == 0 or not screen(program).contains("Not exported")
+    expect files_in("strip-1") is 0 | 2
+    expect files_in("strip-1") == 2 or not screen(program).contains("Exported to")
+    expect files_in("strip-1") == 0 or not screen(program).contains("Not exported")
   })
 }
 
 test "the notice tells whether a failing disk stopped a strip, or only left it unsynced"
     with scenarios {
-  with_design([], () => {
+  with_doll([], () => {
     program = launch()
     press(program, "a", "Exported to exports/strip-1")
     for good_syncs in 0..20 {
       set_disk_fault(:error_after(good_syncs))
       program.type_text("a")
       wait(1s)
-      if files_in_strip(2) > 0 { break }
-      expect notice(program).starts_with("Not exported: ")
+      if files_in("strip-2") > 0 { break }
+      expect last_line(program).starts_with("Not exported: ")
     }
 
-    expect files_in_strip(2) == 2
-    expect notice(program)
+    expect files_in("strip-2") == 2
+    expect last_line(program)
       == "The disk failed after writing exports/strip-2, so a power cut may lose it"
   })
 }
 
 test "two strips and a job at once take turns, and each gets a folder of its own" with scenarios {
-  with_design([], () => {
+  with_doll([], () => {
     programs = [launch(), launch(), launch()]
     for index, keys in ["a", "ey", "a"] { programs[index].type_text(keys) }
     wait(1m)
     expect programs.all(program => screen(program).contains("Exported to"))
-    expect files_in_strip(1) == 2 and files_in_strip(2) == 2 and files_in_job(1) == 4
+    expect files_in("strip-1") == 2 and files_in("strip-2") == 2 and files_in("job-1") == 4
   })
 }
 
@@ -822,8 +741,7 @@ test "a file with a trim that's off the cloth is refused, and left alone" with s
     (with_label("957,0", "1037,19"), "W32", "957,0"),
   )
 
-  with_design([], () => {
-    write_file("jeans.json", text)
+  with_file("jeans.json", text, () => {
     before = every_file()
     result = run_command("jeans.json")
     expect result.exit_code == 1 and every_file() == before
@@ -834,8 +752,7 @@ test "a file with a trim that's off the cloth is refused, and left alone" with s
 test "a file opens if a trim only touches an outline, or has no corner on the cloth"
     with scenarios {
   text = each(with_rivet("344,14"), with_label("957,0", "1037,20"), with_label("0,700", "1200,710"))
-  with_design([], () => {
-    write_file("jeans.json", text)
+  with_file("jeans.json", text, () => {
     expect text != sample.wash().to_json() and quit(launch("jeans.json")) == 0
   })
 }
@@ -850,8 +767,7 @@ fn laid_sideways(file: Str) -> Text {
 }
 
 test "on jeans that lie sideways, m gives the other leg a mirror image" with scenarios {
-  with_design([], () => {
-    write_file("jeans.json", laid_sideways(Design { ..sample.wash(), shapes: [] }.to_json()))
+  with_file("jeans.json", laid_sideways(Design { ..sample.wash(), shapes: [] }.to_json()), () => {
     program = launch("jeans.json")
     press(program, "{shift_right}{shift_down}crrrbbb", "1/1 crease, front left")
     expect screen(program).contains("At 678,492 mm")
@@ -869,21 +785,8 @@ test "on jeans that lie sideways, m gives the other leg a mirror image" with sce
 const busy_notice = `Not exported: "exports/": it's busy`
 const plain_file_notice = `Not exported: "exports": it isn't a folder`
 
-// Runs a scene during another designer's export.
-fn while_busy(scene: fn()) {
-  main_host().run_function(() => {
-    _turn = export_folder.take_turn("exports")
-    scene()
-  })
-}
-
-// Returns what the program printed after it had put the terminal back.
-fn last_words(program: HostProcess) -> Text {
-  program.terminal_output().cut_text("\x1b[?1049l").1 else panic("it's still on the screen")
-}
-
 test "a second y doesn't wipe out the notice that an export failed" with scenarios {
-  with_design([], () => {
+  with_no_files(() => {
     program = launch("jeans.json")
     while_busy(() => {
       program.type_text("ey")
@@ -892,24 +795,24 @@ test "a second y doesn't wipe out the notice that an export failed" with scenari
       wait(33s)
     })
 
-    expect notice(program) == busy_notice
+    expect last_line(program) == busy_notice
     press(program, down, "q quit")
   })
 }
 
 test "a key that's typed with an export does its work, and leaves the notice" with scenarios {
-  with_design([], () => {
+  with_no_files(() => {
     write_file("exports", "")
     program = launch("jeans.json")
     press(program, "a" + down, "At 442,638 mm")
     wait(5s)
-    expect notice(program) == plain_file_notice
+    expect last_line(program) == plain_file_notice
   })
 }
 
 test "a q that's typed with an export prints the notice and exits with 1, if it failed"
     with scenarios {
-  with_design([], () => {
+  with_no_files(() => {
     write_file("exports", "")
     failing = launch("jeans.json")
     failing.type_text("eyq")
@@ -951,7 +854,7 @@ test "whatever is pressed during an export, a failure is told of, and only a lat
 
   // An export waits 30 s for its turn, so none fails, or the first does, or the first two do.
   time_busy = [20s, 40s, 70s][timeouts]
-  with_design([], () => {
+  with_doll([], () => {
     program = launch()
     while_busy(() => {
       for key in keys { type_early(program, key) }
@@ -978,7 +881,7 @@ test "whatever is pressed during an export, a failure is told of, and only a lat
 
 test "a key clears an export's notice a second after it appeared, whatever came between"
     with scenarios {
-  with_design([], () => {
+  with_doll([], () => {
     if each(false, true) { write_file("exports", "") }
     program = launch()
     for _ in 0..2 {
@@ -998,7 +901,7 @@ test "a key clears an export's notice a second after it appeared, whatever came 
 
 test "a signal lets the export that's under way finish, and the edits are saved" with scenarios {
   (keys, folder, file_count) = each(("ey", "job-1", 7), ("a", "strip-1", 2))
-  with_design([], () => {
+  with_no_files(() => {
     program = launch("jeans.json")
     while_busy(() => {
       program.type_text("\ts{keys}")
@@ -1025,7 +928,7 @@ test "whenever a signal comes, each export and edit that was typed before it is 
   keys = [each(EarlyKey.job, EarlyKey.strip)] + drawn
   (signal, code) =
     each((unix.SignalKind.term, 143), (unix.SignalKind.hup, 129), (unix.SignalKind.int, 130))
-  with_design([], () => {
+  with_doll([], () => {
     program = launch()
     set_disk_fault(:slow(500ms))
     for key in keys { type_early(program, key) }
@@ -1034,8 +937,8 @@ test "whenever a signal comes, each export and edit that was typed before it is 
     program.signal(signal)
     expect program.wait_for_exit(10m) == code and not last_words(program).contains("xported")
 
-    for number in 1..=keys.count(key => key is :job) { expect files_in_job(number) == 4 }
-    for number in 1..=keys.count(key => key is :strip) { expect files_in_strip(number) == 2 }
+    for number in 1..=keys.count(key => key is :job) { expect files_in("job-{number}") == 4 }
+    for number in 1..=keys.count(key => key is :strip) { expect files_in("strip-{number}") == 2 }
 
     // Three steps down take the cursor off the cloth.
     expect saved_kinds().size == if keys.count(key => key is :arrow) < 3 { 1 } else { 0 }
@@ -1043,7 +946,7 @@ test "whenever a signal comes, each export and edit that was typed before it is 
 }
 
 test "an export that fails after a signal is told of, even if the next succeeds" with scenarios {
-  with_design([], () => {
+  with_doll([], () => {
     program = launch()
     while_busy(() => {
       for keys in ["cey", each("", "a", "q")] {
@@ -1056,13 +959,13 @@ test "an export that fails after a signal is told of, even if the next succeeds"
     })
 
     expect program.wait_for_exit(1m) == 143 and last_words(program).contains(busy_notice)
-    expect files_in_job(1) == 0 and saved_kinds() == [:crease]
+    expect files_in("job-1") == 0 and saved_kinds() == [:crease]
   })
 }
 
 test "a slow save after an export doesn't make a key that was pressed during it seem late"
     with scenarios {
-  with_design([], () => {
+  with_doll([], () => {
     program = launch()
     while_busy(() => {
       press(program, "c", "1/1 crease")
@@ -1073,18 +976,18 @@ test "a slow save after an export doesn't make a key that was pressed during it 
       wait(2m)
     })
 
-    expect screen(program).contains("At 60,40 mm") and notice(program) == busy_notice
+    expect screen(program).contains("At 60,40 mm") and last_line(program) == busy_notice
   })
 }
 
 test "a new sample is strengthened and exported, as in README.md" with scenarios {
-  with_design([], () => {
+  with_no_files(() => {
     program = launch("jeans.json")
     press(program, "\ts", "strength  105")
     expect screen(program).contains("1/24 patch, front left")
     expect screen(program).contains("Peak 125")
     press(program, "ey", "Exported to")
-    expect notice(program) == "Exported to exports/job-1"
+    expect last_line(program) == "Exported to exports/job-1"
     expect report_of_job(1) == """
       Fabric: Sample indigo (untested)
       Exposure limit: 200
@@ -1102,13 +1005,13 @@ test "a new sample is strengthened and exported, as in README.md" with scenarios
 }
 
 test "a shape that's tied anew and then deleted is gone from the file" with scenarios {
-  with_design([], () => {
+  with_no_files(() => {
     program = launch("jeans.json")
-    press(program, "\x1b[Z", "24/24 crease, back right")
+    press(program, shift_tab, "24/24 crease, back right")
     expect screen(program).contains("tied to   knee") and screen(program).contains("At 1018,683")
     press(program, "T", "tied to   thigh")
     expect screen(program).contains("At 1018,683")
-    press(program, "\x1b[3~\t", "1/23 patch, front left")
+    press(program, "{delete}\t", "1/23 patch, front left")
     press(program, "\x1b", "grab")
     expect not screen(program).contains("1/23")
     expect quit(program) == 0 and saved_kinds("jeans.json").size == 23
@@ -1116,26 +1019,26 @@ test "a shape that's tied anew and then deleted is gone from the file" with scen
 }
 
 test "a strip that a power cut may lose is a failure, which is printed at a quit" with scenarios {
-  with_design([], () => {
+  with_no_files(() => {
     for good_syncs in 0..20 {
       program = launch("jeans.json")
       set_disk_fault(:error_after(good_syncs))
       program.type_text("aq")
       expect program.wait_for_exit(1m) == 1
       set_disk_fault(:ok)
-      if files_in_strip(1) > 0 {
+      if files_in("strip-1") > 0 {
         expect last_words(program)
           .contains("The disk failed after writing exports/strip-1, so a power cut may lose it")
         break
       }
     }
 
-    expect files_in_strip(1) == 2
+    expect files_in("strip-1") == 2
   })
 }
 
 test "a key's own notice is shown above an export's" with scenarios {
-  with_design([], () => {
+  with_no_files(() => {
     write_file("exports", "")
     program = launch("jeans.json")
     press(program, "ak", "Depth is for")
@@ -1145,21 +1048,20 @@ test "a key's own notice is shown above an export's" with scenarios {
 }
 
 test "a changed file is the only reason that's given, even with no swatches" with scenarios {
-  with_design([], () => {
-    var wash = sample.wash()
-    wash.fabric.swatches = []
-    write_file("jeans.json", wash.to_json())
+  var wash = sample.wash()
+  wash.fabric.swatches = []
+  with_jeans(wash, () => {
     program = launch("jeans.json")
     write_file("jeans.json", wash.to_json() + "\n")
     press(program, "a", "Not exported")
-    expect notice(program)
+    expect last_line(program)
       == "Not exported: the design's file has changed. Quit, and open it again."
     expect screen(program).count("Not exported") == 1 and not names_in(".").has("exports")
   })
 }
 
 test "a strip and a job are each numbered after the highest of their kind" with scenarios {
-  with_design([], () => {
+  with_no_files(() => {
     ending = each("", ".json")
     main_host().run_function(() => {
       for name in ["strip-7{ending}", "job-3{ending}"] { io.make_folders("exports/{name}") }
@@ -1168,27 +1070,27 @@ test "a strip and a job are each numbered after the highest of their kind" with 
     program = launch("jeans.json")
     press(program, "a", "Exported to exports/strip-8")
     press(program, "ey", "Exported to exports/job-4")
-    expect files_in_strip(8) == 2 and names_in("exports/job-4").size == 7
+    expect files_in("strip-8") == 2 and names_in("exports/job-4").size == 7
   })
 }
 
 test "a job is called not exported if the disk fails once its folder is in place" with scenarios {
-  with_design([], () => {
+  with_doll([], () => {
     program = launch()
     for good_syncs in 0..20 {
       set_disk_fault(:error_after(good_syncs))
       program.type_text("ey")
       wait(1s)
-      if files_in_job(1) > 0 { break }
+      if files_in("job-1") > 0 { break }
     }
 
-    expect files_in_job(1) == 4
-    expect notice(program) == "Not exported: it may or may not have been done"
+    expect files_in("job-1") == 4
+    expect last_line(program) == "Not exported: it may or may not have been done"
   })
 }
 
 test "q closes the list of keys, does nothing in the question, and otherwise quits" with scenarios {
-  with_design([], () => {
+  with_no_files(() => {
     program = launch("jeans.json")
     press(program, "?", "Keys. Esc: close")
     press(program, "q", "Marking time")
@@ -1202,7 +1104,7 @@ test "q closes the list of keys, does nothing in the question, and otherwise qui
 }
 
 test "--blank leaves a design that's already there as it is" with scenarios {
-  with_design([], () => {
+  with_no_files(() => {
     expect quit(launch("jeans.json")) == 0
     made = read_file("jeans.json")
     program = launch("jeans.json --blank")

@@ -3,7 +3,7 @@ import system { FakeDisk }
 import tasks
 import unix { FakeProcess }
 import ./fabric { Swatch }
-import ./fixtures { other_fabric, stretch }
+import ./fixtures { shuffled_black, stretch }
 import ./sample
 
 with Fs, Disk, FileInfo, FileControl = FakeDisk.new(), Process = FakeProcess.new()
@@ -29,11 +29,6 @@ fn gray_fabric(exposure_limit: Level, exposures: [Level]) -> Fabric {
   Fabric { name: "gray", exposure_limit, swatches }
 }
 
-fn black() -> Fabric {
-  tested: [(Level, Str); 4] = [(160, "#66666a"), (0, "#18181a"), (190, "#5a5650"), (80, "#3c3c40")]
-  other_fabric("black", 200, tested).fabric.value
-}
-
 test "the sample's strip has five squares in a row" {
   expect encode(squares(sample.indigo()), 2)
     == drawn(2, 120, 20, 20, [(25, 0, 40), (50, 0, 80), (75, 0, 120), (100, 0, 170)])
@@ -47,7 +42,7 @@ test "a side and a gap are each rounded up to whole cells" {
 }
 
 test "the squares are in rising order, whatever the swatches' order" {
-  expect encode(squares(black()), 2)
+  expect encode(squares(shuffled_black.fabric.value), 2)
     == drawn(2, 95, 20, 20, [(25, 0, 80), (50, 0, 160), (75, 0, 190)])
 }
 
@@ -69,7 +64,7 @@ test "a swatch over the limit has its square held at the limit" {
 }
 
 test "the report names the fabric, and ends with a line for each square" {
-  expect report(black(), 3) == """
+  expect report(shuffled_black.fabric.value, 3) == """
     Fabric: black
     Exposure limit: 200
     Each cell is 3 mm square. 0 (black) is laser off.
@@ -122,13 +117,13 @@ test "each strip gets a folder of its own, in whatever order they're exported" {
 
 test "whichever call to the disk fails, a whole strip is there just if its export succeeded" {
   Fs.failing_calls = [each(0..80)]
-  exported: Exported? = export("out", black(), 40) catch _ { none }
+  exported: Exported? = export("out", shuffled_black.fabric.value, 40) catch _ { none }
   Fs.failing_calls = []
   expect io.exists("out/strip-1") == (exported is not none)
 
   if exported?.is_durable == true { Disk.restart(0) }
   if exported is not none {
-    expect io.read("out/strip-1/strip.pgm") == encode(squares(black()), 40)
-    expect io.read_text("out/strip-1/report.txt") == report(black(), 40)
+    expect io.read("out/strip-1/strip.pgm") == encode(squares(shuffled_black.fabric.value), 40)
+    expect io.read_text("out/strip-1/report.txt") == report(shuffled_black.fabric.value, 40)
   }
 }

@@ -7,6 +7,7 @@ import ./exporting { Exporter }
 import ./fabric { Swatch }
 import ./garment { Rivet }
 import ./grid
+import ./keys { down, left, page_down, right, shift_left, up }
 import ./laser
 import ./fixtures { Sketch, doll_design, flood, sample_with, waistband_crease, with_others }
 import ./notices
@@ -14,13 +15,6 @@ import ./sample
 import ./setting { Setting }
 import ./shape { Shape }
 import ./typing { Timeline, Typing }
-
-const left = "\x1b[D"
-const right = "\x1b[C"
-const shift_left = "\x1b[1;2D"
-const up = "\x1b[A"
-const down = "\x1b[B"
-const page_down = "\x1b[6~"
 
 type Tester { state: App, session: ui.Session }
 

@@ -1,0 +1,13 @@
+// What a terminal sends for the keys that aren't characters.
+
+pub const up = "\x1b[A"
+pub const down = "\x1b[B"
+pub const right = "\x1b[C"
+pub const left = "\x1b[D"
+pub const shift_down = "\x1b[1;2B"
+pub const shift_right = "\x1b[1;2C"
+pub const shift_left = "\x1b[1;2D"
+pub const shift_tab = "\x1b[Z"
+pub const delete = "\x1b[3~"
+pub const page_down = "\x1b[6~"
+pub const ctrl_c = "\x03"
