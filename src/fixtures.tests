@@ -1,6 +1,7 @@
 // Small jeans that tests can reason about by hand.
 import format
 import ./bed { Mm, Point }
+import ./bitmap
 import ./color { Color }
 import ./design { Design }
 import ./fabric { Fabric, Level, OtherFabric, Swatch }
@@ -71,6 +72,11 @@ pub const waistband_crease = Shape {
 pub fn sample_with(added: [Shape]) -> Design {
   wash = sample.wash()
   Design { ..wash, shapes: wash.shapes + added }
+}
+
+// Returns the grid that a job has for the sample's W32, on the master.
+pub fn plain_w32() -> List<u8> {
+  bitmap.encode(sample.sizes()[2], sample.wash().shapes, 2, 200)
 }
 
 pub fn other_fabric(name: Str, exposure_limit: Level, tested: [(Level, Str)]) -> OtherFabric {
