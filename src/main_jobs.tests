@@ -1,4 +1,4 @@
-// What e exports, and what it tells the designer.
+// What the key `e` exports, and what it tells the designer.
 import format
 import io
 import server/scenarios { main_host, read_file, read_file_bytes, set_disk_fault, wait, write_file }
