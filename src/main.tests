@@ -1,23 +1,109 @@
-// These tests run the real main on a simulated machine, where waiting takes no time.
+// Starting the program, and whole sessions. The files main_*.tests have saving, jobs, strips and
+// notices.
 import file_details
+import io
 import json
-import unix
 import server/scenarios {
-  HostProcess, main_host, read_file, remove_file, run_command, set_disk_fault, start_command, wait,
-  write_file,
+  main_host, read_file, remove_file, run_command, start_command, wait, write_file,
 }
 import ./bed { Point }
+import ./design { Design }
 import ./fixtures { doll_design, flood, with_others }
-import ./keys { ctrl_c, delete, down, shift_down, shift_right, shift_tab }
+import ./keys { delete, shift_down, shift_right, shift_tab }
 import ./machine {
-  every_file, files_in, job_file, last_line, last_words, launch, names_in, press, quit,
-  report_of_job, saved_kinds, screen, while_busy, with_doll, with_file, with_jeans, with_no_files,
+  every_file, job_file, last_line, launch, press, quit, report_of_job, saved_kinds, screen,
+  with_doll, with_file, with_jeans, with_no_files,
+}
+import ./sample
+
+// **Whole sessions**
+
+test "a new sample is strengthened and exported, as in README.md" with scenarios {
+  with_no_files(() => {
+    program = launch("jeans.json")
+    press(program, "\ts", "strength  105")
+    expect screen(program).contains("1/24 patch, front left")
+    expect screen(program).contains("Peak 125")
+    press(program, "ey", "Exported to")
+    expect last_line(program) == "Exported to exports/job-1"
+    expect report_of_job(1) == """
+      Fabric: Sample indigo (untested)
+      Exposure limit: 200
+      Each cell is 2 mm square. 0 (black) is laser off.
+
+      Size  Marking time  Held at limit  Unknown shade
+      W28     0 min 50 s              0              0
+      W30     0 min 54 s              0              0
+      W32     0 min 58 s              0              0
+      W34     1 min 01 s              0              0
+      W36     1 min 05 s              0              0
+
+      """
+  })
 }
 
-test "a file that isn't a design is left alone" with scenarios {
-  with_file("list.txt", "eggs", () => {
-    result = run_command("list.txt", has_terminal: true)
-    expect result.exit_code == 1 and read_file("list.txt") == "eggs"
+test "a shape that's tied anew and then deleted is gone from the file" with scenarios {
+  with_no_files(() => {
+    program = launch("jeans.json")
+    press(program, shift_tab, "24/24 crease, back right")
+    expect screen(program).contains("tied to   knee") and screen(program).contains("At 1018,683")
+    press(program, "T", "tied to   thigh")
+    expect screen(program).contains("At 1018,683")
+    press(program, "{delete}\t", "1/23 patch, front left")
+    press(program, "\x1b", "grab")
+    expect not screen(program).contains("1/23")
+    expect quit(program) == 0 and saved_kinds("jeans.json").size == 23
+  })
+}
+
+test "q closes the list of keys, does nothing in the question, and otherwise quits" with scenarios {
+  with_no_files(() => {
+    program = launch("jeans.json")
+    press(program, "?", "Keys. Esc: close")
+    press(program, "q", "Marking time")
+    expect not screen(program).contains("Keys. Esc: close")
+    press(program, "eq", "Export every size?")
+    wait(1s)
+    expect screen(program).contains("Export every size?")
+    program.type_text("n")
+    expect quit(program) == 0
+  })
+}
+
+// Swaps x and y in every point of a design's file.
+fn laid_sideways(file: Str) -> Text {
+  parts = file.split('"').map(part => {
+    if Point.read(part) is some(point) { "{point.y},{point.x}" } else { Text(part) }
+  })
+
+  parts.join("\"")
+}
+
+test "on jeans that lie sideways, m gives the other leg a mirror image" with scenarios {
+  with_file("jeans.json", laid_sideways(Design { ..sample.wash(), shapes: [] }.to_json()), () => {
+    program = launch("jeans.json")
+    press(program, "{shift_right}{shift_down}crrrbbb", "1/1 crease, front left")
+    expect screen(program).contains("At 678,492 mm")
+    press(program, "m", "2/2 crease, front right")
+    expect screen(program).contains("At 678,84 mm")
+
+    press(program, "ey", "Exported to exports/job-1")
+    file = job_file(1, "W32.pgm")
+    cells = file.cut_bytes("\n545 564\n255\n").1 else panic("it's 545 cells wide")
+    rows = cells.chunks(545).list()
+    expect rows[..288] == rows[..288].reversed() and rows[42].max() != 0
+  })
+}
+
+// **Starting**
+
+test "--blank leaves a design that's already there as it is" with scenarios {
+  with_no_files(() => {
+    expect quit(launch("jeans.json")) == 0
+    made = read_file("jeans.json")
+    program = launch("jeans.json --blank")
+    press(program, "\t", "1/24 patch")
+    expect quit(program) == 0 and read_file("jeans.json") == made
   })
 }
 
@@ -34,6 +120,80 @@ test "it says so if there's no terminal" with scenarios {
     expect result.exit_code == 1 and result.stderr.contains("can't use the terminal")
   })
 }
+
+// **Files that are refused**
+
+test "a file that isn't a design is left alone" with scenarios {
+  with_file("list.txt", "eggs", () => {
+    result = run_command("list.txt", has_terminal: true)
+    expect result.exit_code == 1 and read_file("list.txt") == "eggs"
+  })
+}
+
+test "a file with a mistake in its fabrics is refused, and left alone" with scenarios {
+  (good, bad, message) = each(
+    (`0,"color":"#141c33"`, `1,"color":"#141c33"`, "must have a swatch at exposure 0"),
+    (`0,"color":"#1c2b4d"`, `1,"color":"#1c2b4d"`, "must have a swatch at exposure 0 in fabric"),
+    (`"black"`, `"RAW"`, "two fabrics with the same name"),
+    (`"black"`, `"black 12oz"`, "must have a name made of"),
+    (`"black"`, `""`, "must have a name made of"),
+    (`"depth":100`, `"depth":9`, "other_fabrics[0].depth"),
+    (`"depth":100`, `"depth":201`, "other_fabrics[0].depth"),
+    (`"depth":100`, `"depth":99.5`, "other_fabrics[0].depth"),
+    (`(untested)"`, `(untested)","depth":100`, `"fabric": line 1: the name at column 46 isn't`),
+    (`"depth"`, `"dept"`, "dept isn't allowed here"),
+    (`"name":"raw"`, `"name":"raw","name":"raw"`, "name"),
+    (`"exposure_limit":70`, `"exposure_limit":256`, "other_fabrics[1].exposure_limit"),
+    (`"exposure":240`, `"exposure":180`, "two swatches with the same exposure"),
+  )
+
+  with_no_files(() => {
+    text = json.encode(with_others(sample.wash())).replace(good, bad)
+    write_file("jeans.json", text)
+    result = run_command("jeans.json")
+    expect result.exit_code == 1 and read_file("jeans.json") == text
+    expect result.stderr.contains("isn't a valid design") and result.stderr.contains(message)
+  })
+}
+
+test "with no other fabrics, the master needs no swatch at 0" with scenarios {
+  var wash = sample.wash()
+  wash.fabric.swatches.remove(0)
+  with_jeans(wash, () => { expect quit(launch("jeans.json")) == 0 })
+}
+
+// Returns the sample's file, with W28's rivet at 344,68 moved to this center.
+fn with_rivet(center: Str) -> Text { sample.wash().to_json().replace(`"344,68"`, "\"{center}\"") }
+
+// Returns the sample's file, with these corners for W32's label.
+fn with_label(corner: Str, opposite: Str) -> Text {
+  sample.wash().to_json().replace(`"957,22"`, "\"{corner}\"").replace(`"1037,72"`, "\"{opposite}\"")
+}
+
+test "a file with a trim that's off the cloth is refused, and left alone" with scenarios {
+  (text, size, place) = each(
+    (with_rivet("344,1680"), "W28", "344,1680"),
+    (with_rivet("344,13"), "W28", "344,13"),
+    (with_label("957,0", "1037,19"), "W32", "957,0"),
+  )
+
+  with_file("jeans.json", text, () => {
+    before = every_file()
+    result = run_command("jeans.json")
+    expect result.exit_code == 1 and every_file() == before
+    for part in ["isn't a valid design", size, place] { expect result.stderr.contains(part) }
+  })
+}
+
+test "a file opens if a trim only touches an outline, or has no corner on the cloth"
+    with scenarios {
+  text = each(with_rivet("344,14"), with_label("957,0", "1037,20"), with_label("0,700", "1200,710"))
+  with_file("jeans.json", text, () => {
+    expect text != sample.wash().to_json() and quit(launch("jeans.json")) == 0
+  })
+}
+
+// **A job's record**
 
 // Exports doll.json to exports/job-1, and quits.
 fn export_job() {
@@ -127,363 +287,5 @@ test "a record is known only by its two names" with scenarios {
     program = launch(path)
     press(program, "c", "1/1 crease")
     expect quit(program) == 0 and saved_kinds(path) == [:crease]
-  })
-}
-
-test "a file with a mistake in its fabrics is refused, and left alone" with scenarios {
-  (good, bad, message) = each(
-    (`0,"color":"#141c33"`, `1,"color":"#141c33"`, "must have a swatch at exposure 0"),
-    (`0,"color":"#1c2b4d"`, `1,"color":"#1c2b4d"`, "must have a swatch at exposure 0 in fabric"),
-    (`"black"`, `"RAW"`, "two fabrics with the same name"),
-    (`"black"`, `"black 12oz"`, "must have a name made of"),
-    (`"black"`, `""`, "must have a name made of"),
-    (`"depth":100`, `"depth":9`, "other_fabrics[0].depth"),
-    (`"depth":100`, `"depth":201`, "other_fabrics[0].depth"),
-    (`"depth":100`, `"depth":99.5`, "other_fabrics[0].depth"),
-    (`(untested)"`, `(untested)","depth":100`, `"fabric": line 1: the name at column 46 isn't`),
-    (`"depth"`, `"dept"`, "dept isn't allowed here"),
-    (`"name":"raw"`, `"name":"raw","name":"raw"`, "name"),
-    (`"exposure_limit":70`, `"exposure_limit":256`, "other_fabrics[1].exposure_limit"),
-    (`"exposure":240`, `"exposure":180`, "two swatches with the same exposure"),
-  )
-
-  with_no_files(() => {
-    text = json.encode(with_others(sample.wash())).replace(good, bad)
-    write_file("jeans.json", text)
-    result = run_command("jeans.json")
-    expect result.exit_code == 1 and read_file("jeans.json") == text
-    expect result.stderr.contains("isn't a valid design") and result.stderr.contains(message)
-  })
-}
-
-test "with no other fabrics, the master needs no swatch at 0" with scenarios {
-  var wash = sample.wash()
-  wash.fabric.swatches.remove(0)
-  with_jeans(wash, () => { expect quit(launch("jeans.json")) == 0 })
-}
-
-// Returns the sample's file, with W28's rivet at 344,68 moved to this center.
-fn with_rivet(center: Str) -> Text { sample.wash().to_json().replace(`"344,68"`, "\"{center}\"") }
-
-// Returns the sample's file, with these corners for W32's label.
-fn with_label(corner: Str, opposite: Str) -> Text {
-  sample.wash().to_json().replace(`"957,22"`, "\"{corner}\"").replace(`"1037,72"`, "\"{opposite}\"")
-}
-
-test "a file with a trim that's off the cloth is refused, and left alone" with scenarios {
-  (text, size, place) = each(
-    (with_rivet("344,1680"), "W28", "344,1680"),
-    (with_rivet("344,13"), "W28", "344,13"),
-    (with_label("957,0", "1037,19"), "W32", "957,0"),
-  )
-
-  with_file("jeans.json", text, () => {
-    before = every_file()
-    result = run_command("jeans.json")
-    expect result.exit_code == 1 and every_file() == before
-    for part in ["isn't a valid design", size, place] { expect result.stderr.contains(part) }
-  })
-}
-
-test "a file opens if a trim only touches an outline, or has no corner on the cloth"
-    with scenarios {
-  text = each(with_rivet("344,14"), with_label("957,0", "1037,20"), with_label("0,700", "1200,710"))
-  with_file("jeans.json", text, () => {
-    expect text != sample.wash().to_json() and quit(launch("jeans.json")) == 0
-  })
-}
-
-// Swaps x and y in every point of a design's file.
-fn laid_sideways(file: Str) -> Text {
-  parts = file.split('"').map(part => {
-    if Point.read(part) is some(point) { "{point.y},{point.x}" } else { Text(part) }
-  })
-
-  parts.join("\"")
-}
-
-test "on jeans that lie sideways, m gives the other leg a mirror image" with scenarios {
-  with_file("jeans.json", laid_sideways(Design { ..sample.wash(), shapes: [] }.to_json()), () => {
-    program = launch("jeans.json")
-    press(program, "{shift_right}{shift_down}crrrbbb", "1/1 crease, front left")
-    expect screen(program).contains("At 678,492 mm")
-    press(program, "m", "2/2 crease, front right")
-    expect screen(program).contains("At 678,84 mm")
-
-    press(program, "ey", "Exported to exports/job-1")
-    file = job_file(1, "W32.pgm")
-    cells = file.cut_bytes("\n545 564\n255\n").1 else panic("it's 545 cells wide")
-    rows = cells.chunks(545).list()
-    expect rows[..288] == rows[..288].reversed() and rows[42].max() != 0
-  })
-}
-
-const busy_notice = `Not exported: "exports/": it's busy`
-const plain_file_notice = `Not exported: "exports": it isn't a folder`
-
-test "a second y doesn't wipe out the notice that an export failed" with scenarios {
-  with_no_files(() => {
-    program = launch("jeans.json")
-    while_busy(() => {
-      program.type_text("ey")
-      wait(3s)
-      program.type_text("y")
-      wait(33s)
-    })
-
-    expect last_line(program) == busy_notice
-    press(program, down, "q quit")
-  })
-}
-
-test "a key that's typed with an export does its work, and leaves the notice" with scenarios {
-  with_no_files(() => {
-    write_file("exports", "")
-    program = launch("jeans.json")
-    press(program, "a" + down, "At 442,638 mm")
-    wait(5s)
-    expect last_line(program) == plain_file_notice
-  })
-}
-
-test "a q that's typed with an export prints the notice and exits with 1, if it failed"
-    with scenarios {
-  with_no_files(() => {
-    write_file("exports", "")
-    failing = launch("jeans.json")
-    failing.type_text("eyq")
-    expect failing.wait_for_exit(1m) == 1 and last_words(failing).count(plain_file_notice) == 1
-
-    remove_file("exports")
-    program = launch("jeans.json")
-    program.type_text("eyq")
-    expect program.wait_for_exit(1m) == 0 and names_in("exports/job-1").size == 7
-    expect not last_words(program).contains("xported")
-  })
-}
-
-// `k` has a notice of its own, and the paste is more than the terminal library reads at once.
-type EarlyKey = job | strip | arrow | depth | escape | paste | pause
-type EarlyKeys = List<EarlyKey> where it.size <= 5
-type Timeouts = Int where 0 <= it <= 2
-
-fn type_early(program: HostProcess, key: EarlyKey) {
-  match key {
-    :job => program.type_text("ey")
-    :strip => program.type_text("a")
-    :arrow => program.type_text(down)
-    :depth => program.type_text("k")
-    :escape => program.type_text("\x1b")
-    :paste => program.type_text("\x1b[200~{"-".repeat(5000)}\x1b[201~")
-    :pause => wait(2s)
-  }
-}
-
-test "whatever is pressed during an export, a failure is told of, and only a later key clears it" (
-  drawn: EarlyKeys,
-  is_job: Bool,
-  timeouts: Timeouts,
-) with scenarios {
-  set_time_limit(120s)
-  keys = [if is_job { EarlyKey.job } else { EarlyKey.strip }] + drawn
-  ending = each("", "q", ctrl_c)
-
-  // An export waits 30 s for its turn, so none fails, or the first does, or the first two do.
-  time_busy = [20s, 40s, 70s][timeouts]
-  with_doll([], () => {
-    program = launch()
-    while_busy(() => {
-      for key in keys { type_early(program, key) }
-      program.type_text(ending)
-      wait(time_busy - 2s * keys.count(key => key is :pause))
-    })
-
-    code = program.wait_for_exit(10s)
-    has_failed = names_in("exports").size < keys.count(key => key is :job | :strip)
-    expect has_failed == (time_busy > 30s)
-    if ending.is_empty() {
-      expect screen(program).count(busy_notice) == if has_failed { 1 } else { 0 }
-      expect screen(program).count("Exported to") == min(names_in("exports").size, 1)
-      expect screen(program).contains("Depth is for")
-        == (keys.last_where(key => key is not :pause) == :depth)
-      press(program, down, "q quit")
-      expect not screen(program).contains("xported") and quit(program) == 0
-    } else {
-      expect last_words(program).contains(busy_notice) == has_failed
-      expect code == if ending == ctrl_c { 130 } else if has_failed { 1 } else { 0 }
-    }
-  })
-}
-
-test "a key clears an export's notice a second after it appeared, whatever came between"
-    with scenarios {
-  with_doll([], () => {
-    if each(false, true) { write_file("exports", "") }
-    program = launch()
-    for _ in 0..2 {
-      program.type_text("a")
-      between = each("", down)
-      for _ in 0..=20 {
-        wait(50ms)
-        program.type_text(between)
-      }
-    }
-
-    (key, code) = each(("q", 0), (ctrl_c, 130))
-    program.type_text(key)
-    expect program.wait_for_exit(1m) == code and not last_words(program).contains("xported")
-  })
-}
-
-test "a signal lets the export that's under way finish, and the edits are saved" with scenarios {
-  (keys, folder, file_count) = each(("ey", "job-1", 7), ("a", "strip-1", 2))
-  with_no_files(() => {
-    program = launch("jeans.json")
-    while_busy(() => {
-      program.type_text("\ts{keys}")
-      wait(1s)
-      program.signal(each(:term, :hup))
-      wait(1s)
-    })
-
-    expect program.wait_for_exit(1m) is not none and names_in("exports") == [folder]
-    expect names_in("exports/{folder}").size == file_count
-
-    var stronger = sample.wash()
-    stronger.shapes[0].strength = 105
-    expect read_file("jeans.json") == stronger.to_json()
-  })
-}
-
-type Delay = Int where 0 <= it <= 6000
-
-test "whenever a signal comes, each export and edit that was typed before it is carried out" (
-  drawn: EarlyKeys,
-  delay_ms: Delay,
-) with scenarios {
-  keys = [each(EarlyKey.job, EarlyKey.strip)] + drawn
-  (signal, code) =
-    each((unix.SignalKind.term, 143), (unix.SignalKind.hup, 129), (unix.SignalKind.int, 130))
-  with_doll([], () => {
-    program = launch()
-    set_disk_fault(:slow(500ms))
-    for key in keys { type_early(program, key) }
-    program.type_text("c")
-    wait(Duration.from_ms(delay_ms))
-    program.signal(signal)
-    expect program.wait_for_exit(10m) == code and not last_words(program).contains("xported")
-
-    for number in 1..=keys.count(key => key is :job) { expect files_in("job-{number}") == 4 }
-    for number in 1..=keys.count(key => key is :strip) { expect files_in("strip-{number}") == 2 }
-
-    // Three steps down take the cursor off the cloth.
-    expect saved_kinds().size == if keys.count(key => key is :arrow) < 3 { 1 } else { 0 }
-  })
-}
-
-test "an export that fails after a signal is told of, even if the next succeeds" with scenarios {
-  with_doll([], () => {
-    program = launch()
-    while_busy(() => {
-      for keys in ["cey", each("", "a", "q")] {
-        program.type_text(keys)
-        wait(1s)
-      }
-
-      program.signal(:term)
-      wait(40s)
-    })
-
-    expect program.wait_for_exit(1m) == 143 and last_words(program).contains(busy_notice)
-    expect files_in("job-1") == 0 and saved_kinds() == [:crease]
-  })
-}
-
-test "a slow save after an export doesn't make a key that was pressed during it seem late"
-    with scenarios {
-  with_doll([], () => {
-    program = launch()
-    while_busy(() => {
-      press(program, "c", "1/1 crease")
-      set_disk_fault(:slow(2s))
-      program.type_text("a")
-      wait(3s)
-      program.type_text(down)
-      wait(2m)
-    })
-
-    expect screen(program).contains("At 60,40 mm") and last_line(program) == busy_notice
-  })
-}
-
-test "a new sample is strengthened and exported, as in README.md" with scenarios {
-  with_no_files(() => {
-    program = launch("jeans.json")
-    press(program, "\ts", "strength  105")
-    expect screen(program).contains("1/24 patch, front left")
-    expect screen(program).contains("Peak 125")
-    press(program, "ey", "Exported to")
-    expect last_line(program) == "Exported to exports/job-1"
-    expect report_of_job(1) == """
-      Fabric: Sample indigo (untested)
-      Exposure limit: 200
-      Each cell is 2 mm square. 0 (black) is laser off.
-
-      Size  Marking time  Held at limit  Unknown shade
-      W28     0 min 50 s              0              0
-      W30     0 min 54 s              0              0
-      W32     0 min 58 s              0              0
-      W34     1 min 01 s              0              0
-      W36     1 min 05 s              0              0
-
-      """
-  })
-}
-
-test "a shape that's tied anew and then deleted is gone from the file" with scenarios {
-  with_no_files(() => {
-    program = launch("jeans.json")
-    press(program, shift_tab, "24/24 crease, back right")
-    expect screen(program).contains("tied to   knee") and screen(program).contains("At 1018,683")
-    press(program, "T", "tied to   thigh")
-    expect screen(program).contains("At 1018,683")
-    press(program, "{delete}\t", "1/23 patch, front left")
-    press(program, "\x1b", "grab")
-    expect not screen(program).contains("1/23")
-    expect quit(program) == 0 and saved_kinds("jeans.json").size == 23
-  })
-}
-
-test "a key's own notice is shown above an export's" with scenarios {
-  with_no_files(() => {
-    write_file("exports", "")
-    program = launch("jeans.json")
-    press(program, "ak", "Depth is for")
-    expect screen(program).lines()[22..].map(line => Text(line.trim_end()))
-      == ["Depth is for other fabrics.", plain_file_notice]
-  })
-}
-
-test "q closes the list of keys, does nothing in the question, and otherwise quits" with scenarios {
-  with_no_files(() => {
-    program = launch("jeans.json")
-    press(program, "?", "Keys. Esc: close")
-    press(program, "q", "Marking time")
-    expect not screen(program).contains("Keys. Esc: close")
-    press(program, "eq", "Export every size?")
-    wait(1s)
-    expect screen(program).contains("Export every size?")
-    program.type_text("n")
-    expect quit(program) == 0
-  })
-}
-
-test "--blank leaves a design that's already there as it is" with scenarios {
-  with_no_files(() => {
-    expect quit(launch("jeans.json")) == 0
-    made = read_file("jeans.json")
-    program = launch("jeans.json --blank")
-    press(program, "\t", "1/24 patch")
-    expect quit(program) == 0 and read_file("jeans.json") == made
   })
 }
