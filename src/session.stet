@@ -7,9 +7,9 @@ import extra/tui { Style }
 import ./app { App }
 import ./exporting { DiskExporter, Exporter }
 import ./notices { Notices }
-import ./stopping { StopFlag, StopRequest }
+import ./stopping
 import ./storage { Paths, Saved }
-import ./typing { TimedScreen, Timeline, Typing }
+import ./typing { TimedScreen }
 import ./view
 
 // How long the program has to finish after a signal such as SIGTERM. The last save comes after the
@@ -47,7 +47,7 @@ pub fn run(paths: Paths, edit state: State) -> u8 {
 
 // Runs the view on the caller's terminal, until a key or a request to stop ends it.
 fn run_view(paths: Paths, edit state: State) -> ui.Ending {
-  with StopRequest = StopFlag.new(), Typing = Timeline.new(), ScreenIo = TimedScreen {} {
+  with ScreenIo = TimedScreen {} {
     stopping.shield_from_signals(
       () => ui.run(
         edit state,

@@ -7,9 +7,9 @@ import tasks
 
 pub shared port StopRequest = StopFlag { make, is_made }
 
-pub type StopFlag { is_set: Bool = false }
+default StopRequest = StopFlag {}
 
-pub fn StopFlag.new() -> StopFlag { StopFlag {} }
+pub type StopFlag { is_set: Bool = false }
 
 fn StopFlag.make(edit self) { @is_set = true }
 

@@ -18,6 +18,8 @@ pub type FrameNumber = Size
 
 pub shared port Typing = Timeline { next_frame, first_unseen_frame, add_frame, add_keys, next_keys }
 
+default Typing = Timeline {}
+
 pub type Timeline {
   drawn_at: List<MonotonicTime> = [],
   // Keys that the view hasn't been given yet, and when they were read.
@@ -25,8 +27,6 @@ pub type Timeline {
   // When the keys that the view is handling were read.
   read_at: MonotonicTime = MonotonicTime.distant_past(),
 }
-
-pub fn Timeline.new() -> Timeline { Timeline {} }
 
 fn Timeline.next_frame(self) -> FrameNumber { @drawn_at.size }
 

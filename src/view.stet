@@ -10,7 +10,7 @@ import ./picture { Picture }
 import ./sidebar
 import ./viewport { Viewport }
 
-const survey_interval = 30ms
+pub const survey_interval = 30ms
 const cursor_mark = Glyph { text: "+", style: Style { color: :rgb(255, 235, 60), bold: true } }
 const landmark_mark = Glyph { text: "·", style: Style { color: :rgb(120, 255, 170), bold: true } }
 const anchor_mark = Glyph { ..landmark_mark, text: "◆" }

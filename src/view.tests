@@ -1,62 +1,17 @@
 // A Session runs the view with no terminal.
-import tasks
 import ./bed { Point }
 import ./color { Color }
 import ./design
-import ./exporting { Exporter }
 import ./fabric { Swatch }
 import ./garment { Rivet }
 import ./grid
 import ./keys { down, left, page_down, right, shift_left, up }
 import ./laser
 import ./fixtures { Sketch, doll_design, flood, sample_with, waistband_crease, with_others }
-import ./notices
 import ./sample
 import ./setting { Setting }
 import ./shape { Shape }
-import ./typing { Timeline, Typing }
-
-type Tester { state: App, session: ui.Session }
-
-fn Tester.new(shapes: [Shape], size: (Int, Int) = (80, 24)) -> Tester {
-  Tester { state: App.new(doll_design(shapes)), session: ui.Session.new(size) }
-}
-
-type FakeExporter {}
-
-FakeExporter is Exporter {
-  fn export_job(self, _wash: design.Design, _denim: design.Denim) -> Exporter.export_job {
-    :ok(notices.success("Sent."))
-  }
-
-  fn export_strip(self, wash: design.Design, denim: design.Denim) -> Exporter.export_strip {
-    :ok(notices.success("A strip of {wash.fabric_of(denim).name}."))
-  }
-}
-
-with Typing = Timeline.new(), Exporter = FakeExporter {}
-
-// Returns the text on the screen after these keys. They're all pressed at once, and long enough
-// after the last screen for that to have been seen.
-fn Tester.press(edit self, keys: Str) -> Text {
-  _ = tasks.sleep(1s)
-  Typing.add_keys(copy keys.bytes, Clock.monotonic())
-  expect Typing.next_keys() == keys.bytes
-  @session.send_keys(keys)
-  frame = @session.render((edit provider) => with ui.View = edit provider { show(edit @state) })
-  Typing.add_frame(Clock.monotonic())
-  frame.text()
-}
-
-// Lets the other sizes be surveyed.
-fn Tester.rest(edit self) -> Text {
-  for _ in @state.design.sizes {
-    _ = @press("")
-    @session.advance(survey_interval)
-  }
-
-  @press("")
-}
+import ./tester { Tester, dialog_words, sidebar_of, table_column }
 
 test "the scale shows the known shades, then the unknown ones, then what's over the limit" {
   var tester = Tester.new([])
@@ -66,7 +21,7 @@ test "the scale shows the known shades, then the unknown ones, then what's over 
 test "the limit itself isn't over the limit on the scale" {
   var wash = doll_design([])
   wash.fabric.exposure_limit = 255
-  var tester = Tester { state: App.new(wash), session: ui.Session.new((80, 24)) }
+  var tester = Tester.of(wash)
   expect tester.press("").contains("█████████████████?????????")
 }
 
@@ -85,7 +40,7 @@ test "the cursor's shade is that of what's exported, and is never a guess" (
   var wash = doll_design([flood(:front_left, a), flood(:front_left, b)])
   wash.fabric.exposure_limit = limit
   wash.fabric.swatches = [gray_swatch(20), gray_swatch(170)]
-  var tester = Tester { state: App.new(wash), session: ui.Session.new((80, 24)) }
+  var tester = Tester.of(wash)
   level = min(Int(a) + b, limit)
   shade = if 20 <= level <= 170 { "#{level.hex(2).repeat(3)}" } else { "unknown" }
   expect tester.press("").contains("Shade {shade}")
@@ -145,13 +100,9 @@ test "n and N go round the sizes" {
 test "the shown size's tab is in view, however many there are" {
   var crowded = doll_design([])
   crowded.sizes = List.filled_by(60, n => garment.Garment { ..crowded.sizes[0], name: "size{n}" })
-  var tester = Tester { state: App.new(crowded), session: ui.Session.new((80, 24)) }
+  var tester = Tester.of(crowded)
   expect tester.press("").lines()[0].contains("size30 ")
 }
-
-fn Tester.shapes(self) -> List<Shape> { @state.design.shapes }
-
-fn Tester.held(self) -> Shape { @state.held_shape() else panic("no shape is held") }
 
 test "a new shape is at the cursor, tied to the nearest landmark, and shows at once" {
   var tester = Tester.new([])
@@ -205,7 +156,7 @@ test "a crease that's carried to the other leg leaves the hem for the nearest la
   }
 
   wash = design.Design { ..sample.wash(), shapes: [crease] }
-  var tester = Tester { state: App.new(wash), session: ui.Session.new((80, 24)) }
+  var tester = Tester.of(wash)
   _ = tester.press("\t" + left.repeat(12))
   expect tester.held()
     == Shape { ..crease, panel: :front_right, landmark: :crotch, across: 2, down: -97 }
@@ -313,34 +264,43 @@ test "the help line fits in 80 columns, so the preview doesn't change its size" 
 
 type Choices = List<u8> where it.size <= 30
 
+// Presses the keys, and compares the preview and the surveys with ones that are made afresh.
+fn expect_current_after(edit tester: Tester, keys: Str) {
+  _ = tester.press(keys)
+  tester.session.advance(survey_interval / 2)
+
+  (current, denim) = (tester.state.design, tester.state.denim)
+  expect tester.state.grid.value == current.expose(tester.state.jeans(), denim)
+  for size, found in tester.state.surveys {
+    expect found is none
+      or found == current.survey(current.expose(current.sizes[size], denim), denim)
+  }
+}
+
+fn expect_undo_leads_to(edit tester: Tester, opened: design.Design, steps: Size) {
+  for _ in 0..steps { tester.state.undo() }
+  expect tester.state.design == opened
+}
+
 test "after any keys, the preview and the surveys are current, and undo leads back" (
   choices: Choices,
 ) {
-  var tester = Tester.new([flood(:back_left, 150)], (40, 8))
+  opened = doll_design([flood(:back_left, 150)])
+  var tester = Tester.of(opened, (40, 8))
   _ = tester.press("c")
   for choice in choices {
     events = tester.session.active_events()
     tester.session.send_event(events[choice % events.size])
-    _ = tester.press("")
-    tester.session.advance(survey_interval / 2)
-
-    current = tester.state.design
-    expect tester.state.grid.value == current.expose(tester.state.jeans(), :master)
-    for size, found in tester.state.surveys {
-      expect found is none
-        or found == current.survey(current.expose(current.sizes[size], :master), :master)
-    }
+    expect_current_after(edit tester, "")
   }
 
-  for _ in choices { tester.state.undo() }
-  tester.state.undo()
-  expect tester.shapes() == [flood(:back_left, 150)]
+  expect_undo_leads_to(edit tester, opened, choices.size + 1)
 }
 
 type Characters = Int where 0 <= it <= 50
 
 test "a screen of any size can be drawn" (columns: Characters, rows: Characters) {
-  var tester = Tester.new([flood(:front_left, 80)], (columns, rows))
+  var tester = Tester.of(doll_design([flood(:front_left, 80)]), (columns, rows))
   _ = tester.press(each("", "zzz", "v"))
 }
 
@@ -354,32 +314,25 @@ test "the sample design is within its fabric's limit and swatches, in every size
   expect 100 < state.survey().peak <= 170
 }
 
-// Returns the words inside the dialog's border.
-fn dialog_words(screen: Text) -> Text {
-  plain = screen.replace("┃", "│")
-  inside = plain.lines().filter_map(line => line.split_text("│").get(1))
-  inside.flat_map(line => line.words().list()).join(" ")
-}
-
 test "the export's question shows a size's counts, however long its name is" {
   name = "W".repeat(each(3, 18, 19, 34, 35, 70))
   var named = doll_design([flood(:back_left, 255), flood(:back_right, 171)])
   named.sizes = [garment.Garment { ..named.sizes[1], name }]
-  var tester = Tester { state: App.new(named), session: ui.Session.new((80, 24)) }
+  var tester = Tester.of(named)
   expect dialog_words(tester.press("e")).ends_with("{name} 0 min 03 s 96 184")
 }
 
 test "the export's question opens on its warning, and scrolls to the last of many sizes" {
   var crowded = doll_design([flood(:back_left, 255)])
   crowded.sizes = List.filled_by(30, n => garment.Garment { ..crowded.sizes[0], name: "size{n}" })
-  var tester = Tester { state: App.new(crowded), session: ui.Session.new((80, 24)) }
+  var tester = Tester.of(crowded)
   expect tester.press("e").contains("more than the cloth can take in 30 sizes.")
   expect dialog_words(tester.press(page_down)).ends_with("size29 0 min 02 s 96 96")
 }
 
 // Returns the screen with the export's question on it.
 fn question_for(wash: design.Design) -> Text {
-  var tester = Tester { state: App.new(wash), session: ui.Session.new((80, 24)) }
+  var tester = Tester.of(wash)
   tester.press("e")
 }
 
@@ -455,7 +408,7 @@ test "the question names a shape just if it has strength, and a size would be th
 test "the warning before an export names the fabric's own limit" {
   var wash = sample.wash()
   wash.fabric.exposure_limit = 110
-  var tester = Tester { state: App.new(wash), session: ui.Session.new((80, 24)) }
+  var tester = Tester.of(wash)
   expect tester.press("").contains("Peak 123, limit 110")
   expect dialog_words(tester.press("e")).contains("Those cells will be held at 110.")
 }
@@ -473,24 +426,6 @@ test "a line of missing shapes that's taller than the screen can be read by scro
   for _ in 0..4 { words.add(" {dialog_words(tester.press(page_down))}") }
   for number in 1..400 { expect words.count(" {number}, ") >= 2 }
   expect words.contains(" 400 doll: no mark") and words.contains(" 400 Size ")
-}
-
-fn Tester.of(wash: design.Design) -> Tester {
-  Tester { state: App.new(wash), session: ui.Session.new((80, 24)) }
-}
-
-// Returns the lines of the sidebar.
-fn sidebar_of(screen: Text) -> List<Text> {
-  screen.lines()[1..23]
-    .map(line => line.pad_end(80).char_list()[54..].map(c => "{c}").join(""))
-    .map(line => Text(line.trim_end()))
-}
-
-// Returns a column of the question's table, counted from its right, for the sample's sizes.
-fn table_column(screen: Text, from_right: Size) -> List<Text> {
-  screen.lines().filter(line => line.contains(" min ") and line.contains(" W")).map(line => {
-    Text(dialog_words(line).words().list().reversed()[from_right])
-  })
 }
 
 test "g and G go round the fabrics, from the master" {
@@ -614,8 +549,6 @@ test "the question shows its keys, however long the fabric's name is" {
   expect screen.contains(title) or dialog_words(screen).starts_with(title)
 }
 
-fn Tester.depths(self) -> List<Int> { @state.design.other_fabrics.map(other => Int(other.depth)) }
-
 test "k and K step the shown fabric's depth by 5, and stop at the ends" {
   var wash = with_others(doll_design([flood(:front_left, 100)]))
   wash.other_fabrics[1].depth = 88
@@ -670,21 +603,10 @@ test "after any keys on any fabric, the preview and the surveys are current, and
   choices: Choices,
 ) {
   opened = with_others(doll_design([flood(:back_left, 115)]))
-  var tester = Tester { state: App.new(opened), session: ui.Session.new((40, 8)) }
+  var tester = Tester.of(opened, (40, 8))
   keys = ["g", "G", "k", "K", "=", "u", "U", "\t", "s", "c", "x", "n", "!", "ey", "n"]
-  for choice in choices {
-    _ = tester.press(keys[choice % keys.size])
-    tester.session.advance(survey_interval / 2)
-
-    (current, denim) = (tester.state.design, tester.state.denim)
-    expect tester.state.grid.value == current.expose(tester.state.jeans(), denim)
-    for size, found in tester.state.surveys {
-      expect found is none or found == current.survey_size(size, denim)
-    }
-  }
-
-  for _ in choices { tester.state.undo() }
-  expect tester.state.design == opened
+  for choice in choices { expect_current_after(edit tester, keys[choice % keys.size]) }
+  expect_undo_leads_to(edit tester, opened, choices.size)
 }
 
 test "= finds the depth at which black has no unmatched cell" {
@@ -733,17 +655,17 @@ test "a does nothing while the list of keys or the export's question is open" {
   expect tester.state.dialog is not none
 }
 
-fn Tester.blank() -> Tester { Tester.of(design.Design { ..sample.wash(), shapes: [] }) }
+fn blank_tester() -> Tester { Tester.of(design.Design { ..sample.wash(), shapes: [] }) }
 
-fn Tester.at_fly() -> Tester {
-  var tester = Tester.blank()
+fn tester_at_fly() -> Tester {
+  var tester = blank_tester()
   expect tester.press(up.repeat(48) + left.repeat(15) + "zz" + left.repeat(2))
     .contains("At 288,148")
   tester
 }
 
 test "a patch that's moved down the fly stays on its leg, until it's moved across" {
-  var tester = Tester.at_fly()
+  var tester = tester_at_fly()
   screen = tester.press("pm" + down)
   expect screen.contains("At 288,150 mm") and screen.contains("2/2 patch, front right")
   expect screen.contains("Peak 60,")
@@ -751,19 +673,19 @@ test "a patch that's moved down the fly stays on its leg, until it's moved acros
 }
 
 test "a patch that's stretched over the fly stays on its leg, until it's moved farther over" {
-  var tester = Tester.at_fly()
+  var tester = tester_at_fly()
   expect tester.press("pnn" + down).contains("At 312,163 mm") and tester.held().panel is :front_left
   expect tester.press(left).contains("1/1 patch, front right")
 }
 
 test "a crease that's carried above the waist and down onto the other leg is tied there" {
-  var tester = Tester.blank()
+  var tester = blank_tester()
   expect tester.press("c" + up.repeat(61) + left.repeat(30) + down).contains("At 142,28 mm")
   expect tester.held().panel is :front_right and tester.held().landmark is :waist
 }
 
 test "a patch that's stretched over the fly changes legs past the seam's end, until that's undone" {
-  var tester = Tester.at_fly()
+  var tester = tester_at_fly()
   expect tester.press("pnn").contains("At 312,161 mm") and tester.state.jeans().name == "W36"
   expect tester.press(down.repeat(66)).contains("At 312,296 mm")
   expect tester.held().panel is :front_left
