@@ -1,4 +1,5 @@
 """Runs the built program for the scripts beside it, and checks what it exports."""
+import contextlib
 import fcntl
 import json
 import os
@@ -14,27 +15,61 @@ import model
 from model import PANELS, points_of
 
 
-def run(name, steps, *options):
-    """For each step, waits for its text to be drawn and then types its keys."""
+def wait_until(terminal, is_done, seconds=100):
+    """Reads what the program draws until `is_done` says so of it."""
+    seen, deadline = b"", time.monotonic() + seconds
+    while not is_done(seen):
+        assert time.monotonic() < deadline, seen[-500:]
+        if select.select([terminal], [], [], 0.05)[0]:
+            seen += terminal.read(1 << 16)
+
+
+def wait_for_text(child, terminal, text):
+    def is_drawn(seen):
+        assert child.poll() is None, (text, seen[-500:])
+        return text.encode() in seen
+
+    wait_until(terminal, is_drawn)
+
+
+def wait_for_exit(child, terminal, seconds=100):
+    wait_until(terminal, lambda _: child.poll() is not None, seconds)
+    return child.returncode
+
+
+@contextlib.contextmanager
+def launched(name, *options, size=(24, 80), stderr=None):
+    """Opens name.json on a terminal of its own, which can be closed, and waits for the screen.
+
+    Exports go to the folder `name`. Standard error is the terminal, unless it's given.
+    """
     ours, theirs = pty.openpty()
-    fcntl.ioctl(theirs, termios.TIOCSWINSZ, struct.pack("HHHH", 40, 120, 0, 0))
-    command = [os.environ["PROGRAM"], f"{name}.json", "--out", name, *options]
-    child = subprocess.Popen(command, stdin=theirs, stdout=theirs, stderr=theirs)
+    fcntl.ioctl(theirs, termios.TIOCSWINSZ, struct.pack("HHHH", *size, 0, 0))
+    child = subprocess.Popen(
+        [os.environ["PROGRAM"], f"{name}.json", "--out", name, *options],
+        stdin=theirs,
+        stdout=theirs,
+        stderr=stderr or theirs,
+        start_new_session=True,
+        preexec_fn=lambda: fcntl.ioctl(0, termios.TIOCSCTTY, 0),
+    )
     try:
-        for text, keys in steps:
-            seen, deadline = b"", time.monotonic() + 100
-            while text.encode() not in seen:
-                assert child.poll() is None and time.monotonic() < deadline, (text, seen[-500:])
-                if select.select([ours], [], [], 0.1)[0]:
-                    seen += os.read(ours, 1 << 16)
-            os.write(ours, keys.encode())
-        deadline = time.monotonic() + 30
-        while child.poll() is None and time.monotonic() < deadline:
-            if select.select([ours], [], [], 0.1)[0]:
-                os.read(ours, 1 << 16)
-        assert child.poll() == 0
+        with open(ours, "r+b", buffering=0) as terminal:
+            wait_for_text(child, terminal, "Marking time")
+            yield child, terminal
     finally:
         child.kill()
+        os.close(theirs)
+
+
+def run(name, steps, *options):
+    """For each step, types its keys and waits for its text to be drawn. Then it quits."""
+    with launched(name, *options, size=(40, 120)) as (child, terminal):
+        for keys, text in steps:
+            terminal.write(keys.encode())
+            wait_for_text(child, terminal, text)
+        terminal.write(b"q")
+        assert wait_for_exit(child, terminal, 30) == 0
 
 
 def load(name):
@@ -54,7 +89,7 @@ def export(name, design, key="h", other=None, first_keys=""):
         position = [each["name"] for each in design["other_fabrics"]].index(other["name"])
         keys = "g" * (position + 1) + first_keys + "e"
         title, prefix = f"Export every size on {other['name']}?", f"{other['name']}."
-    run(name, [("Marking time", keys), (title, key), ("Exported to", "q")])
+    run(name, [(keys, title), (key, "Exported to")])
     grids = []
     for size in design["sizes"]:
         with open(f"{name}/job-1/{prefix}{size['name']}.pgm", "rb") as file:

@@ -1,48 +1,13 @@
 #!/usr/bin/env python3
 """Ends the built program during an export, on a terminal that can really be closed."""
-import contextlib
 import fcntl
 import os
 import pathlib
-import pty
-import select
 import signal
-import struct
 import subprocess
-import termios
 import time
 
-from driver import load
-
-
-def wait_until(terminal, is_done):
-    """Reads what the program draws until `is_done` says so of it."""
-    seen, deadline = b"", time.monotonic() + 100
-    while not is_done(seen):
-        assert time.monotonic() < deadline, seen[-500:]
-        if select.select([terminal], [], [], 0.05)[0]:
-            seen += terminal.read(1 << 16)
-
-
-@contextlib.contextmanager
-def launched(name):
-    ours, theirs = pty.openpty()
-    fcntl.ioctl(theirs, termios.TIOCSWINSZ, struct.pack("HHHH", 24, 80, 0, 0))
-    child = subprocess.Popen(
-        [os.environ["PROGRAM"], f"{name}.json", "--out", name],
-        stdin=theirs,
-        stdout=theirs,
-        stderr=subprocess.PIPE,
-        start_new_session=True,
-        preexec_fn=lambda: fcntl.ioctl(0, termios.TIOCSCTTY, 0),
-    )
-    try:
-        with open(ours, "r+b", buffering=0) as terminal:
-            wait_until(terminal, lambda seen: b"Marking time" in seen)
-            yield child, terminal
-    finally:
-        child.kill()
-        os.close(theirs)
+from driver import launched, load, wait_for_exit
 
 
 def notices(child):
@@ -53,9 +18,9 @@ def notices(child):
 # A failure goes to standard error, even if the last key is behind more than the terminal holds.
 pathlib.Path("plain").touch()
 for keys, code in [(b"eyq", 1), (b"a\x03", 130), (b"a" + b"\x1b[A\x1b[B" * 750 + b"q", 1)]:
-    with launched("plain") as (child, terminal):
+    with launched("plain", stderr=subprocess.PIPE) as (child, terminal):
         assert terminal.write(keys) == len(keys)
-        wait_until(terminal, lambda _: child.poll() is not None)
+        wait_for_exit(child, terminal)
         notice = b"Not exported: \"plain\": it isn't a folder\n"
         assert (child.returncode, notices(child)) == (code, [notice]), keys[:5]
 
@@ -66,7 +31,7 @@ for stop in (signal.SIGTERM, signal.SIGHUP, None):
         os.mkdir(name)
         lock = os.open(name, os.O_RDONLY)
         fcntl.flock(lock, fcntl.LOCK_EX)
-        with launched(name) as (child, terminal):
+        with launched(name, stderr=subprocess.PIPE) as (child, terminal):
             terminal.write(b"\ts" + keys)
             time.sleep(2)
             if stop:
@@ -76,7 +41,7 @@ for stop in (signal.SIGTERM, signal.SIGHUP, None):
             time.sleep(1)
             os.close(lock)
             if stop:
-                wait_until(terminal, lambda _: child.poll() is not None)
+                wait_for_exit(child, terminal)
             assert (child.wait(100), notices(child)) == (-(stop or signal.SIGHUP), []), name
         assert os.listdir(name) == [folder] and len(os.listdir(f"{name}/{folder}")) == file_count
         assert load(name)["shapes"][0]["strength"] == 105, name

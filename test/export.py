@@ -21,11 +21,11 @@ def check_against_model(name, design, key="h"):
     compare(name, design, export(name, design, key), totals)
 
 
-run("blank", [("Marking time", "q")], "--blank")
+run("blank", [], "--blank")
 assert load("blank")["shapes"] == []
 
 # The sample, with a wash over every trim and many shapes that overlap.
-run("sample", [("Marking time", "q")])
+run("sample", [])
 design = load("sample")
 for panel in PANELS:
     flood = {"kind": "patch", "landmark": "waist", "length": 900, "width": 900, "strength": 90}
@@ -56,7 +56,7 @@ for folder, path in [
 os.mkdir("repeat")
 shutil.copy("order-17/design.json", "repeat")
 with contextlib.chdir("plain"):
-    run("../repeat/design", [("Marking time", "\tsey"), ("Exported to", "q")])
+    run("../repeat/design", [("\tsey", "Exported to")])
 assert load("repeat/design") == load("repeat/design/job-1/design") != load("order-17/design")
 assert files_in("order-17") == job
 

@@ -14,7 +14,7 @@ def random_fabric(name):
     return {"name": name, "exposure_limit": rng.randint(40, 255), "swatches": swatches}
 
 
-run("sample", [("Marking time", "q")])
+run("sample", [])
 
 # Drawn masters, each with drawn fabrics at a drawn depth, and then at the depth that = finds.
 matched = load("sample")

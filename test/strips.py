@@ -15,7 +15,7 @@ def random_fabric(name, exposures, limit):
 
 def check_strip(name, design, fabric, keys):
     pathlib.Path(f"{name}.json").write_text(json.dumps(design))
-    run(name, [("Marking time", keys), ("Exported to", "q")])
+    run(name, [(keys, "Exported to")])
     grid = pathlib.Path(f"{name}/strip-1/strip.pgm").read_bytes()
     report = pathlib.Path(f"{name}/strip-1/report.txt").read_text().splitlines()
     assert (grid, report) == model.strip(fabric, design["laser"]["cell_mm"]), name
@@ -23,7 +23,7 @@ def check_strip(name, design, fabric, keys):
     assert load(name) == design, name
 
 
-run("sample", [("Marking time", "q")])
+run("sample", [])
 sample = load("sample")
 
 
