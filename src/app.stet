@@ -2,7 +2,7 @@
 part app_editing
 
 import ./bed { Point }
-import ./design { Denim, Design }
+import ./design { FabricChoice, Design }
 import ./fabric { Depth, Fabric }
 import ./fitting
 import ./garment { Garment, Landmark }
@@ -22,7 +22,7 @@ pub type Dialog = help | export(surveys: List<Survey>, missing_lines: List<Text>
 pub type App {
   pub readonly design: Design,
   // The fabric that's shown. The grid and the surveys are of this one.
-  pub readonly denim: Denim = :master,
+  pub readonly fabric_choice: FabricChoice = :master,
   // The position in `design.sizes` of the size that's shown, and that size's grid.
   pub readonly size: Size,
   pub readonly grid: Frozen<Grid>,
@@ -39,21 +39,21 @@ pub type App {
   history: History = History.new(),
 }
   claim @size < @design.sizes.size and @surveys.size == @design.sizes.size
-  claim @design.has(@denim)
+  claim @design.has(@fabric_choice)
 
   // **Never out of date.** The preview's grid and every survey are those of the shapes as they are
   // now, on the fabric that's shown, and the shown size always has a survey.
   claim @grid.value
     == grid.expose(@design.sizes[@size], @design.shapes, @design.laser.cell_mm)
-      .matched(@design.matches(@denim))
+      .matched(@design.matches(@fabric_choice))
   claim @surveys[@size] is some(shown) and survey.is_peak(@grid.value, shown.peak, shown.peak_at)
   claim every size, found in @surveys {
-    if found is some(known) { known == @design.survey_size(size, @denim) }
+    if found is some(known) { known == @design.survey_size(size, @fabric_choice) }
   }
 
   // The question before an export has a current survey of every size, and knows what's missing now.
   claim if @dialog is some(:export(surveys, missing_lines)) {
-    is_every_survey(surveys, @design, @denim) and missing_lines == missing.lines(@design)
+    is_every_survey(surveys, @design, @fabric_choice) and missing_lines == missing.lines(@design)
   }
 
   // Only the shapes and the depths are edited, so the limits, the swatches, the cell size and the
@@ -68,9 +68,9 @@ pub type App {
       and @design.sizes == old @design.sizes
   }
 
-pub spec fn is_every_survey(surveys: [Survey], wash: Design, denim: Denim) -> Bool {
-  surveys.size == wash.sizes.size
-    and every size, found in surveys { found == wash.survey_size(size, denim) }
+pub spec fn is_every_survey(surveys: [Survey], design: Design, choice: FabricChoice) -> Bool {
+  surveys.size == design.sizes.size
+    and every size, found in surveys { found == design.survey_size(size, choice) }
 }
 
 pub fn App.new(take design: Design) -> App {
@@ -90,7 +90,7 @@ pub fn App.clear_notices(edit self, first_unseen: FrameNumber) { @notices.clear_
 
 pub fn App.jeans(self) -> read Garment { @design.sizes[@size] }
 
-pub fn App.fabric(self) -> read Fabric { @design.fabric_of(@denim) }
+pub fn App.fabric(self) -> read Fabric { @design.fabric_of(@fabric_choice) }
 
 pub fn App.survey(self) -> Survey {
   @surveys[@size] else panic("the shown size is always surveyed")
@@ -117,11 +117,11 @@ pub fn App.has_unsurveyed_size(self) -> Bool { @surveys.has(none) }
 
 pub fn App.survey_next_size(edit self) {
   size = @surveys.find(none) else return
-  @surveys[size] = @design.survey_size(size, @denim)
+  @surveys[size] = @design.survey_size(size, @fabric_choice)
 }
 
 fn App.survey_every_size(edit self) -> List<Survey> {
-  claim is_every_survey(result, @design, @denim)
+  claim is_every_survey(result, @design, @fabric_choice)
   claim @design == old @design
 
   while @has_unsurveyed_size() { @survey_next_size() }
@@ -147,34 +147,34 @@ pub fn App.step_size(edit self, direction: Int) {
 }
 
 fn App.show_size(edit self, size: Size) {
-  (grid, found) = look_at(@design, @denim, size)
+  (grid, found) = look_at(@design, @fabric_choice, size)
   @size = size
   @grid = grid
   @surveys[size] = found
   @follow_held()
 }
 
-fn look_at(wash: Design, denim: Denim, size: Size) -> (Frozen<Grid>, Survey) {
-  grid = Frozen.of(wash.expose(wash.sizes[size], denim))
-  found = wash.survey(grid.value, denim)
+fn look_at(design: Design, choice: FabricChoice, size: Size) -> (Frozen<Grid>, Survey) {
+  grid = Frozen.of(design.expose(design.sizes[size], choice))
+  found = design.survey(grid.value, choice)
   (grid, found)
 }
 
 // Returns a size's grid, and a list of surveys that has only that size's.
-fn look_afresh(wash: Design, denim: Denim, size: Size) -> (Frozen<Grid>, List<Survey?>) {
-  (grid, found) = look_at(wash, denim, size)
-  var surveys: List<Survey?> = List.filled(wash.sizes.size, none)
+fn look_afresh(design: Design, choice: FabricChoice, size: Size) -> (Frozen<Grid>, List<Survey?>) {
+  (grid, found) = look_at(design, choice, size)
+  var surveys: List<Survey?> = List.filled(design.sizes.size, none)
   surveys[size] = found
   (grid, surveys)
 }
 
 // Shows the next fabric, or with -1 the one before. The master comes first.
-pub fn App.step_denim(edit self, direction: Int) {
+pub fn App.step_fabric(edit self, direction: Int) {
   if @design.other_fabrics.is_empty() { return @reply("This design has no other fabrics.") }
-  from = if @denim is :other(index) { index + 1 } else { 0 }
+  from = if @fabric_choice is :other(index) { index + 1 } else { 0 }
   to = (from + direction).floor_mod(@design.other_fabrics.size + 1)
-  @denim = if to == 0 { :master } else { :other(to - 1) }
-  (@grid, @surveys) = look_afresh(@design, @denim, @size)
+  @fabric_choice = if to == 0 { :master } else { :other(to - 1) }
+  (@grid, @surveys) = look_afresh(@design, @fabric_choice, @size)
   @dialog = none
 }
 
@@ -190,7 +190,7 @@ pub fn App.switch_look(edit self) {
 pub fn App.go_to_peak(edit self) {
   claim @design == old @design
   claim every size in 0..@design.sizes.size {
-    @design.survey_size(size, @denim).peak <= @survey().peak
+    @design.survey_size(size, @fabric_choice).peak <= @survey().peak
   }
 
   claim survey.is_peak(@grid.value, @survey().peak, @cursor)

@@ -4,10 +4,10 @@ import ./garment { Grade, Panel }
 // A generated shape is seldom in view, so this also tries it near its landmark.
 fn holding(shape: Shape, grade: Grade) -> App {
   near = Shape { ..shape, across: shape.across % 50, down: shape.down % 50 }
-  var wash = doll_design([each(shape, near)])
-  wash.laser.cell_mm = 30
-  wash.sizes[1].grade = grade
-  var state = App.new(wash)
+  var design = doll_design([each(shape, near)])
+  design.laser.cell_mm = 30
+  design.sizes[1].grade = grade
+  var state = App.new(design)
   state.step_held(1)
   state
 }
@@ -52,11 +52,11 @@ test "a shape that's carried onto another panel is tied to the nearest landmark 
     (Panel.front_left, 45, -1, Panel.front_right),
     (Panel.back_left, 125, 2, Panel.back_right),
   )
-  var wash = doll_design([])
-  wash.sizes.truncate(1)
-  jeans = copy wash.sizes[0]
-  wash.shapes.push(flood(panel, 9).tied(jeans, panel, landmark, (x, y)) else panic("it's near"))
-  var state = App.new(wash)
+  var design = doll_design([])
+  design.sizes.truncate(1)
+  jeans = copy design.sizes[0]
+  design.shapes.push(flood(panel, 9).tied(jeans, panel, landmark, (x, y)) else panic("it's near"))
+  var state = App.new(design)
   state.step_held(1)
   state.move(right, 0)
 
@@ -87,11 +87,11 @@ test "a twin is flipped top to bottom if its leg lies across the bed, and else l
   down: Reach,
 ) {
   shape = sketch.shape()
-  var wash = doll_design([shape])
-  wash.laser.cell_mm = 30
+  var design = doll_design([shape])
+  design.laser.cell_mm = 30
 
   // Only the held shape's panel is turned, and only in the size that's shown.
-  edit shown = wash.sizes[1]
+  edit shown = design.sizes[1]
   shown.grade = grade
   edit turned = match shape.panel {
     :front_right => shown.front_right
@@ -102,7 +102,7 @@ test "a twin is flipped top to bottom if its leg lies across the bed, and else l
 
   turned.landmarks.waist = Point { x: 30, y: 30 }
   turned.landmarks.hem = Point { x: 30 + across, y: 30 + down }
-  var state = App.new(wash)
+  var state = App.new(design)
   state.step_held(1)
   state.mirror()
   [first, twin] = state.design.shapes else panic("m adds one shape")
@@ -151,20 +151,20 @@ test "a step changes a shape's panel just if it takes it onto another, or farthe
   grade: Grade,
   step_mm: Length,
 ) {
-  var wash = doll_design([])
-  wash.laser.cell_mm = 30
-  edit shown = wash.sizes[1]
+  var design = doll_design([])
+  design.laser.cell_mm = 30
+  edit shown = design.sizes[1]
   shown.grade = each(Grade {}, grade)
   shown.front_right.outline = scraps[0].outline()
   shown.front_left.outline = scraps[1].outline()
   shown.back_left.outline = scraps[2].outline()
   shown.back_right.outline = scraps[3].outline()
-  (jeans, home) = (copy wash.sizes[1], scraps[Int(own)])
+  (jeans, home) = (copy design.sizes[1], scraps[Int(own)])
   for x in 11..=20 {
     for y in 11..=20 {
       shape = flood(own, 9).tied(jeans, own, :hem, (x, y)) else panic("it's near")
       for (right, down) in [(-step_mm, 0), (step_mm, 0), (0, -step_mm), (0, step_mm)] {
-        var state = App.new(Design { ..wash, shapes: [shape] })
+        var state = App.new(Design { ..design, shapes: [shape] })
         state.step_zoom(3)
         state.step_held(1)
         state.move(right, down)

@@ -110,13 +110,13 @@ fn App.change_shapes(edit self, take shapes: List<Shape>, held: Size?, change: C
 
 // Makes the shown fabric's depth a step greater, or with -1 a step less.
 pub fn App.step_depth(edit self, direction: Int) {
-  :other(index) = @denim else return @reply(no_depth_on_master)
+  :other(index) = @fabric_choice else return @reply(no_depth_on_master)
   stepped = @design.other_fabrics[index].depth + depth_step * direction
   @change_depth(index, stepped.clamp(fabric.min_depth, fabric.max_depth), :step_depth(index))
 }
 
 pub fn App.fit_depth(edit self) {
-  :other(index) = @denim else return @reply(no_depth_on_master)
+  :other(index) = @fabric_choice else return @reply(no_depth_on_master)
   depth = fitting.deepest(@design, index) else return @reply("No depth fits.")
   @change_depth(index, depth, :single)
 }
@@ -147,11 +147,11 @@ fn App.show_version(edit self, take version: Version) {
     }
     :depth(index, depth) => {
       @design.other_fabrics[index].depth = depth
-      @denim = :other(index)
+      @fabric_choice = :other(index)
     }
   }
 
-  (@grid, @surveys) = look_afresh(@design, @denim, @size)
+  (@grid, @surveys) = look_afresh(@design, @fabric_choice, @size)
   @dialog = none
   @follow_held()
 }

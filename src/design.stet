@@ -1,4 +1,4 @@
-// Everything that goes into one wash: the cloth, the machine, the shapes and the sizes.
+// Everything that's in a design's file: the fabrics, the machine, the shapes and the sizes.
 import json { Json }
 import ./fabric { Fabric, OtherFabric }
 import ./garment { Garment, SizeName, Trim }
@@ -58,47 +58,47 @@ pub fn Design.from_json(bytes: [u8]) -> Design {
     }
   }
 
-  wash = json.decode_strict<Design>(bytes)
-  for jeans in wash.sizes {
+  design = json.decode_strict<Design>(bytes)
+  for jeans in design.sizes {
     for trim in jeans.trims {
       if not jeans.has_cloth_under(trim) { fail StrayTrim { size: jeans.name, trim } }
     }
   }
 
-  wash
+  design
 }
 
 // One of a design's fabrics: the master, or the one at this position in `other_fabrics`.
-pub type Denim = master | other(Size)
+pub type FabricChoice = master | other(Size)
 
-pub spec fn Design.has(self, denim: Denim) -> Bool {
-  if denim is :other(index) { index < @other_fabrics.size } else { true }
+pub spec fn Design.has(self, choice: FabricChoice) -> Bool {
+  if choice is :other(index) { index < @other_fabrics.size } else { true }
 }
 
-pub fn Design.fabric_of(self, denim: Denim) -> read Fabric {
-  match denim {
+pub fn Design.fabric_of(self, choice: FabricChoice) -> read Fabric {
+  match choice {
     :master => @fabric
     :other(index) => @other_fabrics[index].fabric.value
   }
 }
 
-pub fn Design.matches(self, denim: Denim) -> Matches? {
-  :other(index) = denim else return none
+pub fn Design.matches(self, choice: FabricChoice) -> Matches? {
+  :other(index) = choice else return none
   matching.between(@fabric, @other_fabrics[index])
 }
 
-pub fn Design.expose(self, jeans: Garment, denim: Denim) -> Grid {
-  grid.expose(jeans, @shapes, @laser.cell_mm).matched(@matches(denim))
+pub fn Design.expose(self, jeans: Garment, choice: FabricChoice) -> Grid {
+  grid.expose(jeans, @shapes, @laser.cell_mm).matched(@matches(choice))
 }
 
-pub fn Design.survey_size(self, size: Size, denim: Denim) -> Survey {
+pub fn Design.survey_size(self, size: Size, choice: FabricChoice) -> Survey {
   // It's of the very grid that an export encodes, with that fabric and the design's own laser.
-  spec exported = grid.expose(@sizes[size], @shapes, @laser.cell_mm).matched(@matches(denim))
-  claim result == survey.of(exported, @fabric_of(denim), @laser)
+  spec exported = grid.expose(@sizes[size], @shapes, @laser.cell_mm).matched(@matches(choice))
+  claim result == survey.of(exported, @fabric_of(choice), @laser)
 
   // That's the master's own grid, or the same with another fabric's matches and limit.
   spec master = grid.expose(@sizes[size], @shapes, @laser.cell_mm)
-  claim match denim {
+  claim match choice {
     :master => result == survey.of(master, @fabric, @laser)
     :other(index) => {
       other = @other_fabrics[index]
@@ -111,14 +111,14 @@ pub fn Design.survey_size(self, size: Size, denim: Denim) -> Survey {
   claim if result.weak_cells == 0 {
     every row in exported.rows {
       every cell in row {
-        if cell is :cloth(total, _) { total <= @fabric_of(denim).exposure_limit }
+        if cell is :cloth(total, _) { total <= @fabric_of(choice).exposure_limit }
       }
     }
   }
 
-  @survey(@expose(@sizes[size], denim), denim)
+  @survey(@expose(@sizes[size], choice), choice)
 }
 
-pub fn Design.survey(self, exposed: Grid, denim: Denim) -> Survey {
-  survey.of(exposed, @fabric_of(denim), @laser)
+pub fn Design.survey(self, exposed: Grid, choice: FabricChoice) -> Survey {
+  survey.of(exposed, @fabric_of(choice), @laser)
 }

@@ -41,9 +41,9 @@ test "a byte-order mark and Turkish names are fine" {
 }
 
 test "other fabrics read back as they were saved" (depth: fabric.Depth) {
-  var wash = with_others(doll_design([]))
-  wash.other_fabrics[1].depth = depth
-  expect Design.from_json(wash.to_json()) == wash
+  var design = with_others(doll_design([]))
+  design.other_fabrics[1].depth = depth
+  expect Design.from_json(design.to_json()) == design
 }
 
 test "another fabric has the master's form, and its depth is 100 unless it's given" {
@@ -55,9 +55,9 @@ test "another fabric has the master's form, and its depth is 100 unless it's giv
     "laser"
     `
 
-  wash = Design.from_json(doll_design([]).to_json().replace(`"laser"`, others))
-  expect wash.other_fabrics[0] == fixtures.other_fabric("a", 9, [(0, "#010203")])
-  expect wash.other_fabrics.map(other => other.depth) == [100, 10]
+  design = Design.from_json(doll_design([]).to_json().replace(`"laser"`, others))
+  expect design.other_fabrics[0] == fixtures.other_fabric("a", 9, [(0, "#010203")])
+  expect design.other_fabrics.map(other => other.depth) == [100, 10]
 }
 
 test "a design with no other fabrics is saved as it was before there were any" {
@@ -129,14 +129,14 @@ test "a design opens just if some part of each trim is on a panel of its own siz
     Point { x: 3000, y: 2990 },
     Point { x: 3000, y: 3000 },
   ]
-  var wash = doll_design([])
-  edit jeans = wash.sizes[each(0, 1)]
+  var design = doll_design([])
+  edit jeans = design.sizes[each(0, 1)]
   jeans.front_right.outline = if panel is :front_right { outline } else { far }
   jeans.front_left.outline = if panel is :front_left { outline } else { far }
   jeans.back_left.outline = if panel is :back_left { outline } else { far }
   jeans.back_right.outline = if panel is :back_right { outline } else { far }
   jeans.trims = [:rivet(Rivet { center: far[0], radius: 1 }), trim]
 
-  opens = (Design.from_json(wash.to_json()) == wash) catch _ { false }
+  opens = (Design.from_json(design.to_json()) == design) catch _ { false }
   expect opens == (is_on_edge or surrounds(corners, a.0, a.1))
 }

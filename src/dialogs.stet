@@ -2,7 +2,7 @@
 import extra/term_ui as ui
 import extra/tui { Style }
 import ./app { App }
-import ./design { Denim, Design }
+import ./design { FabricChoice, Design }
 import ./exporting
 import ./job
 import ./keyboard
@@ -35,7 +35,7 @@ fn help(edit state: App) {
 }
 
 fn confirm_export(edit state: App, surveys: [Survey], missing_lines: [Text]) {
-  proved require app.is_every_survey(surveys, state.design, state.denim)
+  proved require app.is_every_survey(surveys, state.design, state.fabric_choice)
   proved require missing_lines == missing.lines(state.design)
 
   // No answer is taken until every line about a missing shape is in the question.
@@ -45,18 +45,18 @@ fn confirm_export(edit state: App, surveys: [Survey], missing_lines: [Text]) {
 
   // Nor is one taken until it has the table of every size's counts on that fabric.
   claim before ui.is_pressed(_, _, _) {
-    every line in job.size_table(old state.design, old state.denim, surveys) {
+    every line in job.size_table(old state.design, old state.fabric_choice, surveys) {
       ui.text(line) called
     }
   }
 
-  warning = weak_warning(state.design, state.denim, surveys)
+  warning = weak_warning(state.design, state.fabric_choice, surveys)
   (key, meaning) = if warning is none { ('y', "yes") } else { ('h', "yes and hold at the limit") }
-  on_fabric = if state.denim is :master { "" } else { " on {state.fabric().name}" }
+  on_fabric = if state.fabric_choice is :master { "" } else { " on {state.fabric().name}" }
   title = "Export every size{on_fabric}? {key}: {meaning}, Esc: no"
 
   // A long line widens the dialog, and then wraps, so that no number is pushed out of sight.
-  lines = job.size_table(state.design, state.denim, surveys)
+  lines = job.size_table(state.design, state.fabric_choice, surveys)
   longest =
     (missing_lines + lines).map(line => line.size).max() else panic("the table has a heading")
   columns = max(width, max(longest, title.size) + border_width)
@@ -72,20 +72,20 @@ fn confirm_export(edit state: App, surveys: [Survey], missing_lines: [Text]) {
     if ui.is_pressed(:escape) or ui.is_pressed(:char('n')) { state.close_dialog() }
     if ui.is_pressed(:char(key)) {
       state.close_dialog()
-      state.tell(exporting.request_job(state.design, state.denim))
+      state.tell(exporting.request_job(state.design, state.fabric_choice))
     }
   })
 }
 
-fn weak_warning(wash: Design, denim: Denim, surveys: [Survey]) -> Text? {
-  proved require app.is_every_survey(surveys, wash, denim)
+fn weak_warning(design: Design, choice: FabricChoice, surveys: [Survey]) -> Text? {
+  proved require app.is_every_survey(surveys, design, choice)
 
   claim (result is none)
-    == every size in 0..wash.sizes.size { wash.survey_size(size, denim).weak_cells == 0 }
+    == every size in 0..design.sizes.size { design.survey_size(size, choice).weak_cells == 0 }
 
   weak_sizes = surveys.count(found => found.weak_cells > 0)
   if weak_sizes == 0 { return none }
   "Shapes add up to more than the cloth can take in {weak_sizes.with_noun("size", "sizes")}. "
-    + "Those cells will be held at {wash.fabric_of(denim).exposure_limit}. "
+    + "Those cells will be held at {design.fabric_of(choice).exposure_limit}. "
     + "To see the worst, press Esc and then !."
 }

@@ -1,7 +1,7 @@
 // Carries out the designer's request for a job or a test strip, and says how it went.
 import file_trees
 import io
-import ./design { Denim, Design }
+import ./design { FabricChoice, Design }
 import ./export_folder { Exported }
 import ./job
 import ./missing
@@ -11,46 +11,46 @@ import ./strip
 
 // The view exports through this, so that its tests need no disk.
 pub port Exporter {
-  export_job(wash: Design, denim: Denim) within forever -> Notice
-  export_strip(wash: Design, denim: Denim) within forever -> Notice
+  export_job(design: Design, choice: FabricChoice) within forever -> Notice
+  export_strip(design: Design, choice: FabricChoice) within forever -> Notice
 }
 
 // The screen is shielded from signals, and a provider gives every failure as a notice.
 const always_answers = "an export is never canceled or timed out"
 
-pub fn request_job(wash: Design, denim: Denim) -> Notice {
-  :ok(notice) = Exporter.export_job(wash, denim) else panic(always_answers)
+pub fn request_job(design: Design, choice: FabricChoice) -> Notice {
+  :ok(notice) = Exporter.export_job(design, choice) else panic(always_answers)
   notice
 }
 
-pub fn request_strip(wash: Design, denim: Denim) -> Notice {
-  :ok(notice) = Exporter.export_strip(wash, denim) else panic(always_answers)
+pub fn request_strip(design: Design, choice: FabricChoice) -> Notice {
+  :ok(notice) = Exporter.export_strip(design, choice) else panic(always_answers)
   notice
 }
 
 pub data DiskExporter { paths: read Paths, saved: read Saved }
 
 pub DiskExporter is Exporter {
-  fn export_job(self, wash: Design, denim: Denim) -> Exporter.export_job {
-    claim before job.export(_, exported, exported_denim) {
-      exported == wash
-        and exported_denim == denim
+  fn export_job(self, design: Design, choice: FabricChoice) -> Exporter.export_job {
+    claim before job.export(_, exported, exported_choice) {
+      exported == design
+        and exported_choice == choice
         and last Saved.is_changed_by_others returned false
     }
 
     :ok(@attempt(() => {
-      exported = job.export(@paths.out, wash, denim)
+      exported = job.export(@paths.out, design, choice)
       notice_of(
         exported,
-        if missing.lines(wash).is_empty() { none } else { "Some shapes mark nothing" },
+        if missing.lines(design).is_empty() { none } else { "Some shapes mark nothing" },
       )
     }))
   }
 
-  fn export_strip(self, wash: Design, denim: Denim) -> Exporter.export_strip {
+  fn export_strip(self, design: Design, choice: FabricChoice) -> Exporter.export_strip {
     claim before strip.export(_, exported, cell_mm) {
-      exported == wash.fabric_of(denim)
-        and cell_mm == wash.laser.cell_mm
+      exported == design.fabric_of(choice)
+        and cell_mm == design.laser.cell_mm
         and last Saved.is_changed_by_others returned false
     }
 
@@ -63,10 +63,10 @@ pub DiskExporter is Exporter {
       export_folder.add_file,
     ]
 
-    fabric = wash.fabric_of(denim)
+    fabric = design.fabric_of(choice)
     :ok(@attempt(() => {
       if fabric.swatches.is_empty() { return not_exported("this fabric has no swatches.") }
-      exported = strip.export(@paths.out, fabric, wash.laser.cell_mm)
+      exported = strip.export(@paths.out, fabric, design.laser.cell_mm)
       is_over_limit = strip.squares(fabric).any(square => square.is_held())
       notice_of(exported, if is_over_limit { "Some squares are held at the limit" } else { none })
     }))

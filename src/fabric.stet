@@ -1,4 +1,4 @@
-// What a denim can take, and how it looks after the laser and the wash.
+// What a fabric can take, and how it looks after the laser and the wash.
 import format
 import ./color { Color }
 import ./garment
@@ -32,7 +32,7 @@ pub const full_depth = 100
 // How much of the master's fade another fabric is to get, in percent.
 pub type Depth = Int where min_depth <= it <= max_depth
 
-// A denim that's marked to match the design's own fabric, the master. Its name is in the names of
+// A fabric that's marked to match the design's own fabric, the master. Its name is in the names of
 // its exported files.
 pub data OtherFabric { fabric: format.Flat<Fabric>, depth: Depth = full_depth }
   where garment.is_size_name(fabric.value.name),

@@ -6,56 +6,58 @@ import ./matching { Match, Matches }
 
 // Returns the greatest depth, up to the full one, that fits in every size. `index` is a position in
 // `other_fabrics`.
-pub fn deepest(wash: Design, index: Size) -> Depth? {
-  require index < wash.other_fabrics.size
+pub fn deepest(design: Design, index: Size) -> Depth? {
+  require index < design.other_fabrics.size
 
-  spec own_limit = wash.other_fabrics[index].fabric.value.exposure_limit
+  spec own_limit = design.other_fabrics[index].fabric.value.exposure_limit
   claim if result is some(depth) {
-    depth <= 100 and fits(wash, matches_at(wash, index, depth), own_limit)
+    depth <= 100 and fits(design, matches_at(design, index, depth), own_limit)
   }
 
   claim every depth in 10..101 {
-    if fits(wash, matches_at(wash, index, depth), own_limit) {
+    if fits(design, matches_at(design, index, depth), own_limit) {
       result is some(found) and found >= depth
     }
   }
 
-  limit = wash.other_fabrics[index].fabric.value.exposure_limit
-  totals = painted_totals(wash)
+  limit = design.other_fabrics[index].fabric.value.exposure_limit
+  totals = painted_totals(design)
   for depth in reverse fabric.min_depth..fabric.full_depth + 1 {
-    invariant every deeper in depth..101 { not fits(wash, matches_at(wash, index, deeper), limit) }
+    invariant every deeper in depth..101 {
+      not fits(design, matches_at(design, index, deeper), limit)
+    }
 
-    matches = matches_at(wash, index, depth)
+    matches = matches_at(design, index, depth)
     if totals.all(total => is_within(matches.of(total), limit)) { return depth }
   }
 
   none
 }
 
-fn matches_at(wash: Design, index: Size, depth: Depth) -> Matches {
-  require index < wash.other_fabrics.size
+fn matches_at(design: Design, index: Size, depth: Depth) -> Matches {
+  require index < design.other_fabrics.size
 
-  spec tried = OtherFabric { fabric: wash.other_fabrics[index].fabric, depth }
+  spec tried = OtherFabric { fabric: design.other_fabrics[index].fabric, depth }
   claim every total: Size {
-    matching.is_match(result.of(total), wash.fabric, tried, total)
+    matching.is_match(result.of(total), design.fabric, tried, total)
   }
 
-  matching.between(wash.fabric, OtherFabric { ..wash.other_fabrics[index], depth })
+  matching.between(design.fabric, OtherFabric { ..design.other_fabrics[index], depth })
 }
 
 // Returns every total that any size has, so that the grids are made only once.
-fn painted_totals(wash: Design) -> Set<Size> {
-  claim every total: Size { result.has(total) == is_painted(wash, total) }
+fn painted_totals(design: Design) -> Set<Size> {
+  claim every total: Size { result.has(total) == is_painted(design, total) }
 
   var totals = Set<Size>()
-  for size, jeans in wash.sizes {
+  for size, jeans in design.sizes {
     invariant every total: Size {
       totals.has(total) == any done in 0..size {
-        has_total(grid.expose(wash.sizes[done], wash.shapes, wash.laser.cell_mm).rows, total)
+        has_total(grid.expose(design.sizes[done], design.shapes, design.laser.cell_mm).rows, total)
       }
     }
 
-    add_totals(edit totals, grid.expose(jeans, wash.shapes, wash.laser.cell_mm).rows)
+    add_totals(edit totals, grid.expose(jeans, design.shapes, design.laser.cell_mm).rows)
   }
 
   totals
@@ -85,17 +87,17 @@ fn is_within(found: Match, limit: Level) -> Bool {
 }
 
 // Says whether no size has a cell that's unmatched or over the limit.
-spec fn fits(wash: Design, matches: Matches, limit: Int) -> Bool {
+spec fn fits(design: Design, matches: Matches, limit: Int) -> Bool {
   every total: Size {
-    if is_painted(wash, total) {
+    if is_painted(design, total) {
       not matches.of(total).is_unmatched and matches.of(total).exposure <= limit
     }
   }
 }
 
-spec fn is_painted(wash: Design, total: Int) -> Bool {
-  any jeans in wash.sizes {
-    has_total(grid.expose(jeans, wash.shapes, wash.laser.cell_mm).rows, total)
+spec fn is_painted(design: Design, total: Int) -> Bool {
+  any jeans in design.sizes {
+    has_total(grid.expose(jeans, design.shapes, design.laser.cell_mm).rows, total)
   }
 }
 

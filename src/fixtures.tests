@@ -70,13 +70,13 @@ pub const waistband_crease = Shape {
 }
 
 pub fn sample_with(added: [Shape]) -> Design {
-  wash = sample.wash()
-  Design { ..wash, shapes: wash.shapes + added }
+  design = sample.new_design()
+  Design { ..design, shapes: design.shapes + added }
 }
 
 // Returns the grid that a job has for the sample's W32, on the master.
 pub fn plain_w32() -> List<u8> {
-  bitmap.encode(sample.sizes()[2], sample.wash().shapes, 2, 200)
+  bitmap.encode(sample.sizes()[2], sample.new_design().shapes, 2, 200)
 }
 
 pub fn other_fabric(name: Str, exposure_limit: Level, tested: [(Level, Str)]) -> OtherFabric {
@@ -113,11 +113,13 @@ pub const black =
 pub const shuffled_black =
   other_fabric("black", 200, [(160, "#66666a"), (0, "#18181a"), (190, "#5a5650"), (80, "#3c3c40")])
 
-pub fn with_others(wash: Design) -> Design {
-  Design { ..wash, other_fabrics: [raw, stretch, black] }
+pub fn with_others(design: Design) -> Design {
+  Design { ..design, other_fabrics: [raw, stretch, black] }
 }
 
-pub fn depths_of(wash: Design) -> List<Int> { wash.other_fabrics.map(other => Int(other.depth)) }
+pub fn depths_of(design: Design) -> List<Int> {
+  design.other_fabrics.map(other => Int(other.depth))
+}
 
 type Near = Int where -30 <= it <= 30
 type Small = Int where 1 <= it <= 120

@@ -8,10 +8,10 @@ import ./shape { Shape }
 pub type Version = shapes(shapes: List<Shape>, held: Size?) | depth(index: Size, depth: Depth)
 
 // Returns the same part, as it is now.
-fn Version.current(self, wash: Design, held: Size?) -> Version {
+fn Version.current(self, design: Design, held: Size?) -> Version {
   match self {
-    :shapes(_, _) => :shapes(wash.shapes, held)
-    :depth(index, _) => :depth(index, wash.other_fabrics[index].depth)
+    :shapes(_, _) => :shapes(design.shapes, held)
+    :depth(index, _) => :depth(index, design.other_fabrics[index].depth)
   }
 }
 
@@ -35,16 +35,16 @@ pub fn History.record(edit self, take before: Version, change: Change) {
 
 pub fn History.end_run(edit self) { @latest = :single }
 
-pub fn History.undo(edit self, wash: Design, held: Size?) -> Version? {
+pub fn History.undo(edit self, design: Design, held: Size?) -> Version? {
   earlier = try @past.pop()
-  @future.push(Frozen.of(earlier.value.current(wash, held)))
+  @future.push(Frozen.of(earlier.value.current(design, held)))
   @end_run()
   earlier.value
 }
 
-pub fn History.redo(edit self, wash: Design, held: Size?) -> Version? {
+pub fn History.redo(edit self, design: Design, held: Size?) -> Version? {
   later = try @future.pop()
-  @past.push(Frozen.of(later.value.current(wash, held)))
+  @past.push(Frozen.of(later.value.current(design, held)))
   @end_run()
   later.value
 }

@@ -3,7 +3,7 @@ import file_details
 import file_trees
 import io
 import ./bitmap
-import ./design { Denim, Design }
+import ./design { FabricChoice, Design }
 import ./export_folder { Exported, add_file }
 import ./garment { Garment }
 import ./laser
@@ -13,34 +13,34 @@ import ./survey { Survey }
 
 // Each job gets a new folder, which appears whole or not at all. So an operator never finds grids
 // from two versions of a design side by side.
-pub fn export(out: Path, wash: Design, denim: Denim) -> Exported {
+pub fn export(out: Path, design: Design, choice: FabricChoice) -> Exported {
   // **The right grid.** A size's file has that size's grid, made with the design's own shapes and
   // cell size, and that fabric's limit and matches. The job's only other files are its report and
   // its design.
   claim before add_file(_, name, bytes) {
-    wash.sizes.any(
-      jeans => name == grid_name(wash, denim, jeans) and is_grid_of(bytes, wash, denim, jeans)
+    design.sizes.any(
+      jeans => name == grid_name(design, choice, jeans) and is_grid_of(bytes, design, choice, jeans)
     )
-      or (name == "report.txt" and bytes == report(wash, denim).bytes)
-      or (name == "design.json" and bytes == wash.to_json().bytes)
+      or (name == "report.txt" and bytes == report(design, choice).bytes)
+      or (name == "design.json" and bytes == design.to_json().bytes)
   }
 
   claim never uses file_trees.TreeWriter.add_file except [add_file]
 
   // No size is left out.
   claim if succeeds {
-    every jeans in wash.sizes { add_file(name: grid_name(wash, denim, jeans)) returned _ }
+    every jeans in design.sizes { add_file(name: grid_name(design, choice, jeans)) returned _ }
   }
 
-  (limit, matches) = (wash.fabric_of(denim).exposure_limit, wash.matches(denim))
+  (limit, matches) = (design.fabric_of(choice).exposure_limit, design.matches(choice))
   export_folder.add_folder(out, "job-", :fail_export, (edit tree) => {
-    for jeans in wash.sizes {
-      grid = bitmap.encode(jeans, wash.shapes, wash.laser.cell_mm, limit, matches)
-      add_file(edit tree, grid_name(wash, denim, jeans), grid)
+    for jeans in design.sizes {
+      grid = bitmap.encode(jeans, design.shapes, design.laser.cell_mm, limit, matches)
+      add_file(edit tree, grid_name(design, choice, jeans), grid)
     }
 
-    add_file(edit tree, "report.txt", report(wash, denim))
-    add_file(edit tree, "design.json", wash.to_json())
+    add_file(edit tree, "report.txt", report(design, choice))
+    add_file(edit tree, "design.json", design.to_json())
   })
 }
 
@@ -60,49 +60,50 @@ fn has_record_names(path: Path) -> Bool {
   io.is_same_file("{folder}/report.txt", "{folder}/REPORT.TXT")
 }
 
-fn grid_name(wash: Design, denim: Denim, jeans: Garment) -> Text {
-  if denim is :master {
+fn grid_name(design: Design, choice: FabricChoice, jeans: Garment) -> Text {
+  if choice is :master {
     "{jeans.name}.pgm"
   } else {
-    "{wash.fabric_of(denim).name}.{jeans.name}.pgm"
+    "{design.fabric_of(choice).name}.{jeans.name}.pgm"
   }
 }
 
-spec fn is_grid_of(bytes: [u8], wash: Design, denim: Denim, jeans: Garment) -> Bool {
-  (shapes, cell_mm) = (wash.shapes, wash.laser.cell_mm)
+spec fn is_grid_of(bytes: [u8], design: Design, choice: FabricChoice, jeans: Garment) -> Bool {
+  (shapes, cell_mm) = (design.shapes, design.laser.cell_mm)
   :other(index) =
-    denim else return bytes == bitmap.encode(jeans, shapes, cell_mm, wash.fabric.exposure_limit)
-  other = wash.other_fabrics[index]
-  matches = matching.between(wash.fabric, other)
+    choice else return bytes == bitmap.encode(jeans, shapes, cell_mm, design.fabric.exposure_limit)
+  other = design.other_fabrics[index]
+  matches = matching.between(design.fabric, other)
   bytes == bitmap.encode(jeans, shapes, cell_mm, other.fabric.value.exposure_limit, matches)
 }
 
-fn report(wash: Design, denim: Denim) -> Text {
-  surveys = wash.sizes.map(jeans => wash.survey(wash.expose(jeans, denim), denim))
-  matching_line = if denim is :other(index) {
-    "Matched to {wash.fabric.name} at depth {wash.other_fabrics[index].depth}%.\n"
+fn report(design: Design, choice: FabricChoice) -> Text {
+  surveys = design.sizes.map(jeans => design.survey(design.expose(jeans, choice), choice))
+  matching_line = if choice is :other(index) {
+    "Matched to {design.fabric.name} at depth {design.other_fabrics[index].depth}%.\n"
   } else {
     ""
   }
 
-  heading = export_folder.report_heading(wash.fabric_of(denim), wash.laser.cell_mm, matching_line)
-  missing_lines = missing.lines(wash)
+  heading =
+    export_folder.report_heading(design.fabric_of(choice), design.laser.cell_mm, matching_line)
+  missing_lines = missing.lines(design)
   ending = if missing_lines.is_empty() { "" } else { "\n{missing_lines.join("\n")}\n" }
-  "{heading}\n{size_table(wash, denim, surveys).join("\n")}\n{ending}"
+  "{heading}\n{size_table(design, choice, surveys).join("\n")}\n{ending}"
 }
 
 // Returns a heading, and a line for each size with its time and its counts of cells.
-pub fn size_table(wash: Design, denim: Denim, surveys: [Survey]) -> List<Text> {
-  require surveys.size == wash.sizes.size
+pub fn size_table(design: Design, choice: FabricChoice, surveys: [Survey]) -> List<Text> {
+  require surveys.size == design.sizes.size
 
-  width = wash.sizes.map(jeans => jeans.name.size).max() else panic("a design has a size")
-  unknown = if denim is :master { "Unknown shade" } else { "Unmatched" }
+  width = design.sizes.map(jeans => jeans.name.size).max() else panic("a design has a size")
+  unknown = if choice is :master { "Unknown shade" } else { "Unmatched" }
   var lines: List<Text> = [table_line(width, "Size", "Marking time", "Held at limit", unknown)]
   for size, found in surveys {
     lines.push(
       table_line(
         width,
-        wash.sizes[size].name,
+        design.sizes[size].name,
         laser.time_text(found.marking_time),
         found.weak_cells.with_commas(),
         found.unknown_cells.with_commas(),

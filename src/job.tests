@@ -11,11 +11,11 @@ with Fs, Disk, FileInfo, FileControl = FakeDisk.new(), Process = FakeProcess.new
 // to succeed, and to find their own design where they were told that it is.
 fn share_folder() {
   designs = List.filled_by(3, n => doll_design([flood(:front_left, Level(n))]))
-  rescues = tasks.map(designs, wash => storage.rescue("out", wash))
-  jobs = tasks.map(designs, wash => export("out", wash, :master).folder)
-  for index, wash in designs {
-    expect io.read_text(rescues[index]) == wash.to_json()
-    expect io.read_text("{jobs[index]}/design.json") == wash.to_json()
+  rescues = tasks.map(designs, design => storage.rescue("out", design))
+  jobs = tasks.map(designs, design => export("out", design, :master).folder)
+  for index, design in designs {
+    expect io.read_text(rescues[index]) == design.to_json()
+    expect io.read_text("{jobs[index]}/design.json") == design.to_json()
   }
 }
 
@@ -34,12 +34,12 @@ test "each job and each rescue gets a name of its own, whatever number came befo
 
 test "another fabric's job has its own limit, matches and counts, and the whole design" {
   shapes = [flood(:front_left, 100), flood(:back_left, 110), flood(:back_right, 171)]
-  var wash = with_others(doll_design(shapes))
-  wash.laser.cell_mm = 20
-  folder = export("out", wash, :other(1)).folder
+  var design = with_others(doll_design(shapes))
+  design.laser.cell_mm = 20
+  folder = export("out", design, :other(1)).folder
   expect io.list_names(folder)
     == ["design.json", "report.txt", "stretch.doll.pgm", "stretch.short.pgm"]
-  expect io.read_text("{folder}/design.json") == wash.to_json()
+  expect io.read_text("{folder}/design.json") == design.to_json()
 
   cells: List<u8> = [
     0, 0, 63, 63, 70, 70, 0, 0, 0,
@@ -63,9 +63,9 @@ test "another fabric's job has its own limit, matches and counts, and the whole 
 
 test "missing shapes are judged on the master" {
   // The master is darker at 9 than unmarked, so the first shape marks nothing on raw.
-  var wash = with_others(doll_design([flood(:front_left, 9), waistband_crease]))
-  wash.fabric.swatches[0].color.green = 255
-  report_text = report(wash, :other(0))
+  var design = with_others(doll_design([flood(:front_left, 9), waistband_crease]))
+  design.fabric.swatches[0].color.green = 255
+  report_text = report(design, :other(0))
   expect report_text.contains("doll     0 min 00 s")
   expect report_text.ends_with("\n\nshort: no mark from shape 2\ndoll: no mark from shape 2\n")
 }

@@ -51,7 +51,7 @@ pub fn handle(edit state: App) {
   looking_keys(edit state)
   if ui.is_pressed(:char('e'), help: "export") { state.ask_to_export() }
   if ui.is_pressed(:char('a')) {
-    state.tell(exporting.request_strip(state.design, state.denim))
+    state.tell(exporting.request_strip(state.design, state.fabric_choice))
   }
 
   if ui.is_pressed(:char('q'), help: "quit") { ui.quit() }
@@ -87,8 +87,8 @@ fn looking_keys(edit state: App) {
 
   if ui.is_pressed(:char('n'), help: "size") { state.step_size(1) }
   if ui.is_pressed(:char('N')) { state.step_size(-1) }
-  if ui.is_pressed(:char('g')) { state.step_denim(1) }
-  if ui.is_pressed(:char('G')) { state.step_denim(-1) }
+  if ui.is_pressed(:char('g')) { state.step_fabric(1) }
+  if ui.is_pressed(:char('G')) { state.step_fabric(-1) }
   if ui.is_pressed(:char('z'), help: "zoom") { state.step_zoom(1) }
   if ui.is_pressed(:char('Z')) { state.step_zoom(-1) }
   if ui.is_pressed(:char('v')) { state.switch_look() }

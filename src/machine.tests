@@ -19,7 +19,7 @@ pub fn with_doll(shapes: [Shape], scene: fn()) {
 }
 
 // The scene starts with this design in jeans.json.
-pub fn with_jeans(wash: Design, scene: fn()) { with_file("jeans.json", wash.to_json(), scene) }
+pub fn with_jeans(design: Design, scene: fn()) { with_file("jeans.json", design.to_json(), scene) }
 
 pub fn with_file(path: Str, text: Str, scene: fn()) {
   scenarios.run(main.main, autostart: false, files: [(path, text.bytes)], scene)

@@ -26,10 +26,10 @@ Options is cli.Cli { design as "DESIGN", out as "--out FOLDER" }
 
 // **Told first.** A design is only exported from the question, after a `y`. If a warning is due for
 // that same design and fabric, it's only exported after that warning and an `h`.
-claim before job.export(_, wash, denim) inside dialogs.confirm_export {
-  any dialogs.weak_warning(asked, asked_denim, _) returned warning {
-    asked == wash
-      and asked_denim == denim
+claim before job.export(_, design, choice) inside dialogs.confirm_export {
+  any dialogs.weak_warning(asked, asked_choice, _) returned warning {
+    asked == design
+      and asked_choice == choice
       and if warning is some(text) {
         ui.text(text) called and ui.is_pressed(:char('h')) returned true
       } else {
@@ -40,8 +40,9 @@ claim before job.export(_, wash, denim) inside dialogs.confirm_export {
 
 // Keys that are typed ahead are handled before the question is drawn. So the key that answers it
 // every day never exports a design that's over the limit.
-claim before job.export(_, wash, denim) inside dialogs.confirm_export {
-  ui.is_pressed(:char('y')) never returned true or dialogs.weak_warning(wash, denim) returned none
+claim before job.export(_, design, choice) inside dialogs.confirm_export {
+  ui.is_pressed(:char('y')) never returned true
+    or dialogs.weak_warning(design, choice) returned none
 }
 
 // **Nothing is overwritten.** A file is written only under a new name, in a new job or strip, or by
@@ -89,7 +90,7 @@ pub fn main() -> u8 {
   }
 
   (opened, saved) = storage.open(paths.design, () => {
-    if options.blank { Design { ..sample.wash(), shapes: [] } } else { sample.wash() }
+    if options.blank { Design { ..sample.new_design(), shapes: [] } } else { sample.new_design() }
   }) catch e {
     if e is io.Error(problem) { return io.report(1, "denimfade: {problem}") }
     return io.report(1, "denimfade: {paths.design} isn't a valid design: {e}")

@@ -80,19 +80,23 @@ fn laid_sideways(file: Str) -> Text {
 }
 
 test "on jeans that lie sideways, m gives the other leg a mirror image" with scenarios {
-  with_file("jeans.json", laid_sideways(Design { ..sample.wash(), shapes: [] }.to_json()), () => {
-    program = launch("jeans.json")
-    press(program, "{shift_right}{shift_down}crrrbbb", "1/1 crease, front left")
-    expect screen(program).contains("At 678,492 mm")
-    press(program, "m", "2/2 crease, front right")
-    expect screen(program).contains("At 678,84 mm")
+  with_file(
+    "jeans.json",
+    laid_sideways(Design { ..sample.new_design(), shapes: [] }.to_json()),
+    () => {
+      program = launch("jeans.json")
+      press(program, "{shift_right}{shift_down}crrrbbb", "1/1 crease, front left")
+      expect screen(program).contains("At 678,492 mm")
+      press(program, "m", "2/2 crease, front right")
+      expect screen(program).contains("At 678,84 mm")
 
-    press(program, "ey", "Exported to exports/job-1")
-    file = job_file(1, "W32.pgm")
-    cells = file.cut_bytes("\n545 564\n255\n").1 else panic("it's 545 cells wide")
-    rows = cells.chunks(545).list()
-    expect rows[..288] == rows[..288].reversed() and rows[42].max() != 0
-  })
+      press(program, "ey", "Exported to exports/job-1")
+      file = job_file(1, "W32.pgm")
+      cells = file.cut_bytes("\n545 564\n255\n").1 else panic("it's 545 cells wide")
+      rows = cells.chunks(545).list()
+      expect rows[..288] == rows[..288].reversed() and rows[42].max() != 0
+    },
+  )
 }
 
 // **Starting**
@@ -148,7 +152,7 @@ test "a file with a mistake in its fabrics is refused, and left alone" with scen
   )
 
   with_no_files(() => {
-    text = json.encode(with_others(sample.wash())).replace(good, bad)
+    text = json.encode(with_others(sample.new_design())).replace(good, bad)
     write_file("jeans.json", text)
     result = run_command("jeans.json")
     expect result.exit_code == 1 and read_file("jeans.json") == text
@@ -157,17 +161,22 @@ test "a file with a mistake in its fabrics is refused, and left alone" with scen
 }
 
 test "with no other fabrics, the master needs no swatch at 0" with scenarios {
-  var wash = sample.wash()
-  wash.fabric.swatches.remove(0)
-  with_jeans(wash, () => { expect quit(launch("jeans.json")) == 0 })
+  var design = sample.new_design()
+  design.fabric.swatches.remove(0)
+  with_jeans(design, () => { expect quit(launch("jeans.json")) == 0 })
 }
 
 // Returns the sample's file, with W28's rivet at 344,68 moved to this center.
-fn with_rivet(center: Str) -> Text { sample.wash().to_json().replace(`"344,68"`, "\"{center}\"") }
+fn with_rivet(center: Str) -> Text {
+  sample.new_design().to_json().replace(`"344,68"`, "\"{center}\"")
+}
 
 // Returns the sample's file, with these corners for W32's label.
 fn with_label(corner: Str, opposite: Str) -> Text {
-  sample.wash().to_json().replace(`"957,22"`, "\"{corner}\"").replace(`"1037,72"`, "\"{opposite}\"")
+  sample.new_design()
+    .to_json()
+    .replace(`"957,22"`, "\"{corner}\"")
+    .replace(`"1037,72"`, "\"{opposite}\"")
 }
 
 test "a file with a trim that's off the cloth is refused, and left alone" with scenarios {
@@ -189,7 +198,7 @@ test "a file opens if a trim only touches an outline, or has no corner on the cl
     with scenarios {
   text = each(with_rivet("344,14"), with_label("957,0", "1037,20"), with_label("0,700", "1200,710"))
   with_file("jeans.json", text, () => {
-    expect text != sample.wash().to_json() and quit(launch("jeans.json")) == 0
+    expect text != sample.new_design().to_json() and quit(launch("jeans.json")) == 0
   })
 }
 

@@ -118,7 +118,7 @@ fn levels_at(file: [u8], master_levels: [u8]) -> List<u8> {
 }
 
 test "an export on raw has its grids, its report and the record, and nothing else" with scenarios {
-  with_jeans(with_others(sample.wash()), () => {
+  with_jeans(with_others(sample.new_design()), () => {
     program = launch("jeans.json")
     press(program, "\tge", "Export every size on raw?")
     press(program, "y", "Exported to exports/job-1")
@@ -140,7 +140,7 @@ test "an export on raw has its grids, its report and the record, and nothing els
 }
 
 test "an export on stretch takes h, even if y is typed ahead, and is held at 70" with scenarios {
-  with_jeans(with_others(sample.wash()), () => {
+  with_jeans(with_others(sample.new_design()), () => {
     program = launch("jeans.json")
     press(program, "ggey", "more than the cloth can take")
     expect read_file("exports/job-1/report.txt") is none
@@ -155,10 +155,10 @@ test "an export on stretch takes h, even if y is typed ahead, and is held at 70"
 }
 
 test "the master and a fabric that's the same both get the plain sample's grid" with scenarios {
-  var wash = with_others(sample.wash())
-  same = Fabric { ..wash.fabric, name: "same" }
-  wash.other_fabrics.push(OtherFabric { fabric: format.Flat(same) })
-  with_jeans(wash, () => {
+  var design = with_others(sample.new_design())
+  same = Fabric { ..design.fabric, name: "same" }
+  design.other_fabrics.push(OtherFabric { fabric: format.Flat(same) })
+  with_jeans(design, () => {
     program = launch("jeans.json")
     press(program, "Gey", "Exported to exports/job-1")
     press(program, "gey", "Exported to exports/job-2")
@@ -167,7 +167,7 @@ test "the master and a fabric that's the same both get the plain sample's grid" 
 }
 
 test "the depth that fits stretch is exported, undone, redone and saved" with scenarios {
-  with_jeans(with_others(sample.wash()), () => {
+  with_jeans(with_others(sample.new_design()), () => {
     program = launch("jeans.json")
     press(program, "gg=", "Depth 85%")
     expect screen(program).contains("Peak 69, limit 70")
@@ -180,7 +180,7 @@ test "the depth that fits stretch is exported, undone, redone and saved" with sc
     press(program, "u", "stretch")
     expect screen(program).contains("Depth 100%")
     press(program, "U", "Depth 85%")
-    var expected = with_others(sample.wash())
+    var expected = with_others(sample.new_design())
     expected.other_fabrics[1].depth = 85
     expect quit(program) == 0 and read_file("jeans.json") == expected.to_json()
   })

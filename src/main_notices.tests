@@ -171,7 +171,7 @@ test "a signal lets the export that's under way finish, and the edits are saved"
     expect program.wait_for_exit(1m) is not none and names_in("exports") == [folder]
     expect names_in("exports/{folder}").size == file_count
 
-    var stronger = sample.wash()
+    var stronger = sample.new_design()
     stronger.shapes[0].strength = 105
     expect read_file("jeans.json") == stronger.to_json()
   })

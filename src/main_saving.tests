@@ -63,7 +63,7 @@ test "work survives a power cut a second later" with scenarios {
 }
 
 test "a depth survives a power cut a second later" with scenarios {
-  with_jeans(with_others(sample.wash()), () => {
+  with_jeans(with_others(sample.new_design()), () => {
     press(launch("jeans.json"), "gK", "Depth 95%")
     wait(1s)
     power_loss()
@@ -124,7 +124,7 @@ test "two designers on one file both keep their work" with scenarios {
 }
 
 test "two designers who set depths in one file both keep their work" with scenarios {
-  with_jeans(with_others(sample.wash()), () => {
+  with_jeans(with_others(sample.new_design()), () => {
     (first, second) = (launch("jeans.json"), launch("jeans.json"))
     press(first, "gk", "Depth 105%")
     wait(1s)
@@ -150,11 +150,11 @@ test "saved work is rescued if an editor then writes its older copy over it" wit
 }
 
 test "a saved depth is rescued if an editor then writes its older copy over it" with scenarios {
-  with_jeans(with_others(sample.wash()), () => {
+  with_jeans(with_others(sample.new_design()), () => {
     program = launch("jeans.json")
     press(program, "gk", "Depth 105%")
     wait(1s)
-    write_file("jeans.json", with_others(sample.wash()).to_json())
+    write_file("jeans.json", with_others(sample.new_design()).to_json())
     expect quit(program) == 1 and depths_of(design_in("jeans.json")) == [100, 100, 100]
     expect depths_of(design_in("exports/unsaved-1.json")) == [105, 100, 100]
   })
@@ -177,8 +177,8 @@ type Steps = List<Step> where it.size <= 6
 
 // Returns none if the file isn't a design.
 fn shape_count(file: Text?) -> Int? {
-  wash = Design.from_json(try file) catch _ { return none }
-  wash.shapes.size
+  design = Design.from_json(try file) catch _ { return none }
+  design.shapes.size
 }
 
 test "whatever others do to the file, no work is lost, and it's rescued only if it has to be" (

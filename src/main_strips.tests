@@ -48,7 +48,7 @@ test "a exports the sample's strip, with its report and nothing else" with scena
 
 test "a strip is of the fabric shown, and its depth plays no part" with scenarios {
   black = OtherFabric { ..shuffled_black, depth: 60 }
-  with_jeans(Design { ..sample.wash(), other_fabrics: [black] }, () => {
+  with_jeans(Design { ..sample.new_design(), other_fabrics: [black] }, () => {
     press(launch("jeans.json"), "ga", "Exported to exports/strip-1")
     (grid, some(report)) = strip_in("exports/strip-1") else panic("it has a report")
     expect grid == row_of_squares([0, 80, 160, 190])
@@ -58,7 +58,7 @@ test "a strip is of the fabric shown, and its depth plays no part" with scenario
 }
 
 test "a strip is held at its own fabric's limit, and the notice says so" with scenarios {
-  with_jeans(with_others(sample.wash()), () => {
+  with_jeans(with_others(sample.new_design()), () => {
     program = launch("jeans.json")
     press(program, "ga", "Exported to")
     expect last_line(program)
@@ -118,9 +118,9 @@ test "two strips and a job at once take turns, and each gets a folder of its own
 // **What stops a strip**
 
 test "a fabric with no swatches has no strip" with scenarios {
-  var wash = sample.wash()
-  wash.fabric.swatches = []
-  with_jeans(wash, () => {
+  var design = sample.new_design()
+  design.fabric.swatches = []
+  with_jeans(design, () => {
     program = launch("jeans.json")
     press(program, "a", "Not exported")
     expect last_line(program) == "Not exported: this fabric has no swatches."
@@ -131,7 +131,7 @@ test "a fabric with no swatches has no strip" with scenarios {
 test "no strip is exported once someone has changed a swatch in the file" with scenarios {
   with_no_files(() => {
     program = launch("jeans.json")
-    write_file("jeans.json", sample.wash().to_json().replace("#364f7a", "#364f7b"))
+    write_file("jeans.json", sample.new_design().to_json().replace("#364f7a", "#364f7b"))
     press(program, "a", "Not exported")
     expect last_line(program)
       == "Not exported: the design's file has changed. Quit, and open it again."
@@ -140,11 +140,11 @@ test "no strip is exported once someone has changed a swatch in the file" with s
 }
 
 test "a changed file is the only reason that's given, even with no swatches" with scenarios {
-  var wash = sample.wash()
-  wash.fabric.swatches = []
-  with_jeans(wash, () => {
+  var design = sample.new_design()
+  design.fabric.swatches = []
+  with_jeans(design, () => {
     program = launch("jeans.json")
-    write_file("jeans.json", wash.to_json() + "\n")
+    write_file("jeans.json", design.to_json() + "\n")
     press(program, "a", "Not exported")
     expect last_line(program)
       == "Not exported: the design's file has changed. Quit, and open it again."

@@ -54,59 +54,59 @@ fn least_reaching(offered: [Int], aim: Int) -> (Size, Bool) {
 }
 
 // Returns the fade at each exposure from 0 to the highest swatch.
-fn fades(cloth: Fabric) -> List<Int> {
-  claim result.size == highest_swatch(cloth) + 1 and cloth.has_unmarked_swatch()
-  claim every exposure, fade in result { fade == fade_at(cloth, exposure) }
+fn fades(fabric: Fabric) -> List<Int> {
+  claim result.size == highest_swatch(fabric) + 1 and fabric.has_unmarked_swatch()
+  claim every exposure, fade in result { fade == fade_at(fabric, exposure) }
 
-  highest = cloth.swatches.max_by(swatch => swatch.exposure) else panic("there's a swatch at 0")
-  unmarked = lightness(cloth, 0)
+  highest = fabric.swatches.max_by(swatch => swatch.exposure) else panic("there's a swatch at 0")
+  unmarked = lightness(fabric, 0)
   List.filled_by(
     Int(highest.exposure) + 1,
-    exposure => lightness(cloth, Level(exposure)) - unmarked,
+    exposure => lightness(fabric, Level(exposure)) - unmarked,
   )
 }
 
-fn lightness(cloth: Fabric, exposure: Level) -> Int {
-  shade = cloth.shade(exposure) else panic("there's a swatch at 0, and one at or above this")
+fn lightness(fabric: Fabric, exposure: Level) -> Int {
+  shade = fabric.shade(exposure) else panic("there's a swatch at 0, and one at or above this")
   3 * Int(shade.red) + 6 * Int(shade.green) + Int(shade.blue)
 }
 
 pub spec fn is_match(found: Match, master: Fabric, other: OtherFabric, total: Int) -> Bool {
-  cloth = other.fabric.value
+  fabric = other.fabric.value
   level = min(total, master.exposure_limit)
   is_unknown = master.is_beyond_swatches(level)
   aim = fade_at(master, if is_unknown { highest_swatch(master) } else { level }) * other.depth
-  if any exposure in 0..=highest_swatch(cloth) { 100 * fade_at(cloth, exposure) >= aim } {
-    is_least_reaching(cloth, found.exposure, aim) and found.is_unmatched == is_unknown
+  if any exposure in 0..=highest_swatch(fabric) { 100 * fade_at(fabric, exposure) >= aim } {
+    is_least_reaching(fabric, found.exposure, aim) and found.is_unmatched == is_unknown
   } else {
-    is_least_palest(cloth, found.exposure) and found.is_unmatched
+    is_least_palest(fabric, found.exposure) and found.is_unmatched
   }
 }
 
 // The aim is in hundredths.
-pub spec fn is_least_reaching(cloth: Fabric, exposure: Int, aim: Int) -> Bool {
-  exposure <= highest_swatch(cloth)
-    and 100 * fade_at(cloth, exposure) >= aim
-    and every less in 0..exposure { 100 * fade_at(cloth, less) < aim }
+pub spec fn is_least_reaching(fabric: Fabric, exposure: Int, aim: Int) -> Bool {
+  exposure <= highest_swatch(fabric)
+    and 100 * fade_at(fabric, exposure) >= aim
+    and every less in 0..exposure { 100 * fade_at(fabric, less) < aim }
 }
 
-spec fn is_least_palest(cloth: Fabric, exposure: Int) -> Bool {
-  exposure <= highest_swatch(cloth)
-    and (every tried in 0..=highest_swatch(cloth) {
-      fade_at(cloth, tried) <= fade_at(cloth, exposure)
+spec fn is_least_palest(fabric: Fabric, exposure: Int) -> Bool {
+  exposure <= highest_swatch(fabric)
+    and (every tried in 0..=highest_swatch(fabric) {
+      fade_at(fabric, tried) <= fade_at(fabric, exposure)
     })
-    and every less in 0..exposure { fade_at(cloth, less) < fade_at(cloth, exposure) }
+    and every less in 0..exposure { fade_at(fabric, less) < fade_at(fabric, exposure) }
 }
 
-spec fn highest_swatch(cloth: Fabric) -> Int {
-  cloth.swatches.map(swatch => Int(swatch.exposure)).max() else 0
+spec fn highest_swatch(fabric: Fabric) -> Int {
+  fabric.swatches.map(swatch => Int(swatch.exposure)).max() else 0
 }
 
 // It's 0 for an exposure whose shade is unknown, which no claim asks about.
-pub spec fn fade_at(cloth: Fabric, exposure: Int) -> Int {
+pub spec fn fade_at(fabric: Fabric, exposure: Int) -> Int {
   level = Level.of(exposure) else return 0
-  marked = cloth.shade(level) else return 0
-  unmarked = cloth.shade(0) else return 0
+  marked = fabric.shade(level) else return 0
+  unmarked = fabric.shade(0) else return 0
   3 * (marked.red - unmarked.red)
     + 6 * (marked.green - unmarked.green)
     + marked.blue

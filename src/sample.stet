@@ -9,7 +9,7 @@ import ./garment { Garment, Grade, Label, Landmarks, Piece, Rivet, Trim }
 import ./laser { Laser }
 import ./shape { Shape }
 
-pub fn wash() -> Design {
+pub fn new_design() -> Design {
   left_leg = front_fades() + back_fades()
   shapes = left_leg + left_leg.map(shape => shape.mirrored(:upright))
   Design { fabric: indigo(), laser: machine(), shapes, sizes: sizes() }

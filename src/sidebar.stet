@@ -47,7 +47,7 @@ fn size_facts(state: App) {
   ui.label("Marking time {laser.time_text(found.marking_time)}")
   ui.label("Peak {found.peak}, limit {state.fabric().exposure_limit}")
   legend(ink.weak, "Over limit: {cells(found.weak_cells)}")
-  match state.denim {
+  match state.fabric_choice {
     :master => legend(ink.unknown, "Unknown: {cells(found.unknown_cells)}")
     :other(index) => {
       legend(ink.unknown, "Unmatched: {cells(found.unknown_cells)}")

@@ -114,8 +114,8 @@ fn has_work(file: Design, opened: Design, current: Design) -> Bool {
     and current.other_fabrics.all(other => has_depth(opened, other) or has_depth(file, other))
 }
 
-fn has_depth(wash: Design, wanted: OtherFabric) -> Bool {
-  wash.other_fabrics.any(
+fn has_depth(design: Design, wanted: OtherFabric) -> Bool {
+  design.other_fabrics.any(
     other => other.fabric.value.name == wanted.fabric.value.name and other.depth == wanted.depth
   )
 }

@@ -37,16 +37,16 @@ test "another program's change is never overwritten, however often the save is t
 
 test "rescued work never replaces what was rescued before" {
   designs = List.filled_by(11, n => doll_design([flood(:front_left, Level(n))]))
-  for wash in designs { _ = rescue("kept", wash) }
-  for index, wash in designs {
-    expect io.read_text("kept/unsaved-{index + 1}.json") == wash.to_json()
+  for design in designs { _ = rescue("kept", design) }
+  for index, design in designs {
+    expect io.read_text("kept/unsaved-{index + 1}.json") == design.to_json()
   }
 }
 
 test "two rescues at once both succeed" {
   designs = [doll_design([]), doll_design([flood(:front_left, 9)])]
   io.make_folders("kept")
-  paths = tasks.map(designs, wash => rescue("kept", wash))
+  paths = tasks.map(designs, design => rescue("kept", design))
   for index, path in paths { expect io.read_text(path) == designs[index].to_json() }
 }
 

@@ -2,7 +2,7 @@
 import tasks
 import extra/term_ui as ui
 import ./app { App }
-import ./design { Denim, Design }
+import ./design { FabricChoice, Design }
 import ./exporting { Exporter }
 import ./fixtures { doll_design }
 import ./notices
@@ -12,8 +12,8 @@ import ./view
 
 pub data Tester { state: App, session: ui.Session }
 
-pub fn Tester.of(wash: Design, size: (Int, Int) = (80, 24)) -> Tester {
-  Tester { state: App.new(wash), session: ui.Session.new(size) }
+pub fn Tester.of(design: Design, size: (Int, Int) = (80, 24)) -> Tester {
+  Tester { state: App.new(design), session: ui.Session.new(size) }
 }
 
 // It has the doll's jeans, and these shapes.
@@ -53,12 +53,12 @@ pub fn Tester.depths(self) -> List<Int> { fixtures.depths_of(@state.design) }
 type FakeExporter {}
 
 FakeExporter is Exporter {
-  fn export_job(self, _wash: Design, _denim: Denim) -> Exporter.export_job {
+  fn export_job(self, _wash: Design, _choice: FabricChoice) -> Exporter.export_job {
     :ok(notices.success("Sent."))
   }
 
-  fn export_strip(self, wash: Design, denim: Denim) -> Exporter.export_strip {
-    :ok(notices.success("A strip of {wash.fabric_of(denim).name}."))
+  fn export_strip(self, design: Design, choice: FabricChoice) -> Exporter.export_strip {
+    :ok(notices.success("A strip of {design.fabric_of(choice).name}."))
   }
 }
 

@@ -76,7 +76,7 @@ fn draw_preview(edit frame: Frame, state: App) {
 
 fn draw_part(edit frame: Frame, state: App, shown: Viewport) {
   spec exposed = state.grid.value
-  spec fabric = state.design.fabric_of(state.denim)
+  spec fabric = state.design.fabric_of(state.fabric_choice)
 
   // **Warnings.** Each one that's due is drawn, and nothing else is ever drawn in its place.
   claim every row in 0..old frame.rows {

@@ -19,9 +19,9 @@ test "the scale shows the known shades, then the unknown ones, then what's over 
 }
 
 test "the limit itself isn't over the limit on the scale" {
-  var wash = doll_design([])
-  wash.fabric.exposure_limit = 255
-  var tester = Tester.of(wash)
+  var design = doll_design([])
+  design.fabric.exposure_limit = 255
+  var tester = Tester.of(design)
   expect tester.press("").contains("█████████████████?????????")
 }
 
@@ -42,10 +42,10 @@ test "the cursor's shade is that of what's exported, and is never a guess" (
   b: u8,
   limit: u8,
 ) {
-  var wash = doll_design([flood(:front_left, a), flood(:front_left, b)])
-  wash.fabric.exposure_limit = limit
-  wash.fabric.swatches = [gray_swatch(20), gray_swatch(170)]
-  var tester = Tester.of(wash)
+  var design = doll_design([flood(:front_left, a), flood(:front_left, b)])
+  design.fabric.exposure_limit = limit
+  design.fabric.swatches = [gray_swatch(20), gray_swatch(170)]
+  var tester = Tester.of(design)
   level = min(Int(a) + b, limit)
   shade = if 20 <= level <= 170 { "#{level.hex(2).repeat(3)}" } else { "unknown" }
   expect tester.press("").contains("Shade {shade}")
@@ -107,8 +107,10 @@ test "a weak spot in another size is flagged, and ! goes to it" {
 }
 
 test "the sample design is within its fabric's limit and swatches, in every size" {
-  var state =
-    App.new(Design { ..sample.wash(), laser: laser.Laser { ..sample.machine(), cell_mm: 10 } })
+  var state = App.new(Design {
+    ..sample.new_design(),
+    laser: laser.Laser { ..sample.machine(), cell_mm: 10 },
+  })
 
   state.go_to_peak()
   expect 100 < state.survey().peak <= 170
@@ -140,18 +142,18 @@ test "a screen of any size can be drawn" (columns: Characters, rows: Characters)
 
 // **Never out of date**
 
-type Choices = List<u8> where it.size <= 30
+type Picks = List<u8> where it.size <= 30
 
 // Presses the keys, and compares the preview and the surveys with ones that are made afresh.
 fn expect_current_after(edit tester: Tester, keys: Str) {
   _ = tester.press(keys)
   tester.session.advance(survey_interval / 2)
 
-  (current, denim) = (tester.state.design, tester.state.denim)
-  expect tester.state.grid.value == current.expose(tester.state.jeans(), denim)
+  (current, choice) = (tester.state.design, tester.state.fabric_choice)
+  expect tester.state.grid.value == current.expose(tester.state.jeans(), choice)
   for size, found in tester.state.surveys {
     expect found is none
-      or found == current.survey(current.expose(current.sizes[size], denim), denim)
+      or found == current.survey(current.expose(current.sizes[size], choice), choice)
   }
 }
 
@@ -160,27 +162,25 @@ fn expect_undo_leads_to(edit tester: Tester, opened: Design, steps: Size) {
   expect tester.state.design == opened
 }
 
-test "after any keys, the preview and the surveys are current, and undo leads back" (
-  choices: Choices,
-) {
+test "after any keys, the preview and the surveys are current, and undo leads back" (picks: Picks) {
   opened = doll_design([flood(:back_left, 150)])
   var tester = Tester.of(opened, (40, 8))
   _ = tester.press("c")
-  for choice in choices {
+  for pick in picks {
     events = tester.session.active_events()
-    tester.session.send_event(events[choice % events.size])
+    tester.session.send_event(events[pick % events.size])
     expect_current_after(edit tester, "")
   }
 
-  expect_undo_leads_to(edit tester, opened, choices.size + 1)
+  expect_undo_leads_to(edit tester, opened, picks.size + 1)
 }
 
 test "after any keys on any fabric, the preview and the surveys are current, and undo leads back" (
-  choices: Choices,
+  picks: Picks,
 ) {
   opened = with_others(doll_design([flood(:back_left, 115)]))
   var tester = Tester.of(opened, (40, 8))
   keys = ["g", "G", "k", "K", "=", "u", "U", "\t", "s", "c", "x", "n", "!", "ey", "n"]
-  for choice in choices { expect_current_after(edit tester, keys[choice % keys.size]) }
-  expect_undo_leads_to(edit tester, opened, choices.size)
+  for pick in picks { expect_current_after(edit tester, keys[pick % keys.size]) }
+  expect_undo_leads_to(edit tester, opened, picks.size)
 }

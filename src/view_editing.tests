@@ -107,14 +107,14 @@ test "a crease that's carried to the other leg leaves the hem for the nearest la
     strength: 80,
   }
 
-  wash = Design { ..sample.wash(), shapes: [crease] }
-  var tester = Tester.of(wash)
+  design = Design { ..sample.new_design(), shapes: [crease] }
+  var tester = Tester.of(design)
   _ = tester.press("\t" + left.repeat(12))
   expect tester.held()
     == Shape { ..crease, panel: :front_right, landmark: :crotch, across: 2, down: -97 }
 }
 
-fn blank_tester() -> Tester { Tester.of(Design { ..sample.wash(), shapes: [] }) }
+fn blank_tester() -> Tester { Tester.of(Design { ..sample.new_design(), shapes: [] }) }
 
 fn tester_at_fly() -> Tester {
   var tester = blank_tester()

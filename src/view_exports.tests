@@ -10,8 +10,8 @@ import ./shape { Shape }
 import ./tester { Tester, dialog_words }
 
 // Returns the screen with the export's question on it.
-fn question_for(wash: Design) -> Text {
-  var tester = Tester.of(wash)
+fn question_for(design: Design) -> Text {
+  var tester = Tester.of(design)
   tester.press("e")
 }
 
@@ -34,17 +34,17 @@ test "an export within the limit waits for y, and h is no shortcut to it" {
 }
 
 test "the warning before an export names the fabric's own limit" {
-  var wash = sample.wash()
-  wash.fabric.exposure_limit = 110
-  var tester = Tester.of(wash)
+  var design = sample.new_design()
+  design.fabric.exposure_limit = 110
+  var tester = Tester.of(design)
   expect tester.press("").contains("Peak 123, limit 110")
   expect dialog_words(tester.press("e")).contains("Those cells will be held at 110.")
 }
 
 test "the warning names the level that the export holds cells at, whatever the limit" (limit: u8) {
-  var wash = doll_design([flood(:back_left, 255), flood(:back_left, 1)])
-  wash.fabric.exposure_limit = limit
-  expect dialog_words(question_for(wash)).contains("Those cells will be held at {limit}.")
+  var design = doll_design([flood(:back_left, 255), flood(:back_left, 1)])
+  design.fabric.exposure_limit = limit
+  expect dialog_words(question_for(design)).contains("Those cells will be held at {limit}.")
 }
 
 // **Long names and lists**
@@ -67,9 +67,9 @@ test "the export's question opens on its warning, and scrolls to the last of man
 
 test "the question shows its keys, however long the fabric's name is" {
   name = "s".repeat(each(1, 15, 16, 17, 18, 50))
-  var wash = doll_design([flood(:front_left, 150)])
-  wash.other_fabrics = [fixtures.other_fabric(name, 9, [(0, "#000000"), (99, "#ffffff")])]
-  var tester = Tester.of(wash)
+  var design = doll_design([flood(:front_left, 150)])
+  design.other_fabrics = [fixtures.other_fabric(name, 9, [(0, "#000000"), (99, "#ffffff")])]
+  var tester = Tester.of(design)
   screen = tester.press("ge")
   title = "Export every size on {name}? h: yes and hold at the limit, Esc: no"
   expect screen.contains(title) or dialog_words(screen).starts_with(title)
@@ -95,15 +95,15 @@ test "a patch on a rivet is missing only from the sizes in which it marks no cel
 }
 
 test "every shape that's under another panel can be read in the question" {
-  var wash = sample.wash()
-  for edit jeans in wash.sizes {
+  var design = sample.new_design()
+  for edit jeans in design.sizes {
     jeans.back_left = jeans.front_right
     jeans.back_right = jeans.front_left
   }
 
   numbers = "7, 8, 9, 10, 11, 12, 19, 20, 21, 22, 23, 24"
-  lines = wash.sizes.map(jeans => "{jeans.name}: no mark from shapes {numbers}")
-  expect dialog_words(question_for(wash)).starts_with("{lines.join(" ")} Size ")
+  lines = design.sizes.map(jeans => "{jeans.name}: no mark from shapes {numbers}")
+  expect dialog_words(question_for(design)).starts_with("{lines.join(" ")} Size ")
 }
 
 type Sketches = List<Sketch> where it.size <= 5
@@ -115,19 +115,20 @@ test "the question names a shape just if it has strength, and a size would be th
   cell_mm: Coarse,
   limit: u8,
 ) {
-  var wash = doll_design(sketches.map(sketch => sketch.shape()))
-  wash.laser.cell_mm = cell_mm
-  wash.fabric.exposure_limit = limit
-  wash.sizes[0].grade = grade
-  wash.sizes[0].back_left = wash.sizes[0].front_left
-  wash.sizes[1].trims.push(:rivet(Rivet { center: Point { x: 110, y: 20 }, radius: 25 }))
+  var design = doll_design(sketches.map(sketch => sketch.shape()))
+  design.laser.cell_mm = cell_mm
+  design.fabric.exposure_limit = limit
+  design.sizes[0].grade = grade
+  design.sizes[0].back_left = design.sizes[0].front_left
+  design.sizes[1].trims.push(:rivet(Rivet { center: Point { x: 110, y: 20 }, radius: 25 }))
 
   var expected = ""
-  for jeans in wash.sizes {
+  for jeans in design.sizes {
     var numbers = List<Text>()
-    for index, shape in wash.shapes {
-      others = wash.shapes[..index] + wash.shapes[index + 1..]
-      if shape.strength > 0 and grid.expose(jeans, others, cell_mm) == wash.expose(jeans, :master) {
+    for index, shape in design.shapes {
+      others = design.shapes[..index] + design.shapes[index + 1..]
+      if shape.strength > 0
+          and grid.expose(jeans, others, cell_mm) == design.expose(jeans, :master) {
         numbers.push("{index + 1}")
       }
     }
@@ -142,7 +143,7 @@ test "the question names a shape just if it has strength, and a size would be th
   }
 
   // They come between any warning about the limit and the table.
-  words = dialog_words(question_for(wash))
+  words = dialog_words(question_for(design))
   expect (words.cut_text("and then !. ").1 else words).starts_with("{expected}Size ")
 }
 

@@ -18,7 +18,7 @@ test "with no other fabrics, g and G say so" {
 }
 
 test "the sidebar is of the fabric shown, and fits with a held shape" {
-  var tester = Tester.of(with_others(sample.wash()))
+  var tester = Tester.of(with_others(sample.new_design()))
   expect not tester.press("\t").contains("Depth")
   lines = sidebar_of(tester.press("g"))
   expect lines[..7] == [
@@ -57,9 +57,9 @@ test "both previews have the shown fabric's levels and warnings" {
 }
 
 test "! goes to the highest match, which needn't be the highest total" {
-  var wash = with_others(doll_design([flood(:front_left, 170), flood(:back_left, 100)]))
-  wash.fabric.swatches[4].color = wash.fabric.swatches[1].color
-  var tester = Tester.of(wash)
+  var design = with_others(doll_design([flood(:front_left, 170), flood(:back_left, 100)]))
+  design.fabric.swatches[4].color = design.fabric.swatches[1].color
+  var tester = Tester.of(design)
   expect tester.press("!").contains("Exposure 170")
   expect tester.press("g!").contains("Exposure 158")
 }
@@ -73,7 +73,7 @@ test "a shape is edited on any fabric, in the master's numbers" {
 // **Its warnings**
 
 test "a fabric that's over its own limit flags every tab, and its export waits for h" {
-  var tester = Tester.of(with_others(sample.wash()))
+  var tester = Tester.of(with_others(sample.new_design()))
   expect not tester.rest().lines()[0].contains("!")
   expect tester.press("gg").contains("Peak 85, limit 70")
   expect tester.rest().lines()[0] == " W28 ! W30 ! W32 ! W34 ! W36 !"
@@ -87,7 +87,7 @@ test "a fabric that's over its own limit flags every tab, and its export waits f
 }
 
 test "unmatched cells are counted in the question, which takes y" {
-  var tester = Tester.of(with_others(sample.wash()))
+  var tester = Tester.of(with_others(sample.new_design()))
   screen = tester.press("\tG")
   expect screen.contains("Exposure 160") and screen.contains("Shade #66666a")
   expect screen.contains("? Unmatched: 5,282 cells")
@@ -101,17 +101,17 @@ test "unmatched cells are counted in the question, which takes y" {
 }
 
 test "a cell whose shade on the master is unknown is unmatched" {
-  var wash = with_others(sample.wash())
-  wash.fabric.swatches.retain(swatch => swatch.exposure != 170)
-  var tester = Tester.of(wash)
+  var design = with_others(sample.new_design())
+  design.fabric.swatches.retain(swatch => swatch.exposure != 170)
+  var tester = Tester.of(design)
   expect tester.press("g").contains("Peak 183, limit 220")
   expect table_column(tester.press("e"), 0) == ["26", "32", "38", "36", "38"]
 }
 
 test "the master's limit gives no warning on another fabric" {
-  var wash = with_others(sample.wash())
-  wash.fabric.exposure_limit = 110
-  var tester = Tester.of(wash)
+  var design = with_others(sample.new_design())
+  design.fabric.exposure_limit = 110
+  var tester = Tester.of(design)
   expect tester.press("e").contains("Export every size? h:") and tester.press("h").contains("Sent.")
   expect tester.press("g").contains("Peak 170, limit 220")
   expect tester.rest().lines()[0].trim_end() == " W28   W30   W32   W34   W36"
@@ -121,9 +121,9 @@ test "the master's limit gives no warning on another fabric" {
 // **Depth**
 
 test "k and K step the shown fabric's depth by 5, and stop at the ends" {
-  var wash = with_others(doll_design([flood(:front_left, 100)]))
-  wash.other_fabrics[1].depth = 88
-  var tester = Tester.of(wash)
+  var design = with_others(doll_design([flood(:front_left, 100)]))
+  design.other_fabrics[1].depth = 88
+  var tester = Tester.of(design)
   expect tester.press("ggk").contains("Depth 93%") and tester.depths() == [100, 93, 100]
   expect tester.press("k".repeat(22)).contains("Depth 200%")
   expect tester.press("K".repeat(23)).contains("Exposure 53")
@@ -132,14 +132,14 @@ test "k and K step the shown fabric's depth by 5, and stop at the ends" {
 
 test "on the master, the keys for depth only say that it has none" {
   plain = doll_design([flood(:front_left, 100)])
-  wash = each(plain, with_others(plain))
-  var tester = Tester.of(wash)
+  design = each(plain, with_others(plain))
+  var tester = Tester.of(design)
   expect tester.press(each("k", "K", "=")).contains("Depth is for other fabrics.")
-  expect tester.state.design == wash and tester.press("u").contains("nothing to undo")
+  expect tester.state.design == design and tester.press("u").contains("nothing to undo")
 }
 
 test "= finds the depth at which black has no unmatched cell" {
-  var tester = Tester.of(with_others(sample.wash()))
+  var tester = Tester.of(with_others(sample.new_design()))
   screen = tester.press("\tG=")
   expect screen.contains("Depth 59%") and screen.contains("Exposure 129")
   expect table_column(tester.press("e"), 0) == ["0", "0", "0", "0", "0"]
@@ -148,19 +148,19 @@ test "= finds the depth at which black has no unmatched cell" {
 }
 
 test "one percent past the depth that fits, stretch is over its limit" {
-  var wash = with_others(sample.wash())
-  wash.other_fabrics[1].depth = 86
-  var tester = Tester.of(wash)
+  var design = with_others(sample.new_design())
+  design.other_fabrics[1].depth = 86
+  var tester = Tester.of(design)
   expect tester.press("gg").contains("Over limit: 12 cells")
 }
 
 test "if no depth fits, = says so and changes nothing" {
-  var wash = with_others(sample.wash())
-  wash.fabric.swatches.retain(swatch => swatch.exposure != 170)
-  var tester = Tester.of(wash)
+  var design = with_others(sample.new_design())
+  design.fabric.swatches.retain(swatch => swatch.exposure != 170)
+  var tester = Tester.of(design)
   screen = tester.press("g=")
   expect screen.contains("No depth fits.") and screen.contains("Depth 100%")
-  expect tester.state.design == wash and tester.press("u").contains("nothing to undo")
+  expect tester.state.design == design and tester.press("u").contains("nothing to undo")
 }
 
 // **Undoing a depth**
@@ -191,9 +191,9 @@ test "depths and shapes are undone in turn, and undoing a depth picks up no shap
 }
 
 test "a step that leaves a depth at its end isn't a step to undo" {
-  var wash = with_others(doll_design([]))
-  wash.other_fabrics[0].depth = 200
-  var tester = Tester.of(wash)
+  var design = with_others(doll_design([]))
+  design.other_fabrics[0].depth = 200
+  var tester = Tester.of(design)
   expect tester.press("gku").contains("nothing to undo")
 }
 

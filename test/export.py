@@ -24,7 +24,7 @@ def check_against_model(name, design, key="h"):
 run("blank", [], "--blank")
 assert load("blank")["shapes"] == []
 
-# The sample, with a wash over every trim and many shapes that overlap.
+# The sample, with a patch over every trim and many shapes that overlap.
 run("sample", [])
 design = load("sample")
 for panel in PANELS:
