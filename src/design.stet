@@ -107,8 +107,8 @@ pub fn Design.survey_size(self, size: Size, choice: FabricChoice) -> Survey {
     }
   }
 
-  // **No surprise.** If a size isn't flagged, its export holds back nothing that was painted.
-  claim if result.weak_cells == 0 {
+  // **No surprise.** If a size isn't flagged, its export caps nothing that was painted.
+  claim if result.over_limit_cells == 0 {
     every row in exported.rows {
       every cell in row {
         if cell is :cloth(total, _) { total <= @fabric_of(choice).exposure_limit }

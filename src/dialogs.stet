@@ -50,7 +50,7 @@ fn confirm_export(edit state: App, surveys: [Survey], missing_lines: [Text]) {
     }
   }
 
-  warning = weak_warning(state.design, state.fabric_choice, surveys)
+  warning = limit_warning(state.design, state.fabric_choice, surveys)
   (key, meaning) = if warning is none { ('y', "yes") } else { ('h', "yes and hold at the limit") }
   on_fabric = if state.fabric_choice is :master { "" } else { " on {state.fabric().name}" }
   title = "Export every size{on_fabric}? {key}: {meaning}, Esc: no"
@@ -77,15 +77,15 @@ fn confirm_export(edit state: App, surveys: [Survey], missing_lines: [Text]) {
   })
 }
 
-fn weak_warning(design: Design, choice: FabricChoice, surveys: [Survey]) -> Text? {
+fn limit_warning(design: Design, choice: FabricChoice, surveys: [Survey]) -> Text? {
   proved require app.is_every_survey(surveys, design, choice)
 
   claim (result is none)
-    == every size in 0..design.sizes.size { design.survey_size(size, choice).weak_cells == 0 }
+    == every size in 0..design.sizes.size { design.survey_size(size, choice).over_limit_cells == 0 }
 
-  weak_sizes = surveys.count(found => found.weak_cells > 0)
-  if weak_sizes == 0 { return none }
-  "Shapes add up to more than the cloth can take in {weak_sizes.with_noun("size", "sizes")}. "
+  over_limit_sizes = surveys.count(found => found.over_limit_cells > 0)
+  if over_limit_sizes == 0 { return none }
+  "Shapes add up to more than the cloth can take in {over_limit_sizes.with_noun("size", "sizes")}. "
     + "Those cells will be held at {design.fabric_of(choice).exposure_limit}. "
     + "To see the worst, press Esc and then !."
 }

@@ -67,7 +67,7 @@ pub DiskExporter is Exporter {
     :ok(@attempt(() => {
       if fabric.swatches.is_empty() { return not_exported("this fabric has no swatches.") }
       exported = strip.export(@paths.out, fabric, design.laser.cell_mm)
-      is_over_limit = strip.squares(fabric).any(square => square.is_held())
+      is_over_limit = strip.squares(fabric).any(square => square.is_over_limit())
       notice_of(exported, if is_over_limit { "Some squares are held at the limit" } else { none })
     }))
   }

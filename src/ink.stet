@@ -10,7 +10,7 @@ pub const unknown = Glyph {
   style: Style { color: :rgb(255, 255, 255), background: :rgb(150, 70, 190), bold: true },
 }
 
-pub const weak = Glyph {
+pub const over_limit = Glyph {
   text: "!",
   style: Style { color: :rgb(255, 255, 255), background: :rgb(220, 40, 40), bold: true },
 }

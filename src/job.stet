@@ -105,7 +105,7 @@ pub fn size_table(design: Design, choice: FabricChoice, surveys: [Survey]) -> Li
         width,
         design.sizes[size].name,
         laser.time_text(found.marking_time),
-        found.weak_cells.with_commas(),
+        found.over_limit_cells.with_commas(),
         found.unknown_cells.with_commas(),
       )
     )
@@ -114,6 +114,6 @@ pub fn size_table(design: Design, choice: FabricChoice, surveys: [Survey]) -> Li
   lines
 }
 
-fn table_line(width: Size, name: Str, time: Str, weak: Str, unknown: Str) -> Text {
-  "{name.pad_end(max(width, 4))}  {time.pad_start(12)}  {weak.pad_start(13)}  {unknown.pad_start(13)}"
+fn table_line(width: Size, name: Str, time: Str, over_limit: Str, unknown: Str) -> Text {
+  "{name.pad_end(max(width, 4))}  {time.pad_start(12)}  {over_limit.pad_start(13)}  {unknown.pad_start(13)}"
 }

@@ -27,7 +27,7 @@ Options is cli.Cli { design as "DESIGN", out as "--out FOLDER" }
 // **Told first.** A design is only exported from the question, after a `y`. If a warning is due for
 // that same design and fabric, it's only exported after that warning and an `h`.
 claim before job.export(_, design, choice) inside dialogs.confirm_export {
-  any dialogs.weak_warning(asked, asked_choice, _) returned warning {
+  any dialogs.limit_warning(asked, asked_choice, _) returned warning {
     asked == design
       and asked_choice == choice
       and if warning is some(text) {
@@ -42,7 +42,7 @@ claim before job.export(_, design, choice) inside dialogs.confirm_export {
 // every day never exports a design that's over the limit.
 claim before job.export(_, design, choice) inside dialogs.confirm_export {
   ui.is_pressed(:char('y')) never returned true
-    or dialogs.weak_warning(design, choice) returned none
+    or dialogs.limit_warning(design, choice) returned none
 }
 
 // **Nothing is overwritten.** A file is written only under a new name, in a new job or strip, or by

@@ -18,7 +18,7 @@ pub fn between(master: Fabric, other: OtherFabric) -> Matches {
   // Cloth that wasn't painted is never marked or flagged.
   claim result.of(0) == Match { exposure: 0, is_unmatched: false }
 
-  // No match is an exposure whose shade would be a guess, even once it's held at the limit.
+  // No match is an exposure whose shade would be a guess, even once it's capped at the limit.
   claim every total: Size {
     every level in 0..=result.of(total).exposure {
       not other.fabric.value.is_beyond_swatches(level)

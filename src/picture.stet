@@ -21,7 +21,7 @@ const exposure_ramp = [":", "-", "=", "*", "%", "#", "@"]
 // warning.
 data Pixel {
   color: Color = bed_color,
-  is_weak: Bool = false,
+  is_over_limit: Bool = false,
   is_unknown: Bool = false,
   has_trim: Bool = false,
   // This is none if the pixel has no cloth.
@@ -37,12 +37,12 @@ pub type Picture {
 }
   claim @pixels.size == @columns * 2 * @rows
 
-spec type Trouble = weak | unknown
+spec type Trouble = over_limit | unknown
 
 spec fn is_troubled(cell: Cell, fabric: Fabric, trouble: Trouble) -> Bool {
   :cloth(total, is_unmatched) = cell else return false
   match trouble {
-    :weak => total > fabric.exposure_limit
+    :over_limit => total > fabric.exposure_limit
     :unknown => is_unmatched or fabric.is_beyond_swatches(min(total, fabric.exposure_limit))
   }
 }
@@ -79,8 +79,8 @@ pub spec fn due_warning(
 ) -> Str? {
   side = viewport.pixel_mm
   (left, top) = (viewport.left + column * side, viewport.top + 2 * row * side)
-  if has_trouble(exposed, fabric, :weak, left, top, side)
-      or has_trouble(exposed, fabric, :weak, left, top + side, side) {
+  if has_trouble(exposed, fabric, :over_limit, left, top, side)
+      or has_trouble(exposed, fabric, :over_limit, left, top + side, side) {
     return "!"
   }
 
@@ -96,7 +96,7 @@ pub spec fn due_warning(
 pub spec fn Picture.warning_at(self, column: Int, row: Int) -> Str? {
   upper = try @pixels.get(2 * row * @columns + column)
   lower = try @pixels.get((2 * row + 1) * @columns + column)
-  if upper.is_weak or lower.is_weak { return "!" }
+  if upper.is_over_limit or lower.is_over_limit { return "!" }
   if upper.is_unknown or lower.is_unknown { return "?" }
   none
 }
@@ -124,7 +124,7 @@ fn summarize(exposed: Grid, area: Area, fabric: Fabric, shades: [Color?]) -> Pix
   proved require area.bottom - area.top == side and shades.size == 256
   proved require every level: Level { (shades[level] is none) == fabric.is_beyond_swatches(level) }
 
-  claim result.is_weak == has_trouble(exposed, fabric, :weak, area.left, area.top, side)
+  claim result.is_over_limit == has_trouble(exposed, fabric, :over_limit, area.left, area.top, side)
   claim result.is_unknown == has_trouble(exposed, fabric, :unknown, area.left, area.top, side)
 
   limit = fabric.exposure_limit
@@ -137,14 +137,15 @@ fn summarize(exposed: Grid, area: Area, fabric: Fabric, shades: [Color?]) -> Pix
       any c in left..right { is_troubled(exposed.rows[r][c], fabric, :unknown) }
     }
 
-    invariant pixel.is_weak == any r in top..top + down {
-      any c in left..right { is_troubled(exposed.rows[r][c], fabric, :weak) }
+    invariant pixel.is_over_limit == any r in top..top + down {
+      any c in left..right { is_troubled(exposed.rows[r][c], fabric, :over_limit) }
     }
 
     spec before = pixel
     for across, cell in row[left..right] {
-      invariant pixel.is_weak
-        == (before.is_weak or any c in left..left + across { is_troubled(row[c], fabric, :weak) })
+      invariant pixel.is_over_limit
+        == (before.is_over_limit
+          or any c in left..left + across { is_troubled(row[c], fabric, :over_limit) })
       invariant pixel.is_unknown
         == (before.is_unknown
           or any c in left..left + across { is_troubled(row[c], fabric, :unknown) })
@@ -156,7 +157,7 @@ fn summarize(exposed: Grid, area: Area, fabric: Fabric, shades: [Color?]) -> Pix
         :cloth(_, is_unmatched) => {
           level = bitmap.intensity(cell, limit)
           pixel.peak = max(pixel.peak else 0, level)
-          if survey.is_weak(cell, limit) { pixel.is_weak = true }
+          if survey.is_over_limit(cell, limit) { pixel.is_over_limit = true }
           if is_unmatched { pixel.is_unknown = true }
           if shades[level] is some(shade) { color = shade } else { pixel.is_unknown = true }
         }
@@ -262,7 +263,7 @@ fn Picture.pixels_at(self, column: Size, row: Size) -> (Pixel, Pixel) {
 }
 
 fn warning(upper: Pixel, lower: Pixel) -> Glyph? {
-  if upper.is_weak or lower.is_weak { return ink.weak }
+  if upper.is_over_limit or lower.is_over_limit { return ink.over_limit }
   if upper.is_unknown or lower.is_unknown { return ink.unknown }
   none
 }

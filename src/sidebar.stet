@@ -37,7 +37,7 @@ fn shade_scale(fabric: Fabric) {
 }
 
 fn scale_glyph(fabric: Fabric, exposure: Level) -> Glyph {
-  if exposure > fabric.exposure_limit { return ink.weak }
+  if exposure > fabric.exposure_limit { return ink.over_limit }
   shade = fabric.shade(exposure) else return ink.unknown
   Glyph { text: "█", style: Style { color: ink.rgb(shade) } }
 }
@@ -46,7 +46,7 @@ fn size_facts(state: App) {
   found = state.survey()
   ui.label("Marking time {laser.time_text(found.marking_time)}")
   ui.label("Peak {found.peak}, limit {state.fabric().exposure_limit}")
-  legend(ink.weak, "Over limit: {cells(found.weak_cells)}")
+  legend(ink.over_limit, "Over limit: {cells(found.over_limit_cells)}")
   match state.fabric_choice {
     :master => legend(ink.unknown, "Unknown: {cells(found.unknown_cells)}")
     :other(index) => {

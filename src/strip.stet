@@ -18,7 +18,7 @@ pub data Square {
   shade: Color?,
 }
 
-pub fn Square.is_held(self) -> Bool { @exposure < @swatch_exposure }
+pub fn Square.is_over_limit(self) -> Bool { @exposure < @swatch_exposure }
 
 // Each strip gets a new folder, which appears whole or not at all.
 pub fn export(out: Path, fabric: Fabric, cell_mm: CellSize) -> Exported {
@@ -55,7 +55,7 @@ pub fn squares(fabric: Fabric) -> List<Square> {
   // Each has its swatch's exposure unless that's over the limit, and the shade of what it has.
   claim every square in result {
     is_over = square.swatch_exposure > fabric.exposure_limit
-    square.is_held() == is_over
+    square.is_over_limit() == is_over
       and square.exposure == (if is_over { fabric.exposure_limit } else { square.swatch_exposure })
       and square.shade == fabric.shade(square.exposure)
   }
@@ -169,16 +169,16 @@ proof fn is_in_run(at: Int, run: Int, side: Int, pitch: Int) {
 }
 
 fn report(fabric: Fabric, cell_mm: CellSize) -> Text {
-  var held_lines = "", square_lines = ""
+  var over_limit_lines = "", square_lines = ""
   for index, square in squares(fabric) {
     shade = if square.shade is some(color) { "{color}" } else { "unknown" }
     square_lines.add("Square {index + 1}: exposure {square.exposure}, shade {shade}\n")
-    if square.is_held() {
-      held_lines.add(
+    if square.is_over_limit() {
+      over_limit_lines.add(
         "Held at the limit: square {index + 1}, so don't compare it with the swatch at {square.swatch_exposure}.\n"
       )
     }
   }
 
-  "{export_folder.report_heading(fabric, cell_mm)}{held_lines}\n{square_lines}"
+  "{export_folder.report_heading(fabric, cell_mm)}{over_limit_lines}\n{square_lines}"
 }

@@ -7,8 +7,9 @@ import ./laser { Laser }
 import ./matching { Matches }
 
 pub data Survey {
-  // These cells would weaken the cloth if the export didn't hold them at the limit.
-  weak_cells: Size,
+  // These cells would weaken the cloth if the export didn't cap them at the limit. The screen and
+  // the reports call them "held", but in the code only the shape in hand is that.
+  over_limit_cells: Size,
   // On another fabric every shade is known, and these are the unmatched cells.
   unknown_cells: Size,
   // The highest total, and the first place that has it.
@@ -17,16 +18,18 @@ pub data Survey {
   marking_time: Duration,
 }
 
-pub fn is_weak(cell: Cell, limit: Level) -> Bool { cell is :cloth(total, _) and total > limit }
+pub fn is_over_limit(cell: Cell, limit: Level) -> Bool {
+  cell is :cloth(total, _) and total > limit
+}
 
 pub fn of(exposed: Grid, fabric: Fabric, laser: Laser) -> Survey {
-  // **Weak spots.** Every cell that's over the limit is counted, and no other.
-  claim result.weak_cells == exposed.rows.sum(row => {
+  // **Over the limit.** Every such cell is counted, and no other.
+  claim result.over_limit_cells == exposed.rows.sum(row => {
     row.count(cell => cell is :cloth(total, _) and total > fabric.exposure_limit)
   })
 
   // So a size is flagged exactly when it has such a cell.
-  claim (result.weak_cells > 0) == (result.peak > fabric.exposure_limit)
+  claim (result.over_limit_cells > 0) == (result.peak > fabric.exposure_limit)
 
   // **Unknown shades.** Every cell whose exported level is beyond the swatches is counted, as is
   // every unmatched one, and no other.
@@ -41,7 +44,7 @@ pub fn of(exposed: Grid, fabric: Fabric, laser: Laser) -> Survey {
   shades = fabric.shades()
   (peak, peak_at) = find_peak(exposed)
   Survey {
-    weak_cells: exposed.rows.sum(row => row.count(cell => is_weak(cell, limit))),
+    over_limit_cells: exposed.rows.sum(row => row.count(cell => is_over_limit(cell, limit))),
     unknown_cells: exposed.rows.sum(row => row.count(cell => {
       cell is :cloth(_, is_unmatched)
         and (is_unmatched or shades[bitmap.intensity(cell, limit)] is none)
@@ -94,7 +97,7 @@ pub proof fn counts_matches(
 
   spec fabric = other.fabric.value
   spec found = of(master_grid.matched(matches), fabric, laser)
-  claim found.weak_cells == master_grid.rows.sum(row => row.count(cell => {
+  claim found.over_limit_cells == master_grid.rows.sum(row => row.count(cell => {
     cell is :cloth(total, _) and matches.of(total).exposure > fabric.exposure_limit
   }))
 

@@ -41,14 +41,17 @@ fn notices_or_keys(state: App) {
   for notice in state.notices.shown { ui.text(notice.text, style: Style { bold: true }) }
 }
 
-// A size that has a weak spot is flagged, whichever size is shown.
+// A size that has a cell over the limit is flagged, whichever size is shown.
 fn size_tabs(state: App) {
   var runs = List<Run>(), shown_end = 0
   for size, jeans in state.design.sizes {
     runs.push(Run { text: " {jeans.name} ", style: Style { reverse: size == state.size } })
     runs.push(match state.surveys[size] {
       none => Run { text: "…", style: Style { dim: true } }
-      some(found) if found.weak_cells > 0 => Run { text: ink.weak.text, style: ink.weak.style }
+      some(found) if found.over_limit_cells > 0 => Run {
+        text: ink.over_limit.text,
+        style: ink.over_limit.style,
+      }
       some(_) => Run { text: " " }
     })
 

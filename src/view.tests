@@ -57,8 +57,8 @@ test "the cursor reads out what's under it" {
   expect screen.contains("Exposure 80") and screen.contains("Shade #5f7fa8")
   expect tester.press(right.repeat(2)).contains("Off the cloth")
 
-  weak = tester.press(shift_left)
-  expect weak.contains("Exposure 230, held at 200") and weak.contains("Shade unknown")
+  over_limit = tester.press(shift_left)
+  expect over_limit.contains("Exposure 230, held at 200") and over_limit.contains("Shade unknown")
   expect tester.press(left.repeat(2) + up.repeat(2)).contains("Rivet or label")
 }
 
@@ -93,7 +93,7 @@ test "after an edit, another size's tab doesn't look safe until it has been surv
   expect tester.rest().starts_with(" short ! doll !")
 }
 
-test "a weak spot in another size is flagged, and ! goes to it" {
+test "a spot over the limit in another size is flagged, and ! goes to it" {
   // The knee is 10 mm nearer to the hem in the short size, so only there do these two overlap.
   dot = Shape { ..flood(:back_left, 120), length: 10, width: 10, falloff: 50 }
   at_knee = Shape { ..dot, across: 2, down: 12 }

@@ -17,7 +17,7 @@ fn question_for(design: Design) -> Text {
 
 // **The limit**
 
-test "an export warns of a weak spot in a size that hasn't been looked at, and waits for h" {
+test "an export warns of a spot over the limit in a size that hasn't been looked at, and waits for h" {
   at_knee = Shape { ..flood(:back_left, 120), across: 2, down: 12, length: 6, width: 6 }
   var tester = Tester.new([at_knee, Shape { ..at_knee, landmark: :hem, down: -3 }])
   expect tester.press("e").contains("more than the cloth can take in 1 size.")
