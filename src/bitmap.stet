@@ -11,7 +11,7 @@ import ./shape { Shape }
 pub fn intensity(cell: Cell, limit: Level) -> Level {
   match cell {
     :bare | :trim => 0
-    :cloth(total, _) => Level(min(total, limit))
+    :cloth(exposure, _) => Level(min(exposure, limit))
   }
 }
 

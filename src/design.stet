@@ -111,7 +111,7 @@ pub fn Design.survey_size(self, size: Size, choice: FabricChoice) -> Survey {
   claim if result.over_limit_cells == 0 {
     every row in exported.rows {
       every cell in row {
-        if cell is :cloth(total, _) { total <= @fabric_of(choice).exposure_limit }
+        if cell is :cloth(exposure, _) { exposure <= @fabric_of(choice).exposure_limit }
       }
     }
   }

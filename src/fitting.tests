@@ -10,7 +10,7 @@ fn deepest_by_surveys(design: Design) -> Int? {
   for depth in 10..=100 {
     tried.other_fabrics[0].depth = depth
     surveys = List.filled_by(tried.sizes.size, size => tried.survey_size(size, :other(0)))
-    if surveys.all(survey => survey.over_limit_cells + survey.unknown_cells == 0) { found = depth }
+    if surveys.all(survey => survey.over_limit_cells + survey.doubtful_cells == 0) { found = depth }
   }
 
   found

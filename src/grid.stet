@@ -7,8 +7,9 @@ import ./shape { Shape }
 pub type Cell =
   | bare  // There's no cloth at the cell's center.
   | trim  // Some part of the cell is over a rivet or a label.
-  // The total may be over the fabric's limit. On another fabric, the match takes its place.
-  | cloth(total: Size, is_unmatched: Bool)
+  // The exposure is the shapes' total on the master, and that total's match on another fabric. It
+  // may be over the fabric's limit.
+  | cloth(exposure: Size, is_unmatched: Bool)
 
 // The first cell is at the bed's top left corner.
 pub type Grid {
@@ -49,7 +50,7 @@ fn matched_cell(cell: Cell, matches: Matches) -> Cell {
 
 pub spec fn Grid.has_exposure(self) -> Bool {
   any row in @rows {
-    any cell in row { cell is :cloth(total, _) and total > 0 }
+    any cell in row { cell is :cloth(exposure, _) and exposure > 0 }
   }
 }
 

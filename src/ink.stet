@@ -5,7 +5,7 @@ import ./color { Color }
 
 pub data Glyph { text: Str, style: Style }
 
-pub const unknown = Glyph {
+pub const doubtful = Glyph {
   text: "?",
   style: Style { color: :rgb(255, 255, 255), background: :rgb(150, 70, 190), bold: true },
 }

@@ -97,8 +97,8 @@ pub fn size_table(design: Design, choice: FabricChoice, surveys: [Survey]) -> Li
   require surveys.size == design.sizes.size
 
   width = design.sizes.map(jeans => jeans.name.size).max() else panic("a design has a size")
-  unknown = if choice is :master { "Unknown shade" } else { "Unmatched" }
-  var lines: List<Text> = [table_line(width, "Size", "Marking time", "Held at limit", unknown)]
+  doubtful = if choice is :master { "Unknown shade" } else { "Unmatched" }
+  var lines: List<Text> = [table_line(width, "Size", "Marking time", "Held at limit", doubtful)]
   for size, found in surveys {
     lines.push(
       table_line(
@@ -106,7 +106,7 @@ pub fn size_table(design: Design, choice: FabricChoice, surveys: [Survey]) -> Li
         design.sizes[size].name,
         laser.time_text(found.marking_time),
         found.over_limit_cells.with_commas(),
-        found.unknown_cells.with_commas(),
+        found.doubtful_cells.with_commas(),
       )
     )
   }
@@ -114,6 +114,6 @@ pub fn size_table(design: Design, choice: FabricChoice, surveys: [Survey]) -> Li
   lines
 }
 
-fn table_line(width: Size, name: Str, time: Str, over_limit: Str, unknown: Str) -> Text {
-  "{name.pad_end(max(width, 4))}  {time.pad_start(12)}  {over_limit.pad_start(13)}  {unknown.pad_start(13)}"
+fn table_line(width: Size, name: Str, time: Str, over_limit: Str, doubtful: Str) -> Text {
+  "{name.pad_end(max(width, 4))}  {time.pad_start(12)}  {over_limit.pad_start(13)}  {doubtful.pad_start(13)}"
 }

@@ -22,7 +22,7 @@ const exposure_ramp = [":", "-", "=", "*", "%", "#", "@"]
 data Pixel {
   color: Color = bed_color,
   is_over_limit: Bool = false,
-  is_unknown: Bool = false,
+  is_doubtful: Bool = false,
   has_trim: Bool = false,
   // This is none if the pixel has no cloth.
   peak: Level? = none,
@@ -37,13 +37,13 @@ pub type Picture {
 }
   claim @pixels.size == @columns * 2 * @rows
 
-spec type Trouble = over_limit | unknown
+spec type Trouble = over_limit | doubtful
 
 spec fn is_troubled(cell: Cell, fabric: Fabric, trouble: Trouble) -> Bool {
-  :cloth(total, is_unmatched) = cell else return false
+  :cloth(exposure, is_unmatched) = cell else return false
   match trouble {
-    :over_limit => total > fabric.exposure_limit
-    :unknown => is_unmatched or fabric.is_beyond_swatches(min(total, fabric.exposure_limit))
+    :over_limit => exposure > fabric.exposure_limit
+    :doubtful => is_unmatched or fabric.is_beyond_swatches(min(exposure, fabric.exposure_limit))
   }
 }
 
@@ -84,8 +84,8 @@ pub spec fn due_warning(
     return "!"
   }
 
-  if has_trouble(exposed, fabric, :unknown, left, top, side)
-      or has_trouble(exposed, fabric, :unknown, left, top + side, side) {
+  if has_trouble(exposed, fabric, :doubtful, left, top, side)
+      or has_trouble(exposed, fabric, :doubtful, left, top + side, side) {
     return "?"
   }
 
@@ -97,7 +97,7 @@ pub spec fn Picture.warning_at(self, column: Int, row: Int) -> Str? {
   upper = try @pixels.get(2 * row * @columns + column)
   lower = try @pixels.get((2 * row + 1) * @columns + column)
   if upper.is_over_limit or lower.is_over_limit { return "!" }
-  if upper.is_unknown or lower.is_unknown { return "?" }
+  if upper.is_doubtful or lower.is_doubtful { return "?" }
   none
 }
 
@@ -125,7 +125,7 @@ fn summarize(exposed: Grid, area: Area, fabric: Fabric, shades: [Color?]) -> Pix
   proved require every level: Level { (shades[level] is none) == fabric.is_beyond_swatches(level) }
 
   claim result.is_over_limit == has_trouble(exposed, fabric, :over_limit, area.left, area.top, side)
-  claim result.is_unknown == has_trouble(exposed, fabric, :unknown, area.left, area.top, side)
+  claim result.is_doubtful == has_trouble(exposed, fabric, :doubtful, area.left, area.top, side)
 
   limit = fabric.exposure_limit
   var pixel = Pixel {}, red = 0, green = 0, blue = 0, count = 0
@@ -133,8 +133,8 @@ fn summarize(exposed: Grid, area: Area, fabric: Fabric, shades: [Color?]) -> Pix
   (left, right) = cells_between(area.left, area.right, exposed.cell_mm, exposed.width)
   for down, row in exposed.rows[top..bottom] {
     // A pixel has a warning exactly when a cell so far calls for it.
-    invariant pixel.is_unknown == any r in top..top + down {
-      any c in left..right { is_troubled(exposed.rows[r][c], fabric, :unknown) }
+    invariant pixel.is_doubtful == any r in top..top + down {
+      any c in left..right { is_troubled(exposed.rows[r][c], fabric, :doubtful) }
     }
 
     invariant pixel.is_over_limit == any r in top..top + down {
@@ -146,9 +146,9 @@ fn summarize(exposed: Grid, area: Area, fabric: Fabric, shades: [Color?]) -> Pix
       invariant pixel.is_over_limit
         == (before.is_over_limit
           or any c in left..left + across { is_troubled(row[c], fabric, :over_limit) })
-      invariant pixel.is_unknown
-        == (before.is_unknown
-          or any c in left..left + across { is_troubled(row[c], fabric, :unknown) })
+      invariant pixel.is_doubtful
+        == (before.is_doubtful
+          or any c in left..left + across { is_troubled(row[c], fabric, :doubtful) })
 
       var color = bed_color
       match cell {
@@ -158,8 +158,8 @@ fn summarize(exposed: Grid, area: Area, fabric: Fabric, shades: [Color?]) -> Pix
           level = bitmap.intensity(cell, limit)
           pixel.peak = max(pixel.peak else 0, level)
           if survey.is_over_limit(cell, limit) { pixel.is_over_limit = true }
-          if is_unmatched { pixel.is_unknown = true }
-          if shades[level] is some(shade) { color = shade } else { pixel.is_unknown = true }
+          if is_unmatched { pixel.is_doubtful = true }
+          if shades[level] is some(shade) { color = shade } else { pixel.is_doubtful = true }
         }
       }
 
@@ -264,7 +264,7 @@ fn Picture.pixels_at(self, column: Size, row: Size) -> (Pixel, Pixel) {
 
 fn warning(upper: Pixel, lower: Pixel) -> Glyph? {
   if upper.is_over_limit or lower.is_over_limit { return ink.over_limit }
-  if upper.is_unknown or lower.is_unknown { return ink.unknown }
+  if upper.is_doubtful or lower.is_doubtful { return ink.doubtful }
   none
 }
 

@@ -38,7 +38,7 @@ fn shade_scale(fabric: Fabric) {
 
 fn scale_glyph(fabric: Fabric, exposure: Level) -> Glyph {
   if exposure > fabric.exposure_limit { return ink.over_limit }
-  shade = fabric.shade(exposure) else return ink.unknown
+  shade = fabric.shade(exposure) else return ink.doubtful
   Glyph { text: "█", style: Style { color: ink.rgb(shade) } }
 }
 
@@ -48,9 +48,9 @@ fn size_facts(state: App) {
   ui.label("Peak {found.peak}, limit {state.fabric().exposure_limit}")
   legend(ink.over_limit, "Over limit: {cells(found.over_limit_cells)}")
   match state.fabric_choice {
-    :master => legend(ink.unknown, "Unknown: {cells(found.unknown_cells)}")
+    :master => legend(ink.doubtful, "Unknown: {cells(found.doubtful_cells)}")
     :other(index) => {
-      legend(ink.unknown, "Unmatched: {cells(found.unknown_cells)}")
+      legend(ink.doubtful, "Unmatched: {cells(found.doubtful_cells)}")
       ui.label("Depth {state.design.other_fabrics[index].depth}%")
     }
   }
@@ -74,13 +74,19 @@ fn cursor_facts(state: App) {
   match cell {
     :bare => ui.label("Off the cloth")
     :trim => ui.label("Rivet or label: no laser")
-    :cloth(total, _) => {
+    :cloth(exposure, _) => {
       level = bitmap.intensity(cell, fabric.exposure_limit)
-      ui.label(if level < total { "Exposure {total}, held at {level}" } else { "Exposure {total}" })
+      ui.label(
+        if level < exposure {
+          "Exposure {exposure}, held at {level}"
+        } else {
+          "Exposure {exposure}"
+        }
+      )
       if fabric.shade(level) is some(shade) {
         legend(Glyph { text: "█", style: Style { color: ink.rgb(shade) } }, "Shade {shade}")
       } else {
-        legend(ink.unknown, "Shade unknown")
+        legend(ink.doubtful, "Shade unknown")
       }
     }
   }

@@ -10,32 +10,32 @@ pub data Survey {
   // These cells would weaken the cloth if the export didn't cap them at the limit. The screen and
   // the reports call them "held", but in the code only the shape in hand is that.
   over_limit_cells: Size,
-  // On another fabric every shade is known, and these are the unmatched cells.
-  unknown_cells: Size,
-  // The highest total, and the first place that has it.
+  // On the master these cells' shade is unknown, and on another fabric they're unmatched.
+  doubtful_cells: Size,
+  // The highest exposure, and the first place that has it.
   peak: Size,
   peak_at: Point,
   marking_time: Duration,
 }
 
 pub fn is_over_limit(cell: Cell, limit: Level) -> Bool {
-  cell is :cloth(total, _) and total > limit
+  cell is :cloth(exposure, _) and exposure > limit
 }
 
 pub fn of(exposed: Grid, fabric: Fabric, laser: Laser) -> Survey {
   // **Over the limit.** Every such cell is counted, and no other.
   claim result.over_limit_cells == exposed.rows.sum(row => {
-    row.count(cell => cell is :cloth(total, _) and total > fabric.exposure_limit)
+    row.count(cell => cell is :cloth(exposure, _) and exposure > fabric.exposure_limit)
   })
 
   // So a size is flagged exactly when it has such a cell.
   claim (result.over_limit_cells > 0) == (result.peak > fabric.exposure_limit)
 
-  // **Unknown shades.** Every cell whose exported level is beyond the swatches is counted, as is
+  // **Doubtful cells.** Every cell whose exported level is beyond the swatches is counted, as is
   // every unmatched one, and no other.
-  claim result.unknown_cells == exposed.rows.sum(row => row.count(cell => {
-    cell is :cloth(total, is_unmatched)
-      and (is_unmatched or fabric.is_beyond_swatches(min(total, fabric.exposure_limit)))
+  claim result.doubtful_cells == exposed.rows.sum(row => row.count(cell => {
+    cell is :cloth(exposure, is_unmatched)
+      and (is_unmatched or fabric.is_beyond_swatches(min(exposure, fabric.exposure_limit)))
   }))
 
   claim is_peak(exposed, result.peak, result.peak_at)
@@ -45,7 +45,7 @@ pub fn of(exposed: Grid, fabric: Fabric, laser: Laser) -> Survey {
   (peak, peak_at) = find_peak(exposed)
   Survey {
     over_limit_cells: exposed.rows.sum(row => row.count(cell => is_over_limit(cell, limit))),
-    unknown_cells: exposed.rows.sum(row => row.count(cell => {
+    doubtful_cells: exposed.rows.sum(row => row.count(cell => {
       cell is :cloth(_, is_unmatched)
         and (is_unmatched or shades[bitmap.intensity(cell, limit)] is none)
     })),
@@ -58,12 +58,12 @@ pub fn of(exposed: Grid, fabric: Fabric, laser: Laser) -> Survey {
 // Says whether no cell has more than `peak`, and the one at `place` has just that, unless it's 0.
 pub spec fn is_peak(exposed: Grid, peak: Int, place: Point) -> Bool {
   exposed.rows.all(row => has_at_most(row, peak))
-    and (peak == 0 or (exposed.cell_at(place) is :cloth(total, _) and total == peak))
+    and (peak == 0 or (exposed.cell_at(place) is :cloth(exposure, _) and exposure == peak))
 }
 
 spec fn has_at_most(cells: [Cell], most: Int) -> Bool {
   every cell in cells {
-    if cell is :cloth(total, _) { total <= most }
+    if cell is :cloth(exposure, _) { exposure <= most }
   }
 }
 
@@ -75,8 +75,8 @@ fn find_peak(exposed: Grid) -> (Size, Point) {
     invariant every done in 0..row { has_at_most(exposed.rows[done], peak) }
 
     for column, cell in cells {
-      if cell is :cloth(total, _) and total > peak {
-        (peak, place) = (total, exposed.middle_of(column, row))
+      if cell is :cloth(exposure, _) and exposure > peak {
+        (peak, place) = (exposure, exposed.middle_of(column, row))
       }
     }
   }
@@ -101,7 +101,7 @@ pub proof fn counts_matches(
     cell is :cloth(total, _) and matches.of(total).exposure > fabric.exposure_limit
   }))
 
-  claim found.unknown_cells == master_grid.rows.sum(row => row.count(cell => {
+  claim found.doubtful_cells == master_grid.rows.sum(row => row.count(cell => {
     cell is :cloth(total, _) and matches.of(total).is_unmatched
   }))
 
@@ -127,14 +127,14 @@ pub proof fn counts_matches(
   count_alike(
     exported.rows,
     master_grid.rows,
-    cell => cell is :cloth(total, _) and total > fabric.exposure_limit,
+    cell => cell is :cloth(exposure, _) and exposure > fabric.exposure_limit,
     cell => cell is :cloth(total, _) and matches.of(total).exposure > fabric.exposure_limit,
   )
   count_alike(
     exported.rows,
     master_grid.rows,
-    cell => cell is :cloth(total, is_unmatched)
-      and (is_unmatched or fabric.is_beyond_swatches(min(total, fabric.exposure_limit))),
+    cell => cell is :cloth(exposure, is_unmatched)
+      and (is_unmatched or fabric.is_beyond_swatches(min(exposure, fabric.exposure_limit))),
     cell => cell is :cloth(total, _) and matches.of(total).is_unmatched,
   )
 }

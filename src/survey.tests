@@ -21,17 +21,17 @@ test "a total that's exactly the limit isn't over it" {
 }
 
 test "a shade is unknown from just past the last swatch" {
-  expect survey_of([flood(:back_left, 170)]).unknown_cells == 0
-  expect survey_of([flood(:back_left, 171)]).unknown_cells == 24
+  expect survey_of([flood(:back_left, 170)]).doubtful_cells == 0
+  expect survey_of([flood(:back_left, 171)]).doubtful_cells == 24
 }
 
 test "a cell that's held at the limit has the limit's shade" {
   found = survey_of([flood(:back_left, 255)], Fabric { ..sample.indigo(), exposure_limit: 150 })
-  expect found.over_limit_cells == 24 and found.unknown_cells == 0
+  expect found.over_limit_cells == 24 and found.doubtful_cells == 0
 }
 
 test "with no unmarked swatch, even the unmarked cloth is unknown" {
   var fabric = sample.indigo()
   fabric.swatches.remove(0)
-  expect survey_of([], fabric).unknown_cells == 4 * 24 - 6
+  expect survey_of([], fabric).doubtful_cells == 4 * 24 - 6
 }
