@@ -9,6 +9,7 @@ import ./garment { Garment, Landmark }
 import ./grid { Cell, Grid }
 import ./history { Change, History, Version }
 import ./missing
+import ./moving
 import ./notices { Notice, Notices }
 import ./picture { Look }
 import ./setting { Setting }

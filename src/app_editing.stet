@@ -75,24 +75,8 @@ pub fn App.step_landmark(edit self, direction: Int) {
   @replace_held(tied, :single)
 }
 
-// A shape that's carried onto another panel is tied to the nearest landmark there. It stops at the
-// edge of the view, and if it's already beyond that, it goes no farther out.
 fn App.move_shape(edit self, held: Shape, right_mm: Int, down_mm: Int) {
-  jeans = @jeans()
-  var moved = held
-  moved.across = setting.nearest_offset(moved.across + right_mm)
-  moved.down = setting.nearest_offset(moved.down + down_mm)
-  (x, y) = moved.center(jeans)
-  ((from_x, from_y), far) = (held.center(jeans), @far_corner())
-  place = (x.clamp(min(from_x, 0), max(from_x, far.x)), y.clamp(min(from_y, 0), max(from_y, far.y)))
-  if jeans.panel_entered(held.panel, (from_x, from_y), place) is some(panel) {
-    landmark = jeans.nearest_landmark(panel, Point { x: place.0, y: place.1 })
-    moved = held.tied(jeans, panel, landmark, place) else panic("a panel is on the bed")
-  } else if place != (x, y) {
-    moved = held.tied(jeans, held.panel, held.landmark, place) else panic("it's along the step")
-  }
-
-  @replace_held(moved, :move)
+  @replace_held(moving.step(held, @jeans(), @far_corner(), right_mm, down_mm), :move)
 }
 
 fn App.replace_held(edit self, changed: Shape, change: Change) {

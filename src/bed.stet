@@ -25,6 +25,12 @@ pub Point is FromText {
 
 fn read_mm(text: Str) -> Mm? { Mm.of(try text.trim().to_int()) }
 
+// An x and a y that may be off the bed, as a shape's center may. A Point never is.
+pub type Place = (Int, Int)
+
+// This is none for a place that's off the bed.
+pub fn point_at(place: Place) -> Point? { Point { x: try Mm.of(place.0), y: try Mm.of(place.1) } }
+
 pub fn nearest_point(x: Int, y: Int) -> Point {
   Point { x: x.clamp(0, max_mm), y: y.clamp(0, max_mm) }
 }

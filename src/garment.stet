@@ -143,23 +143,6 @@ pub fn Garment.panel_at(self, point: Point) -> Panel? {
   @section(F64(point.y)).panel_at(F64(point.x))
 }
 
-// Returns the other panel that a shape belongs to once its center has taken a step, if there is
-// one. Either end of the step may be off the bed.
-pub fn Garment.panel_entered(self, own: Panel, from: (Int, Int), to: (Int, Int)) -> Panel? {
-  reached = try @section(F64(to.1)).panel_at(F64(to.0))
-  outline = @piece(own).outline
-  beyond = Point { x: to.0, y: to.1 }.squared_distance_outside(outline)
-  if beyond == 0.0 { return none }
-  if @section(F64(from.1)).panel_at(F64(from.0)) != reached { return reached }
-
-  // A size's stretch can leave a center over the seam, and from there it may go along or back.
-  if beyond > Point { x: from.0, y: from.1 }.squared_distance_outside(outline) {
-    reached
-  } else {
-    none
-  }
-}
-
 // Says whether any part of the trim is on a panel, or on its edge.
 pub fn Garment.has_cloth_under(self, trim: Trim) -> Bool {
   Panel.all.any(panel => {

@@ -1,6 +1,6 @@
 // Draws a grid on the terminal, with its warnings.
 import extra/tui { Frame, Style }
-import ./bed { Area, Point }
+import ./bed { Area, Place, Point }
 import ./bitmap
 import ./color { Color }
 import ./fabric { Fabric, Level }
@@ -240,7 +240,7 @@ pub fn Picture.draw(self, edit frame: Frame, look: Look) {
 }
 
 // Puts a marker at a place on the bed. It never hides a warning, but shows that one in reverse.
-pub fn Picture.mark(self, edit frame: Frame, look: Look, place: (Int, Int), marker: Glyph) {
+pub fn Picture.mark(self, edit frame: Frame, look: Look, place: Place, marker: Glyph) {
   (column, pixel_row) = @viewport.pixel_of(place.0, place.1)
   row = pixel_row.floor_div(2)
   if not (0 <= column < @columns and 0 <= row < @rows) { return }

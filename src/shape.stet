@@ -1,5 +1,5 @@
 // The creases and patches that a designer paints, and where they land in each size.
-import ./bed { CellSize, Point }
+import ./bed { CellSize, Place, Point }
 import ./fabric { Level }
 import ./garment { Garment, Grade, Landmark, Orientation, Panel }
 
@@ -34,7 +34,7 @@ pub data Shape {
 }
 
 // Returns where the shape's center is in this size, which may be off the bed.
-pub fn Shape.center(self, jeans: Garment) -> (Int, Int) {
+pub fn Shape.center(self, jeans: Garment) -> Place {
   // **Landmarks.** In every size, the center is the stretched offset from that size's landmark, to
   // within a millimeter.
   claim (
@@ -49,13 +49,7 @@ pub fn Shape.center(self, jeans: Garment) -> (Int, Int) {
 
 // Returns the shape tied to a landmark, so that its center is at `place` in this size. It's none if
 // that's too far for an offset, which no place on the bed is.
-pub fn Shape.tied(
-  self,
-  jeans: Garment,
-  panel: Panel,
-  landmark: Landmark,
-  place: (Int, Int),
-) -> Shape? {
+pub fn Shape.tied(self, jeans: Garment, panel: Panel, landmark: Landmark, place: Place) -> Shape? {
   claim if 0 <= place.0 <= bed.max_mm and 0 <= place.1 <= bed.max_mm { result is not none }
   claim if result is some(shape) {
     (shape.center(jeans).0 - place.0).abs() <= 1 and (shape.center(jeans).1 - place.1).abs() <= 1
@@ -154,7 +148,7 @@ fn within_one(x: F64) -> F64 {
 }
 
 // Returns where the shape's two ends are on the bed, to the nearest millimeter.
-pub fn Stamp.tips(self) -> List<(Int, Int)> {
+pub fn Stamp.tips(self) -> List<Place> {
   aside = F64(@shape.bend)
   [-@half_length, @half_length].map(along => {
     x = @x + (along * @cos - aside * @sin) / @shrink_x

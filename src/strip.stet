@@ -74,8 +74,8 @@ fn encode(squares: [Square], cell_mm: CellSize) -> List<u8> {
   require not squares.is_empty()
 
   // The grid ends where the rightmost square and the lowest do.
-  spec columns = place_of(min(squares.size, 10) - 1, cell_mm).right + 1
-  spec rows = place_of(squares.size - 1, cell_mm).bottom + 1
+  spec columns = bounds_of(min(squares.size, 10) - 1, cell_mm).right + 1
+  spec rows = bounds_of(squares.size - 1, cell_mm).bottom + 1
   spec start = bitmap.header(columns, rows, cell_mm).size
   claim result.size == start + columns * rows
     and result[..start] == bitmap.header(columns, rows, cell_mm).bytes
@@ -111,14 +111,14 @@ fn levels(squares: [Square], cell_mm: CellSize, width: Size, height: Size) -> Li
 }
 
 fn level_at(squares: [Square], cell_mm: CellSize, column: Size, row: Size) -> Level {
-  claim if column <= place_of(9, cell_mm).right {
+  claim if column <= bounds_of(9, cell_mm).right {
     is_level_at(result, squares, cell_mm, column, row)
   }
 
   side = side_mm.ceil_div(cell_mm)
   pitch = side + gap_mm.ceil_div(cell_mm)
   prove every index in 0..squares.size {
-    place_of(index, cell_mm).has(column, row)
+    bounds_of(index, cell_mm).has(column, row)
       == (column / pitch == index % 10
         and column % pitch < side
         and row / pitch == index / 10
@@ -133,20 +133,20 @@ fn level_at(squares: [Square], cell_mm: CellSize, column: Size, row: Size) -> Le
   // The last row of squares may not be full.
   position = row / pitch * squares_per_row + column / pitch
   square = squares.get(position) else return 0
-  prove if column / pitch < 10 { place_of(position, cell_mm).has(column, row) }
+  prove if column / pitch < 10 { bounds_of(position, cell_mm).has(column, row) }
   square.exposure
 }
 
 // The first and last columns and rows of a square.
-spec data Place { left: Int, top: Int, right: Int, bottom: Int }
+spec data Bounds { left: Int, top: Int, right: Int, bottom: Int }
 
-spec fn place_of(index: Int, cell_mm: CellSize) -> Place {
+spec fn bounds_of(index: Int, cell_mm: CellSize) -> Bounds {
   (side, gap) = (40.ceil_div(cell_mm), 10.ceil_div(cell_mm))
   (left, top) = (index % 10 * (side + gap), index / 10 * (side + gap))
-  Place { left, top, right: left + side - 1, bottom: top + side - 1 }
+  Bounds { left, top, right: left + side - 1, bottom: top + side - 1 }
 }
 
-spec fn Place.has(self, column: Int, row: Int) -> Bool {
+spec fn Bounds.has(self, column: Int, row: Int) -> Bool {
   @left <= column <= @right and @top <= row <= @bottom
 }
 
@@ -158,8 +158,8 @@ spec fn is_level_at(
   row: Int,
 ) -> Bool {
   (every index, square in squares {
-    if place_of(index, cell_mm).has(column, row) { level == square.exposure }
-  }) and (level == 0 or any index in 0..squares.size { place_of(index, cell_mm).has(column, row) })
+    if bounds_of(index, cell_mm).has(column, row) { level == square.exposure }
+  }) and (level == 0 or any index in 0..squares.size { bounds_of(index, cell_mm).has(column, row) })
 }
 
 proof fn is_in_run(at: Int, run: Int, side: Int, pitch: Int) {
