@@ -50,11 +50,23 @@ pub spec fn Area.has_part_of_bed(self) -> Bool {
   max(@left, 0) <= min(@right, max_mm) and max(@top, 0) <= min(@bottom, max_mm)
 }
 
+// The edges of a closed outline. Every row of every grid walks them, so they aren't put in a list.
+type Edges { outline: [Point], index: Size = 0 }
+
+Edges is Iterator {
+  fn next(edit self) -> (Point, Point)? {
+    start = try @outline.get(@index)
+    @index += 1
+    (start, @outline[if @index == @outline.size { 0 } else { @index }])
+  }
+}
+
+fn edges(outline: [Point]) -> Edges { Edges { outline } }
+
 // Returns the stretches of a level line that lie inside a closed outline, from left to right.
 pub fn stretches_inside(outline: [Point], y: F64) -> List<(F64, F64)> {
   var crossings = List<F64>()
-  for index, a in outline {
-    b = outline[(index + 1) % outline.size]
+  for (a, b) in edges(outline) {
     if (F64(a.y) <= y) != (F64(b.y) <= y) {
       crossings.push(F64(a.x) + (y - F64(a.y)) * F64(b.x - a.x) / F64(b.y - a.y))
     }
@@ -66,10 +78,6 @@ pub fn stretches_inside(outline: [Point], y: F64) -> List<(F64, F64)> {
 
 fn is_inside(outline: [Point], point: Point) -> Bool {
   stretches_inside(outline, F64(point.y)).any(((from, to)) => from <= F64(point.x) < to)
-}
-
-fn edges(outline: [Point]) -> List<(Point, Point)> {
-  List.filled_by(outline.size, index => (outline[index], outline[(index + 1) % outline.size]))
 }
 
 // This is 0 for a point that's inside the closed outline, or on it. It's rounded only once, so
