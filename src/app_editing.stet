@@ -130,6 +130,8 @@ fn App.show_version(edit self, take version: Version) {
       @held = held
     }
     :depth(index, depth) => {
+      // allow(slow-guard): this checks again that the fabrics' names differ. That's one pass over
+      // them for each change of a depth, which is little beside the grid that's made below.
       @design.other_fabrics[index].depth = depth
       @fabric_choice = :other(index)
     }
