@@ -92,11 +92,8 @@ pub fn Design.expose(self, jeans: Garment, choice: FabricChoice) -> Grid {
 }
 
 pub fn Design.survey_size(self, size: Size, choice: FabricChoice) -> Survey {
-  // It's of the very grid that an export encodes, with that fabric and the design's own laser.
-  spec exported = grid.expose(@sizes[size], @shapes, @laser.cell_mm).matched(@matches(choice))
-  claim result == survey.of(exported, @fabric_of(choice), @laser)
-
-  // That's the master's own grid, or the same with another fabric's matches and limit.
+  // It's of the very grid that an export encodes, with the design's own laser. That's the master's
+  // own grid, or the same with another fabric's matches and limit.
   spec master = grid.expose(@sizes[size], @shapes, @laser.cell_mm)
   claim match choice {
     :master => result == survey.of(master, @fabric, @laser)
@@ -108,6 +105,7 @@ pub fn Design.survey_size(self, size: Size, choice: FabricChoice) -> Survey {
   }
 
   // **No surprise.** If a size isn't flagged, its export caps nothing that was painted.
+  spec exported = master.matched(@matches(choice))
   claim if result.over_limit_cells == 0 {
     every row in exported.rows {
       every cell in row {
