@@ -204,6 +204,9 @@ pub fn App.go_to_peak(edit self) {
 }
 
 pub fn App.ask_to_export(edit self) {
+  claim @design == old @design
+  claim @dialog is some(:export(_, missing_lines)) and missing_lines == missing.lines(@design)
+
   surveys = @survey_every_size()
   @dialog = :export(surveys, missing.lines(@design))
 }
