@@ -2,7 +2,7 @@
 part app_editing
 
 import ./bed { Point }
-import ./design { FabricChoice, Design }
+import ./design { Design, FabricChoice }
 import ./fabric { Depth, Fabric }
 import ./fitting
 import ./garment { Garment, Landmark }

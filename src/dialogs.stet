@@ -2,7 +2,7 @@
 import extra/term_ui as ui
 import extra/tui { Style }
 import ./app { App }
-import ./design { FabricChoice, Design }
+import ./design { Design, FabricChoice }
 import ./exporting
 import ./job
 import ./keyboard
@@ -72,7 +72,7 @@ fn confirm_export(edit state: App, surveys: [Survey], missing_lines: [Text]) {
     if ui.is_pressed(:escape) or ui.is_pressed(:char('n')) { state.close_dialog() }
     if ui.is_pressed(:char(key)) {
       state.close_dialog()
-      state.tell(exporting.request_job(state.design, state.fabric_choice))
+      state.tell(exporting.request_job(state))
     }
   })
 }

@@ -1,7 +1,8 @@
 // Carries out the designer's request for a job or a test strip, and says how it went.
 import file_trees
 import io
-import ./design { FabricChoice, Design }
+import ./app { App }
+import ./design { Design, FabricChoice }
 import ./export_folder { Exported }
 import ./job
 import ./missing
@@ -18,14 +19,22 @@ pub port Exporter {
 // The screen is shielded from signals, and a provider gives every failure as a notice.
 const always_answers = "an export is never canceled or timed out"
 
-pub fn request_job(design: Design, choice: FabricChoice) -> Notice {
-  :ok(notice) = Exporter.export_job(design, choice) else panic(always_answers)
+pub fn request_job(shown: App) -> Notice {
+  claim before Exporter.export_job(design, choice) { is_shown(shown, design, choice) }
+
+  :ok(notice) = Exporter.export_job(shown.design, shown.fabric_choice) else panic(always_answers)
   notice
 }
 
-pub fn request_strip(design: Design, choice: FabricChoice) -> Notice {
-  :ok(notice) = Exporter.export_strip(design, choice) else panic(always_answers)
+pub fn request_strip(shown: App) -> Notice {
+  claim before Exporter.export_strip(design, choice) { is_shown(shown, design, choice) }
+
+  :ok(notice) = Exporter.export_strip(shown.design, shown.fabric_choice) else panic(always_answers)
   notice
+}
+
+spec fn is_shown(shown: App, design: Design, choice: FabricChoice) -> Bool {
+  design == shown.design and choice == shown.fabric_choice
 }
 
 pub data DiskExporter { paths: read Paths, saved: read Saved }

@@ -3,7 +3,7 @@ import file_details
 import file_trees
 import io
 import ./bitmap
-import ./design { FabricChoice, Design }
+import ./design { Design, FabricChoice }
 import ./export_folder { Exported, add_file }
 import ./garment { Garment }
 import ./laser

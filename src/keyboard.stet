@@ -50,10 +50,7 @@ pub fn handle(edit state: App) {
   if ui.is_pressed(:char('U')) { state.redo() }
   looking_keys(edit state)
   if ui.is_pressed(:char('e'), help: "export") { state.ask_to_export() }
-  if ui.is_pressed(:char('a')) {
-    state.tell(exporting.request_strip(state.design, state.fabric_choice))
-  }
-
+  if ui.is_pressed(:char('a')) { state.tell(exporting.request_strip(state)) }
   if ui.is_pressed(:char('q'), help: "quit") { ui.quit() }
 }
 

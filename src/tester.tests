@@ -2,7 +2,7 @@
 import tasks
 import extra/term_ui as ui
 import ./app { App }
-import ./design { FabricChoice, Design }
+import ./design { Design, FabricChoice }
 import ./exporting { Exporter }
 import ./fixtures { doll_design }
 import ./notices
