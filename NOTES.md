@@ -21,7 +21,7 @@ They hold on every fabric, with that fabric's own limit and swatches, and with m
 - A shape that's carried onto another panel is tied to the nearest landmark there. But it keeps its panel and landmark after a step that leaves its center on its own panel or that panel's edge, or that begins and ends on one other panel and takes the center no farther from its own outline.
 - A shape that's carried stops at the edge of the view. One whose center is already beyond it can be moved along or back, but no farther out.
 - `t` refuses a landmark that's over 6,000 mm across or down from the shape, before the stretch. It may shift a shape by a millimeter in a stretched size.
-- A thin shape's length and width are each raised to two cells at the size's lesser stretch. The file keeps the numbers as they were painted.
+- A thin shape's length and width are each raised to two cells at the size's lesser stretch, and its strength isn't lowered for that. The file keeps the numbers as they were painted.
 - Left and right are the wearer's. Mirroring takes the two legs to lie as mirror images on the bed. A twin's rotation is the opposite of its shape's, and so is its bend if it was flipped top to bottom.
 - A run of moves, or of steps of one setting, is undone at once. Each fabric's depth is a setting of its own, and `=` is always a step by itself. Undoing a depth leaves the held shape held, and undoing a change to the shapes leaves the fabric shown. Undo doesn't outlast the session.
 
