@@ -81,7 +81,7 @@ fn autosave(paths: Paths, edit state: State) {
 // Returns whether there were any.
 fn print_failures(uncleared: Notices) -> Bool {
   claim every notice in uncleared.shown {
-    if notice.is_failure() { io.print_error(notice.text) called and result }
+    if notice.kind is :failure(_) { io.print_error(notice.text) called and result }
   }
 
   for notice in uncleared.shown {
